@@ -1,0 +1,15 @@
+# Notes
+
+## Open questions
+- **Which simulated disk?** The spec doesn't say. The package takes a folder and reaches it through std's disk ports, so the same code runs on std's simulated disk (`FakeDisk`) and on a real one. It has no simulator of its own.
+- **Where does a retried message stand among others due at the same time?** It keeps its first place in the order of acceptance.
+- **Can a cancelled campaign be used again?** No. Its id stays cancelled, and new messages for it are refused.
+
+## Rules that must always hold
+1. No text goes out before its time.
+2. Due texts go out by time, and then in the order they were accepted.
+3. Nobody gets a text twice unless we asked for a retry.
+4. After a crash, every text that was handed out with no receipt or retry is reported as uncertain.
+5. Once a campaign is cancelled, no more of its texts go out.
+6. An accepted text is never lost: it's waiting, claimed, uncertain, receipted or cancelled.
+7. Memory doesn't grow with the number of texts that are waiting.
