@@ -1,0 +1,138 @@
+// A run is a series of messages, sorted by due time and then by id. It's written once, in blocks,
+// and read from the front with one block in memory.
+//
+// A run's file has a frame for each block. A run that doesn't fill one block has no file, and goes
+// in the journal instead, so that a small batch costs one sync and not three.
+import grants { Writable }
+import io
+import ./frame { Address, Damaged }
+import ./message { CampaignId, Entry, Message, MessageId }
+
+const file_prefix = "run-"
+
+pub data Run { number: Size, contents: Contents, position: Position = Position {} }
+pub type Contents = file_of_size(Size) | one_block(List<u8>)
+
+// Where a run's next message is: its block's offset in the file, and its own offset in that block.
+pub data Position { block: Size = 0, offset: Size = 0 }
+
+pub fn file_name(number: Size) -> Text { "{file_prefix}{number}" }
+
+// Returns none if the name isn't one that `file_name` gives.
+pub fn file_number(name: Str) -> Size? {
+  number = try Size.of(try (try name.strip_prefix(file_prefix)).to_int())
+  if file_name(number) == name { number } else { none }
+}
+
+pub unique type Writer {
+  number: Size,
+  block_size: Size,
+  block: List<u8>,  // This is a frame that hasn't been sealed yet.
+  file: io.File? = none,
+  file_size: Size = 0,
+}
+
+// A block ends with the message that brings it to `block_size` bytes, so no message is split.
+pub fn Writer.new(number: Size, block_size: Size) -> Writer {
+  Writer { number, block_size, block: frame.blank() }
+}
+
+// The caller adds entries in the run's order.
+pub fn Writer.add(edit self, edit folder: Writable, entry: Entry) {
+  entry.encode_to(edit @block)
+  if @is_block_full() { @write_block(edit folder) }
+}
+
+// Makes the run's file durable, if it has one. Returns none if nothing was added.
+pub fn Writer.finish(take self, edit folder: Writable) -> Run? {
+  has_unwritten = @block.size > frame.header_size
+  if @file is none {
+    if not has_unwritten { return none }
+    return Run { number: @number, contents: :one_block(copy @block[frame.header_size..]) }
+  }
+
+  if has_unwritten { @write_block(edit folder) }
+  @open_file().sync()
+  folder.sync_parent(file_name(@number))
+  Run { number: @number, contents: :file_of_size(@file_size) }
+}
+
+fn Writer.is_block_full(self) -> Bool { @block.size - frame.header_size >= @block_size }
+
+fn Writer.open_file(self) -> read io.File { @file else panic("the first block creates the file") }
+
+fn Writer.write_block(edit self, edit folder: Writable) {
+  if @file is none { @file = folder.open(file_name(@number), :create_new, none) }
+  frame.seal(edit @block, Address { file_number: @number, offset: @file_size })
+  @open_file().write_at(@file_size, @block)
+  @file_size += @block.size
+  @block.truncate(frame.header_size)
+}
+
+// What's needed to order a run's next message, and its size in bytes.
+pub data Head { due: Moment, id: MessageId, campaign: CampaignId, size: Size }
+
+pub unique type Reader {
+  pub readonly number: Size,
+  pub readonly position: Position,
+  block: List<u8> = [],
+  file: io.File? = none,
+  file_size: Size = 0,
+  next_block: Size = 0,
+}
+
+// Reads nothing until `head` is called, so an outbox with a damaged block can still be opened.
+pub fn Reader.open(edit folder: Writable, run: Run) -> Reader {
+  (number, position) = (run.number, run.position)
+  match run.contents {
+    :one_block(block) => Reader { number, position, block }
+    :file_of_size(file_size) => {
+      name = file_name(number)
+      file = folder.open(name, :read, none) catch io.Error { reason: :missing, .. } {
+        fail Damaged { file: name, offset: 0 }
+      }
+
+      Reader { number, position, file, file_size, next_block: position.block }
+    }
+  }
+}
+
+// Returns the head of the next message, or none at the end of the run.
+pub fn Reader.head(edit self) -> Head? {
+  while @position.offset >= @block.size {
+    if @next_block == @file_size { return none }
+    @read_next_block()
+  }
+
+  (entry, size) = message.decode(@block[@position.offset..]) else fail @damaged(@position.block)
+  Head { due: entry.due, id: entry.id, campaign: entry.campaign, size }
+}
+
+// Returns the whole of the message that `head` has just found.
+pub fn Reader.message(self) -> Message {
+  (entry, _) = message.decode(@block[@position.offset..]) else panic("`head` has decoded it")
+  entry.message() else fail @damaged(@position.block)
+}
+
+// Moves past the message that `head` has just found.
+pub fn Reader.skip(edit self, head: Head) { @position.offset += head.size }
+
+fn Reader.read_next_block(edit self) {
+  file = @file else panic("a run with no file has no next block")
+  offset = @next_block
+  body_at = offset + frame.header_size
+  header_bytes = file.read_exact(offset, frame.header_size) else fail @damaged(offset)
+  address = Address { file_number: @number, offset }
+  header = frame.header(header_bytes, address) else fail @damaged(offset)
+  if header.body_size > @file_size - body_at { fail @damaged(offset) }
+
+  body = file.read_exact(body_at, header.body_size) else fail @damaged(offset)
+  if not header.matches(body) { fail @damaged(offset) }
+  @next_block = body_at + body.size
+  @block = body
+
+  // A reader that was opened partway through this block keeps its place.
+  if @position.block != offset { @position = Position { block: offset } }
+}
+
+fn Reader.damaged(self, offset: Size) -> Damaged { Damaged { file: file_name(@number), offset } }
