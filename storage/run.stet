@@ -43,6 +43,13 @@ pub fn Writer.add(edit self, edit folder: Writable, entry: Entry) {
   if @is_block_full() { @write_block(edit folder) }
 }
 
+// Adds the message that `reader.head` has just found, by copying its bytes.
+pub fn Writer.add_from(edit self, edit folder: Writable, reader: Reader, head: Head) {
+  start = reader.position.offset
+  @block.extend(reader.block[start..start + head.size])
+  if @is_block_full() { @write_block(edit folder) }
+}
+
 // Makes the run's file durable, if it has one. Returns none if nothing was added.
 pub fn Writer.finish(take self, edit folder: Writable) -> Run? {
   has_unwritten = @block.size > frame.header_size

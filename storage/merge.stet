@@ -1,0 +1,70 @@
+// Reads several runs as one, to hand out what's due or to write a longer run, and chooses which
+// runs to merge.
+import grants { Writable }
+import ./message { Message }
+import ./run { Head, Reader, Writer }
+
+// Runs count as similar if the largest is at most this many times the smallest.
+const similar_size_ratio = 8
+
+// The next message of the reader at index `reader`.
+data Candidate { head: Head, reader: Size }
+
+fn goes_before(a: Candidate, b: Candidate) -> Bool {
+  if a.head.due == b.head.due { a.head.id < b.head.id } else { a.head.due < b.head.due }
+}
+
+// Moves past the first `limit` messages that are due at `now`, and returns them in order.
+pub fn take_due(edit readers: [Reader], now: Moment, limit: Size) -> List<Message> {
+  var heap = candidates(edit readers), batch = List<Message>()
+  while batch.size < limit and heap.peek() is some(first) and first.head.due <= now {
+    batch.push(readers[first.reader].message())
+    advance(edit heap, edit readers, first)
+  }
+
+  batch
+}
+
+// Moves all that's left in the readers to `writer`, in order.
+pub fn drain(edit readers: [Reader], edit writer: Writer, edit folder: Writable) {
+  var heap = candidates(edit readers)
+  while heap.peek() is some(first) {
+    writer.add_from(edit folder, readers[first.reader], first.head)
+    advance(edit heap, edit readers, first)
+  }
+}
+
+fn candidates(edit readers: [Reader]) -> Heap<Candidate> {
+  var heap = Heap<Candidate>()
+  for reader in 0..readers.size {
+    if readers[reader].head() is some(head) { heap.push(Candidate { head, reader }, goes_before) }
+  }
+
+  heap
+}
+
+// Replaces the heap's first candidate with the next one from the same run.
+fn advance(edit heap: Heap<Candidate>, edit readers: [Reader], first: Candidate) {
+  edit reader = readers[first.reader]
+  reader.skip(first.head)
+  match reader.head() {
+    some(head) => _ = heap.replace_first(Candidate { ..first, head }, goes_before)
+    none => _ = heap.pop(goes_before)
+  }
+}
+
+// Given each run's size, returns the indexes of those to merge. That's the largest group of similar
+// runs, or the two smallest if none are similar. Always merging the smallest few would instead
+// rewrite a long run again and again to add a little to it.
+pub fn choose(sizes: [Size]) -> List<Size> {
+  require sizes.size >= 2
+
+  by_size = List.filled_by(sizes.size, index => Size(index)).sorted_by(index => sizes[index])
+  var best_start = 0, best_end = 2, start = 0
+  for last, index in by_size {
+    while sizes[index] > sizes[by_size[start]] * similar_size_ratio { start += 1 }
+    if last + 1 - start > best_end - best_start { (best_start, best_end) = (start, last + 1) }
+  }
+
+  copy by_size[best_start..best_end]
+}
