@@ -29,14 +29,14 @@ pub data Entry {
   text: [u8],
 }
 
-pub fn Message.entry(self) -> Entry {
+pub fn Entry.of(message: Message) -> Entry {
   Entry {
-    due: @due,
-    id: @id,
-    campaign: @campaign,
-    attempt: @attempt,
-    recipient: @recipient.bytes,
-    text: @text.bytes,
+    due: message.due,
+    id: message.id,
+    campaign: message.campaign,
+    attempt: message.attempt,
+    recipient: message.recipient.bytes,
+    text: message.text.bytes,
   }
 }
 

@@ -104,10 +104,16 @@ pub fn Reader.open(edit folder: Writable, run: Run) -> Reader {
   }
 }
 
+pub fn Reader.has_file(self) -> Bool { @file is not none }
+
+pub fn Reader.is_at_end(self) -> Bool {
+  @position.offset >= @block.size and @next_block == @file_size
+}
+
 // Returns the head of the next message, or none at the end of the run.
 pub fn Reader.head(edit self) -> Head? {
   while @position.offset >= @block.size {
-    if @next_block == @file_size { return none }
+    if @is_at_end() { return none }
     @read_next_block()
   }
 

@@ -1,6 +1,6 @@
 // Helpers for the tests of runs and of merging them.
 import grants { Writable }
-import ./message { CampaignId, Message, MessageId }
+import ./message { CampaignId, Entry, Message, MessageId }
 import ./run { Run, Writer }
 
 pub fn sample(id: Size, due: Int = 0, campaign: Int = 1) -> Message {
@@ -21,6 +21,6 @@ pub fn write_run(
   block_size: Size,
 ) -> Run? {
   var writer = Writer(number, block_size)
-  for message in messages { writer.add(edit folder, message.entry()) }
+  for message in messages { writer.add(edit folder, Entry.of(message)) }
   writer.finish(edit folder)
 }

@@ -1,0 +1,127 @@
+import system { FakeDisk }
+
+with Fs, Disk, FileInfo, FileControl = FakeDisk.new()
+
+const promo = CampaignId(1)
+const alerts = CampaignId(2)
+
+// With these, a few messages are enough to make files, merge runs and compact the journal.
+const tiny = Options { max_runs: 3, block_size: 60, journal_size: 200 }
+
+fn open(options: Options = tiny) -> Outbox { Outbox.open(grants.fake_folder(), options) }
+
+fn after_power_cut(take box: Outbox) -> Outbox {
+  options = box.options
+  Disk.restart(0)
+  box.close()
+  open(options)
+}
+
+fn at(second: Int) -> Moment { Moment.from_seconds(second) }
+
+// Accepts a message for each word. The word "b5" is a message with that text, due at second 5.
+fn Outbox.add(edit self, words: Str, campaign: CampaignId = promo) {
+  _ = @accept(campaign, words.words().map(word => Draft {
+    due: at(word[1..].to_int() else panic("a word ends in its due time")),
+    recipient: "+2348031234567",
+    text: word,
+  }))
+}
+
+fn texts(messages: [Message]) -> Text { messages.map(each => each.text).join(" ") }
+
+fn Outbox.claim_texts(edit self, second: Int, limit: Size = 1000) -> Text {
+  texts(@claim_due(at(second), limit))
+}
+
+fn run_file_count() -> Int { Fs.files.count((name, _) => name.starts_with("run-")) }
+
+test "messages come out by time, then by acceptance, and never early" {
+  var box = open(each(tiny, Options {}))
+  box.add("a9 b5 c5 d1")
+  box.add("e5 f0", alerts)
+  expect box.claim_texts(-1) == ""
+  expect texts(box.claim_due(at(5) - 1us, 9)) == "f0 d1"
+  expect box.claim_texts(5, limit: 0) == ""
+  expect box.claim_texts(5, limit: 2) == "b5 c5"
+  box.add("g2")
+  expect box.claim_texts(99) == "g2 e5 a9"
+}
+
+test "the earliest and latest times, an empty text and a very long one are all kept" {
+  var box = open()
+  (first, last) = (at(0) - forever, at(0) + forever)
+  long = "₦".repeat(50_000)
+  drafts = [
+    Draft { due: last, recipient: "", text: "" },
+    Draft { due: first, recipient: "Adé", text: long },
+  ]
+
+  _ = box.accept(CampaignId(Int.min_value()), drafts)
+  box = after_power_cut(box)
+  expect box.claim_due(last, 9).map(each => (each.due, each.text)) == [(first, long), (last, "")]
+}
+
+test "ids go on from where they were before a crash" {
+  var box = open()
+  box.add("a2 b1")
+  expect box.accept(promo, []) == MessageId(2)
+  box = after_power_cut(box)
+  expect box.next_id() == MessageId(2)
+  box.add("c1")
+  expect box.claim_due(at(9), 9).map(each => Int(each.id)) == [1, 2, 0]
+}
+
+test "a claimed message is uncertain after every crash, and isn't handed out again" {
+  var box = open(each(tiny, Options {}))
+  box.add("a2 b1 c3 d4")
+  expect box.claim_texts(2) == "b1 a2"
+  expect box.uncertain().is_empty()
+  box = after_power_cut(box)
+  expect box.claim_texts(3) == "c3"
+  expect texts(box.uncertain()) == "b1 a2"
+  box = after_power_cut(box)
+  expect texts(box.uncertain()) == "b1 a2 c3"
+  expect box.claim_texts(9) == "d4"
+}
+
+test "asking when nothing is due writes nothing" {
+  var box = open(Options { block_size: 60 })
+  box.add("a5 b6 c7 d8")
+  changes = Disk.changes_tried
+  expect box.claim_texts(4) == "" and Disk.changes_tried == changes
+}
+
+test "a batch whose record couldn't be synced isn't handed out, and the outbox stops" {
+  var box = open(Options {})
+  box.add("a1")
+  Disk.sync_yielding.answer_next(:failed(:other))
+  expect box.claim_texts(1) fails io.Error { .. }
+  expect box.claim_texts(1) fails NeedsReopening {}
+  expect box.add("b1") fails NeedsReopening {}
+  expect box.uncertain() fails NeedsReopening {}
+}
+
+test "a folder can only be open once at a time" {
+  box = open()
+  expect open() fails InUse {}
+  box.close()
+  expect open() succeeds
+}
+
+test "a lost journal is reported, and the runs are kept" {
+  var box = open()
+  box.add("a1 b2 c3 d4")
+  box.close()
+  grants.fake_folder().remove("journal")
+  expect open() fails Damaged { file: "journal", .. }
+  expect run_file_count() == 1
+}
+
+test "a run's file is removed once it has all been claimed" {
+  var box = open()
+  box.add("a1 b2 c3 d4")
+  _ = box.claim_texts(9)
+  if each(false, true) { box = after_power_cut(box) }
+  expect box.claim_texts(9) == "" and run_file_count() == 0
+}
