@@ -25,6 +25,9 @@ pub type Damaged = frame.Damaged
 // A message that hasn't been accepted yet.
 pub data Draft { due: Moment, recipient: Text, text: Text }
 
+// What became of a claimed message. A receipt is final, so also use one to give up on a message.
+pub type Outcome = receipt(id: MessageId) | retry(id: MessageId, due: Moment)
+
 // These may differ each time that an outbox is opened.
 pub data Options {
   max_runs: Size = 64,           // Runs are merged to stay within this. Each may keep a file open.
@@ -38,12 +41,19 @@ pub data InUse {}
 // An earlier call failed partway, so only the disk knows what happened.
 pub data NeedsReopening {}
 
+// An outcome named a message that's waiting, unknown or already settled.
+pub data NotClaimed { id: MessageId }
+
 pub InUse is Shown {
   fn text(self) -> Text { "the outbox is already open" }
 }
 
 pub NeedsReopening is Shown {
   fn text(self) -> Text { "the outbox has to be reopened after an earlier failure" }
+}
+
+pub NotClaimed is Shown {
+  fn text(self) -> Text { "message {Int(@id)} isn't claimed" }
 }
 
 pub unique type Outbox {
@@ -124,6 +134,34 @@ pub fn Outbox.claim_due(edit self, now: Moment, limit: Size) -> List<Message>
   if not batch.is_empty() or not progress.is_empty() { @commit(:claimed(batch, progress)) }
   @finish()
   batch
+}
+
+// Records receipts and retry times for claimed messages, including uncertain ones. A retried
+// message keeps its id, and so its place in the order of acceptance.
+pub fn Outbox.settle(edit self, outcomes: [Outcome])
+    fails NotClaimed | NeedsReopening | Damaged | io.Error uses Random, files {
+  @check_usable()
+  var ids = Set<MessageId>(), retries = List<Message>()
+  for outcome in outcomes {
+    id = match outcome {
+      :receipt(named) | :retry(named, _) => named
+    }
+
+    claimed = @ledger.claimed.get(id) else fail NotClaimed { id }
+    if not ids.add(id) { fail NotClaimed { id } }
+    if outcome is :retry(_, due) {
+      retries.push(Message { ..claimed, due, attempt: claimed.attempt + 1 })
+    }
+  }
+
+  if ids.is_empty() { return }
+  retries.sort_by(each => (each.due, each.id))
+
+  @begin()
+  written = @write_run(retries.map(each => Entry.of(each)))
+  @commit(:settled(ids.keys(), written))
+  for id in ids { _ = @uncertain_ids.swap_remove(id) }
+  @finish()
 }
 
 // Returns the messages that were claimed before the outbox was opened, and haven't been settled.

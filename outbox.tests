@@ -125,3 +125,54 @@ test "a run's file is removed once it has all been claimed" {
   if each(false, true) { box = after_power_cut(box) }
   expect box.claim_texts(9) == "" and run_file_count() == 0
 }
+
+test "a message with a receipt is neither uncertain nor sent again" {
+  var box = open()
+  box.add("a1 b2")
+  batch = box.claim_due(at(9), 9)
+  box.settle([:receipt(batch[0].id)])
+  box = after_power_cut(box)
+  expect texts(box.uncertain()) == "b2" and box.claim_texts(99) == ""
+}
+
+test "a retry waits for its new time, and keeps its place in the order of acceptance" {
+  var box = open(each(tiny, Options {}))
+  box.add("a2 b7 c1")
+  batch = box.claim_due(at(2), 9)
+  box.settle(batch.map(sent => Outcome.retry(sent.id, at(7))))
+  if each(false, true) { box = after_power_cut(box) }
+  expect box.uncertain().is_empty() and box.claim_texts(6) == ""
+  again = box.claim_due(at(7), 9)
+  expect texts(again) == "a2 b7 c1" and again.map(sent => sent.attempt) == [2, 1, 2]
+}
+
+test "an uncertain message is settled like any other" {
+  var box = open()
+  box.add("a1 b2 c3")
+  batch = box.claim_due(at(9), 9)
+  box = after_power_cut(box)
+  box.settle([:receipt(batch[0].id), :retry(batch[1].id, at(0))])
+  expect box.claim_texts(9) == "b2"
+  expect texts(box.uncertain()) == "c3"
+}
+
+test "outcomes that name an unclaimed message, or one message twice, change nothing" {
+  var box = open()
+  box.add("a1 b2 c9")
+  _ = box.claim_texts(2)
+  box.settle([:receipt(MessageId(0))])
+  id = MessageId(each(0..4))  // These are settled, repeated, waiting and unknown.
+  expect box.settle([:retry(MessageId(1), at(0)), :retry(id, at(0))]) fails NotClaimed { .. }
+  expect box.claim_texts(9) == "c9"
+  expect texts(after_power_cut(box).uncertain()) == "b2 c9"
+}
+
+test "the journal doesn't grow with the number of messages sent" {
+  var box = open()
+  for _ in 0..100 {
+    box.add("a1 b2 c3")
+    box.settle(box.claim_due(at(9), 9).map(sent => Outcome.receipt(sent.id)))
+  }
+
+  expect grants.fake_folder().readable.read("journal").size < 1000
+}

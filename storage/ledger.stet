@@ -22,6 +22,7 @@ pub data Progress { run: Size, position: Position? }
 pub type Change =
   | accepted(run: Run, count: Size)
   | claimed(messages: List<Message>, progress: List<Progress>)
+  | settled(ids: List<MessageId>, retries: Run?)
 
 pub Change is Bytes
 
@@ -47,6 +48,10 @@ pub fn Ledger.apply(edit self, take change: Change) {
     :claimed(messages, progress) => {
       for message in take messages { @claimed[message.id] = message }
       for step in progress { @advance(step) }
+    }
+    :settled(ids, retries) => {
+      for id in ids { _ = @claimed.swap_remove(id) }
+      if retries is some(run) { @add_run(run) }
     }
   }
 }
