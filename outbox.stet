@@ -223,9 +223,22 @@ fn Outbox.tidy(edit self) {
 fn Outbox.write_run(edit self, entries: [Entry]) -> Run? {
   if entries.is_empty() { return none }
   @tidy()
+  while @readers.size >= @options.max_runs { @merge_runs() }
   var writer = Writer(@ledger.next_run, @options.block_size)
   for entry in entries { writer.add(edit @folder, entry) }
   @finish_run(writer)
+}
+
+// Replaces several runs with one.
+fn Outbox.merge_runs(edit self) {
+  chosen = merge.choose(@readers.map(reader => reader.unread_size()))
+  var inputs = List<Reader>(), writer = Writer(@ledger.next_run, @options.block_size)
+  for index in reverse chosen.sorted() { inputs.push(@readers.swap_remove(index)) }
+  merge.drain(edit inputs, edit writer, edit @folder)
+  output = @finish_run(writer)
+  @commit(:merged(inputs.map(reader => reader.number), output))
+  for reader in take inputs { @retire(reader) }
+  @tidy()
 }
 
 fn Outbox.finish_run(edit self, take writer: Writer) -> Run? {

@@ -176,3 +176,25 @@ test "the journal doesn't grow with the number of messages sent" {
 
   expect grants.fake_folder().readable.read("journal").size < 1000
 }
+
+test "runs are merged to stay within the limit, and what was claimed from them stays claimed" {
+  var box = open(each(tiny, Options { max_runs: 2 }))
+  box.add("a1 b2 c5 d9")
+  expect box.claim_texts(1) == "a1"
+  for words in ["e5 f3", "g8", "h5 i4 j6 k7", "l5", "m2 n9"] {
+    box.add(words)
+    expect box.readers.size <= box.options.max_runs and run_file_count() <= box.options.max_runs
+  }
+
+  box = after_power_cut(box)
+  expect box.claim_texts(9) == "b2 m2 f3 i4 c5 e5 h5 l5 j6 k7 g8 d9 n9"
+}
+
+test "an outbox can be reopened with a lower limit and another block size" {
+  var box = open(Options { block_size: 1 })
+  for words in ["a6", "b5", "c4", "d3", "e2"] { box.add(words) }
+  box.close()
+  box = open(Options { max_runs: 2 })
+  box.add("f1")
+  expect box.readers.size == 2 and box.claim_texts(9) == "f1 e2 d3 c4 b5 a6"
+}

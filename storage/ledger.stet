@@ -23,6 +23,7 @@ pub type Change =
   | accepted(run: Run, count: Size)
   | claimed(messages: List<Message>, progress: List<Progress>)
   | settled(ids: List<MessageId>, retries: Run?)
+  | merged(inputs: List<Size>, output: Run?)
 
 pub Change is Bytes
 
@@ -52,6 +53,10 @@ pub fn Ledger.apply(edit self, take change: Change) {
     :settled(ids, retries) => {
       for id in ids { _ = @claimed.swap_remove(id) }
       if retries is some(run) { @add_run(run) }
+    }
+    :merged(inputs, output) => {
+      for number in inputs { _ = @runs.swap_remove(number) }
+      if output is some(run) { @add_run(run) }
     }
   }
 }

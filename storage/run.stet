@@ -110,6 +110,11 @@ pub fn Reader.is_at_end(self) -> Bool {
   @position.offset >= @block.size and @next_block == @file_size
 }
 
+// Returns about how many bytes are left.
+pub fn Reader.unread_size(self) -> Size {
+  (if @has_file() { @file_size - @position.block } else { @block.size }) - @position.offset
+}
+
 // Returns the head of the next message, or none at the end of the run.
 pub fn Reader.head(edit self) -> Head? {
   while @position.offset >= @block.size {
