@@ -44,6 +44,9 @@ pub data NeedsReopening {}
 // An outcome named a message that's waiting, unknown or already settled.
 pub data NotClaimed { id: MessageId }
 
+// Messages were offered for a campaign that has been cancelled.
+pub data CampaignCancelled { campaign: CampaignId }
+
 pub InUse is Shown {
   fn text(self) -> Text { "the outbox is already open" }
 }
@@ -54,6 +57,10 @@ pub NeedsReopening is Shown {
 
 pub NotClaimed is Shown {
   fn text(self) -> Text { "message {Int(@id)} isn't claimed" }
+}
+
+pub CampaignCancelled is Shown {
+  fn text(self) -> Text { "campaign {Int(@campaign)} has been cancelled" }
 }
 
 pub unique type Outbox {
@@ -97,8 +104,10 @@ pub fn Outbox.close(take self) {}
 // Adds messages to a campaign, in any order of due time. They get consecutive ids, and the first is
 // returned. Pass a campaign that's too large for memory in several calls.
 pub fn Outbox.accept(edit self, campaign: CampaignId, drafts: [Draft]) -> MessageId
-    fails NeedsReopening | Damaged | io.Error uses Random, files {
+    fails CampaignCancelled | NeedsReopening | Damaged | io.Error uses Random, files {
   first_id = @next_id()
+  if @ledger.cancelled.has(campaign) { fail CampaignCancelled { campaign } }
+
   var entries = List.filled_by(drafts.size, index => Entry {
     due: drafts[index].due,
     id: MessageId(Int(first_id) + index),
@@ -129,7 +138,7 @@ pub fn Outbox.claim_due(edit self, now: Moment, limit: Size) -> List<Message>
     fails NeedsReopening | Damaged | io.Error uses Random, files {
   @begin()
   @tidy()
-  batch = merge.take_due(edit @readers, now, limit)
+  batch = merge.take_due(edit @readers, @ledger.cancelled, now, limit)
   progress = @collect_progress()
   if not batch.is_empty() or not progress.is_empty() { @commit(:claimed(batch, progress)) }
   @finish()
@@ -137,7 +146,8 @@ pub fn Outbox.claim_due(edit self, now: Moment, limit: Size) -> List<Message>
 }
 
 // Records receipts and retry times for claimed messages, including uncertain ones. A retried
-// message keeps its id, and so its place in the order of acceptance.
+// message keeps its id, and so its place in the order of acceptance. If its campaign has been
+// cancelled, it's settled but not sent again.
 pub fn Outbox.settle(edit self, outcomes: [Outcome])
     fails NotClaimed | NeedsReopening | Damaged | io.Error uses Random, files {
   @check_usable()
@@ -149,7 +159,7 @@ pub fn Outbox.settle(edit self, outcomes: [Outcome])
 
     claimed = @ledger.claimed.get(id) else fail NotClaimed { id }
     if not ids.add(id) { fail NotClaimed { id } }
-    if outcome is :retry(_, due) {
+    if outcome is :retry(_, due) and not @ledger.cancelled.has(claimed.campaign) {
       retries.push(Message { ..claimed, due, attempt: claimed.attempt + 1 })
     }
   }
@@ -161,6 +171,14 @@ pub fn Outbox.settle(edit self, outcomes: [Outcome])
   written = @write_run(retries.map(each => Entry.of(each)))
   @commit(:settled(ids.keys(), written))
   for id in ids { _ = @uncertain_ids.swap_remove(id) }
+  @finish()
+}
+
+// Stops a campaign for good, with one small write. Its claimed messages still have to be settled,
+// since they may have been sent. Later claims and merges free the space that the rest take up.
+pub fn Outbox.cancel(edit self, campaign: CampaignId) fails NeedsReopening | io.Error uses files {
+  @begin()
+  if not @ledger.cancelled.has(campaign) { @commit(:cancelled(campaign)) }
   @finish()
 }
 
@@ -229,12 +247,12 @@ fn Outbox.write_run(edit self, entries: [Entry]) -> Run? {
   @finish_run(writer)
 }
 
-// Replaces several runs with one.
+// Replaces several runs with one, or with none if all their messages are cancelled.
 fn Outbox.merge_runs(edit self) {
   chosen = merge.choose(@readers.map(reader => reader.unread_size()))
   var inputs = List<Reader>(), writer = Writer(@ledger.next_run, @options.block_size)
   for index in reverse chosen.sorted() { inputs.push(@readers.swap_remove(index)) }
-  merge.drain(edit inputs, edit writer, edit @folder)
+  merge.drain(edit inputs, @ledger.cancelled, edit writer, edit @folder)
   output = @finish_run(writer)
   @commit(:merged(inputs.map(reader => reader.number), output))
   for reader in take inputs { @retire(reader) }

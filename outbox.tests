@@ -198,3 +198,57 @@ test "an outbox can be reopened with a lower limit and another block size" {
   box.add("f1")
   expect box.readers.size == 2 and box.claim_texts(9) == "f1 e2 d3 c4 b5 a6"
 }
+
+test "a cancelled campaign releases nothing more, and others go on" {
+  var box = open(each(tiny, Options {}))
+  box.add("a1 b2 c3 d4")
+  box.add("x2 y5", alerts)
+  expect box.claim_texts(1) == "a1"
+  box.cancel(promo)
+  if each(false, true) { box = after_power_cut(box) }
+  expect box.add("e1") fails CampaignCancelled { .. }
+  expect box.claim_texts(9, limit: 2) == "x2 y5" and box.claim_texts(9) == ""
+}
+
+test "a cancelled campaign's claimed messages are still reported, but can't be sent again" {
+  var box = open()
+  box.add("a1")
+  batch = box.claim_due(at(1), 9)
+  box.cancel(promo)
+  box = after_power_cut(box)
+  expect box.uncertain() == batch
+  box.settle([:retry(batch[0].id, at(1))])
+  expect box.uncertain().is_empty() and box.claim_texts(9) == ""
+}
+
+test "cancelling takes one small write, even if the journal is due for compaction" {
+  var box = open()
+  box.add("a1 ".repeat(2000))
+  _ = box.claim_texts(1, limit: 100)
+  expect box.journal.is_long(tiny.journal_size)
+  changes = Disk.changes_tried
+  box.cancel(promo)
+  box.cancel(promo)
+  expect Disk.changes_tried == changes + 2  // These are the write and its sync.
+  expect Disk.write_at.calls.last() is some(call) and call.args.data.size <= 32
+}
+
+test "a cancelled campaign's space is freed before it would have been due" {
+  var box = open()
+  box.add("x5", alerts)
+  box.add("a9 b9 c9 d9")
+  box.cancel(promo)
+  expect run_file_count() == 1
+  for _ in 0..2 { expect box.claim_texts(0) == "" }
+  expect run_file_count() == 0
+}
+
+test "a merge drops cancelled messages, even if that leaves nothing" {
+  var box = open()
+  for _ in 0..3 { box.add("a9 b9 c9 d9") }
+  box.cancel(promo)
+  box.add("x5", alerts)
+  expect run_file_count() == 0
+  box = after_power_cut(box)
+  expect box.claim_texts(9) == "x5"
+}

@@ -2,13 +2,14 @@
 // and its records are Changes, and `apply` is used both as they happen and to replay them.
 import bytes { Bytes }
 import ./journal
-import ./message { Message, MessageId }
+import ./message { CampaignId, Message, MessageId }
 import ./run { Position, Run }
 
 pub type Ledger {
   pub readonly next_id: MessageId = MessageId(0),
   pub readonly next_run: Size = 0,
   pub readonly runs: Map<Size, Run> = Map(),
+  pub readonly cancelled: Set<CampaignId> = Set(),
 
   // These are kept whole, since their runs may be removed before they're settled.
   pub readonly claimed: Map<MessageId, Message> = Map(),
@@ -24,6 +25,7 @@ pub type Change =
   | claimed(messages: List<Message>, progress: List<Progress>)
   | settled(ids: List<MessageId>, retries: Run?)
   | merged(inputs: List<Size>, output: Run?)
+  | cancelled(campaign: CampaignId)
 
 pub Change is Bytes
 
@@ -58,6 +60,7 @@ pub fn Ledger.apply(edit self, take change: Change) {
       for number in inputs { _ = @runs.swap_remove(number) }
       if output is some(run) { @add_run(run) }
     }
+    :cancelled(campaign) => _ = @cancelled.add(campaign)
   }
 }
 

@@ -1,7 +1,7 @@
 // Reads several runs as one, to hand out what's due or to write a longer run, and chooses which
-// runs to merge.
+// runs to merge. The messages of cancelled campaigns are dropped as they're reached.
 import grants { Writable }
-import ./message { Message }
+import ./message { CampaignId, Message }
 import ./run { Head, Reader, Writer }
 
 // Runs count as similar if the largest is at most this many times the smallest.
@@ -15,41 +15,67 @@ fn goes_before(a: Candidate, b: Candidate) -> Bool {
 }
 
 // Moves past the first `limit` messages that are due at `now`, and returns them in order.
-pub fn take_due(edit readers: [Reader], now: Moment, limit: Size) -> List<Message> {
-  var heap = candidates(edit readers), batch = List<Message>()
+pub fn take_due(
+  edit readers: [Reader],
+  cancelled: Set<CampaignId>,
+  now: Moment,
+  limit: Size,
+) -> List<Message> {
+  var heap = candidates(edit readers, cancelled), batch = List<Message>()
   while batch.size < limit and heap.peek() is some(first) and first.head.due <= now {
     batch.push(readers[first.reader].message())
-    advance(edit heap, edit readers, first)
+    advance(edit heap, edit readers, cancelled, first)
   }
 
   batch
 }
 
 // Moves all that's left in the readers to `writer`, in order.
-pub fn drain(edit readers: [Reader], edit writer: Writer, edit folder: Writable) {
-  var heap = candidates(edit readers)
+pub fn drain(
+  edit readers: [Reader],
+  cancelled: Set<CampaignId>,
+  edit writer: Writer,
+  edit folder: Writable,
+) {
+  var heap = candidates(edit readers, cancelled)
   while heap.peek() is some(first) {
     writer.add_from(edit folder, readers[first.reader], first.head)
-    advance(edit heap, edit readers, first)
+    advance(edit heap, edit readers, cancelled, first)
   }
 }
 
-fn candidates(edit readers: [Reader]) -> Heap<Candidate> {
+fn candidates(edit readers: [Reader], cancelled: Set<CampaignId>) -> Heap<Candidate> {
   var heap = Heap<Candidate>()
   for reader in 0..readers.size {
-    if readers[reader].head() is some(head) { heap.push(Candidate { head, reader }, goes_before) }
+    if live_head(edit readers[reader], cancelled) is some(head) {
+      heap.push(Candidate { head, reader }, goes_before)
+    }
   }
 
   heap
 }
 
 // Replaces the heap's first candidate with the next one from the same run.
-fn advance(edit heap: Heap<Candidate>, edit readers: [Reader], first: Candidate) {
+fn advance(
+  edit heap: Heap<Candidate>,
+  edit readers: [Reader],
+  cancelled: Set<CampaignId>,
+  first: Candidate,
+) {
   edit reader = readers[first.reader]
   reader.skip(first.head)
-  match reader.head() {
+  match live_head(edit reader, cancelled) {
     some(head) => _ = heap.replace_first(Candidate { ..first, head }, goes_before)
     none => _ = heap.pop(goes_before)
+  }
+}
+
+// Moves to the reader's next message that isn't cancelled, and returns its head.
+fn live_head(edit reader: Reader, cancelled: Set<CampaignId>) -> Head? {
+  loop {
+    head = try reader.head()
+    if not cancelled.has(head.campaign) { return head }
+    reader.skip(head)
   }
 }
 

@@ -27,19 +27,19 @@ test "due messages come out by time and then by id" (
   var folder = grants.fake_folder()
   var (readers, all) = runs_of(edit folder, runs)
   now = Moment.from_seconds(second)
-  batch = take_due(edit readers, now, limit)
+  batch = take_due(edit readers, Set(), now, limit)
   expect batch == all.filter(each => each.due <= now).first_items(limit)
-  expect take_due(edit readers, now + 1h, all.size) == all[batch.size..]
+  expect take_due(edit readers, Set(), now + 1h, all.size) == all[batch.size..]
 }
 
 test "a merged run has all that was left, in order" (runs: List<List<Second>>, limit: u8) {
   var folder = grants.fake_folder(), writer = Writer(runs.size, 100)
   var (readers, all) = runs_of(edit folder, runs)
-  var seen = take_due(edit readers, Moment.from_seconds(1), limit)
-  drain(edit readers, edit writer, edit folder)
+  var seen = take_due(edit readers, Set(), Moment.from_seconds(1), limit)
+  drain(edit readers, Set(), edit writer, edit folder)
   if writer.finish(edit folder) is some(run) {
     var merged = [Reader.open(edit folder, run)]
-    seen.append(take_due(edit merged, Moment.from_seconds(9), all.size + 1))
+    seen.append(take_due(edit merged, Set(), Moment.from_seconds(9), all.size + 1))
   }
 
   expect seen == all
