@@ -1,0 +1,49 @@
+// The plain version of the outbox, written from the spec. It shares only its types with the
+// package.
+import outbox { CampaignId, Draft, Message, MessageId, Outcome }
+
+pub data Model {
+  accepted: Size = 0,
+  waiting: List<Message> = [],
+  in_flight: List<Message> = [],
+  uncertain: List<Message> = [],
+  cancelled: List<CampaignId> = [],
+}
+
+fn in_order(messages: [Message]) -> List<Message> { messages.sorted_by(m => (m.due, m.id)) }
+
+pub fn Model.accept(edit self, campaign: CampaignId, drafts: [Draft]) {
+  for draft in drafts {
+    Draft { due, recipient, text } = draft
+    @waiting.push(Message { due, id: MessageId(@accepted), campaign, attempt: 1, recipient, text })
+    @accepted += 1
+  }
+}
+
+pub fn Model.claim_due(edit self, now: Moment, limit: Size) -> List<Message> {
+  var batch = in_order(@waiting.filter(m => m.due <= now and not @cancelled.has(m.campaign)))
+  batch.truncate(limit)
+  @waiting.retain(m => not batch.has(m))
+  @in_flight.extend(batch)
+  batch
+}
+
+pub fn Model.settle(edit self, outcome: Outcome) {
+  id = match outcome {
+    :receipt(named) | :retry(named, _) => named
+  }
+
+  for message in @in_flight + @uncertain {
+    if message.id == id and outcome is :retry(_, due) {
+      @waiting.push(Message { ..message, due, attempt: message.attempt + 1 })
+    }
+  }
+
+  @in_flight.retain(m => m.id != id)
+  @uncertain.retain(m => m.id != id)
+}
+
+pub fn Model.crash(edit self) {
+  @uncertain = in_order(@uncertain + @in_flight)
+  @in_flight.clear()
+}

@@ -1,0 +1,82 @@
+// Takes the same steps in an outbox and in the model, and expects the same answers.
+import grants
+import outbox { CampaignCancelled, CampaignId, Draft, MessageId, Options, Outbox, Outcome }
+import ./model { Model }
+
+// With so few values, times tie and steps name the same campaign.
+pub type Second = Int where 0 <= it <= 6
+pub type Campaign = Int where 0 <= it <= 3
+
+pub type Verdict = receipt | retry(Second) | no_answer
+
+pub type Step =
+  | accept(Campaign, List<Second>)
+  | claim_due(Second, limit: u8)
+  | settle(List<Verdict>)  // These are for the messages in flight, and then the uncertain ones.
+  | cancel(Campaign)
+
+pub const tiny = Options { max_runs: 3, block_size: 60, journal_size: 200 }
+
+pub unique type Pair { pub box: Outbox, pub model: Model }
+
+pub fn Pair.new(options: Options) -> Pair {
+  Pair { box: Outbox.open(grants.fake_folder(), options), model: Model {} }
+}
+
+// The model goes first, so it has taken the step even if the outbox fails.
+pub fn Pair.step(edit self, step: Step) {
+  match step {
+    :accept(campaign, seconds) => @accept(CampaignId(campaign), seconds)
+    :claim_due(second, limit) => {
+      expected = @model.claim_due(Moment.from_seconds(second), limit)
+      batch = @box.claim_due(Moment.from_seconds(second), limit)
+      expect batch == expected
+    }
+    :settle(verdicts) => @settle(verdicts)
+    :cancel(campaign) => {
+      @model.cancelled.push(CampaignId(campaign))
+      @box.cancel(CampaignId(campaign))
+    }
+  }
+
+  expect @box.uncertain() == @model.uncertain
+}
+
+// Expects the outbox to hold just the messages that the model does.
+pub fn Pair.drain(edit self) {
+  (end, limit) = (Moment.from_seconds(99), @model.accepted + 1)
+  expect @box.claim_due(end, limit) == @model.claim_due(end, limit)
+}
+
+fn Pair.accept(edit self, campaign: CampaignId, seconds: [Second]) {
+  first = @model.accepted
+  drafts = List.filled_by(seconds.size, index => Draft {
+    due: Moment.from_seconds(seconds[index]),
+    recipient: "+234803{(first + index).zero_pad(7)}",
+    text: "₦{first + index}",
+  })
+
+  if @model.cancelled.has(campaign) {
+    expect @box.accept(campaign, drafts) fails CampaignCancelled { .. }
+    return
+  }
+
+  @model.accept(campaign, drafts)
+  first_id = @box.accept(campaign, drafts)
+  expect first_id == MessageId(first)
+}
+
+fn Pair.settle(edit self, verdicts: [Verdict]) {
+  claimed = @model.in_flight + @model.uncertain
+  var outcomes = List<Outcome>()
+  for index, verdict in verdicts.first_items(claimed.size) {
+    match verdict {
+      :receipt => outcomes.push(:receipt(claimed[index].id))
+      :retry(second) => outcomes.push(:retry(claimed[index].id, Moment.from_seconds(second)))
+      :no_answer => {}
+    }
+  }
+
+  for outcome in outcomes { @model.settle(outcome) }
+  @box.settle(outcomes)
+}
