@@ -1,0 +1,171 @@
+// After any fault, the reopened outbox has to match the model from just before the step that was
+// cut off, or from just after it, and go on agreeing with that one.
+import grants
+import io
+import outbox { CampaignCancelled, CampaignId, Outbox }
+import random
+import system { FakeDisk }
+import ./model { Model }
+import ./pair { Pair, Step, tiny }
+
+with Fs, Disk, FileInfo, FileControl = harsh_disk()
+
+fn harsh_disk() -> FakeDisk {
+  var disk = FakeDisk.new()
+  disk.garbles_torn_writes = true
+  disk.shows_freed_blocks = true
+  disk
+}
+
+// After a failed call or sync, the program restarts with whatever the disk still has cached.
+type Fault = power_cut | failed_call | failed_sync
+
+fn arm(fault: Fault, delay: Size) {
+  match fault {
+    :power_cut => Disk.power_loss_after = delay
+    :failed_call => Disk.failing_calls = [delay]
+    :failed_sync => Disk.syncs_before_failure = delay
+  }
+}
+
+fn is_pending(fault: Fault) -> Bool {
+  match fault {
+    :power_cut => Disk.power_loss_after > 0
+    :failed_call => not Disk.failing_calls.is_empty()
+    :failed_sync => Disk.syncs_before_failure != 0
+  }
+}
+
+fn clear(fault: Fault, seed: Int) {
+  Disk.power_loss_after = -1
+  Disk.failing_calls = []
+  Disk.syncs_before_failure = none
+  if fault is :power_cut { Disk.restart(seed) }
+}
+
+fn open() -> Outbox { Outbox.open(grants.fake_folder(), tiny) }
+
+fn is_cancelled(edit box: Outbox, campaign: CampaignId) -> Bool {
+  _ = box.accept(campaign, []) catch CampaignCancelled(_) { return true }
+  false
+}
+
+// Opens the outbox, and pairs it with the first of the models that it matches.
+fn recover(possible: [Model]) -> Pair {
+  var box = open()
+  for candidate in possible {
+    var model = copy candidate
+    model.crash()
+    if Int(box.next_id()) != model.accepted or box.uncertain() != model.uncertain { continue }
+    if model.cancelled.last() is some(campaign) and not is_cancelled(edit box, campaign) {
+      continue
+    }
+
+    return Pair { box, model }
+  }
+
+  panic("the outbox is in a state that it was never in")
+}
+
+// `possible` has the states that the disk may now hold, latest first.
+data Ending { steps_done: Size, possible: List<Model> }
+
+fn run_until_failure(take both: Pair, steps: [Step]) -> Ending {
+  for steps_done, step in steps {
+    before = copy both.model
+    both.step(step) catch io.Error(_) {
+      return Ending { steps_done, possible: [both.model, before] }
+    }
+  }
+
+  Ending { steps_done: steps.size, possible: [both.model] }
+}
+
+// This has every kind of record, both kinds of run, merges and compactions.
+const script: List<Step> = [
+  :accept(0, [3, 1, 1, 5, 2]),
+  :accept(1, [1]),
+  :claim_due(1, 2),
+  :settle([:retry(4), :receipt]),
+  :accept(1, [6, 0, 3, 3]),
+  :claim_due(3, 4),
+  :cancel(1),
+  :settle([:retry(0), :no_answer, :retry(2), :retry(2)]),
+  :accept(2, [2, 2, 6]),
+  :claim_due(5, 9),
+  :accept(2, [4]),
+]
+
+test "a fault at any point in a script loses nothing and repeats nothing" {
+  set_time_limit(120s)
+  (fault, seed) =
+    each((Fault.power_cut, each(0..4)), (Fault.failed_call, 0), (Fault.failed_sync, 0))
+  var delay = 0
+  loop {
+    for name in io.list_names(".") { io.remove("./{name}") }
+    fresh = Pair(tiny)
+    arm(fault, delay)
+    ending = run_until_failure(fresh, script)
+    is_past_the_end = is_pending(fault)
+    clear(fault, seed)
+
+    // A second power cut shows whether the outbox built on anything that wasn't durable.
+    rest = script[min(ending.steps_done + 1, script.size)..]
+    resumed = run_until_failure(recover(ending.possible), rest)
+    expect resumed.steps_done == rest.size
+    Disk.restart(0)
+    var last = recover(resumed.possible)
+    last.drain()
+
+    if is_past_the_end {
+      expect ending.steps_done == script.size and delay > script.size
+      break
+    }
+
+    delay += 1
+  }
+}
+
+fn random_step(edit rng: random.Rng) -> Step {
+  match rng.below(40) {
+    0 => :cancel(rng.below(3))
+    1..=14 => :accept(rng.below(4), List.filled_by(rng.below(7), _ => rng.below(7)))
+    15..=27 => :claim_due(rng.below(7), u8(rng.below(6)))
+    else => :settle(List.filled_by(rng.below(7), _ => match rng.below(3) {
+      0 => :receipt
+      1 => :retry(rng.below(7))
+      else => :no_answer
+    }))
+  }
+}
+
+test "a long life of faults, some during recovery, loses nothing and repeats nothing" (seed: u32) {
+  set_time_limit(120s)
+  var rng = random.new(seed), possible: List<Model> = [Model {}]
+  for _ in 0..15 {
+    while_opening = Fault.all[rng.below(3)]
+    arm(while_opening, rng.below(15))
+    { open().close() } catch io.Error(_) {}
+    clear(while_opening, rng.below(1000))
+
+    both = recover(possible)
+    fault = Fault.all[rng.below(3)]
+    arm(fault, rng.below(40))
+    possible = run_until_failure(both, List.filled_by(10, _ => random_step(edit rng))).possible
+    clear(fault, rng.below(1000))
+  }
+
+  var last = recover(possible)
+  last.drain()
+}
+
+test "after a batch that doesn't fit on the disk, earlier messages still go out" {
+  var both = Pair(tiny)
+  both.step(:accept(0, [1, 2, 3]))
+  Disk.free_bytes = 10_000
+  ending = run_until_failure(both, [:accept(1, List.filled(1000, 1))])
+  expect ending.steps_done == 0
+  both = recover(ending.possible)
+  expect both.model.accepted == 3
+  both.drain()
+}
