@@ -76,6 +76,15 @@ pub unique type Outbox {
   // Set while a call is changing things, so that it stays set if the call fails.
   is_unfinished: Bool = false,
 }
+  // No call undoes a cancellation.
+  claim every pub method {
+    every campaign in old @ledger.cancelled { @ledger.cancelled.has(campaign) }
+  }
+
+  // Only settling a message ends its claim.
+  claim every pub method except [settle] {
+    every id, _ in old @ledger.claimed { @ledger.claimed.has(id) }
+  }
 
 // Opens the outbox in `folder`, or starts an empty one. This is also how to recover from a crash.
 pub fn Outbox.open(take folder: Writable, options: Options = Options {}) -> Outbox
@@ -136,6 +145,21 @@ pub fn Outbox.next_id(self) -> MessageId fails NeedsReopening {
 // acceptance. They're recorded as claimed first, so they're never returned again unless retried.
 pub fn Outbox.claim_due(edit self, now: Moment, limit: Size) -> List<Message>
     fails NeedsReopening | Damaged | io.Error uses Random, files {
+  claim if succeeds { result.size <= limit }
+  claim if succeeds {
+    every sent in result { sent.due <= now }
+  }
+
+  claim if succeeds {
+    every sent in result { not (old @ledger.cancelled).has(sent.campaign) }
+  }
+
+  claim if succeeds {
+    every sent in result { @ledger.claimed.has(sent.id) }
+  }
+
+  claim if succeeds and not result.is_empty() { Journal.append returned _ }
+
   @begin()
   @tidy()
   batch = merge.take_due(edit @readers, @ledger.cancelled, now, limit)
@@ -177,6 +201,10 @@ pub fn Outbox.settle(edit self, outcomes: [Outcome])
 // Stops a campaign for good, with one small write. Its claimed messages still have to be settled,
 // since they may have been sent. Later claims and merges free the space that the rest take up.
 pub fn Outbox.cancel(edit self, campaign: CampaignId) fails NeedsReopening | io.Error uses files {
+  claim if succeeds { @ledger.cancelled.has(campaign) }
+  claim io.File.write_at.calls.size <= 1
+  claim never uses files except [io.File.write_at, io.File.sync]
+
   @begin()
   if not @ledger.cancelled.has(campaign) { @commit(:cancelled(campaign)) }
   @finish()
@@ -224,6 +252,8 @@ fn Outbox.finish(edit self) { @is_unfinished = false }
 
 // The ledger changes only here, and only once the change is durable.
 fn Outbox.commit(edit self, take change: Change) {
+  claim every campaign in old @ledger.cancelled { @ledger.cancelled.has(campaign) }
+
   @journal.append(bytes.encode(change))
   @ledger.apply(change)
 }
@@ -239,6 +269,9 @@ fn Outbox.tidy(edit self) {
 
 // Writes sorted entries as a run, for the caller to commit. Returns none if there are none.
 fn Outbox.write_run(edit self, entries: [Entry]) -> Run? {
+  claim every campaign in old @ledger.cancelled { @ledger.cancelled.has(campaign) }
+  claim every id, _ in old @ledger.claimed { @ledger.claimed.has(id) }
+
   if entries.is_empty() { return none }
   @tidy()
   while @readers.size >= @options.max_runs { @merge_runs() }

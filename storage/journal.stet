@@ -33,6 +33,11 @@ pub fn Journal.create(edit folder: Writable, snapshot: [u8]) -> Journal {
 
 // Makes a record durable. After a failure it may or may not be there, so append nothing more.
 pub fn Journal.append(edit self, record: [u8]) {
+  claim if succeeds { io.File.write_at returned _ }
+  claim if succeeds {
+    after io.File.write_at(_, _, _) returned _ { io.File.sync returned _ }
+  }
+
   var framed = frame.blank()
   framed.extend(record)
   frame.seal(edit framed, @end)

@@ -21,9 +21,21 @@ pub fn take_due(
   now: Moment,
   limit: Size,
 ) -> List<Message> {
+  claim if succeeds { result.size <= limit }
+  claim if succeeds {
+    every message in result { message.due <= now }
+  }
+
+  claim if succeeds {
+    every message in result { not cancelled.has(message.campaign) }
+  }
+
   var heap = candidates(edit readers, cancelled), batch = List<Message>()
   while batch.size < limit and heap.peek() is some(first) and first.head.due <= now {
-    batch.push(readers[first.reader].message())
+    invariant none_cancelled(heap, cancelled)
+    invariant every message in batch { not cancelled.has(message.campaign) }
+
+    batch.push(readers[first.reader].message(first.head))
     advance(edit heap, edit readers, cancelled, first)
   }
 
@@ -45,8 +57,12 @@ pub fn drain(
 }
 
 fn candidates(edit readers: [Reader], cancelled: Set<CampaignId>) -> Heap<Candidate> {
+  claim if succeeds { none_cancelled(result, cancelled) }
+
   var heap = Heap<Candidate>()
   for reader in 0..readers.size {
+    invariant none_cancelled(heap, cancelled)
+
     if live_head(edit readers[reader], cancelled) is some(head) {
       heap.push(Candidate { head, reader }, goes_before)
     }
@@ -62,6 +78,8 @@ fn advance(
   cancelled: Set<CampaignId>,
   first: Candidate,
 ) {
+  claim if none_cancelled(old heap, cancelled) { none_cancelled(heap, cancelled) }
+
   edit reader = readers[first.reader]
   reader.skip(first.head)
   match live_head(edit reader, cancelled) {
@@ -72,6 +90,8 @@ fn advance(
 
 // Moves to the reader's next message that isn't cancelled, and returns its head.
 fn live_head(edit reader: Reader, cancelled: Set<CampaignId>) -> Head? {
+  claim if succeeds and result is some(found) { not cancelled.has(found.campaign) }
+
   loop {
     head = try reader.head()
     if not cancelled.has(head.campaign) { return head }
@@ -93,4 +113,8 @@ pub fn choose(sizes: [Size]) -> List<Size> {
   }
 
   copy by_size[best_start..best_end]
+}
+
+spec fn none_cancelled(heap: Heap<Candidate>, cancelled: Set<CampaignId>) -> Bool {
+  every candidate in heap.items() { not cancelled.has(candidate.head.campaign) }
 }

@@ -126,10 +126,12 @@ pub fn Reader.head(edit self) -> Head? {
   Head { due: entry.due, id: entry.id, campaign: entry.campaign, size }
 }
 
-// Returns the whole of the message that `head` has just found.
-pub fn Reader.message(self) -> Message {
+// Returns the whole of the message that `head` has just found. It takes the head's own fields, so
+// that what a caller has checked of the head is known of the message.
+pub fn Reader.message(self, head: Head) -> Message {
   (entry, _) = message.decode(@block[@position.offset..]) else panic("`head` has decoded it")
-  entry.message() else fail @damaged(@position.block)
+  Entry { ..entry, due: head.due, id: head.id, campaign: head.campaign }.message()
+    else fail @damaged(@position.block)
 }
 
 // Moves past the message that `head` has just found.
