@@ -274,7 +274,12 @@ fn Outbox.write_run(edit self, entries: [Entry]) -> Run? {
 
   if entries.is_empty() { return none }
   @tidy()
-  while @readers.size >= @options.max_runs { @merge_runs() }
+  while @readers.size >= @options.max_runs {
+    invariant every id, _ in old @ledger.claimed { @ledger.claimed.has(id) }
+
+    @merge_runs()
+  }
+
   var writer = Writer(@ledger.next_run, @options.block_size)
   for entry in entries { writer.add(edit @folder, entry) }
   @finish_run(writer)
