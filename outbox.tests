@@ -252,3 +252,19 @@ test "a merge drops cancelled messages, even if that leaves nothing" {
   box = after_power_cut(box)
   expect box.claim_texts(9) == "x5"
 }
+
+test "a damaged run stops claims, but uncertain messages can still be listed and receipted" {
+  var box = open()
+  box.add("a1 b2 c3 d4")
+  _ = box.claim_texts(1)
+  box.close()
+  var contents = io.read("run-0")
+  contents[20] ^= 1
+  io.save("run-0", contents)
+
+  box = open()
+  expect texts(box.uncertain()) == "a1"
+  box.settle([:receipt(MessageId(0))])
+  report = box.claim_texts(9) catch Damaged(damage) { "{damage}" }
+  expect report == "the outbox's file run-0 is missing or damaged at byte 0"
+}
