@@ -13,3 +13,14 @@
 5. Once a campaign is cancelled, no more of its texts go out.
 6. An accepted text is never lost: it's waiting, claimed, uncertain, receipted or cancelled.
 7. Memory doesn't grow with the number of texts that are waiting.
+
+## Other rules
+- Closing an outbox is the same as crashing: its unsettled messages are uncertain at the next opening.
+- A claim never expires. A message stays claimed or uncertain until it's settled.
+- A due time or a retry time may be in the past. The message then goes ahead of those that are due later.
+- A campaign can be cancelled before it has any messages, and cancelling it again writes nothing.
+- A cancelled campaign's claimed messages are still reported as uncertain. A retry of one settles it without sending it.
+- If any outcome names a message that isn't claimed, or names one twice, `settle` records none of them.
+- Recipients and texts are stored as given, with no limit on size and no check of format.
+- A damaged block stops claims once it's reached, since skipping it would lose messages. Uncertain messages can still be listed and receipted. There's no repair tool.
+- Opening rewrites the journal, and a merge writes its output before it removes its inputs, so both need free space.
