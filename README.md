@@ -32,7 +32,7 @@ fn main() {
 | `claim_due(now, limit)` | Claims and returns the next due messages. |
 | `settle(outcomes)` | Records a `:receipt(id)` or a `:retry(id, due)` for each of some claimed or uncertain messages. |
 | `uncertain()` | Lists the messages that were claimed before this opening, and are still unsettled. |
-| `cancel(campaign)` | Stops a campaign, with one write of at most 32 bytes. |
+| `cancel(campaign)` | Stops a campaign, with one write of at most 64 bytes. |
 | `next_id()` | Returns the id that the next accepted message will get. |
 | `close()` | Releases the folder. |
 
@@ -43,7 +43,7 @@ Each change is all or nothing, and is durable when its call returns. After an `i
 ## How it works
 Each batch of new or retried messages is sorted and written as a *run* of checksummed blocks. A *journal* records the runs, how far each has been read, the claimed messages and the cancelled campaigns. When there are `max_runs` runs (64), the next call that adds one first merges some of similar size, and so takes longer. Memory holds one block of each run (64 KB), the unsettled messages and the cancelled ids.
 
-[bench/main.stet](bench/main.stet) accepts messages of about 150 bytes in batches of 10,000, cancels a tenth, and claims and settles the rest. These times are from a disk whose sync takes under 0.1 ms. A claim, a cancel, a batch of receipts or a run of under one block takes one sync, and a longer run takes three.
+[bench/main.stet](bench/main.stet) accepts messages of about 150 bytes in batches of 10,000, cancels a tenth, and claims and settles the rest. These times are from a disk whose sync takes under 0.1 ms. A claim, a cancel, a batch of receipts or a run of under one block takes one sync, and a longer run takes three. A journal record of over 128 KB, such as a claim of 1,000 of these messages, takes one more.
 
 | Messages | Accepting | Reopening | Sending | Peak memory |
 |-:|-:|-:|-:|-:|
@@ -62,4 +62,4 @@ These are about one open outbox.
 - That the right things are written and read back, and so everything about crashes, including the uncertain list and that a cancellation survives one. On the simulated disk, the tests cut the power, fail a call or fail a sync at every point in a script, and at random in longer runs and in recovery. Several senders also compete for one folder.
 - That three million messages pass through a real disk in under 40 MB of memory.
 
-Checksums are checked at run time, and a bad one fails with `Damaged`. The exception is the journal's last record, where damage looks just like a write that a crash cut short, so that change is dropped. The outbox relies on the disk to keep what it has synced.
+Checksums are checked at run time, and a bad one fails with `Damaged`. A short journal record is written twice, and either copy will do. Damage that wipes out the journal's end, with both copies of a record, looks just like a write that a crash cut short, so that change is dropped. The outbox relies on the disk to keep what it has synced.

@@ -230,7 +230,7 @@ test "cancelling takes one small write, even if the journal is due for compactio
   box.cancel(promo)
   box.cancel(promo)
   expect Disk.changes_tried == changes + 2  // These are the write and its sync.
-  expect Disk.write_at.calls.last() is some(call) and call.args.data.size <= 32
+  expect Disk.write_at.calls.last() is some(call) and call.args.data.size <= 64
 }
 
 test "a cancelled campaign's space is freed before it would have been due" {

@@ -53,10 +53,20 @@ pub fn Header.matches(self, body: [u8]) -> Bool {
 
 // Returns the body of the frame at `address` in a file's contents, if all of it is intact.
 pub fn body_at(contents: [u8], address: Address) -> [u8]? {
-  rest = try contents.slice(address.offset, contents.size)
-  found = try header(rest, address)
-  body = try rest.slice(header_size, header_size + found.body_size)
+  first_body(try contents.slice(address.offset, contents.size), address)
+}
+
+// Returns the body of the frame that `bytes` starts with, if all of it is intact and was sealed for
+// this address.
+pub fn first_body(bytes: [u8], address: Address) -> [u8]? {
+  found = try header(bytes, address)
+  body = try bytes.slice(header_size, header_size + found.body_size)
   if found.matches(body) { body } else { none }
+}
+
+// Returns the size of the frame that `bytes` would start with, without checking that it's one.
+pub fn unchecked_size(bytes: [u8]) -> Size? {
+  Size.of(header_size + try Size.of(try bytes.le64(0)))
 }
 
 fn header_checksum(frame: [u8], address: Address) -> u32 {

@@ -1,5 +1,10 @@
 // The journal is one file, with a snapshot in its first frame and a record in each of the others.
 //
+// Damage to the last frame looks like a write that a crash has torn, and dropping a record that was
+// acted on could send a message twice or after its cancel. So no record is left in the last frame
+// alone. A short one is followed by a spare copy, in the same write. A long one is followed, once
+// it's durable, by an empty record.
+//
 // A journal is only appended to by the value that created it. After a restart it's read and then
 // replaced, because bytes whose sync failed can read back without being on the disk.
 import grants { Writable }
@@ -13,13 +18,20 @@ pub const file_name = "journal"
 const first_address = Address { file_number: 0, offset: 0 }
 const file_number_size = 8
 
+// This is set in the stored file number. Journals from before records had spares don't have it.
+const has_spares_bit: u64 = 1 << 63
+
+// A longer record has no spare, since writing it again costs more than another sync. This is part
+// of the format.
+const max_spared_size = 128 << 10
+
 pub unique type Journal { file: io.File, end: Address, snapshot_size: Size }
 
 // Replaces any journal in the folder, atomically and durably.
 pub fn Journal.create(edit folder: Writable, snapshot: [u8]) -> Journal {
   file_number = Random.below(1 << 56)
   var first = frame.blank()
-  first.put_le64(u64(file_number))
+  first.put_le64(u64(file_number) | has_spares_bit)
   first.extend(snapshot)
   frame.seal(edit first, first_address)
   folder.save(file_name, first)
@@ -33,14 +45,21 @@ pub fn Journal.create(edit folder: Writable, snapshot: [u8]) -> Journal {
 
 // Makes a record durable. After a failure it may or may not be there, so append nothing more.
 pub fn Journal.append(edit self, record: [u8]) {
+  require not record.is_empty()
   claim if succeeds { io.File.write_at returned _ }
   claim if succeeds {
     after io.File.write_at(_, _, _) returned _ { io.File.sync returned _ }
   }
 
+  @write(record)
+  if record.size > max_spared_size { @write([]) }
+}
+
+fn Journal.write(edit self, record: [u8]) {
   var framed = frame.blank()
   framed.extend(record)
   frame.seal(edit framed, @end)
+  if record.size <= max_spared_size { framed = framed + framed }
   @file.write_at(@end.offset, framed)
   @file.sync()
   @end.offset += framed.size
@@ -59,21 +78,39 @@ pub data Parsed { snapshot: [u8], records: List<Record> }
 pub fn parse(contents: [u8]) -> Parsed {
   first = frame.body_at(contents, first_address) else fail damaged(0)
   stored_number = first.le64(0) else fail damaged(0)
-  file_number = Size.of(stored_number) else fail damaged(0)
+  file_number = Size.of(stored_number & ~has_spares_bit) else fail damaged(0)
+  has_spares = (stored_number & has_spares_bit) != 0
 
   var records = List<Record>(), end = frame.header_size + first.size
-  while frame.body_at(contents, Address { file_number, offset: end }) is some(bytes) {
-    records.push(Record { offset: end, bytes })
-    end += frame.header_size + bytes.size
-  }
-
-  // Each record is synced before the next is written, so a bad one with a whole one after it wasn't
-  // torn. Stopping there could forget a claim, and send its messages again.
-  for offset in end + 1..contents.size {
-    if frame.body_at(contents, Address { file_number, offset }) is not none { fail damaged(end) }
+  while next_record(contents, Address { file_number, offset: end }) is some(record) {
+    // Each record is synced before the next is written, so a bad one with a whole one after it
+    // wasn't torn. Stopping there could forget a claim, and send its messages again.
+    if record.offset != end { fail damaged(end) }
+    if not record.bytes.is_empty() { records.push(record) }
+    copies = if has_spares and record.bytes.size <= max_spared_size { 2 } else { 1 }
+    end += copies * (frame.header_size + record.bytes.size)
   }
 
   Parsed { snapshot: first[file_number_size..], records }
+}
+
+// Returns the first record from `start` on that has an intact frame or an intact spare.
+fn next_record(contents: [u8], start: Address) -> Record? {
+  for at in start.offset..contents.size {
+    rest = contents[at..]
+    if frame.first_body(rest, Address { ..start, offset: at }) is some(bytes) {
+      return Record { offset: at, bytes }
+    }
+
+    // A spare has its original's bytes, and so its address.
+    offset = at - (frame.unchecked_size(rest) else continue)
+    if offset < start.offset { continue }
+    if frame.first_body(rest, Address { ..start, offset }) is some(bytes) {
+      return Record { offset, bytes }
+    }
+  }
+
+  none
 }
 
 pub fn damaged(offset: Size) -> Damaged { Damaged { file: file_name, offset } }
