@@ -23,4 +23,5 @@
 - If any outcome names a message that isn't claimed, or names one twice, `settle` records none of them.
 - Recipients and texts are stored as given, with no limit on size and no check of format.
 - A damaged block stops claims once it's reached, since skipping it would lose messages. Uncertain messages can still be listed and receipted. There's no repair tool.
+- If the journal is missing, or is more than one run behind the run files, opening fails with `Damaged` and removes nothing. To start afresh, empty the folder.
 - Opening rewrites the journal, and a merge writes its output before it removes its inputs, so both need free space.

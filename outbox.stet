@@ -22,6 +22,10 @@ pub type MessageId = message.MessageId
 pub type CampaignId = message.CampaignId
 pub type Damaged = frame.Damaged
 
+// This empty file is saved after a folder's first journal, to tell a lost journal from a new
+// folder.
+const marker_name = "has-journal"
+
 // A message that hasn't been accepted yet.
 pub data Draft { due: Moment, recipient: Text, text: Text }
 
@@ -91,16 +95,22 @@ pub fn Outbox.open(take folder: Writable, options: Options = Options {}) -> Outb
     fails InUse | Damaged | io.Error uses Random, files {
   folder.make_folders(".")
   lock = take_lock(edit folder)
-  on_disk = folder.readable.list_names(".").filter_map(name => run.file_number(name))
-  ledger = read_ledger(folder, has_run_files: not on_disk.is_empty())
+  names = folder.readable.list_names(".")
+  on_disk = names.filter_map(name => run.file_number(name))
+  is_marked = names.has(marker_name)
+  ledger = read_ledger(folder, had_journal: is_marked or not on_disk.is_empty())
+
+  // Each run is recorded before the next is written, so a later one shows that records were lost.
+  if on_disk.any(number => number > ledger.next_run) { fail journal.damaged(0) }
 
   // A run that was never recorded goes first, since it may be what filled the disk. A spent one has
   // to stay until the new journal is durable, since the record that dropped it may not be.
-  for number in on_disk {
-    if number >= ledger.next_run { folder.remove(run.file_name(number), durable: false) }
+  if on_disk.has(ledger.next_run) {
+    folder.remove(run.file_name(ledger.next_run), durable: false)
   }
 
   journal = Journal.create(edit folder, bytes.encode(ledger))
+  if not is_marked { folder.save(marker_name, []) }
   spent_runs = on_disk.filter(number => number < ledger.next_run and not ledger.runs.has(number))
   readers = ledger.runs.map((_, live) => Reader.open(edit folder, live))
   uncertain_ids = Set.of(ledger.claimed.keys())
@@ -228,11 +238,10 @@ fn take_lock(edit folder: Writable) -> io.File {
   }
 }
 
-fn read_ledger(folder: Writable, has_run_files: Bool) -> Ledger {
+fn read_ledger(folder: Writable, had_journal: Bool) -> Ledger {
   contents = folder.readable.read(journal.file_name) catch io.Error { reason: :missing, .. } {
-    // A journal is saved before any run, so this one was lost. Starting afresh would erase the
-    // runs.
-    if has_run_files { fail journal.damaged(0) }
+    // Starting afresh would erase the runs, forget the claims and give out the same ids again.
+    if had_journal { fail journal.damaged(0) }
     return Ledger()
   }
 

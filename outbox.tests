@@ -114,6 +114,7 @@ test "a lost journal is reported, and the runs are kept" {
   box.add("a1 b2 c3 d4")
   box.close()
   grants.fake_folder().remove("journal")
+  if each(false, true) { grants.fake_folder().remove(marker_name) }
   expect open() fails Damaged { file: "journal", .. }
   expect run_file_count() == 1
 }

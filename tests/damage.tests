@@ -2,9 +2,9 @@
 import codec
 import grants
 import io
-import outbox { CampaignCancelled, CampaignId, MessageId, Options, Outbox }
+import outbox { CampaignCancelled, CampaignId, Damaged, MessageId, Options, Outbox }
 import system { FakeDisk }
-import ./pair { Pair, Step }
+import ./pair { Pair, Step, tiny }
 
 with Fs, Disk, FileInfo, FileControl = FakeDisk.new()
 
@@ -42,6 +42,38 @@ test "a flipped bit in the last record doesn't undo an accept, a claim, a settle
     expect reopened.box.uncertain() == reopened.model.uncertain
     reopened.drain()
   }
+}
+
+test "a lost journal is reported at every opening, though no run has a file" {
+  var both = Pair(Options {})
+  for step in script[..each(0..=script.size)] { both.step(step) }
+  Disk.restart(0)
+  both.box.close()
+  io.remove("journal")
+  for _ in 0..2 { expect open() fails Damaged { file: "journal", .. } }
+}
+
+test "a first opening that's cut off isn't taken for a lost journal, and a later loss still is" {
+  changes = each(0..20)
+  if each(false, true) { Disk.power_loss_after = changes } else { Disk.failing_calls = [changes] }
+  { open().close() } catch io.Error(_) {}
+  if Disk.power_loss_after >= 0 { Disk.restart(each(0..6)) }
+  (Disk.power_loss_after, Disk.failing_calls) = (-1, [])
+
+  expect open().next_id() == MessageId(0)
+  Disk.restart(0)
+  io.remove("journal")
+  expect open() fails Damaged { file: "journal", .. }
+}
+
+test "an old copy of the journal is reported, and the runs that it lacks are kept" {
+  var both = Pair(tiny)
+  outdated = io.read("journal")
+  for _ in 0..2 { both.step(:accept(0, [1, 2, 3, 4])) }
+  both.box.close()
+  io.save("journal", outdated)
+  expect open() fails Damaged { file: "journal", .. }
+  expect Fs.files.has("run-0") and Fs.files.has("run-1")
 }
 
 // This was written before records had spares. It accepts "a" and "b", claims "a", and cancels
