@@ -178,6 +178,20 @@ test "the journal doesn't grow with the number of messages sent" {
   expect grants.fake_folder().readable.read("journal").size < 1000
 }
 
+test "what's held in memory doesn't grow with the number of small batches" {
+  set_time_limit(120s)
+  var box = open(Options { max_runs: 4, block_size: 200, journal_size: 500 })
+  for batch in 0..1000 {
+    box.add("a{batch % 7}")
+    expect box.readers.size <= 4 and box.ledger.runs.size <= 4 and box.spent_runs.is_empty()
+
+    // Opening reads all of the journal, and its snapshot has the runs that have no file.
+    expect bytes.encode(box.ledger).size < 1000 and io.read("journal").size < 2500
+  }
+
+  expect after_power_cut(box).claim_due(at(9), 9999).size == 1000
+}
+
 test "runs are merged to stay within the limit, and what was claimed from them stays claimed" {
   var box = open(each(tiny, Options { max_runs: 2 }))
   box.add("a1 b2 c5 d9")

@@ -1,10 +1,12 @@
 // Fills an outbox on the real disk, reopens it, cancels one campaign in ten, and sends the rest
-// with one retry in a hundred. It prints how long each part took, and panics at a wrong answer.
+// with one retry in a hundred. It prints how long each part took and its peak memory, and panics
+// at a wrong answer.
 //
 //     bench EMPTY_FOLDER BATCHES BATCH_SIZE
 import grants
 import outbox { CampaignId, Draft, MessageId, Outbox, Outcome }
 import random
+import unix { Process }
 
 const campaigns = 10
 const cancelled = CampaignId(0)
@@ -79,5 +81,7 @@ fn main() -> u8 {
   expected = (batches - batches.ceil_div(campaigns)) * batch_size
   receipts = timed("send {expected}", () => send_all(edit box))
   if receipts != expected { panic("messages were lost or repeated") }
+  :ok(_, _, peak) = Process.resource_usage() else panic("the system doesn't report memory")
+  Console.print("peak memory: {peak >> 10} KB")
   0
 }

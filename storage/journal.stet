@@ -59,7 +59,7 @@ fn Journal.write(edit self, record: [u8]) {
   var framed = frame.blank()
   framed.extend(record)
   frame.seal(edit framed, @end)
-  if record.size <= max_spared_size { framed = framed + framed }
+  if record.size <= max_spared_size { framed.append(copy framed) }
   @file.write_at(@end.offset, framed)
   @file.sync()
   @end.offset += framed.size
