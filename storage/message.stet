@@ -42,6 +42,8 @@ pub fn Entry.of(message: Message) -> Entry {
 
 // Returns none if a text isn't UTF-8.
 pub fn Entry.message(self) -> Message? {
+  claim if result is some(message) { Entry.of(message) == self }
+
   Message {
     due: @due,
     id: @id,
@@ -52,7 +54,22 @@ pub fn Entry.message(self) -> Message? {
   }
 }
 
+pub spec fn Entry.encoding(self) -> [u8] {
+  opaque
+
+  claim result.size > 0
+
+  signed_bytes(@due.micros())
+    + number_bytes(Int(@id))
+    + signed_bytes(Int(@campaign))
+    + number_bytes(@attempt)
+    + text_bytes(@recipient)
+    + text_bytes(@text)
+}
+
 pub fn Entry.encode_to(self, edit out: List<u8>) {
+  claim out == old out + @encoding()
+
   leb128.put_zigzag(edit out, @due.micros())
   leb128.put(edit out, u64(Int(@id)))
   leb128.put_zigzag(edit out, Int(@campaign))
@@ -63,17 +80,77 @@ pub fn Entry.encode_to(self, edit out: List<u8>) {
 
 // Returns the entry that `bytes` starts with and its size in bytes, or none if it's malformed.
 pub inline fn decode(bytes: [u8]) -> (Entry, Size)? {
+  // An entry reads back as it was written, whatever follows it.
+  claim every written: Entry {
+    if bytes.starts_with(written.encoding()) {
+      result is some((entry, size)) and entry == written and size == written.encoding().size
+    }
+  }
+
   var input = cursor.new(bytes)
   entry = (Entry {
-    due: try Moment.checked_from_micros(input.zigzag_varint()),
-    id: MessageId(try Int.of(input.varint())),
-    campaign: CampaignId(input.zigzag_varint()),
-    attempt: input.varint_size(),
-    recipient: input.length_prefixed(),
-    text: input.length_prefixed(),
+    due: try Moment.checked_from_micros(read_signed(edit input)),
+    id: MessageId(try Int.of(read_number(edit input))),
+    campaign: CampaignId(read_signed(edit input)),
+    attempt: try Size.of(read_number(edit input)),
+    recipient: read_text(edit input),
+    text: read_text(edit input),
   }) catch cursor.Error(_) {
     return none
   }
 
   (entry, input.position())
+}
+
+spec fn number_bytes(number: Int) -> [u8] {
+  opaque
+
+  require number >= 0
+  claim result.size > 0
+
+  leb128.encoding(number)
+}
+
+spec fn signed_bytes(number: Int) -> [u8] {
+  opaque
+
+  claim result.size > 0
+
+  number_bytes(Int(leb128.zigzag(number)))
+}
+
+spec fn text_bytes(text: [u8]) -> [u8] {
+  opaque
+
+  number_bytes(text.size) + text
+}
+
+inline fn read_number(edit input: cursor.Cursor) -> u64 {
+  claim every number: u64 {
+    if (old input.rest).starts_with(number_bytes(number)) {
+      succeeds and result == number and old input.rest == number_bytes(number) + input.rest
+    }
+  }
+
+  input.varint()
+}
+
+inline fn read_signed(edit input: cursor.Cursor) -> Int {
+  claim every number: Int {
+    if (old input.rest).starts_with(signed_bytes(number)) {
+      succeeds and result == number and old input.rest == signed_bytes(number) + input.rest
+    }
+  }
+
+  leb128.from_zigzag(read_number(edit input))
+}
+
+inline fn read_text(edit input: cursor.Cursor) -> [u8] {
+  claim every text: List<u8> {
+    if (old input.rest).starts_with(text_bytes(text)) {
+      succeeds and result == text and old input.rest == text_bytes(text) + input.rest
+    }
+  }
+
+  input.length_prefixed()
 }
