@@ -32,10 +32,10 @@ pub fn take_due(
 
   var heap = candidates(edit readers, cancelled), batch = List<Message>()
   while batch.size < limit and heap.peek() is some(first) and first.head.due <= now {
-    invariant none_cancelled(heap, cancelled)
+    invariant has_heads(heap.items(), readers, cancelled)
     invariant every message in batch { not cancelled.has(message.campaign) }
 
-    batch.push(readers[first.reader].message(first.head))
+    batch.push(readers[first.reader].message())
     advance(edit heap, edit readers, cancelled, first)
   }
 
@@ -51,17 +51,20 @@ pub fn drain(
 ) {
   var heap = candidates(edit readers, cancelled)
   while heap.peek() is some(first) {
+    invariant has_heads(heap.items(), readers, cancelled)
+
     writer.add_from(edit folder, readers[first.reader], first.head)
     advance(edit heap, edit readers, cancelled, first)
   }
 }
 
 fn candidates(edit readers: [Reader], cancelled: Set<CampaignId>) -> Heap<Candidate> {
-  claim if succeeds { none_cancelled(result, cancelled) }
+  claim if succeeds { has_heads(result.items(), readers, cancelled) }
 
   var heap = Heap<Candidate>()
   for reader in 0..readers.size {
-    invariant none_cancelled(heap, cancelled)
+    invariant has_heads(heap.items(), readers, cancelled)
+    invariant every candidate in heap.items() { candidate.reader < reader }
 
     if live_head(edit readers[reader], cancelled) is some(head) {
       heap.push(Candidate { head, reader }, goes_before)
@@ -78,8 +81,10 @@ fn advance(
   cancelled: Set<CampaignId>,
   first: Candidate,
 ) {
-  claim if none_cancelled(old heap, cancelled) { none_cancelled(heap, cancelled) }
+  proved require heap.peek() == first and has_heads(heap.items(), readers, cancelled)
+  claim if succeeds { has_heads(heap.items(), readers, cancelled) }
 
+  proof first_is_alone(heap.items(), first.reader)
   edit reader = readers[first.reader]
   reader.skip(first.head)
   match live_head(edit reader, cancelled) {
@@ -90,7 +95,9 @@ fn advance(
 
 // Moves to the reader's next message that isn't cancelled, and returns its head.
 fn live_head(edit reader: Reader, cancelled: Set<CampaignId>) -> Head? {
-  claim if succeeds and result is some(found) { not cancelled.has(found.campaign) }
+  claim if succeeds and result is some(found) {
+    reader.is_at(found) and not cancelled.has(found.campaign)
+  }
 
   loop {
     head = try reader.head()
@@ -115,6 +122,21 @@ pub fn choose(sizes: [Size]) -> List<Size> {
   copy by_size[best_start..best_end]
 }
 
-spec fn none_cancelled(heap: Heap<Candidate>, cancelled: Set<CampaignId>) -> Bool {
-  every candidate in heap.items() { not cancelled.has(candidate.head.campaign) }
+// Each candidate is its reader's next message and isn't cancelled, and no reader has two.
+spec fn has_heads(heap: [Candidate], readers: [Reader], cancelled: Set<CampaignId>) -> Bool {
+  (every candidate in heap {
+    candidate.reader < readers.size
+      and readers[candidate.reader].is_at(candidate.head)
+      and not cancelled.has(candidate.head.campaign)
+  }) and every index in 0..readers.size { heap.count(candidate => candidate.reader == index) <= 1 }
+}
+
+proof fn first_is_alone(heap: [Candidate], reader: Int) {
+  require heap.size > 0 and heap[0].reader == reader
+  require heap.count(candidate => candidate.reader == reader) <= 1
+  claim every at in 1..heap.size { heap[at].reader != reader }
+
+  prove heap == [heap[0]] + heap[1..]
+  prove heap[1..].count(candidate => candidate.reader == reader) == 0
+  prove every other in heap[1..] { other.reader != reader }
 }

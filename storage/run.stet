@@ -79,6 +79,10 @@ fn Writer.write_block(edit self, edit folder: Writable) {
 // What's needed to order a run's next message, and its size in bytes.
 pub data Head { due: Moment, id: MessageId, campaign: CampaignId, size: Size }
 
+pub spec fn Head.is_of(self, entry: Entry) -> Bool {
+  @due == entry.due and @id == entry.id and @campaign == entry.campaign
+}
+
 pub unique type Reader {
   pub readonly number: Size,
   pub readonly position: Position,
@@ -117,6 +121,8 @@ pub fn Reader.unread_size(self) -> Size {
 
 // Returns the head of the next message, or none at the end of the run.
 pub fn Reader.head(edit self) -> Head? {
+  claim if succeeds and result is some(found) { @is_at(found) }
+
   while @position.offset >= @block.size {
     if @is_at_end() { return none }
     @read_next_block()
@@ -126,12 +132,30 @@ pub fn Reader.head(edit self) -> Head? {
   Head { due: entry.due, id: entry.id, campaign: entry.campaign, size }
 }
 
-// Returns the whole of the message that `head` has just found. It takes the head's own fields, so
-// that what a caller has checked of the head is known of the message.
-pub fn Reader.message(self, head: Head) -> Message {
+// Whether `head` is that of the entry whose bytes come next.
+pub spec fn Reader.is_at(self, head: Head) -> Bool {
+  opaque
+
+  claim if result { @next_entry() is some((entry, _)) and head.is_of(entry) }
+
+  @next_entry() is some((entry, size)) and head.is_of(entry) and head.size == size
+}
+
+pub spec fn Reader.next_entry(self) -> (Entry, Size)? {
+  opaque
+
+  if @position.offset >= @block.size { return none }
+  message.decode(@block[@position.offset..])
+}
+
+// Returns the whole of the message that `head` has just found.
+pub fn Reader.message(self) -> Message {
+  claim if succeeds {
+    @next_entry() is some((entry, _)) and Entry.of(result) == entry
+  }
+
   (entry, _) = message.decode(@block[@position.offset..]) else panic("`head` has decoded it")
-  Entry { ..entry, due: head.due, id: head.id, campaign: head.campaign }.message()
-    else fail @damaged(@position.block)
+  entry.message() else fail @damaged(@position.block)
 }
 
 // Moves past the message that `head` has just found.

@@ -6,7 +6,7 @@ with Fs, Disk, FileInfo, FileControl = FakeDisk.new()
 fn read_all(edit folder: Writable, run: Run) -> List<Message> {
   var reader = Reader.open(edit folder, run), messages = List<Message>()
   while reader.head() is some(head) {
-    messages.push(reader.message(head))
+    messages.push(reader.message())
     reader.skip(head)
   }
 
