@@ -1,7 +1,7 @@
 // Reads several runs as one, to hand out what's due or to write a longer run, and chooses which
 // runs to merge. The messages of cancelled campaigns are dropped as they're reached.
 import grants { Writable }
-import ./message { CampaignId, Message }
+import ./message { CampaignId, Entry, Message, in_order }
 import ./run { Head, Reader, Writer }
 
 // Runs count as similar if the largest is at most this many times the smallest.
@@ -30,15 +30,31 @@ pub fn take_due(
     every message in result { not cancelled.has(message.campaign) }
   }
 
+  claim if succeeds {
+    took_first(old readers, readers, cancelled, result.map(Entry.of))
+  }
+
+  claim if succeeds and are_faithful(readers) and result.size < limit {
+    every entry: Entry {
+      if copies(readers, entry) > 0 { entry.due > now }
+    }
+  }
+
   var heap = candidates(edit readers, cancelled), batch = List<Message>()
   while batch.size < limit and heap.peek() is some(first) and first.head.due <= now {
     invariant has_heads(heap.items(), readers, cancelled)
     invariant every message in batch { not cancelled.has(message.campaign) }
+    invariant took_first(old readers, readers, cancelled, batch.map(Entry.of))
 
+    spec before = readers
+    spec taken = batch.map(Entry.of)
     batch.push(readers[first.reader].message())
     advance(edit heap, edit readers, cancelled, first)
+    proof took_more(old readers, before, readers, cancelled, taken, before[first.reader].next())
+    prove if are_faithful(readers) { batch.map(Entry.of) == taken + before[first.reader].next() }
   }
 
+  proof first_is_least(heap.items(), readers, cancelled)
   batch
 }
 
@@ -49,22 +65,35 @@ pub fn drain(
   edit writer: Writer,
   edit folder: Writable,
 ) {
+  proved require writer.added.is_empty()
+  claim if succeeds { took_first(old readers, readers, cancelled, writer.added) }
+  claim if succeeds and are_faithful(readers) {
+    every entry: Entry { copies(readers, entry) == 0 }
+  }
+
   var heap = candidates(edit readers, cancelled)
   while heap.peek() is some(first) {
     invariant has_heads(heap.items(), readers, cancelled)
+    invariant took_first(old readers, readers, cancelled, writer.added)
 
+    spec before = readers
+    spec taken = writer.added
     writer.add_from(edit folder, readers[first.reader], first.head)
     advance(edit heap, edit readers, cancelled, first)
+    proof took_more(old readers, before, readers, cancelled, taken, before[first.reader].next())
   }
+
+  proof first_is_least(heap.items(), readers, cancelled)
 }
 
 fn candidates(edit readers: [Reader], cancelled: Set<CampaignId>) -> Heap<Candidate> {
   claim if succeeds { has_heads(result.items(), readers, cancelled) }
+  claim if succeeds { took_first(old readers, readers, cancelled, []) }
 
   var heap = Heap<Candidate>()
   for reader in 0..readers.size {
-    invariant has_heads(heap.items(), readers, cancelled)
-    invariant every candidate in heap.items() { candidate.reader < reader }
+    invariant has_heads(heap.items(), readers[..reader], cancelled)
+    invariant took_first(old readers, readers, cancelled, [])
 
     if live_head(edit readers[reader], cancelled) is some(head) {
       heap.push(Candidate { head, reader }, goes_before)
@@ -83,8 +112,12 @@ fn advance(
 ) {
   proved require heap.peek() == first and has_heads(heap.items(), readers, cancelled)
   claim if succeeds { has_heads(heap.items(), readers, cancelled) }
+  claim if succeeds {
+    took_first(old readers, readers, cancelled, (old readers)[first.reader].next())
+  }
 
   proof first_is_alone(heap.items(), first.reader)
+  proof first_is_least(heap.items(), readers, cancelled)
   edit reader = readers[first.reader]
   reader.skip(first.head)
   match live_head(edit reader, cancelled) {
@@ -99,7 +132,12 @@ fn live_head(edit reader: Reader, cancelled: Set<CampaignId>) -> Head? {
     reader.is_at(found) and not cancelled.has(found.campaign)
   }
 
+  claim if succeeds and result is none and reader.is_faithful { reader.unread.is_empty() }
+  claim if succeeds { skipped_cancelled(old reader, reader, cancelled) }
+
   loop {
+    invariant skipped_cancelled(old reader, reader, cancelled)
+
     head = try reader.head()
     if not cancelled.has(head.campaign) { return head }
     reader.skip(head)
@@ -122,13 +160,83 @@ pub fn choose(sizes: [Size]) -> List<Size> {
   copy by_size[best_start..best_end]
 }
 
-// Each candidate is its reader's next message and isn't cancelled, and no reader has two.
+pub spec fn are_faithful(readers: [Reader]) -> Bool {
+  every reader in readers { reader.is_faithful }
+}
+
+// How many times an entry is still to be read.
+pub spec fn copies(readers: [Reader], entry: Entry) -> Int {
+  claim result >= 0
+
+  readers.sum(reader => reader.unread.count_of(entry))
+}
+
+// Whether `taken` has the first entries of `before`, in order, and `after` has the rest. Only those
+// of cancelled campaigns may be in neither.
+pub spec fn took_first(
+  before: [Reader],
+  after: [Reader],
+  cancelled: Set<CampaignId>,
+  taken: [Entry],
+) -> Bool {
+  not are_faithful(after)
+    or (are_faithful(before)
+      and in_order(taken)
+      and (every entry: Entry {
+        kept = copies(after, entry) + taken.count_of(entry)
+        kept == copies(before, entry)
+          or (kept < copies(before, entry) and cancelled.has(entry.campaign))
+      })
+      and every left: Entry {
+        copies(after, left) == 0 or every entry in taken { not left.is_ahead_of(entry) }
+      })
+}
+
+spec fn skipped_cancelled(before: Reader, after: Reader, cancelled: Set<CampaignId>) -> Bool {
+  not after.is_faithful
+    or (before.is_faithful and every entry: Entry {
+      skipped = before.unread.count_of(entry) - after.unread.count_of(entry)
+      skipped == 0 or (skipped > 0 and cancelled.has(entry.campaign))
+    })
+}
+
+// The heap has one candidate for each reader that hasn't ended. That's the reader's next message,
+// which isn't cancelled.
 spec fn has_heads(heap: [Candidate], readers: [Reader], cancelled: Set<CampaignId>) -> Bool {
-  (every candidate in heap {
-    candidate.reader < readers.size
-      and readers[candidate.reader].is_at(candidate.head)
-      and not cancelled.has(candidate.head.campaign)
-  }) and every index in 0..readers.size { heap.count(candidate => candidate.reader == index) <= 1 }
+  is_heap(heap, goes_before)
+    and (every candidate in heap {
+      candidate.reader < readers.size
+        and readers[candidate.reader].is_at(candidate.head)
+        and not cancelled.has(candidate.head.campaign)
+    })
+    and every index, reader in readers {
+      count = heap.count(candidate => candidate.reader == index)
+      count == 1 or (count == 0 and (reader.unread.is_empty() or not reader.is_faithful))
+    }
+}
+
+proof fn took_more(
+  start: [Reader],
+  before: [Reader],
+  after: [Reader],
+  cancelled: Set<CampaignId>,
+  taken: [Entry],
+  more: [Entry],
+) {
+  require took_first(start, before, cancelled, taken), took_first(before, after, cancelled, more)
+  claim took_first(start, after, cancelled, taken + more)
+}
+
+// Nothing that's left in any run is ahead of the heap's first candidate.
+proof fn first_is_least(heap: [Candidate], readers: [Reader], cancelled: Set<CampaignId>) {
+  require has_heads(heap, readers, cancelled)
+  claim every entry: Entry {
+    if are_faithful(readers) and copies(readers, entry) > 0 {
+      heap.size > 0 and not entry.is_ahead_of(readers[heap[0].reader].unread[0])
+    }
+  }
+
+  heap_root_is_minimum(heap, goes_before)
 }
 
 proof fn first_is_alone(heap: [Candidate], reader: Int) {

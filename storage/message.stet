@@ -40,6 +40,17 @@ pub fn Entry.of(message: Message) -> Entry {
   }
 }
 
+// The order in which messages have to go out: by due time, and then by acceptance.
+pub spec fn Entry.is_ahead_of(self, other: Entry) -> Bool {
+  @due < other.due or (@due == other.due and Int(@id) < Int(other.id))
+}
+
+pub spec fn in_order(entries: [Entry]) -> Bool {
+  every later in 0..entries.size {
+    every earlier in 0..later { not entries[later].is_ahead_of(entries[earlier]) }
+  }
+}
+
 // Returns none if a text isn't UTF-8.
 pub fn Entry.message(self) -> Message? {
   claim if result is some(message) { Entry.of(message) == self }

@@ -6,7 +6,7 @@
 import grants { Writable }
 import io
 import ./frame { Address, Damaged }
-import ./message { CampaignId, Entry, Message, MessageId }
+import ./message { CampaignId, Entry, Message, MessageId, in_order }
 
 const file_prefix = "run-"
 
@@ -30,6 +30,7 @@ pub unique type Writer {
   block: List<u8>,  // This is a frame that hasn't been sealed yet.
   file: io.File? = none,
   file_size: Size = 0,
+  pub readonly added: ProofOnly<List<Entry>> = proof_only([]),
 }
 
 // A block ends with the message that brings it to `block_size` bytes, so no message is split.
@@ -39,12 +40,19 @@ pub fn Writer.new(number: Size, block_size: Size) -> Writer {
 
 // The caller adds entries in the run's order.
 pub fn Writer.add(edit self, edit folder: Writable, entry: Entry) {
+  claim @added == old @added + [entry]
+
+  @added = proof_only(@added + [entry])
   entry.encode_to(edit @block)
   if @is_block_full() { @write_block(edit folder) }
 }
 
 // Adds the message that `reader.head` has just found, by copying its bytes.
 pub fn Writer.add_from(edit self, edit folder: Writable, reader: Reader, head: Head) {
+  proved require reader.is_at(head)
+  claim if reader.is_faithful { @added == old @added + [reader.unread[0]] }
+
+  @added = proof_only(@added + reader.unread.first_items(1))
   start = reader.position.offset
   @block.extend(reader.block[start..start + head.size])
   if @is_block_full() { @write_block(edit folder) }
@@ -90,6 +98,29 @@ pub unique type Reader {
   file: io.File? = none,
   file_size: Size = 0,
   next_block: Size = 0,
+
+  // These are the entries that were added to the run, and haven't been skipped yet.
+  pub readonly unread: ProofOnly<List<Entry>> = proof_only([]),
+
+  // Whether each block so far has held the bytes of the entries that come next. The proofs about
+  // runs assume this of the disk, and stop here.
+  pub readonly is_faithful: ProofOnly<Bool> = proof_only(false),
+}
+  claim if @is_faithful { in_order(@unread) }
+  claim if @is_faithful {
+    starts_run(rest_of(@block, @position.offset), @unread, @next_block == @file_size)
+  }
+
+spec fn rest_of(block: [u8], offset: Size) -> [u8] { block[min(offset, block.size)..] }
+
+// Whether `bytes` are those of the first few entries, or of all of them if it's the last block.
+spec fn starts_run(bytes: [u8], entries: [Entry], is_last: Bool) -> Bool {
+  decreases entries.size
+
+  if bytes.is_empty() { return entries.is_empty() or not is_last }
+  first = entries.first() else return false
+  bytes.starts_with(first.encoding())
+    and starts_run(bytes[first.encoding().size..], entries[1..], is_last)
 }
 
 // Reads nothing until `head` is called, so an outbox with a damaged block can still be opened.
@@ -108,9 +139,22 @@ pub fn Reader.open(edit folder: Writable, run: Run) -> Reader {
   }
 }
 
+// Tells proofs which entries were added to the run, if that's known. It does nothing at run time.
+pub fn Reader.note_entries(edit self, entries: ProofOnly<List<Entry>>, is_known: ProofOnly<Bool>) {
+  proved require if is_known { in_order(entries) }
+  claim @unread == entries and if @is_faithful { is_known }
+
+  @unread = entries
+  @is_faithful = proof_only(
+    is_known and starts_run(rest_of(@block, @position.offset), @unread, @next_block == @file_size)
+  )
+}
+
 pub fn Reader.has_file(self) -> Bool { @file is not none }
 
 pub fn Reader.is_at_end(self) -> Bool {
+  claim if result and @is_faithful { @unread.is_empty() }
+
   @position.offset >= @block.size and @next_block == @file_size
 }
 
@@ -122,6 +166,8 @@ pub fn Reader.unread_size(self) -> Size {
 // Returns the head of the next message, or none at the end of the run.
 pub fn Reader.head(edit self) -> Head? {
   claim if succeeds and result is some(found) { @is_at(found) }
+  claim if succeeds and result is none and @is_faithful { @unread.is_empty() }
+  claim @unread == old @unread and if @is_faithful { old @is_faithful }
 
   while @position.offset >= @block.size {
     if @is_at_end() { return none }
@@ -137,9 +183,14 @@ pub spec fn Reader.is_at(self, head: Head) -> Bool {
   opaque
 
   claim if result { @next_entry() is some((entry, _)) and head.is_of(entry) }
+  claim if result and @is_faithful {
+    @unread.size > 0 and @next_entry() == (@unread[0], @unread[0].encoding().size)
+  }
 
   @next_entry() is some((entry, size)) and head.is_of(entry) and head.size == size
 }
+
+pub spec fn Reader.next(self) -> [Entry] { @unread.first_items(1) }
 
 pub spec fn Reader.next_entry(self) -> (Entry, Size)? {
   opaque
@@ -159,7 +210,14 @@ pub fn Reader.message(self) -> Message {
 }
 
 // Moves past the message that `head` has just found.
-pub fn Reader.skip(edit self, head: Head) { @position.offset += head.size }
+pub fn Reader.skip(edit self, head: Head) {
+  proved require @is_at(head)
+  claim @is_faithful == old @is_faithful
+  claim if @is_faithful { @unread == (old @unread)[1..] }
+
+  @position.offset += head.size
+  @unread = proof_only(@unread[min(1, @unread.size)..])
+}
 
 fn Reader.read_next_block(edit self) {
   file = @file else panic("a run with no file has no next block")
@@ -177,6 +235,10 @@ fn Reader.read_next_block(edit self) {
 
   // A reader that was opened partway through this block keeps its place.
   if @position.block != offset { @position = Position { block: offset } }
+  @is_faithful = proof_only(
+    @is_faithful
+      and starts_run(rest_of(@block, @position.offset), @unread, @next_block == @file_size),
+  )
 }
 
 fn Reader.damaged(self, offset: Size) -> Damaged { Damaged { file: file_name(@number), offset } }
