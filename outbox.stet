@@ -6,6 +6,8 @@
 
 pub module
 
+part rules
+
 import bytes
 import grants { Writable }
 import io
@@ -13,8 +15,8 @@ import system { Disk }
 import ./storage/frame
 import ./storage/journal { Journal }
 import ./storage/ledger { Change, Ledger, Progress }
-import ./storage/merge
-import ./storage/message { Entry }
+import ./storage/merge { are_faithful, copies }
+import ./storage/message { Entry, in_order }
 import ./storage/run { Reader, Run, Writer }
 
 pub type Message = message.Message
@@ -79,7 +81,20 @@ pub unique type Outbox {
 
   // Set while a call is changing things, so that it stays set if the call fails.
   is_unfinished: Bool = false,
+
+  // Whether every run has read back as it was written, so far.
+  is_faithful: ProofOnly<Bool>,
 }
+  // No id is waiting twice, or both waiting and claimed.
+  claim if @is_tracked() { are_faithful(@readers) and has_unique_ids(@readers, @ledger) }
+
+  // A message that has gone out never waits again, unless `settle` retries it.
+  claim every pub method except [settle] {
+    every id: MessageId {
+      if @is_tracked() and (old self).has_left(id) { @has_left(id) }
+    }
+  }
+
   // No call undoes a cancellation.
   claim every pub method {
     every campaign in old @ledger.cancelled { @ledger.cancelled.has(campaign) }
@@ -93,6 +108,10 @@ pub unique type Outbox {
 // Opens the outbox in `folder`, or starts an empty one. This is also how to recover from a crash.
 pub fn Outbox.open(take folder: Writable, options: Options = Options {}) -> Outbox
     fails InUse | Damaged | io.Error uses Random, files {
+  claim if succeeds and result.ledger.runs.is_empty() and result.ledger.claimed.is_empty() {
+    result.is_tracked()
+  }
+
   folder.make_folders(".")
   lock = take_lock(edit folder)
   names = folder.readable.list_names(".")
@@ -114,7 +133,8 @@ pub fn Outbox.open(take folder: Writable, options: Options = Options {}) -> Outb
   spent_runs = on_disk.filter(number => number < ledger.next_run and not ledger.runs.has(number))
   readers = ledger.runs.map((_, live) => Reader.open(edit folder, live))
   uncertain_ids = Set.of(ledger.claimed.keys())
-  Outbox { folder, options, lock, journal, ledger, readers, uncertain_ids, spent_runs }
+  is_faithful: ProofOnly<Bool> = proof_only(readers.is_empty() and ledger.claimed.is_empty())
+  Outbox { folder, options, lock, journal, ledger, readers, uncertain_ids, spent_runs, is_faithful }
 }
 
 // Releases the folder, as dropping the outbox does. There's nothing left to save.
@@ -124,19 +144,21 @@ pub fn Outbox.close(take self) {}
 // returned. Pass a campaign that's too large for memory in several calls.
 pub fn Outbox.accept(edit self, campaign: CampaignId, drafts: [Draft]) -> MessageId
     fails CampaignCancelled | NeedsReopening | Damaged | io.Error uses Random, files {
+  claim if succeeds {
+    result == old @ledger.next_id and Int(@ledger.next_id) == Int(result) + drafts.size
+  }
+
+  // The drafts join the waiting messages, and nothing else changes among those.
+  claim every entry: Entry {
+    if succeeds and @is_tracked() {
+      @is_waiting(entry)
+        == ((old self).is_waiting(entry) or is_drafted(entry, result, campaign, drafts))
+    }
+  }
+
   first_id = @next_id()
   if @ledger.cancelled.has(campaign) { fail CampaignCancelled { campaign } }
-
-  var entries = List.filled_by(drafts.size, index => Entry {
-    due: drafts[index].due,
-    id: MessageId(Int(first_id) + index),
-    campaign,
-    attempt: 1,
-    recipient: drafts[index].recipient.bytes,
-    text: drafts[index].text.bytes,
-  })
-
-  entries.sort_by_int(entry => entry.due.micros())  // It's stable, so ties stay in order of id.
+  entries = numbered(first_id, campaign, drafts)
 
   @begin()
   if @write_run(entries) is some(written) { @commit(:accepted(written, drafts.size)) }
@@ -170,11 +192,43 @@ pub fn Outbox.claim_due(edit self, now: Moment, limit: Size) -> List<Message>
 
   claim if succeeds and not result.is_empty() { Journal.append returned _ }
 
+  // The batch is in order, and has messages that were waiting and no longer are.
+  claim if succeeds and @is_tracked() {
+    every later in 0..result.size {
+      every earlier in 0..later {
+        Entry.of(result[earlier]).is_ahead_of(Entry.of(result[later]))
+      }
+    }
+  }
+
+  claim if succeeds and @is_tracked() {
+    every sent in result { (old self).is_waiting(Entry.of(sent)) and @has_left(sent.id) }
+  }
+
+  // Every other message is still waiting.
+  claim every entry: Entry {
+    if succeeds and @is_tracked() {
+      @is_waiting(entry) == ((old self).is_waiting(entry) and not result.map(Entry.of).has(entry))
+    }
+  }
+
+  // A due message is only left behind if the batch is full of ones that are ahead of it.
+  claim every left: Entry {
+    if succeeds and @is_tracked() and @is_waiting(left) and left.due <= now {
+      result.size == limit and every sent in result { Entry.of(sent).is_ahead_of(left) }
+    }
+  }
+
   @begin()
   @tidy()
   batch = merge.take_due(edit @readers, @ledger.cancelled, now, limit)
+  @is_faithful = proof_only(@is_faithful and are_faithful(@readers))
   progress = @collect_progress()
   if not batch.is_empty() or not progress.is_empty() { @commit(:claimed(batch, progress)) }
+  proof if @is_faithful {
+    claiming_keeps_ids_unique(old @readers, old @ledger, @readers, @ledger, batch)
+  }
+
   @finish()
   batch
 }
@@ -184,25 +238,35 @@ pub fn Outbox.claim_due(edit self, now: Moment, limit: Size) -> List<Message>
 // cancelled, it's settled but not sent again.
 pub fn Outbox.settle(edit self, outcomes: [Outcome])
     fails NotClaimed | NeedsReopening | Damaged | io.Error uses Random, files {
-  @check_usable()
-  var ids = Set<MessageId>(), retries = List<Message>()
-  for outcome in outcomes {
-    id = match outcome {
-      :receipt(named) | :retry(named, _) => named
-    }
-
-    claimed = @ledger.claimed.get(id) else fail NotClaimed { id }
-    if not ids.add(id) { fail NotClaimed { id } }
-    if outcome is :retry(_, due) and not @ledger.cancelled.has(claimed.campaign) {
-      retries.push(Message { ..claimed, due, attempt: claimed.attempt + 1 })
+  // Just the retried messages wait again, at their new times.
+  claim every entry: Entry {
+    if succeeds and @is_tracked() {
+      @is_waiting(entry)
+        == ((old self).is_waiting(entry) or is_retried(entry, old @ledger, outcomes))
     }
   }
 
+  // No other message that has gone out can go again.
+  claim every id: MessageId {
+    if @is_tracked() and (old self).has_left(id) and not @has_left(id) {
+      any outcome in outcomes { outcome is :retry(named, _) and named == id }
+    }
+  }
+
+  // Just the named messages stop being claimed.
+  claim every id: MessageId {
+    if succeeds {
+      @ledger.claimed.get(id)
+        == if names(outcomes, id) { none } else { (old @ledger.claimed).get(id) }
+    }
+  }
+
+  @check_usable()
+  (ids, retries) = check_outcomes(@ledger, outcomes)
   if ids.is_empty() { return }
-  retries.sort_by(each => (each.due, each.id))
 
   @begin()
-  written = @write_run(retries.map(each => Entry.of(each)))
+  written = @write_run(sorted_entries(retries))
   @commit(:settled(ids.keys(), written))
   for id in ids { _ = @uncertain_ids.swap_remove(id) }
   @finish()
@@ -227,6 +291,63 @@ pub fn Outbox.uncertain(self) -> List<Message> fails NeedsReopening {
   var messages = @ledger.claimed.values().filter(each => @uncertain_ids.has(each.id))
   messages.sort_by(each => (each.due, each.id))
   messages
+}
+
+// Gives the drafts their ids, and puts them in order.
+fn numbered(first_id: MessageId, campaign: CampaignId, drafts: [Draft]) -> List<Entry> {
+  claim in_order(result) and result.size == drafts.size
+  claim every entry: Entry {
+    result.count_of(entry) == Int(is_drafted(entry, first_id, campaign, drafts))
+  }
+
+  var entries = List.filled_by(drafts.size, index => Entry {
+    due: drafts[index].due,
+    id: MessageId(Int(first_id) + index),
+    campaign,
+    attempt: 1,
+    recipient: drafts[index].recipient.bytes,
+    text: drafts[index].text.bytes,
+  })
+
+  spec unsorted = entries
+  proof counts_once(entries)
+  prove every entry: Entry {
+    entries.has(entry) == is_drafted(entry, first_id, campaign, drafts)
+  }
+
+  entries.sort_by_int(entry => entry.due.micros())  // It's stable, so ties stay in order of id.
+  prove is_permutation(entries, unsorted)
+  entries
+}
+
+// Returns the ids that the outcomes name, and the messages that are to be sent again.
+fn check_outcomes(ledger: Ledger, outcomes: [Outcome]) -> (Set<MessageId>, List<Message>) {
+  claim if succeeds { is_settlement(ledger, outcomes, result.0, result.1) }
+
+  var ids = Set<MessageId>(), retries = List<Message>()
+  for at, outcome in outcomes {
+    invariant is_settlement(ledger, outcomes[..at], ids, retries)
+
+    id = match outcome {
+      :receipt(named) | :retry(named, _) => named
+    }
+
+    claimed = ledger.claimed.get(id) else fail NotClaimed { id }
+    if not ids.add(id) { fail NotClaimed { id } }
+    if outcome is :retry(_, due) and not ledger.cancelled.has(claimed.campaign) {
+      retries.push(Message { ..claimed, due, attempt: claimed.attempt + 1 })
+    }
+  }
+
+  (ids, retries)
+}
+
+fn sorted_entries(messages: [Message]) -> List<Entry> {
+  claim in_order(result) and is_permutation(result, messages.map(Entry.of))
+
+  var entries = messages.map(Entry.of)
+  entries.sort_by(entry => (entry.due, entry.id))
+  entries
 }
 
 fn take_lock(edit folder: Writable) -> io.File {
@@ -257,11 +378,17 @@ fn Outbox.begin(edit self) {
   @is_unfinished = true
 }
 
-fn Outbox.finish(edit self) { @is_unfinished = false }
+fn Outbox.finish(edit self) {
+  proved require if @is_faithful { are_faithful(@readers) and has_unique_ids(@readers, @ledger) }
+
+  @is_unfinished = false
+}
 
 // The ledger changes only here, and only once the change is durable.
 fn Outbox.commit(edit self, take change: Change) {
-  claim every campaign in old @ledger.cancelled { @ledger.cancelled.has(campaign) }
+  proved require @is_unfinished
+  claim if succeeds { @ledger.follows(old @ledger, old change) }
+  claim if fails { identical(@ledger, old @ledger) }
 
   @journal.append(bytes.encode(change))
   @ledger.apply(change)
@@ -278,28 +405,41 @@ fn Outbox.tidy(edit self) {
 
 // Writes sorted entries as a run, for the caller to commit. Returns none if there are none.
 fn Outbox.write_run(edit self, entries: [Entry]) -> Run? {
-  claim every campaign in old @ledger.cancelled { @ledger.cancelled.has(campaign) }
-  claim every id, _ in old @ledger.claimed { @ledger.claimed.has(id) }
+  proved require in_order(entries) and @is_changing()
+  claim @ledger.has_same_facts(old @ledger)
+  claim if succeeds {
+    @has_gained(old self, entries) and if result is none { entries.is_empty() }
+  }
 
   if entries.is_empty() { return none }
   @tidy()
   while @readers.size >= @options.max_runs {
-    invariant every id, _ in old @ledger.claimed { @ledger.claimed.has(id) }
+    invariant @ledger.has_same_facts(old @ledger)
+    invariant @has_gained(old self, [])
 
     @merge_runs()
   }
 
   var writer = Writer(@ledger.next_run, @options.block_size)
-  for entry in entries { writer.add(edit @folder, entry) }
+  for at, entry in entries {
+    invariant writer.added == entries[..at]
+
+    writer.add(edit @folder, entry)
+  }
+
   @finish_run(writer)
 }
 
 // Replaces several runs with one, or with none if all their messages are cancelled.
 fn Outbox.merge_runs(edit self) {
-  chosen = merge.choose(@readers.map(reader => reader.unread_size()))
-  var inputs = List<Reader>(), writer = Writer(@ledger.next_run, @options.block_size)
-  for index in reverse chosen.sorted() { inputs.push(@readers.swap_remove(index)) }
+  proved require @is_changing()
+  claim @ledger.has_same_facts(old @ledger)
+  claim if succeeds { @has_gained(old self, []) }
+
+  var inputs = merge.take_inputs(edit @readers)
+  var writer = Writer(@ledger.next_run, @options.block_size)
   merge.drain(edit inputs, @ledger.cancelled, edit writer, edit @folder)
+  @is_faithful = proof_only(@is_faithful and are_faithful(inputs))
   output = @finish_run(writer)
   @commit(:merged(inputs.map(reader => reader.number), output))
   for reader in take inputs { @retire(reader) }
@@ -307,15 +447,28 @@ fn Outbox.merge_runs(edit self) {
 }
 
 fn Outbox.finish_run(edit self, take writer: Writer) -> Run? {
+  proved require @is_changing() and if @is_faithful { in_order(writer.added) }
+  claim if succeeds { @has_gained(old self, writer.added) }
+  claim if succeeds and result is none { writer.added.is_empty() }
+
+  added = writer.added
   written = try writer.finish(edit @folder)
-  @readers.push(Reader.open(edit @folder, written))
+  var reader = Reader.open(edit @folder, written)
+  reader.note_entries(added, @is_faithful)
+  @is_faithful = reader.is_faithful
+  @readers.push(reader)
   written
 }
 
 // Returns how far the readers have got ahead of the ledger, and retires those that have ended.
 fn Outbox.collect_progress(edit self) -> List<Progress> {
+  proved require @is_changing()
+  claim @has_gained(old self, []) and @is_faithful == old @is_faithful
+
   var progress = List<Progress>()
   for index in reverse 0..@readers.size {
+    invariant @has_gained(old self, [])
+
     reader = @readers[index]
     if reader.is_at_end() {
       progress.push(Progress { run: reader.number, position: none })

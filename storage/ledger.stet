@@ -14,6 +14,7 @@ pub type Ledger {
   // These are kept whole, since their runs may be removed before they're settled.
   pub readonly claimed: Map<MessageId, Message> = Map(),
 }
+  claim every id, message in @claimed { message.id == id }
 
 pub Ledger is Bytes
 
@@ -43,17 +44,19 @@ pub fn Ledger.replay(contents: [u8]) -> Ledger {
 }
 
 pub fn Ledger.apply(edit self, take change: Change) {
+  claim @follows(old self, old change)
+
   match take change {
     :accepted(run, count) => {
       @add_run(run)
       @next_id = MessageId(Int(@next_id) + count)
     }
     :claimed(messages, progress) => {
-      for message in take messages { @claimed[message.id] = message }
+      @add_claims(messages)
       for step in progress { @advance(step) }
     }
     :settled(ids, retries) => {
-      for id in ids { _ = @claimed.swap_remove(id) }
+      @remove_claims(ids)
       if retries is some(run) { @add_run(run) }
     }
     :merged(inputs, output) => {
@@ -68,6 +71,28 @@ pub fn Ledger.run(self, number: Size) -> read Run {
   @runs.get(number) else panic("only a live run is looked up")
 }
 
+fn Ledger.add_claims(edit self, take messages: List<Message>) {
+  claim every id: MessageId {
+    @claimed.get(id) == (last_with(old messages, id) else (old @claimed).get(id))
+  }
+
+  for at, message in take messages {
+    invariant every id: MessageId {
+      @claimed.get(id) == (last_with((old messages)[..at], id) else (old @claimed).get(id))
+    }
+
+    @claimed[message.id] = message
+  }
+}
+
+fn Ledger.remove_claims(edit self, ids: [MessageId]) {
+  claim every id: MessageId {
+    @claimed.get(id) == if ids.has(id) { none } else { (old @claimed).get(id) }
+  }
+
+  for id in ids { _ = @claimed.swap_remove(id) }
+}
+
 fn Ledger.add_run(edit self, take run: Run) {
   @next_run = run.number + 1
   @runs[run.number] = run
@@ -79,4 +104,44 @@ fn Ledger.advance(edit self, progress: Progress) {
     some(position) => run.position = position
     none => _ = @runs.swap_remove(progress.run)
   }
+}
+
+// Whether this is what `before` becomes through the change.
+pub spec fn Ledger.follows(self, before: Ledger, change: Change) -> Bool {
+  Int(@next_id) == Int(before.next_id) + change.new_ids()
+    and (every campaign: CampaignId {
+      @cancelled.has(campaign) == (before.cancelled.has(campaign) or change == :cancelled(campaign))
+    })
+    and every id: MessageId {
+      @claimed.get(id) == change.claim_after(id, before.claimed.get(id))
+    }
+}
+
+// Whether the two differ in nothing but their runs.
+pub spec fn Ledger.has_same_facts(self, other: Ledger) -> Bool {
+  @next_id == other.next_id
+    and (every campaign: CampaignId { @cancelled.has(campaign) == other.cancelled.has(campaign) })
+    and every id: MessageId { @claimed.get(id) == other.claimed.get(id) }
+}
+
+spec fn Change.new_ids(self) -> Int {
+  if self is :accepted(_, count) { count } else { 0 }
+}
+
+spec fn Change.claim_after(self, id: MessageId, before: Message?) -> Message? {
+  match self {
+    :claimed(messages, _) => last_with(messages, id) else before
+    :settled(ids, _) => if ids.has(id) { none } else { before }
+    :accepted(_, _) | :merged(_, _) | :cancelled(_) => before
+  }
+}
+
+spec fn last_with(messages: [Message], id: MessageId) -> Message? {
+  claim if result is some(found) { found.id == id and messages.has(found) }
+  claim if result is none {
+    every message in messages { message.id != id }
+  }
+
+  last = try messages.last()
+  if last.id == id { last } else { last_with(messages[..messages.size - 1], id) }
 }

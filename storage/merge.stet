@@ -144,6 +144,21 @@ fn live_head(edit reader: Reader, cancelled: Set<CampaignId>) -> Head? {
   }
 }
 
+// Removes and returns the readers that are best merged.
+pub fn take_inputs(edit readers: List<Reader>) -> List<Reader> {
+  claim is_split(old readers, readers, result)
+
+  chosen = choose(readers.map(reader => reader.unread_size()))
+  var inputs = List<Reader>()
+  for index in reverse chosen.sorted() {
+    invariant is_split(old readers, readers, inputs)
+
+    inputs.push(readers.swap_remove(index))
+  }
+
+  inputs
+}
+
 // Given each run's size, returns the indexes of those to merge. That's the largest group of similar
 // runs, or the two smallest if none are similar. Always merging the smallest few would instead
 // rewrite a long run again and again to add a little to it.
@@ -190,6 +205,13 @@ pub spec fn took_first(
       and every left: Entry {
         copies(after, left) == 0 or every entry in taken { not left.is_ahead_of(entry) }
       })
+}
+
+spec fn is_split(all: [Reader], some_of: [Reader], others: [Reader]) -> Bool {
+  (not are_faithful(all) or (are_faithful(some_of) and are_faithful(others)))
+    and every entry: Entry {
+      copies(all, entry) == copies(some_of, entry) + copies(others, entry)
+    }
 }
 
 spec fn skipped_cancelled(before: Reader, after: Reader, cancelled: Set<CampaignId>) -> Bool {

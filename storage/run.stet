@@ -32,6 +32,8 @@ pub unique type Writer {
   file_size: Size = 0,
   pub readonly added: ProofOnly<List<Entry>> = proof_only([]),
 }
+  claim @block.size >= frame.header_size
+  claim @added.is_empty() or @file is not none or @block.size > frame.header_size
 
 // A block ends with the message that brings it to `block_size` bytes, so no message is split.
 pub fn Writer.new(number: Size, block_size: Size) -> Writer {
@@ -60,6 +62,8 @@ pub fn Writer.add_from(edit self, edit folder: Writable, reader: Reader, head: H
 
 // Makes the run's file durable, if it has one. Returns none if nothing was added.
 pub fn Writer.finish(take self, edit folder: Writable) -> Run? {
+  claim if succeeds and result is none { @added.is_empty() }
+
   has_unwritten = @block.size > frame.header_size
   if @file is none {
     if not has_unwritten { return none }
@@ -121,6 +125,17 @@ spec fn starts_run(bytes: [u8], entries: [Entry], is_last: Bool) -> Bool {
   first = entries.first() else return false
   bytes.starts_with(first.encoding())
     and starts_run(bytes[first.encoding().size..], entries[1..], is_last)
+}
+
+// The bytes that `Writer.add` makes are those that a faithful reader looks for.
+pub proof fn encodings_start_run(entries: [Entry]) {
+  decreases entries.size
+  claim starts_run(entries.flat_map(entry => entry.encoding()), entries, true)
+
+  if entries.size > 0 {
+    prove entries == [entries[0]] + entries[1..]
+    encodings_start_run(entries[1..])
+  }
 }
 
 // Reads nothing until `head` is called, so an outbox with a damaged block can still be opened.

@@ -1,0 +1,145 @@
+// The words that the outbox's claims use.
+part of outbox
+
+// Whether the proofs know what's waiting: no call has failed partway, and every run has read back
+// as it was written.
+spec fn Outbox.is_tracked(self) -> Bool { @is_faithful and not @is_unfinished }
+
+// Whether a message is in a run, and its campaign hasn't been cancelled.
+spec fn Outbox.is_waiting(self, entry: Entry) -> Bool {
+  copies(@readers, entry) > 0 and not @ledger.cancelled.has(entry.campaign)
+}
+
+// Whether this id has been given out, and no message that has it is in a run.
+spec fn Outbox.has_left(self, id: MessageId) -> Bool {
+  id < @ledger.next_id and every entry: Entry { entry.id != id or copies(@readers, entry) == 0 }
+}
+
+spec fn has_unique_ids(readers: [Reader], ledger: Ledger) -> Bool {
+  (every id, _ in ledger.claimed { id < ledger.next_id })
+    and (every entry: Entry {
+      copies(readers, entry) == 0
+        or (copies(readers, entry) == 1
+          and entry.id < ledger.next_id
+          and not ledger.claimed.has(entry.id))
+    })
+    and every a: Entry {
+      every b: Entry {
+        copies(readers, a) == 0 or copies(readers, b) == 0 or a.id != b.id or a == b
+      }
+    }
+}
+
+// Whether this is the message that one of the drafts becomes.
+spec fn is_drafted(
+  entry: Entry,
+  first_id: MessageId,
+  campaign: CampaignId,
+  drafts: [Draft],
+) -> Bool {
+  drafts.get(Int(entry.id) - Int(first_id)) is some(draft)
+    and entry.campaign == campaign
+    and entry.attempt == 1
+    and entry.due == draft.due
+    and entry.recipient == draft.recipient.bytes
+    and entry.text == draft.text.bytes
+}
+
+// Whether this is the next attempt at a claimed message, at the time that an outcome asks for.
+spec fn is_retried(entry: Entry, ledger: Ledger, outcomes: [Outcome]) -> Bool {
+  outcomes.has(:retry(entry.id, entry.due))
+    and ledger.claimed.get(entry.id) is some(claimed)
+    and not ledger.cancelled.has(claimed.campaign)
+    and entry.campaign == claimed.campaign
+    and entry.attempt == claimed.attempt + 1
+    and entry.recipient == claimed.recipient.bytes
+    and entry.text == claimed.text.bytes
+}
+
+spec fn names(outcomes: [Outcome], id: MessageId) -> Bool {
+  any outcome in outcomes {
+    outcome == :receipt(id) or (outcome is :retry(named, _) and named == id)
+  }
+}
+
+spec fn is_settlement(
+  ledger: Ledger,
+  outcomes: [Outcome],
+  ids: Set<MessageId>,
+  retries: [Message],
+) -> Bool {
+  entries = retries.map(Entry.of)
+  (every id: MessageId { ids.has(id) == names(outcomes, id) })
+    and (every id in ids { ledger.claimed.has(id) })
+    and (every entry: Entry {
+      entries.count_of(entry) == Int(is_retried(entry, ledger, outcomes))
+    })
+    and every a in outcomes {
+      every b in outcomes {
+        not (a is :retry(id, _) and b is :retry(other, _) and id == other) or a == b
+      }
+    }
+}
+
+// What holds between the steps of a call.
+spec fn Outbox.is_changing(self) -> Bool {
+  @is_unfinished and (are_faithful(@readers) or not @is_faithful)
+}
+
+// Whether the runs hold what they did before, and `added`. They may have lost cancelled messages.
+spec fn Outbox.has_gained(self, before: Outbox, added: [Entry]) -> Bool {
+  @is_changing()
+    and (not @is_faithful
+      or (before.is_faithful and every entry: Entry {
+        all = copies(before.readers, entry) + added.count_of(entry)
+        copies(@readers, entry) == all
+          or (copies(@readers, entry) < all and @ledger.cancelled.has(entry.campaign))
+      }))
+}
+
+proof fn counts_once(entries: [Entry]) {
+  require every later in 0..entries.size {
+    every earlier in 0..later { entries[earlier].id != entries[later].id }
+  }
+
+  claim every entry: Entry { entries.count_of(entry) == Int(entries.has(entry)) }
+}
+
+proof fn claiming_keeps_ids_unique(
+  readers: [Reader],
+  ledger: Ledger,
+  new_readers: [Reader],
+  new_ledger: Ledger,
+  batch: [Message],
+) {
+  require has_unique_ids(readers, ledger) and new_ledger.next_id == ledger.next_id
+  require every entry: Entry {
+    copies(new_readers, entry) + batch.map(Entry.of).count_of(entry) <= copies(readers, entry)
+  }
+
+  require every id, claimed in new_ledger.claimed { ledger.claimed.has(id) or batch.has(claimed) }
+  claim has_unique_ids(new_readers, new_ledger)
+  claim every later in 0..batch.size {
+    every earlier in 0..later { batch[earlier].id != batch[later].id }
+  }
+
+  entries = batch.map(Entry.of)
+  prove every sent in batch { entries.has(Entry.of(sent)) }
+  prove every sent in batch {
+    copies(readers, Entry.of(sent)) == 1 and copies(new_readers, Entry.of(sent)) == 0
+  }
+
+  prove every later in 0..batch.size {
+    every earlier in 0..later { entries[earlier] != entries[later] }
+  } by {
+    counts_twice(entries, earlier, later)
+  }
+}
+
+proof fn counts_twice(entries: [Entry], earlier: Int, later: Int) {
+  require 0 <= earlier < later < entries.size
+  claim if entries[earlier] == entries[later] { entries.count_of(entries[later]) >= 2 }
+
+  prove entries == entries[..later] + entries[later..]
+  prove entries[..later].has(entries[earlier]) and entries[later..].has(entries[later])
+}
