@@ -14,7 +14,7 @@ import io
 import system { Disk }
 import ./storage/frame
 import ./storage/journal { Journal }
-import ./storage/ledger { Change, Ledger, Progress }
+import ./storage/ledger { Change, History, Ledger, Progress }
 import ./storage/merge { are_faithful, copies }
 import ./storage/message { Entry, in_order }
 import ./storage/run { Reader, Run, Writer }
@@ -84,7 +84,11 @@ pub unique type Outbox {
 
   // Whether every run has read back as it was written, so far.
   is_faithful: ProofOnly<Bool>,
+  history: ProofOnly<History>,
 }
+  // The journal has all that it takes to rebuild the ledger.
+  claim @is_unfinished or @is_recorded()
+
   // No id is waiting twice, or both waiting and claimed.
   claim if @is_tracked() { are_faithful(@readers) and has_unique_ids(@readers, @ledger) }
 
@@ -100,6 +104,9 @@ pub unique type Outbox {
     every campaign in old @ledger.cancelled { @ledger.cancelled.has(campaign) }
   }
 
+  // Only settling a message takes it off the uncertain list.
+  claim every pub method except [settle] { identical(@uncertain_ids, old @uncertain_ids) }
+
   // Only settling a message ends its claim.
   claim every pub method except [settle] {
     every id, _ in old @ledger.claimed { @ledger.claimed.has(id) }
@@ -110,6 +117,15 @@ pub fn Outbox.open(take folder: Writable, options: Options = Options {}) -> Outb
     fails InUse | Damaged | io.Error uses Random, files {
   claim if succeeds and result.ledger.runs.is_empty() and result.ledger.claimed.is_empty() {
     result.is_tracked()
+  }
+
+  // The outbox is as its journal left it, and every message that's claimed there is uncertain.
+  claim if succeeds {
+    any read_ledger(_, _) returned found { identical(found, result.ledger) }
+  }
+
+  claim if succeeds {
+    every _, claimed in result.ledger.claimed { result.is_uncertain(claimed) }
   }
 
   folder.make_folders(".")
@@ -134,7 +150,19 @@ pub fn Outbox.open(take folder: Writable, options: Options = Options {}) -> Outb
   readers = ledger.runs.map((_, live) => Reader.open(edit folder, live))
   uncertain_ids = Set.of(ledger.claimed.keys())
   is_faithful: ProofOnly<Bool> = proof_only(readers.is_empty() and ledger.claimed.is_empty())
-  Outbox { folder, options, lock, journal, ledger, readers, uncertain_ids, spent_runs, is_faithful }
+  history: ProofOnly<History> = proof_only(History { snapshot: ledger, changes: [] })
+  Outbox {
+    folder,
+    options,
+    lock,
+    journal,
+    ledger,
+    readers,
+    uncertain_ids,
+    spent_runs,
+    is_faithful,
+    history,
+  }
 }
 
 // Releases the folder, as dropping the outbox does. There's nothing left to save.
@@ -190,7 +218,11 @@ pub fn Outbox.claim_due(edit self, now: Moment, limit: Size) -> List<Message>
     every sent in result { @ledger.claimed.has(sent.id) }
   }
 
+  // The journal's last record holds the batch.
   claim if succeeds and not result.is_empty() { Journal.append returned _ }
+  claim if succeeds and not result.is_empty() {
+    @history.changes.last() is some(:claimed(recorded, _)) and recorded == result
+  }
 
   // The batch is in order, and has messages that were waiting and no longer are.
   claim if succeeds and @is_tracked() {
@@ -261,6 +293,12 @@ pub fn Outbox.settle(edit self, outcomes: [Outcome])
     }
   }
 
+  claim every id: MessageId {
+    if succeeds {
+      @uncertain_ids.has(id) == ((old @uncertain_ids).has(id) and not names(outcomes, id))
+    }
+  }
+
   @check_usable()
   (ids, retries) = check_outcomes(@ledger, outcomes)
   if ids.is_empty() { return }
@@ -287,6 +325,19 @@ pub fn Outbox.cancel(edit self, campaign: CampaignId) fails NeedsReopening | io.
 // Returns the messages that were claimed before the outbox was opened, and haven't been settled.
 // Each may or may not have been sent. They're listed by due time and then in order of acceptance.
 pub fn Outbox.uncertain(self) -> List<Message> fails NeedsReopening {
+  claim fails == @is_unfinished
+  claim every message: Message {
+    if succeeds { result.has(message) == @is_uncertain(message) }
+  }
+
+  claim if succeeds {
+    every later in 0..result.size {
+      every earlier in 0..later {
+        Entry.of(result[earlier]).is_ahead_of(Entry.of(result[later]))
+      }
+    }
+  }
+
   @check_usable()
   var messages = @ledger.claimed.values().filter(each => @uncertain_ids.has(each.id))
   messages.sort_by(each => (each.due, each.id))
@@ -360,13 +411,20 @@ fn take_lock(edit folder: Writable) -> io.File {
 }
 
 fn read_ledger(folder: Writable, had_journal: Bool) -> Ledger {
+  claim if succeeds and had_journal { grants.Readable.read returned _ }
+  claim if succeeds {
+    every grants.Readable.read(_, _, _) returned contents {
+      journal.parse(contents) returns parsed and result.is_replay_of(parsed)
+    }
+  }
+
   contents = folder.readable.read(journal.file_name) catch io.Error { reason: :missing, .. } {
     // Starting afresh would erase the runs, forget the claims and give out the same ids again.
     if had_journal { fail journal.damaged(0) }
     return Ledger()
   }
 
-  Ledger.replay(contents)
+  Ledger.replay(journal.parse(contents))
 }
 
 fn Outbox.check_usable(self) {
@@ -379,6 +437,7 @@ fn Outbox.begin(edit self) {
 }
 
 fn Outbox.finish(edit self) {
+  proved require @is_recorded()
   proved require if @is_faithful { are_faithful(@readers) and has_unique_ids(@readers, @ledger) }
 
   @is_unfinished = false
@@ -386,20 +445,28 @@ fn Outbox.finish(edit self) {
 
 // The ledger changes only here, and only once the change is durable.
 fn Outbox.commit(edit self, take change: Change) {
-  proved require @is_unfinished
-  claim if succeeds { @ledger.follows(old @ledger, old change) }
+  proved require @is_unfinished and @is_recorded()
+  claim if succeeds { @is_recorded() and @ledger.follows(old @ledger, old change) }
+  claim if succeeds { @history.changes == old @history.changes + [old change] }
   claim if fails { identical(@ledger, old @ledger) }
+  claim if old change is :cancelled(_) { io.File.write_at.calls.size <= 1 }
 
-  @journal.append(bytes.encode(change))
+  @journal.append(change.record())
+  @history = proof_only(History { ..@history, changes: @history.changes + [change] })
   @ledger.apply(change)
+  proof ledger.one_more_change(old @history, old @ledger, old change, @ledger)
 }
 
 // Frees disk space. Calls do this before they commit and not after, so that a failure here can't
 // keep a claimed batch from its caller.
 fn Outbox.tidy(edit self) {
+  proved require @is_unfinished and @is_recorded()
+  claim if succeeds { @is_recorded() }
+
   while @spent_runs.pop() is some(number) { @folder.remove(run.file_name(number), durable: false) }
   if @journal.is_long(@options.journal_size) {
     @journal = Journal.create(edit @folder, bytes.encode(@ledger))
+    @history = proof_only(History { snapshot: @ledger, changes: [] })
   }
 }
 

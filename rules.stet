@@ -5,6 +5,11 @@ part of outbox
 // as it was written.
 spec fn Outbox.is_tracked(self) -> Bool { @is_faithful and not @is_unfinished }
 
+// Whether the journal's snapshot and records are those of a history that leads to the ledger.
+spec fn Outbox.is_recorded(self) -> Bool {
+  @history.is_saved_as(@journal.snapshot, @journal.records) and @history.leads_to(@ledger)
+}
+
 // Whether a message is in a run, and its campaign hasn't been cancelled.
 spec fn Outbox.is_waiting(self, entry: Entry) -> Bool {
   copies(@readers, entry) > 0 and not @ledger.cancelled.has(entry.campaign)
@@ -83,7 +88,7 @@ spec fn is_settlement(
 
 // What holds between the steps of a call.
 spec fn Outbox.is_changing(self) -> Bool {
-  @is_unfinished and (are_faithful(@readers) or not @is_faithful)
+  @is_unfinished and @is_recorded() and (are_faithful(@readers) or not @is_faithful)
 }
 
 // Whether the runs hold what they did before, and `added`. They may have lost cancelled messages.
@@ -142,4 +147,8 @@ proof fn counts_twice(entries: [Entry], earlier: Int, later: Int) {
 
   prove entries == entries[..later] + entries[later..]
   prove entries[..later].has(entries[earlier]) and entries[later..].has(entries[later])
+}
+
+spec fn Outbox.is_uncertain(self, message: Message) -> Bool {
+  @uncertain_ids.has(message.id) and @ledger.claimed.get(message.id) == message
 }

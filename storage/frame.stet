@@ -32,6 +32,7 @@ pub fn blank() -> List<u8> { List.filled(header_size, u8(0)) }
 // Fills in the header for the body that follows it.
 pub fn seal(edit frame: [u8], address: Address) {
   require frame.size >= header_size
+  claim is_sealed(frame, address) and frame[header_size..] == (old frame)[header_size..]
 
   frame.store_le64(0, u64(frame.size - header_size))
   frame.store_le32(body_checksum_at, crc.crc32c(0, frame[header_size..]))
@@ -59,6 +60,11 @@ pub fn body_at(contents: [u8], address: Address) -> [u8]? {
 // Returns the body of the frame that `bytes` starts with, if all of it is intact and was sealed for
 // this address.
 pub fn first_body(bytes: [u8], address: Address) -> [u8]? {
+  // A frame reads back, whatever follows it.
+  claim every size in header_size..=bytes.size {
+    if is_sealed(bytes[..size], address) { result == bytes[header_size..size] }
+  }
+
   found = try header(bytes, address)
   body = try bytes.slice(header_size, header_size + found.body_size)
   if found.matches(body) { body } else { none }
@@ -75,4 +81,11 @@ fn header_checksum(frame: [u8], address: Address) -> u32 {
   of_file = crc.crc32c(0, u64(address.file_number).le_bytes())
   of_address = crc.crc32c(of_file, u64(address.offset).le_bytes())
   crc.crc32c(of_address, frame[..header_checksum_at])
+}
+
+pub spec fn is_sealed(frame: [u8], address: Address) -> Bool {
+  frame.size >= header_size
+    and frame.le64(0) == u64(frame.size - header_size)
+    and frame.le32(body_checksum_at) == crc.crc32c(0, frame[header_size..])
+    and frame.le32(header_checksum_at) == header_checksum(frame, address)
 }

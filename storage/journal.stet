@@ -25,10 +25,27 @@ const has_spares_bit: u64 = 1 << 63
 // of the format.
 const max_spared_size = 128 << 10
 
-pub unique type Journal { file: io.File, end: Address, snapshot_size: Size }
+pub unique type Journal {
+  file: io.File,
+  end: Address,
+  snapshot_size: Size,
+
+  // These are what has been made durable in this file.
+  pub readonly snapshot: ProofOnly<List<u8>>,
+  pub readonly records: ProofOnly<List<List<u8>>> = proof_only([]),
+}
 
 // Replaces any journal in the folder, atomically and durably.
 pub fn Journal.create(edit folder: Writable, snapshot: [u8]) -> Journal {
+  claim if succeeds { result.snapshot == snapshot and result.records.is_empty() }
+  claim if succeeds {
+    any Writable.save(_, name, saved) returned _ {
+      name == file_name
+        and frame.first_body(saved, first_address) is some(body)
+        and body.slice(file_number_size, body.size) == snapshot
+    }
+  }
+
   file_number = Random.below(1 << 56)
   var first = frame.blank()
   first.put_le64(u64(file_number) | has_spares_bit)
@@ -40,26 +57,39 @@ pub fn Journal.create(edit folder: Writable, snapshot: [u8]) -> Journal {
     file: folder.open(file_name, :write, none),
     end: Address { file_number, offset: first.size },
     snapshot_size: first.size,
+    snapshot: proof_only(snapshot),
   }
 }
 
 // Makes a record durable. After a failure it may or may not be there, so append nothing more.
 pub fn Journal.append(edit self, record: [u8]) {
   require not record.is_empty()
-  claim if succeeds { io.File.write_at returned _ }
+  claim @snapshot == old @snapshot and if succeeds { @records == old @records + [record] }
+  claim if succeeds {
+    any io.File.write_at(_, at, written) returned _ {
+      at == old @end.offset and frame.first_body(written, old @end) == record
+    }
+  }
+
+  claim before io.File.write_at(_, at, _) { at >= old @end.offset }
+  claim if record.size <= max_spared_size { io.File.write_at.calls.size <= 1 }
   claim if succeeds {
     after io.File.write_at(_, _, _) returned _ { io.File.sync returned _ }
   }
 
   @write(record)
   if record.size > max_spared_size { @write([]) }
+  @records = proof_only(@records + [record])
 }
 
 fn Journal.write(edit self, record: [u8]) {
   var framed = frame.blank()
   framed.extend(record)
   frame.seal(edit framed, @end)
+  spec sealed = framed
   if record.size <= max_spared_size { framed.append(copy framed) }
+  prove framed[..sealed.size] == sealed
+  prove frame.first_body(framed, @end) == record
   @file.write_at(@end.offset, framed)
   @file.sync()
   @end.offset += framed.size
@@ -73,6 +103,8 @@ pub fn Journal.is_long(self, limit: Size) -> Bool {
 
 pub data Record { offset: Size, bytes: [u8] }
 pub data Parsed { snapshot: [u8], records: List<Record> }
+
+pub spec fn Parsed.record_bytes(self) -> [[u8]] { @records.map(record => record.bytes) }
 
 // Splits a journal's contents, leaving out a last record that a crash has torn.
 pub fn parse(contents: [u8]) -> Parsed {

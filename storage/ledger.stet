@@ -30,13 +30,30 @@ pub type Change =
 
 pub Change is Bytes
 
+pub fn Change.record(self) -> List<u8> {
+  claim bytes.spells(result, self)
+  claim if self is :cancelled(_) { result.size <= 16 }
+
+  bytes.encode(self)
+}
+
 pub fn Ledger.new() -> Ledger { Ledger {} }
 
-// Returns the ledger that a journal's contents describe.
-pub fn Ledger.replay(contents: [u8]) -> Ledger {
-  parsed = journal.parse(contents)
+// Returns the ledger that a journal describes.
+pub fn Ledger.replay(parsed: journal.Parsed) -> Ledger {
+  claim if succeeds { result.is_replay_of(parsed) }
+  claim every history: History {
+    if history.is_saved_as(parsed.snapshot, parsed.record_bytes()) { succeeds }
+  }
+
   var ledger = bytes.try_decode<Ledger>(parsed.snapshot) else fail journal.damaged(0)
-  for record in parsed.records {
+  for at, record in parsed.records {
+    invariant every history: History {
+      if history.is_saved_as(parsed.snapshot, parsed.record_bytes()) {
+        History { ..history, changes: history.changes[..at] }.leads_to(ledger)
+      }
+    }
+
     ledger.apply(bytes.try_decode<Change>(record.bytes) else fail journal.damaged(record.offset))
   }
 
@@ -53,7 +70,7 @@ pub fn Ledger.apply(edit self, take change: Change) {
     }
     :claimed(messages, progress) => {
       @add_claims(messages)
-      for step in progress { @advance(step) }
+      @advance(progress)
     }
     :settled(ids, retries) => {
       @remove_claims(ids)
@@ -98,11 +115,21 @@ fn Ledger.add_run(edit self, take run: Run) {
   @runs[run.number] = run
 }
 
-fn Ledger.advance(edit self, progress: Progress) {
-  edit run = @runs.get(progress.run) else panic("only a live run is read")
-  match progress.position {
-    some(position) => run.position = position
-    none => _ = @runs.swap_remove(progress.run)
+fn Ledger.advance(edit self, progress: [Progress]) {
+  claim every number: Size {
+    @runs.get(number) == advanced((old @runs).get(number), number, progress)
+  }
+
+  for at, step in progress {
+    invariant every number: Size {
+      @runs.get(number) == advanced((old @runs).get(number), number, progress[..at])
+    }
+
+    edit run = @runs.get(step.run) else panic("only a live run is read")
+    match step.position {
+      some(position) => run.position = position
+      none => _ = @runs.swap_remove(step.run)
+    }
   }
 }
 
@@ -112,8 +139,11 @@ pub spec fn Ledger.follows(self, before: Ledger, change: Change) -> Bool {
     and (every campaign: CampaignId {
       @cancelled.has(campaign) == (before.cancelled.has(campaign) or change == :cancelled(campaign))
     })
-    and every id: MessageId {
+    and (every id: MessageId {
       @claimed.get(id) == change.claim_after(id, before.claimed.get(id))
+    })
+    and every number: Size {
+      @runs.get(number) == change.run_after(number, before.runs.get(number))
     }
 }
 
@@ -136,6 +166,22 @@ spec fn Change.claim_after(self, id: MessageId, before: Message?) -> Message? {
   }
 }
 
+spec fn Change.run_after(self, number: Size, before: Run?) -> Run? {
+  match self {
+    :accepted(run, _) | :settled(_, some(run)) | :merged(_, some(run)) if run.number == number =>
+      run
+    :claimed(_, progress) => advanced(before, number, progress)
+    :merged(inputs, _) if inputs.has(number) => none
+    else => before
+  }
+}
+
+spec fn advanced(before: Run?, number: Size, progress: [Progress]) -> Run? {
+  last = progress.last() else return before
+  run = try advanced(before, number, progress[..progress.size - 1])
+  if last.run == number { Run { ..run, position: try last.position } } else { run }
+}
+
 spec fn last_with(messages: [Message], id: MessageId) -> Message? {
   claim if result is some(found) { found.id == id and messages.has(found) }
   claim if result is none {
@@ -144,4 +190,50 @@ spec fn last_with(messages: [Message], id: MessageId) -> Message? {
 
   last = try messages.last()
   if last.id == id { last } else { last_with(messages[..messages.size - 1], id) }
+}
+
+// What a journal stands for.
+pub spec data History { snapshot: Ledger, changes: List<Change> }
+
+pub spec fn History.is_saved_as(self, snapshot: [u8], records: [[u8]]) -> Bool {
+  bytes.spells(snapshot, @snapshot)
+    and records.size == @changes.size
+    and every at, change in @changes { bytes.spells(records[at], change) }
+}
+
+// Whether making the changes to the snapshot gives this ledger.
+pub spec fn History.leads_to(self, ledger: Ledger) -> Bool {
+  Int(ledger.next_id) == Int(@snapshot.next_id) + @changes.sum(change => change.new_ids())
+    and (every campaign: CampaignId {
+      ledger.cancelled.has(campaign)
+        == (@snapshot.cancelled.has(campaign) or @changes.has(:cancelled(campaign)))
+    })
+    and (every id: MessageId {
+      ledger.claimed.get(id) == claim_after(@changes, id, @snapshot.claimed.get(id))
+    })
+    and every number: Size {
+      ledger.runs.get(number) == run_after(@changes, number, @snapshot.runs.get(number))
+    }
+}
+
+// Whether this is the ledger that a history led to, if that's what the journal holds.
+pub spec fn Ledger.is_replay_of(self, parsed: journal.Parsed) -> Bool {
+  every history: History {
+    if history.is_saved_as(parsed.snapshot, parsed.record_bytes()) { history.leads_to(self) }
+  }
+}
+
+pub proof fn one_more_change(history: History, before: Ledger, change: Change, after: Ledger) {
+  require history.leads_to(before) and after.follows(before, change)
+  claim History { ..history, changes: history.changes + [change] }.leads_to(after)
+}
+
+spec fn claim_after(changes: [Change], id: MessageId, before: Message?) -> Message? {
+  last = changes.last() else return before
+  last.claim_after(id, claim_after(changes[..changes.size - 1], id, before))
+}
+
+spec fn run_after(changes: [Change], number: Size, before: Run?) -> Run? {
+  last = changes.last() else return before
+  last.run_after(number, run_after(changes[..changes.size - 1], number, before))
 }
