@@ -89,6 +89,11 @@ pub unique type Outbox {
   // The journal has all that it takes to rebuild the ledger.
   claim @is_unfinished or @is_recorded()
 
+  // A call that succeeds leaves the outbox usable.
+  claim every pub method {
+    if succeeds { not @is_unfinished }
+  }
+
   // No id is waiting twice, or both waiting and claimed.
   claim if @is_tracked() { are_faithful(@readers) and has_unique_ids(@readers, @ledger) }
 
@@ -98,6 +103,14 @@ pub unique type Outbox {
       if @is_tracked() and (old self).has_left(id) { @has_left(id) }
     }
   }
+
+  // Only claiming and settling change which messages are claimed.
+  claim every pub method except [claim_due, settle] {
+    every id: MessageId { @ledger.claimed.get(id) == (old @ledger.claimed).get(id) }
+  }
+
+  // No call takes the number of open runs past the limit.
+  claim every pub method { @readers.size <= max(old @readers.size, @options.max_runs) }
 
   // No call undoes a cancellation.
   claim every pub method {
@@ -176,6 +189,12 @@ pub fn Outbox.accept(edit self, campaign: CampaignId, drafts: [Draft]) -> Messag
     result == old @ledger.next_id and Int(@ledger.next_id) == Int(result) + drafts.size
   }
 
+  // It's only refused for a cancelled campaign, and then nothing changes.
+  claim if fails NeedsReopening(_) { old @is_unfinished }
+  claim (fails CampaignCancelled)
+    == (not old @is_unfinished and (old @ledger.cancelled).has(campaign))
+  claim if fails CampaignCancelled(_) { identical(self, old self) }
+
   // The drafts join the waiting messages, and nothing else changes among those.
   claim every entry: Entry {
     if succeeds and @is_tracked() {
@@ -217,6 +236,14 @@ pub fn Outbox.claim_due(edit self, now: Moment, limit: Size) -> List<Message>
   claim if succeeds {
     every sent in result { @ledger.claimed.has(sent.id) }
   }
+
+  claim every message: Message {
+    if succeeds and @is_tracked() {
+      @is_claimed(message) == ((old self).is_claimed(message) or result.has(message))
+    }
+  }
+
+  claim if fails NeedsReopening(_) { old @is_unfinished }
 
   // The journal's last record holds the batch.
   claim if succeeds and not result.is_empty() { Journal.append returned _ }
@@ -270,6 +297,11 @@ pub fn Outbox.claim_due(edit self, now: Moment, limit: Size) -> List<Message>
 // cancelled, it's settled but not sent again.
 pub fn Outbox.settle(edit self, outcomes: [Outcome])
     fails NotClaimed | NeedsReopening | Damaged | io.Error uses Random, files {
+  // It's only refused if a message isn't claimed or is named twice, and then nothing changes.
+  claim if fails NeedsReopening(_) { old @is_unfinished }
+  claim (fails NotClaimed) == (not old @is_unfinished and not can_settle(old @ledger, outcomes))
+  claim if fails NotClaimed(_) { identical(self, old self) }
+
   // Just the retried messages wait again, at their new times.
   claim every entry: Entry {
     if succeeds and @is_tracked() {
@@ -314,6 +346,12 @@ pub fn Outbox.settle(edit self, outcomes: [Outcome])
 // since they may have been sent. Later claims and merges free the space that the rest take up.
 pub fn Outbox.cancel(edit self, campaign: CampaignId) fails NeedsReopening | io.Error uses files {
   claim if succeeds { @ledger.cancelled.has(campaign) }
+  claim every entry: Entry {
+    if succeeds {
+      @is_waiting(entry) == ((old self).is_waiting(entry) and entry.campaign != campaign)
+    }
+  }
+
   claim io.File.write_at.calls.size <= 1
   claim never uses files except [io.File.write_at, io.File.sync]
 
@@ -373,10 +411,12 @@ fn numbered(first_id: MessageId, campaign: CampaignId, drafts: [Draft]) -> List<
 
 // Returns the ids that the outcomes name, and the messages that are to be sent again.
 fn check_outcomes(ledger: Ledger, outcomes: [Outcome]) -> (Set<MessageId>, List<Message>) {
+  claim succeeds == can_settle(ledger, outcomes)
   claim if succeeds { is_settlement(ledger, outcomes, result.0, result.1) }
 
   var ids = Set<MessageId>(), retries = List<Message>()
   for at, outcome in outcomes {
+    invariant can_settle(ledger, outcomes[..at])
     invariant is_settlement(ledger, outcomes[..at], ids, retries)
 
     id = match outcome {
@@ -474,6 +514,7 @@ fn Outbox.tidy(edit self) {
 fn Outbox.write_run(edit self, entries: [Entry]) -> Run? {
   proved require in_order(entries) and @is_changing()
   claim @ledger.has_same_facts(old @ledger)
+  claim @readers.size <= max(old @readers.size, @options.max_runs)
   claim if succeeds {
     @has_gained(old self, entries) and if result is none { entries.is_empty() }
   }
@@ -482,7 +523,7 @@ fn Outbox.write_run(edit self, entries: [Entry]) -> Run? {
   @tidy()
   while @readers.size >= @options.max_runs {
     invariant @ledger.has_same_facts(old @ledger)
-    invariant @has_gained(old self, [])
+    invariant @has_gained(old self, []) and @readers.size <= old @readers.size
 
     @merge_runs()
   }
@@ -502,6 +543,7 @@ fn Outbox.merge_runs(edit self) {
   proved require @is_changing()
   claim @ledger.has_same_facts(old @ledger)
   claim if succeeds { @has_gained(old self, []) }
+  claim @readers.size < old @readers.size
 
   var inputs = merge.take_inputs(edit @readers)
   var writer = Writer(@ledger.next_run, @options.block_size)

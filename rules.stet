@@ -15,6 +15,14 @@ spec fn Outbox.is_waiting(self, entry: Entry) -> Bool {
   copies(@readers, entry) > 0 and not @ledger.cancelled.has(entry.campaign)
 }
 
+spec fn Outbox.is_claimed(self, message: Message) -> Bool {
+  @ledger.claimed.get(message.id) == message
+}
+
+spec fn Outbox.is_uncertain(self, message: Message) -> Bool {
+  @is_claimed(message) and @uncertain_ids.has(message.id)
+}
+
 // Whether this id has been given out, and no message that has it is in a run.
 spec fn Outbox.has_left(self, id: MessageId) -> Bool {
   id < @ledger.next_id and every entry: Entry { entry.id != id or copies(@readers, entry) == 0 }
@@ -61,9 +69,21 @@ spec fn is_retried(entry: Entry, ledger: Ledger, outcomes: [Outcome]) -> Bool {
     and entry.text == claimed.text.bytes
 }
 
+spec fn Outcome.named(self) -> MessageId {
+  match self {
+    :receipt(id) | :retry(id, _) => id
+  }
+}
+
 spec fn names(outcomes: [Outcome], id: MessageId) -> Bool {
-  any outcome in outcomes {
-    outcome == :receipt(id) or (outcome is :retry(named, _) and named == id)
+  any outcome in outcomes { outcome.named() == id }
+}
+
+// Whether each outcome names a claimed message that no earlier one does.
+spec fn can_settle(ledger: Ledger, outcomes: [Outcome]) -> Bool {
+  every at, outcome in outcomes {
+    ledger.claimed.has(outcome.named())
+      and every earlier in 0..at { outcomes[earlier].named() != outcome.named() }
   }
 }
 
@@ -73,17 +93,9 @@ spec fn is_settlement(
   ids: Set<MessageId>,
   retries: [Message],
 ) -> Bool {
-  entries = retries.map(Entry.of)
-  (every id: MessageId { ids.has(id) == names(outcomes, id) })
-    and (every id in ids { ledger.claimed.has(id) })
-    and (every entry: Entry {
-      entries.count_of(entry) == Int(is_retried(entry, ledger, outcomes))
-    })
-    and every a in outcomes {
-      every b in outcomes {
-        not (a is :retry(id, _) and b is :retry(other, _) and id == other) or a == b
-      }
-    }
+  (every id: MessageId { ids.has(id) == names(outcomes, id) }) and every entry: Entry {
+    retries.map(Entry.of).count_of(entry) == Int(is_retried(entry, ledger, outcomes))
+  }
 }
 
 // What holds between the steps of a call.
@@ -124,6 +136,7 @@ proof fn claiming_keeps_ids_unique(
 
   require every id, claimed in new_ledger.claimed { ledger.claimed.has(id) or batch.has(claimed) }
   claim has_unique_ids(new_readers, new_ledger)
+  claim every sent in batch { not ledger.claimed.has(sent.id) }
   claim every later in 0..batch.size {
     every earlier in 0..later { batch[earlier].id != batch[later].id }
   }
@@ -147,8 +160,4 @@ proof fn counts_twice(entries: [Entry], earlier: Int, later: Int) {
 
   prove entries == entries[..later] + entries[later..]
   prove entries[..later].has(entries[earlier]) and entries[later..].has(entries[later])
-}
-
-spec fn Outbox.is_uncertain(self, message: Message) -> Bool {
-  @uncertain_ids.has(message.id) and @ledger.claimed.get(message.id) == message
 }

@@ -146,7 +146,7 @@ fn live_head(edit reader: Reader, cancelled: Set<CampaignId>) -> Head? {
 
 // Removes and returns the readers that are best merged.
 pub fn take_inputs(edit readers: List<Reader>) -> List<Reader> {
-  claim is_split(old readers, readers, result)
+  claim is_split(old readers, readers, result) and readers.size <= old readers.size - 2
 
   chosen = choose(readers.map(reader => reader.unread_size()))
   var inputs = List<Reader>()
@@ -164,6 +164,7 @@ pub fn take_inputs(edit readers: List<Reader>) -> List<Reader> {
 // rewrite a long run again and again to add a little to it.
 pub fn choose(sizes: [Size]) -> List<Size> {
   require sizes.size >= 2
+  claim result.size >= 2
 
   by_size = List.filled_by(sizes.size, index => Size(index)).sorted_by(index => sizes[index])
   var best_start = 0, best_end = 2, start = 0
