@@ -15,7 +15,7 @@ import system { Disk }
 import ./storage/frame
 import ./storage/journal { Journal }
 import ./storage/ledger { Change, History, Ledger, Progress }
-import ./storage/merge { are_faithful, copies }
+import ./storage/merge { are_faithful, copies, numbers, places }
 import ./storage/message { Entry, in_order }
 import ./storage/run { Reader, Run, Writer }
 
@@ -89,6 +89,10 @@ pub unique type Outbox {
   // The journal has all that it takes to rebuild the ledger.
   claim @is_unfinished or @is_recorded()
 
+  // The ledger has just the runs that are being read, each at the place that its reader has
+  // reached. So a restart neither reads a message again nor skips one.
+  claim @is_unfinished or are_in_step(@readers, @ledger)
+
   // A call that succeeds leaves the outbox usable.
   claim every pub method {
     if succeeds { not @is_unfinished }
@@ -160,7 +164,7 @@ pub fn Outbox.open(take folder: Writable, options: Options = Options {}) -> Outb
   journal = Journal.create(edit folder, bytes.encode(ledger))
   if not is_marked { folder.save(marker_name, []) }
   spent_runs = on_disk.filter(number => number < ledger.next_run and not ledger.runs.has(number))
-  readers = ledger.runs.map((_, live) => Reader.open(edit folder, live))
+  readers = open_readers(edit folder, ledger)
   uncertain_ids = Set.of(ledger.claimed.keys())
   is_faithful: ProofOnly<Bool> = proof_only(readers.is_empty() and ledger.claimed.is_empty())
   history: ProofOnly<History> = proof_only(History { snapshot: ledger, changes: [] })
@@ -467,6 +471,28 @@ fn read_ledger(folder: Writable, had_journal: Bool) -> Ledger {
   Ledger.replay(journal.parse(contents))
 }
 
+fn open_readers(edit folder: Writable, ledger: Ledger) -> List<Reader> {
+  claim if succeeds {
+    are_in_step(result, ledger) and result.size == ledger.runs.size
+  }
+
+  var readers = List<Reader>()
+  for _, live in ledger.runs {
+    invariant readers.size + _rest.size() == ledger.runs.size
+    invariant every number: Size {
+      numbers(readers).count_of(number) == Int(ledger.runs.has(number) and not _rest.has(number))
+    }
+
+    invariant every reader in readers {
+      ledger.runs.get(reader.number)?.position == reader.position
+    }
+
+    readers.push(Reader.open(edit folder, live))
+  }
+
+  readers
+}
+
 fn Outbox.check_usable(self) {
   if @is_unfinished { fail NeedsReopening {} }
 }
@@ -477,7 +503,7 @@ fn Outbox.begin(edit self) {
 }
 
 fn Outbox.finish(edit self) {
-  proved require @is_recorded()
+  proved require @is_recorded() and are_in_step(@readers, @ledger)
   proved require if @is_faithful { are_faithful(@readers) and has_unique_ids(@readers, @ledger) }
 
   @is_unfinished = false
@@ -485,8 +511,11 @@ fn Outbox.finish(edit self) {
 
 // The ledger changes only here, and only once the change is durable.
 fn Outbox.commit(edit self, take change: Change) {
-  proved require @is_unfinished and @is_recorded()
-  claim if succeeds { @is_recorded() and @ledger.follows(old @ledger, old change) }
+  proved require @is_unfinished and @is_recorded() and @awaits(change)
+  claim if succeeds {
+    @is_recorded() and are_in_step(@readers, @ledger) and @ledger.follows(old @ledger, old change)
+  }
+
   claim if succeeds { @history.changes == old @history.changes + [old change] }
   claim if fails { identical(@ledger, old @ledger) }
   claim if old change is :cancelled(_) { io.File.write_at.calls.size <= 1 }
@@ -512,7 +541,8 @@ fn Outbox.tidy(edit self) {
 
 // Writes sorted entries as a run, for the caller to commit. Returns none if there are none.
 fn Outbox.write_run(edit self, entries: [Entry]) -> Run? {
-  proved require in_order(entries) and @is_changing()
+  proved require in_order(entries) and @is_changing() and are_in_step(@readers, @ledger)
+  claim if succeeds { @awaits(:merged([], result)) }
   claim @ledger.has_same_facts(old @ledger)
   claim @readers.size <= max(old @readers.size, @options.max_runs)
   claim if succeeds {
@@ -524,6 +554,7 @@ fn Outbox.write_run(edit self, entries: [Entry]) -> Run? {
   while @readers.size >= @options.max_runs {
     invariant @ledger.has_same_facts(old @ledger)
     invariant @has_gained(old self, []) and @readers.size <= old @readers.size
+    invariant are_in_step(@readers, @ledger)
 
     @merge_runs()
   }
@@ -540,7 +571,8 @@ fn Outbox.write_run(edit self, entries: [Entry]) -> Run? {
 
 // Replaces several runs with one, or with none if all their messages are cancelled.
 fn Outbox.merge_runs(edit self) {
-  proved require @is_changing()
+  proved require @is_changing() and are_in_step(@readers, @ledger)
+  claim if succeeds { are_in_step(@readers, @ledger) }
   claim @ledger.has_same_facts(old @ledger)
   claim if succeeds { @has_gained(old self, []) }
   claim @readers.size < old @readers.size
@@ -558,7 +590,14 @@ fn Outbox.merge_runs(edit self) {
 fn Outbox.finish_run(edit self, take writer: Writer) -> Run? {
   proved require @is_changing() and if @is_faithful { in_order(writer.added) }
   claim if succeeds { @has_gained(old self, writer.added) }
-  claim if succeeds and result is none { writer.added.is_empty() }
+  claim if succeeds and result is none {
+    writer.added.is_empty() and identical(@readers, old @readers)
+  }
+
+  claim if succeeds and result is some(new) {
+    new.number == writer.number
+      and places(@readers) == places(old @readers) + [(new.number, new.position)]
+  }
 
   added = writer.added
   written = try writer.finish(edit @folder)
@@ -571,12 +610,23 @@ fn Outbox.finish_run(edit self, take writer: Writer) -> Run? {
 
 // Returns how far the readers have got ahead of the ledger, and retires those that have ended.
 fn Outbox.collect_progress(edit self) -> List<Progress> {
-  proved require @is_changing()
+  proved require @is_changing() and has_one_each(numbers(@readers), @ledger)
   claim @has_gained(old self, []) and @is_faithful == old @is_faithful
+  claim @awaits(:claimed([], result)) and @readers.size <= old @readers.size
 
   var progress = List<Progress>()
   for index in reverse 0..@readers.size {
-    invariant @has_gained(old self, [])
+    invariant @has_gained(old self, []) and index <= @readers.size <= old @readers.size
+    invariant every number: Size {
+      numbers(@readers).count_of(number)
+        == Int(ledger.advanced(@ledger.runs.get(number), number, progress) is not none)
+    }
+
+    invariant every at, each in @readers {
+      recorded = @ledger.runs.get(each.number)
+      advanced = ledger.advanced(recorded, each.number, progress)
+      if at < index { advanced == recorded } else { advanced?.position == each.position }
+    }
 
     reader = @readers[index]
     if reader.is_at_end() {

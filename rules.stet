@@ -10,6 +10,27 @@ spec fn Outbox.is_recorded(self) -> Bool {
   @history.is_saved_as(@journal.snapshot, @journal.records) and @history.leads_to(@ledger)
 }
 
+// Whether the ledger has one run for each reader, at that reader's position.
+spec fn are_in_step(readers: [Reader], ledger: Ledger) -> Bool {
+  has_one_each(numbers(readers), ledger)
+    and every reader in readers { ledger.runs.get(reader.number)?.position == reader.position }
+}
+
+// Whether the ledger will be in step once this change is made.
+spec fn Outbox.awaits(self, change: Change) -> Bool {
+  (every number: Size {
+    numbers(@readers).count_of(number)
+      == Int(change.run_after(number, @ledger.runs.get(number)) is not none)
+  })
+    and every reader in @readers {
+      change.run_after(reader.number, @ledger.runs.get(reader.number))?.position == reader.position
+    }
+}
+
+spec fn has_one_each(numbers: [Size], ledger: Ledger) -> Bool {
+  every number: Size { numbers.count_of(number) == Int(ledger.runs.has(number)) }
+}
+
 // Whether a message is in a run, and its campaign hasn't been cancelled.
 spec fn Outbox.is_waiting(self, entry: Entry) -> Bool {
   copies(@readers, entry) > 0 and not @ledger.cancelled.has(entry.campaign)

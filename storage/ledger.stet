@@ -15,6 +15,7 @@ pub type Ledger {
   pub readonly claimed: Map<MessageId, Message> = Map(),
 }
   claim every id, message in @claimed { message.id == id }
+  claim every number, run in @runs { run.number == number and number < @next_run }
 
 pub Ledger is Bytes
 
@@ -111,7 +112,7 @@ fn Ledger.remove_claims(edit self, ids: [MessageId]) {
 }
 
 fn Ledger.add_run(edit self, take run: Run) {
-  @next_run = run.number + 1
+  @next_run = max(@next_run, run.number + 1)
   @runs[run.number] = run
 }
 
@@ -166,7 +167,7 @@ spec fn Change.claim_after(self, id: MessageId, before: Message?) -> Message? {
   }
 }
 
-spec fn Change.run_after(self, number: Size, before: Run?) -> Run? {
+pub spec fn Change.run_after(self, number: Size, before: Run?) -> Run? {
   match self {
     :accepted(run, _) | :settled(_, some(run)) | :merged(_, some(run)) if run.number == number =>
       run
@@ -176,7 +177,7 @@ spec fn Change.run_after(self, number: Size, before: Run?) -> Run? {
   }
 }
 
-spec fn advanced(before: Run?, number: Size, progress: [Progress]) -> Run? {
+pub spec fn advanced(before: Run?, number: Size, progress: [Progress]) -> Run? {
   last = progress.last() else return before
   run = try advanced(before, number, progress[..progress.size - 1])
   if last.run == number { Run { ..run, position: try last.position } } else { run }

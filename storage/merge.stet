@@ -21,6 +21,7 @@ pub fn take_due(
   now: Moment,
   limit: Size,
 ) -> List<Message> {
+  claim numbers(readers) == numbers(old readers)
   claim if succeeds { result.size <= limit }
   claim if succeeds {
     every message in result { message.due <= now }
@@ -66,6 +67,7 @@ pub fn drain(
   edit folder: Writable,
 ) {
   proved require writer.added.is_empty()
+  claim numbers(readers) == numbers(old readers)
   claim if succeeds { took_first(old readers, readers, cancelled, writer.added) }
   claim if succeeds and are_faithful(readers) {
     every entry: Entry { copies(readers, entry) == 0 }
@@ -180,6 +182,12 @@ pub spec fn are_faithful(readers: [Reader]) -> Bool {
   every reader in readers { reader.is_faithful }
 }
 
+pub spec fn numbers(readers: [Reader]) -> [Size] { readers.map(reader => reader.number) }
+
+pub spec fn places(readers: [Reader]) -> [(Size, run.Position)] {
+  readers.map(reader => (reader.number, reader.position))
+}
+
 // How many times an entry is still to be read.
 pub spec fn copies(readers: [Reader], entry: Entry) -> Int {
   claim result >= 0
@@ -209,7 +217,14 @@ pub spec fn took_first(
 }
 
 spec fn is_split(all: [Reader], some_of: [Reader], others: [Reader]) -> Bool {
-  (not are_faithful(all) or (are_faithful(some_of) and are_faithful(others)))
+  (every reader in some_of {
+    any other in all { identical(reader, other) }
+  })
+    and (every number: Size {
+      numbers(all).count_of(number)
+        == numbers(some_of).count_of(number) + numbers(others).count_of(number)
+    })
+    and (not are_faithful(all) or (are_faithful(some_of) and are_faithful(others)))
     and every entry: Entry {
       copies(all, entry) == copies(some_of, entry) + copies(others, entry)
     }

@@ -25,7 +25,7 @@ pub fn file_number(name: Str) -> Size? {
 }
 
 pub unique type Writer {
-  number: Size,
+  pub readonly number: Size,
   block_size: Size,
   block: List<u8>,  // This is a frame that hasn't been sealed yet.
   file: io.File? = none,
