@@ -84,6 +84,8 @@ pub unique type Outbox {
 
   // Whether every run has read back as it was written, so far.
   is_faithful: ProofOnly<Bool>,
+
+  // The snapshot and the changes that the journal holds.
   history: ProofOnly<History>,
 }
   // The journal has all that it takes to rebuild the ledger.
@@ -166,6 +168,8 @@ pub fn Outbox.open(take folder: Writable, options: Options = Options {}) -> Outb
   spent_runs = on_disk.filter(number => number < ledger.next_run and not ledger.runs.has(number))
   readers = open_readers(edit folder, ledger)
   uncertain_ids = Set.of(ledger.claimed.keys())
+
+  // No proof can see what an earlier opening wrote in its runs.
   is_faithful: ProofOnly<Bool> = proof_only(readers.is_empty() and ledger.claimed.is_empty())
   history: ProofOnly<History> = proof_only(History { snapshot: ledger, changes: [] })
   Outbox {
@@ -402,14 +406,7 @@ fn numbered(first_id: MessageId, campaign: CampaignId, drafts: [Draft]) -> List<
     text: drafts[index].text.bytes,
   })
 
-  spec unsorted = entries
-  proof counts_once(entries)
-  prove every entry: Entry {
-    entries.has(entry) == is_drafted(entry, first_id, campaign, drafts)
-  }
-
   entries.sort_by_int(entry => entry.due.micros())  // It's stable, so ties stay in order of id.
-  prove is_permutation(entries, unsorted)
   entries
 }
 
@@ -478,7 +475,6 @@ fn open_readers(edit folder: Writable, ledger: Ledger) -> List<Reader> {
 
   var readers = List<Reader>()
   for _, live in ledger.runs {
-    invariant readers.size + _rest.size() == ledger.runs.size
     invariant every number: Size {
       numbers(readers).count_of(number) == Int(ledger.runs.has(number) and not _rest.has(number))
     }
@@ -542,7 +538,7 @@ fn Outbox.tidy(edit self) {
 // Writes sorted entries as a run, for the caller to commit. Returns none if there are none.
 fn Outbox.write_run(edit self, entries: [Entry]) -> Run? {
   proved require in_order(entries) and @is_changing() and are_in_step(@readers, @ledger)
-  claim if succeeds { @awaits(:merged([], result)) }
+  claim if succeeds { @awaits(:merged([], result)) }  // The ledger lacks just the new run.
   claim @ledger.has_same_facts(old @ledger)
   claim @readers.size <= max(old @readers.size, @options.max_runs)
   claim if succeeds {
@@ -559,6 +555,8 @@ fn Outbox.write_run(edit self, entries: [Entry]) -> Run? {
     @merge_runs()
   }
 
+  // The merges have made room for one more.
+  prove @readers.size < @options.max_runs
   var writer = Writer(@ledger.next_run, @options.block_size)
   for at, entry in entries {
     invariant writer.added == entries[..at]
@@ -575,7 +573,7 @@ fn Outbox.merge_runs(edit self) {
   claim if succeeds { are_in_step(@readers, @ledger) }
   claim @ledger.has_same_facts(old @ledger)
   claim if succeeds { @has_gained(old self, []) }
-  claim @readers.size < old @readers.size
+  claim @readers.size < old @readers.size and @options == old @options
 
   var inputs = merge.take_inputs(edit @readers)
   var writer = Writer(@ledger.next_run, @options.block_size)
@@ -590,6 +588,7 @@ fn Outbox.merge_runs(edit self) {
 fn Outbox.finish_run(edit self, take writer: Writer) -> Run? {
   proved require @is_changing() and if @is_faithful { in_order(writer.added) }
   claim if succeeds { @has_gained(old self, writer.added) }
+  claim @readers.size <= old @readers.size + 1
   claim if succeeds and result is none {
     writer.added.is_empty() and identical(@readers, old @readers)
   }

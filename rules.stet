@@ -135,14 +135,6 @@ spec fn Outbox.has_gained(self, before: Outbox, added: [Entry]) -> Bool {
       }))
 }
 
-proof fn counts_once(entries: [Entry]) {
-  require every later in 0..entries.size {
-    every earlier in 0..later { entries[earlier].id != entries[later].id }
-  }
-
-  claim every entry: Entry { entries.count_of(entry) == Int(entries.has(entry)) }
-}
-
 proof fn claiming_keeps_ids_unique(
   readers: [Reader],
   ledger: Ledger,
@@ -162,23 +154,7 @@ proof fn claiming_keeps_ids_unique(
     every earlier in 0..later { batch[earlier].id != batch[later].id }
   }
 
-  entries = batch.map(Entry.of)
-  prove every sent in batch { entries.has(Entry.of(sent)) }
   prove every sent in batch {
     copies(readers, Entry.of(sent)) == 1 and copies(new_readers, Entry.of(sent)) == 0
   }
-
-  prove every later in 0..batch.size {
-    every earlier in 0..later { entries[earlier] != entries[later] }
-  } by {
-    counts_twice(entries, earlier, later)
-  }
-}
-
-proof fn counts_twice(entries: [Entry], earlier: Int, later: Int) {
-  require 0 <= earlier < later < entries.size
-  claim if entries[earlier] == entries[later] { entries.count_of(entries[later]) >= 2 }
-
-  prove entries == entries[..later] + entries[later..]
-  prove entries[..later].has(entries[earlier]) and entries[later..].has(entries[later])
 }

@@ -83,6 +83,10 @@ pub fn Journal.append(edit self, record: [u8]) {
 }
 
 fn Journal.write(edit self, record: [u8]) {
+  claim before io.File.write_at(_, at, written) {
+    at == old @end.offset and frame.first_body(written, old @end) == record
+  }
+
   var framed = frame.blank()
   framed.extend(record)
   frame.seal(edit framed, @end)

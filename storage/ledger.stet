@@ -31,6 +31,7 @@ pub type Change =
 
 pub Change is Bytes
 
+// Returns the bytes for the journal.
 pub fn Change.record(self) -> List<u8> {
   claim bytes.spells(result, self)
   claim if self is :cancelled(_) { result.size <= 16 }
@@ -121,11 +122,7 @@ fn Ledger.advance(edit self, progress: [Progress]) {
     @runs.get(number) == advanced((old @runs).get(number), number, progress)
   }
 
-  for at, step in progress {
-    invariant every number: Size {
-      @runs.get(number) == advanced((old @runs).get(number), number, progress[..at])
-    }
-
+  for step in progress {
     edit run = @runs.get(step.run) else panic("only a live run is read")
     match step.position {
       some(position) => run.position = position

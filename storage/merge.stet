@@ -43,8 +43,8 @@ pub fn take_due(
 
   var heap = candidates(edit readers, cancelled), batch = List<Message>()
   while batch.size < limit and heap.peek() is some(first) and first.head.due <= now {
+    // The batch so far is the start of what the runs held, and the heap has what comes next.
     invariant has_heads(heap.items(), readers, cancelled)
-    invariant every message in batch { not cancelled.has(message.campaign) }
     invariant took_first(old readers, readers, cancelled, batch.map(Entry.of))
 
     spec before = readers
@@ -52,7 +52,6 @@ pub fn take_due(
     batch.push(readers[first.reader].message())
     advance(edit heap, edit readers, cancelled, first)
     proof took_more(old readers, before, readers, cancelled, taken, before[first.reader].next())
-    prove if are_faithful(readers) { batch.map(Entry.of) == taken + before[first.reader].next() }
   }
 
   proof first_is_least(heap.items(), readers, cancelled)
@@ -95,7 +94,6 @@ fn candidates(edit readers: [Reader], cancelled: Set<CampaignId>) -> Heap<Candid
   var heap = Heap<Candidate>()
   for reader in 0..readers.size {
     invariant has_heads(heap.items(), readers[..reader], cancelled)
-    invariant took_first(old readers, readers, cancelled, [])
 
     if live_head(edit readers[reader], cancelled) is some(head) {
       heap.push(Candidate { head, reader }, goes_before)
@@ -281,8 +279,4 @@ proof fn first_is_alone(heap: [Candidate], reader: Int) {
   require heap.size > 0 and heap[0].reader == reader
   require heap.count(candidate => candidate.reader == reader) <= 1
   claim every at in 1..heap.size { heap[at].reader != reader }
-
-  prove heap == [heap[0]] + heap[1..]
-  prove heap[1..].count(candidate => candidate.reader == reader) == 0
-  prove every other in heap[1..] { other.reader != reader }
 }

@@ -54,7 +54,7 @@ pub fn Writer.add_from(edit self, edit folder: Writable, reader: Reader, head: H
   proved require reader.is_at(head)
   claim if reader.is_faithful { @added == old @added + [reader.unread[0]] }
 
-  @added = proof_only(@added + reader.unread.first_items(1))
+  @added = proof_only(@added + reader.next())
   start = reader.position.offset
   @block.extend(reader.block[start..start + head.size])
   if @is_block_full() { @write_block(edit folder) }
@@ -205,8 +205,10 @@ pub spec fn Reader.is_at(self, head: Head) -> Bool {
   @next_entry() is some((entry, size)) and head.is_of(entry) and head.size == size
 }
 
+// The first unread entry, or nothing if there's none.
 pub spec fn Reader.next(self) -> [Entry] { @unread.first_items(1) }
 
+// What the bytes at the reader's position hold, and their size.
 pub spec fn Reader.next_entry(self) -> (Entry, Size)? {
   opaque
 
