@@ -102,6 +102,16 @@ test "a batch whose record couldn't be synced isn't handed out, and the outbox s
   expect box.uncertain() fails NeedsReopening {}
 }
 
+test "a long batch isn't handed out until the record after its own is synced too" {
+  var box = open(Options {})
+  _ = box.accept(promo, [Draft { due: at(1), recipient: "", text: "x".repeat(200_000) }])
+  Disk.syncs_before_failure = 1
+  expect box.claim_texts(1) fails io.Error { .. }
+  Disk.syncs_before_failure = none
+  box = after_power_cut(box)
+  expect box.uncertain().size == 1 and box.claim_texts(1) == ""
+}
+
 test "a folder can only be open once at a time" {
   box = open()
   expect open() fails InUse {}

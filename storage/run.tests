@@ -59,6 +59,13 @@ test "a file that's changed or cut anywhere is reported as damaged" {
   expect read_all(edit folder, run) fails Damaged { file: "run-3", .. }
 }
 
+test "a block that passes its checksums but holds no message is reported" {
+  var folder = grants.fake_folder(), not_text = List<u8>()
+  Entry { ..Entry.of(sample(0)), text: [0xff] }.encode_to(edit not_text)
+  block = each(not_text, copy not_text[..3])
+  expect read_all(edit folder, Run { number: 3, contents: :one_block(block) }) fails Damaged { .. }
+}
+
 test file_number {
   "run-12"  => 12
   "run-012" => none

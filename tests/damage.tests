@@ -4,11 +4,21 @@ import grants
 import io
 import outbox { CampaignCancelled, CampaignId, Damaged, MessageId, Options, Outbox }
 import system { FakeDisk }
+import ./model { Model }
 import ./pair { Pair, Step, tiny }
 
 with Fs, Disk, FileInfo, FileControl = FakeDisk.new()
 
 fn open() -> Outbox { Outbox.open(grants.fake_folder()) }
+
+// Opens the outbox, and expects it to be as the model is after a crash.
+fn expect_no_harm(model: Model) {
+  var both = Pair { box: open(), model }
+  both.model.crash()
+  expect both.box.next_id() == MessageId(model.accepted)
+  expect both.box.uncertain() == both.model.uncertain
+  both.drain()
+}
 
 // Each prefix of this ends with a different kind of record.
 const script: List<Step> = [
@@ -36,11 +46,7 @@ test "a flipped bit in the last record doesn't undo an accept, a claim, a settle
     contents[at] ^= u8(1 << (at % 8))
     io.save("journal", contents)
 
-    var reopened = Pair { box: open(), model }
-    reopened.model.crash()
-    expect reopened.box.next_id() == MessageId(3)
-    expect reopened.box.uncertain() == reopened.model.uncertain
-    reopened.drain()
+    expect_no_harm(model)
   }
 }
 
@@ -76,6 +82,26 @@ test "an old copy of the journal is reported, and the runs that it lacks are kep
   expect Fs.files.has("run-0") and Fs.files.has("run-1")
 }
 
+test "a changed byte in any file is reported or does no harm" {
+  set_time_limit(120s)
+  var both = Pair(tiny)
+  for step in [Step.accept(1, [5, 1, 6, 2, 2])] + script { both.step(step) }
+  Pair { box, model } = take both
+  box.close()
+  files = io.list_names(".").map(name => (name, io.read("./{name}")))
+  expect files.any(((name, _)) => name.starts_with("run-"))
+
+  for (name, intact) in files {
+    for at in 0..intact.size {
+      for (other, contents) in files { io.save("./{other}", contents) }
+      var changed = copy intact
+      changed[at] ^= 0xff
+      io.save("./{name}", changed)
+      expect_no_harm(model) catch Damaged(damage) { expect damage.file == name }
+    }
+  }
+}
+
 // This was written before records had spares. It accepts "a" and "b", claims "a", and cancels
 // campaign 2.
 const first_format = [
@@ -86,8 +112,20 @@ const first_format = [
   "001463fc8310e0cb29c1417c02",
 ].join("")
 
-test "a journal from before records had spares is still read" {
-  io.save("journal", try codec.from_hex(first_format))
+// This has the same changes, with spares.
+const second_format = [
+  "1800000000000000891222de8d6a8b012ee28027b1677d808578380b3c417c96bc09f70000606060",
+  "2900000000000000af44463562df23fec2802a83766bed8245dd00c1ee255200000201022b320161",
+  "00010201022b320162826e5602c70000022900000000000000af44463562df23fec2802a83766bed",
+  "8245dd00c1ee255200000201022b32016100010201022b320162826e5602c7000002280000000000",
+  "00002dc2107198df0f69c296bca106b805d85d8d64639dd8f304fb422b32000101416100a1020764",
+  "45dd00826e5602c7000928000000000000002dc2107198df0f69c296bca106b805d85d8d64639dd8",
+  "f304fb422b32000101416100a102076445dd00826e5602c7000904000000000000001463fc83f8c9",
+  "546dc1417c0204000000000000001463fc83f8c9546dc1417c02",
+].join("")
+
+test "a journal in either format is read" {
+  io.save("journal", try codec.from_hex(each(first_format, second_format)))
   var box = open()
   expect box.uncertain().map(message => message.text) == ["a"]
   expect box.claim_due(Moment.epoch(), 9).map(message => message.text) == ["b"]

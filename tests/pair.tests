@@ -45,7 +45,8 @@ pub fn Pair.step(edit self, step: Step) {
 // Expects the outbox to hold just the messages that the model does.
 pub fn Pair.drain(edit self) {
   (end, limit) = (Moment.from_seconds(99), @model.accepted + 1)
-  expect @box.claim_due(end, limit) == @model.claim_due(end, limit)
+  batch = @box.claim_due(end, limit)
+  expect batch == @model.claim_due(end, limit)
 }
 
 fn Pair.accept(edit self, campaign: CampaignId, seconds: [Second]) {
