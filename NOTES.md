@@ -4,6 +4,7 @@
 - **Which simulated disk?** The spec doesn't say. The package takes a folder and reaches it through std's disk ports, so the same code runs on std's simulated disk (`FakeDisk`) and on a real one. It has no simulator of its own.
 - **Where does a retried message stand among others due at the same time?** It keeps its first place in the order of acceptance.
 - **Can a cancelled campaign be used again?** No. Its id stays cancelled, and new messages for it are refused.
+- **How much damage to the disk should it survive?** The spec only names crashes. Damage to one copy of a journal record is mended, and other damage is reported. But losing the journal's whole end can't be told from a crash. Catching that too would take a second synced write elsewhere for every change, and a cancel would no longer be one write.
 
 ## Rules that must always hold
 1. No text goes out before its time.

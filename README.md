@@ -47,19 +47,36 @@ Each batch of new or retried messages is sorted and written as a *run* of checks
 
 | Messages | Accepting | Reopening | Sending | Peak memory |
 |-:|-:|-:|-:|-:|
-| 5 million | 2.7 s | 1 ms | 2.6 s | 14 MB |
-| 20 million | 12.8 s | 1 ms | 9.8 s | 14 MB |
+| 5 million | 3.7 s | 2 ms | 3.9 s | 9 MB |
+| 20 million | 19 s | 2 ms | 16 s | 11 MB |
 
 ## What's proved
-These are about one open outbox.
-- A batch has no message whose due time is after `now`, none from a cancelled campaign, and no more than its limit.
-- Each message in a batch is marked as claimed, and a journal record has been written and synced, before the batch is returned.
-- Only `settle` removes that mark.
+The claims are in [outbox.stet](outbox.stet), and the words that they use are in [rules.stet](rules.stet).
+
+**Of every open outbox:**
+- A batch has no message whose due time is after `now`, none from a cancelled campaign, and no more than its limit. Each message's time, campaign, recipient and text are decoded from one stored entry, and an entry's bytes decode to what was encoded.
+- A batch is marked as claimed before it's returned, and a record that holds the whole batch has been written and synced.
+- Whenever a call succeeds, replaying the snapshot and records that have been written would give the outbox's claimed messages, its cancelled campaigns, its next id, and the place that it has reached in each run.
+- Opening makes every message that the replay finds claimed uncertain. `uncertain` lists just the uncertain messages, in order. Only settling a message ends its claim or takes it off that list.
 - A `cancel` that succeeds leaves its campaign cancelled, and no call undoes that. It makes at most one write.
+- `CampaignCancelled` and `NotClaimed` are given just when they apply, and change nothing.
+- No call takes the number of runs above `max_runs`.
+
+**As long as each run reads back as it was written, and no call has failed partway:**
+- `accept` adds just its drafts to the waiting messages, with the next ids. `settle` adds just its retries. `cancel` removes just its campaign's messages, and `claim_due` just its batch. So merging loses nothing.
+- A batch has the first waiting messages that are due, by time and then by acceptance, just as they were accepted or retried. One that's due is left behind only if the batch is full.
+- A message that has been handed out is never handed out again, unless `settle` retries it.
+
+That second list holds from any state in which the runs are in order, and no id is waiting twice, both waiting and claimed, or yet to be given out. A new outbox is proved to start in one. That a reopened outbox does is only tested.
 
 ## What's only tested
-- That every due message does come out, in order, and only once unless it's retried. The outbox is compared with a plain list on generated steps.
-- That the right things are written and read back, and so everything about crashes, including the uncertain list and that a cancellation survives one. On the simulated disk, the tests cut the power, fail a call or fail a sync at every point in a script, and at random in longer runs and in recovery. Several senders also compete for one folder.
-- That three million messages pass through a real disk in under 40 MB of memory.
+- That a run's entries are put into blocks, written and read back correctly, from its start or from a recorded place, and that its file is kept until it's spent. The outbox is compared with a plain list on generated steps, and reopened with other options.
+- That the journal's file splits back into the records that were written, and so what happens across a crash. On the simulated disk, the tests cut the power, fail a call or fail a sync at every point in a script, and at random in longer runs and in recovery. Several senders also compete for one folder.
+- That a call on a healthy disk ends, and doesn't panic or fail with `io.Error` or `Damaged`.
+- That a changed byte in any file is reported or does no harm, and that a lost journal is reported.
+- That memory stays under 40 MB on a real disk, and doesn't grow with the load. That's tried with three million messages in batches of 10,000 and of 300, and with 100,000 batches of one.
 
-Checksums are checked at run time, and a bad one fails with `Damaged`. A short journal record is written twice, and either copy will do. Damage that wipes out the journal's end, with both copies of a record, looks just like a write that a crash cut short, so that change is dropped. The outbox relies on the disk to keep what it has synced.
+## What's checked at run time
+Each block and record has checksums, and a bad one fails with `Damaged`. A journal record of up to 128 KB is written twice, and either copy will do. A longer one is followed by an empty record, so that damage to it isn't taken for a write that a crash cut short.
+
+The outbox still relies on the disk to keep what it has synced. If the journal's end is cut off or wiped out, taking every copy of the last records, that looks just like a crash, and those changes are dropped. **A text could then go out twice, or after its cancel.** So could one from an old copy of the journal, so don't restore that from a backup.

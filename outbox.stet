@@ -360,6 +360,7 @@ pub fn Outbox.cancel(edit self, campaign: CampaignId) fails NeedsReopening | io.
     }
   }
 
+  claim if fails NeedsReopening(_) { old @is_unfinished }
   claim io.File.write_at.calls.size <= 1
   claim never uses files except [io.File.write_at, io.File.sync]
 
