@@ -54,7 +54,8 @@ Each batch of new or retried messages is sorted and written as a *run* of checks
 The claims are in [outbox.stet](outbox.stet), and the words that they use are in [rules.stet](rules.stet).
 
 **Of every open outbox:**
-- A batch has no message whose due time is after `now`, none from a cancelled campaign, and no more than its limit. Each message's time, campaign, recipient and text are decoded from one stored entry, and an entry's bytes decode to what was encoded.
+- A batch has no message whose due time is after `now`, none from a cancelled campaign, and no more than its limit.
+- Reading a message from a run takes all of its fields from one stored entry, and an entry's bytes decode to what was encoded.
 - A batch is marked as claimed before it's returned, and a record that holds the whole batch has been written and synced.
 - Whenever a call succeeds, replaying the snapshot and records that have been written would give the outbox's claimed messages, its cancelled campaigns, its next id, and the place that it has reached in each run.
 - Opening makes every message that the replay finds claimed uncertain. `uncertain` lists just the uncertain messages, in order. Only settling a message ends its claim or takes it off that list.
