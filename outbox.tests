@@ -112,6 +112,19 @@ test "a long batch isn't handed out until the record after its own is synced too
   expect box.uncertain().size == 1 and box.claim_texts(1) == ""
 }
 
+test "the outbox opens after a power cut that leaves part of a claim as zeros" {
+  // With this file number, zeros have a valid header's checksum at byte 22,595 of the journal.
+  Random.below.answer_next(82_739)
+  var box = open(Options {})
+  _ = box.accept(promo, [Draft { due: at(1), recipient: "", text: "x".repeat(200_000) }])
+  Disk.power_loss_after = 1  // The record is written, but not synced.
+  expect box.claim_texts(1) fails io.Error { .. }
+  Disk.restart(each(0..12))
+  box.close()
+  box = open()
+  expect box.uncertain().size + box.claim_due(at(1), 9).size == 1
+}
+
 test "a folder can only be open once at a time" {
   box = open()
   expect open() fails InUse {}
