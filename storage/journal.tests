@@ -140,3 +140,57 @@ test "a power cut leaves a long record whole or absent, and is never taken for d
   sizes = record_sizes(folder.readable.read(file_name))
   expect sizes == [size] or (changes < 2 and sizes.is_empty())
 }
+
+// Undoes the steps that CRC-32C takes for this many zero bytes.
+fn crc_before_zeros(state: u32, count: Size) -> u32 {
+  var earlier = state
+  for _ in 0..8 * count {
+    earlier = if earlier >> 31 == 1 { ((earlier ^ 0x82f6_3b78) <<% 1) | 1 } else { earlier <<% 1 }
+  }
+
+  earlier
+}
+
+// Gives the next journal a file number with which zeros pass for an empty frame at this offset.
+// Every journal has such an offset, but a random one is almost never within a test's reach.
+fn make_zeros_pass_at(offset: Size) {
+  file_number = Size(~crc_before_zeros(crc_before_zeros(u32.max_value(), 20) ^ u32(offset), 8))
+  expect frame.first_body(frame.blank(), Address { file_number, offset }) is not none
+  Random.below.answer_next(file_number)
+}
+
+type ShortSize = Int where 1 <= it <= 40
+type PlaceInWrite = Int where 0 <= it <= 2 * (frame.header_size + 40)
+
+test "wherever a torn record has zeros, it's whole or absent, and is never taken for damage" (
+  size: ShortSize,
+  start: PlaceInWrite,
+  length: PlaceInWrite,
+  loses_stretch: Bool,
+) {
+  set_time_limit(120s)
+  for unlucky in 0..2 * (frame.header_size + size) {
+    make_zeros_pass_at(first_record_at + unlucky)
+    var contents = with_record_of(size)
+    expect record_sizes(contents) == [size]
+
+    // The write loses either this stretch, or all but this stretch.
+    for place in 0..contents.size - first_record_at {
+      if (start <= place < start + length) == loses_stretch {
+        contents[first_record_at + place] = 0
+      }
+    }
+
+    sizes = record_sizes(contents)
+    expect sizes == [size] or sizes.is_empty()
+  }
+}
+
+test "a long record's empty record reads back even if it's all zeros, from either frame" {
+  size = max_spared_size + 1
+  end = first_record_at + frame.header_size + size
+  make_zeros_pass_at(end)
+  var contents = with_record_of(size, ["two"])
+  contents[end + each(0, frame.header_size)] ^= 1
+  expect record_sizes(contents) == [size, 3]
+}
