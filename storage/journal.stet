@@ -134,19 +134,26 @@ pub fn parse(contents: [u8]) -> Parsed {
 fn next_record(contents: [u8], start: Address) -> Record? {
   for at in start.offset..contents.size {
     rest = contents[at..]
-    if frame.first_body(rest, Address { ..start, offset: at }) is some(bytes) {
-      return Record { offset: at, bytes }
-    }
+    record = first_record(rest, Address { ..start, offset: at }) else continue
+    if record.offset == start.offset { return record }
 
-    // A spare has its original's bytes, and so its address.
-    offset = at - (frame.unchecked_size(rest) else continue)
-    if offset < start.offset { continue }
-    if frame.first_body(rest, Address { ..start, offset }) is some(bytes) {
-      return Record { offset, bytes }
-    }
+    // A torn write leaves zeros, and at one offset in 2^32 those pass for an empty frame. So they
+    // don't show that a later record was written.
+    if record.offset > start.offset and not rest.starts_with(frame.blank()) { return record }
   }
 
   none
+}
+
+// Returns the record whose frame or spare `rest` starts with, given that `rest` is at this address.
+fn first_record(rest: [u8], address: Address) -> Record? {
+  if frame.first_body(rest, address) is some(bytes) {
+    return Record { offset: address.offset, bytes }
+  }
+
+  // A spare has its original's bytes, and so its address.
+  offset = try Size.of(address.offset - try frame.unchecked_size(rest))
+  Record { offset, bytes: try frame.first_body(rest, Address { ..address, offset }) }
 }
 
 pub fn damaged(offset: Size) -> Damaged { Damaged { file: file_name, offset } }
