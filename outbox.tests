@@ -228,6 +228,15 @@ test "runs are merged to stay within the limit, and what was claimed from them s
   expect box.claim_texts(9) == "b2 m2 f3 i4 c5 e5 h5 l5 j6 k7 g8 d9 n9"
 }
 
+test "with only three runs, adding a batch doesn't keep rewriting half of the outbox" {
+  set_time_limit(120s)
+  var box = open(Options { max_runs: 3, block_size: 1000 })
+  draft = Draft { due: at(1), recipient: "", text: "x".repeat(1000) }
+  for _ in 0..200 { _ = box.accept(promo, [draft]) }
+  written = Disk.write_at.calls.sum(call => call.args.data.size)
+  expect written < 25 * 200 * 1000
+}
+
 test "an outbox can be reopened with a lower limit and another block size" {
   var box = open(Options { block_size: 1 })
   for words in ["a6", "b5", "c4", "d3", "e2"] { box.add(words) }
