@@ -34,7 +34,8 @@ pub data Draft { due: Moment, recipient: Text, text: Text }
 // What became of a claimed message. A receipt is final, so also use one to give up on a message.
 pub type Outcome = receipt(id: MessageId) | retry(id: MessageId, due: Moment)
 
-// These may differ each time that an outbox is opened.
+// These may differ each time that an outbox is opened. Fewer runs mean more merging, and with
+// `max_runs: 2`, adding a batch rewrites every waiting message.
 pub data Options {
   max_runs: Size = 64,           // Runs are merged to stay within this. Each may keep a file open.
   block_size: Size = 64 << 10,   // About this many bytes of each run are kept in memory.

@@ -160,20 +160,31 @@ pub fn take_inputs(edit readers: List<Reader>) -> List<Reader> {
 }
 
 // Given each run's size, returns the indexes of those to merge. That's the largest group of similar
-// runs, or the two smallest if none are similar. Always merging the smallest few would instead
-// rewrite a long run again and again to add a little to it.
+// runs, or the two that are closest in size if no three are similar. Merging the smallest few would
+// instead rewrite a long run again and again to add a little to it.
 pub fn choose(sizes: [Size]) -> List<Size> {
   require sizes.size >= 2
   claim result.size >= 2
 
   by_size = List.filled_by(sizes.size, index => Size(index)).sorted_by(index => sizes[index])
-  var best_start = 0, best_end = 2, start = 0
+  closest = closest_pair(by_size.map(index => sizes[index]))
+  var best_start = closest, best_end = closest + 2, start = 0
   for last, index in by_size {
     while sizes[index] > sizes[by_size[start]] * similar_size_ratio { start += 1 }
     if last + 1 - start > best_end - best_start { (best_start, best_end) = (start, last + 1) }
   }
 
   copy by_size[best_start..best_end]
+}
+
+// Returns where the two neighbors with the least ratio start.
+fn closest_pair(ascending: [Size]) -> Size {
+  require ascending.size >= 2
+  claim result + 2 <= ascending.size
+
+  ratios =
+    List.filled_by(ascending.size - 1, at => F64(ascending[at + 1]) / F64(max(ascending[at], 1)))
+  ratios.find_min_by(ratio => ratio) else panic("two sizes have a ratio")
 }
 
 pub spec fn are_faithful(readers: [Reader]) -> Bool {

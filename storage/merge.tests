@@ -50,6 +50,8 @@ test choose {
   [9000, 10, 12, 11]          => [1, 3, 2]
   [9000, 1, 8000, 7000, 2]    => [3, 2, 0]
   [1_000_000, 10_000, 1, 100] => [2, 3]
+  [9000, 1, 8000, 100]        => [2, 0]
+  [9000, 1, 500]              => [2, 0]
   [0, 0, 0, 7]                => [0, 1, 2]
 }
 
