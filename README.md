@@ -36,12 +36,12 @@ fn main() {
 | `next_id()` | Returns the id that the next accepted message will get. |
 | `close()` | Releases the folder. |
 
-Each change is all or nothing, and is durable when its call returns. After an `io.Error` or `Damaged`, close the outbox and open it again. An `accept` that was cut off may have taken effect, so note `next_id()` beforehand, and only submit those drafts again if it hasn't grown.
+Each change is all or nothing, and is durable when its call returns. After an `io.Error` or `Damaged`, close the outbox and open it again. An `accept` that was cut off may have taken effect, so note `next_id()` beforehand, and only submit those drafts again if it hasn't grown. Keep some disk space free, since opening and sending need it too.
 
 [demo/main.stet](demo/main.stet) shows a retry, a restart and a cancellation. Run it with `stet build demo/main.stet -o tmp/demo && tmp/demo`. To use a simulated disk, give a test `with Fs, Disk, FileInfo, FileControl = FakeDisk.new()` and open `grants.fake_folder()`, as [outbox.tests](outbox.tests) does.
 
 ## How it works
-Each batch of new or retried messages is sorted and written as a *run* of checksummed blocks. A *journal* records the runs, how far each has been read, the claimed messages and the cancelled campaigns. When there are `max_runs` runs (64), the next call that adds one first merges some of similar size, and so takes longer. Memory holds one block of each run (64 KB), the unsettled messages and the cancelled ids.
+Each batch of new or retried messages is sorted and written as a *run* of checksummed blocks. A *journal* records the runs, how far each has been read, the claimed messages and the cancelled campaigns. When there are `max_runs` runs (64), the next call that adds one first merges some of similar size, and so takes longer. A lower limit means more merging, and with 2, each new run rewrites every waiting message. Memory holds one block of each run (64 KB), the unsettled messages and the cancelled ids.
 
 [bench/main.stet](bench/main.stet) accepts messages of about 150 bytes in batches of 10,000, cancels a tenth, and claims and settles the rest. These times are from a disk whose sync takes under 0.1 ms. A claim, a cancel, a batch of receipts or a run of under one block takes one sync, and a longer run takes three. A journal record of over 128 KB, such as a claim of 1,000 of these messages, takes one more.
 
@@ -75,6 +75,7 @@ That second list holds from any state in which the runs are in order, and no id 
 - That the journal's file splits back into the records that were written, and so what happens across a crash. On the simulated disk, the tests cut the power, fail a call or fail a sync at every point in a script, and at random in longer runs and in recovery. Several senders also compete for one folder.
 - That a call on a healthy disk ends, and doesn't panic or fail with `io.Error` or `Damaged`.
 - That a changed byte in any file is reported or does no harm, and that a lost journal is reported.
+- That merging doesn't rewrite messages too often, with 3 to 10 runs and with 64.
 - That memory stays under 40 MB on a real disk, and doesn't grow with the load. That's tried with three million messages in batches of 10,000 and of 300, and with 100,000 batches of one.
 
 ## What's checked at run time
