@@ -191,6 +191,17 @@ test "outcomes that name an unclaimed message, or one message twice, change noth
   expect texts(after_power_cut(box).uncertain()) == "b2 c9"
 }
 
+test "a failure that's reported again during the next attempt doesn't send a third" {
+  var box = open()
+  box.add("a0")
+  first = box.claim_due(at(0), 9)[0]
+  report = Outcome.retry(first.id, at(5))
+  box.settle([report])
+  expect box.claim_texts(5) == "a0"
+  expect box.settle([report]) fails NotClaimed { .. }
+  expect box.claim_texts(99) == ""
+}
+
 test "the journal doesn't grow with the number of messages sent" {
   var box = open()
   for _ in 0..100 {
