@@ -2,7 +2,6 @@
 
 ## Open questions
 - **Should it keep space in reserve for sending?** It doesn't. If campaigns fill the disk, sending uses up what's left, and then the outbox can't be opened, even to list uncertain messages or cancel, until someone frees space. Nothing is lost. A reserve would refuse campaigns earlier, and its size would depend on the largest batch.
-- **Should an outcome name its attempt?** It only names the message. So if a gateway's failure report comes twice, and the second is passed on while the next attempt is claimed, the text goes out a third time. For now the caller has to check `Message.attempt`.
 - **Should one damaged run stop every campaign?** It does, for good, even if all of its messages are cancelled. Carrying on would need a call that gives up that run's messages.
 - **Which simulated disk?** The spec doesn't say. The package takes a folder and reaches it through std's disk ports, so the same code runs on std's simulated disk (`FakeDisk`) and on a real one. It has no simulator of its own.
 - **Where does a retried message stand among others due at the same time?** It keeps its first place in the order of acceptance.
@@ -17,6 +16,7 @@
 5. Once a campaign is cancelled, no more of its texts go out.
 6. An accepted text is never lost: it's waiting, claimed, uncertain, receipted or cancelled.
 7. Memory doesn't grow with the number of texts that are waiting.
+8. One failed attempt leads to at most one more, however often it's reported.
 
 ## Other rules
 - Closing an outbox is the same as crashing: its unsettled messages are uncertain at the next opening.
@@ -24,7 +24,8 @@
 - A due time or a retry time may be in the past. The message then goes ahead of those that are due later.
 - A campaign can be cancelled before it has any messages, and cancelling it again writes nothing.
 - A cancelled campaign's claimed messages are still reported as uncertain. A retry of one settles it without sending it.
-- If any outcome names a message that isn't claimed, or names one twice, `settle` records none of them.
+- If any outcome names a message or an attempt that isn't claimed, or names a message twice, `settle` records none of them.
+- A receipt names no attempt, since a late one for any attempt means that the text arrived. It's still refused while the text is waiting for its retry.
 - Recipients and texts are stored as given, with no limit on size and no check of format.
 - A damaged block stops claims once it's reached, since skipping it would lose messages. Uncertain messages can still be listed and receipted. There's no repair tool.
 - If a run's file is missing, opening fails with `Damaged`, so uncertain messages can't be listed either.

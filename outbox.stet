@@ -32,7 +32,8 @@ const marker_name = "has-journal"
 pub data Draft { due: Moment, recipient: Text, text: Text }
 
 // What became of a claimed message. A receipt is final, so also use one to give up on a message.
-pub type Outcome = receipt(id: MessageId) | retry(id: MessageId, due: Moment)
+// A retry names the attempt that failed, so that a repeat of its report isn't taken for the next's.
+pub type Outcome = receipt(id: MessageId) | retry(id: MessageId, attempt: Size, due: Moment)
 
 // These may differ each time that an outbox is opened. Fewer runs mean more merging, and with
 // `max_runs: 2`, adding a batch rewrites every waiting message.
@@ -48,7 +49,8 @@ pub data InUse {}
 // An earlier call failed partway, so only the disk knows what happened.
 pub data NeedsReopening {}
 
-// An outcome named a message that's waiting, unknown or already settled.
+// An outcome named a message that's waiting, unknown or already settled, or an attempt that isn't
+// the one that's claimed.
 pub data NotClaimed { id: MessageId }
 
 // Messages were offered for a campaign that has been cancelled.
@@ -306,7 +308,8 @@ pub fn Outbox.claim_due(edit self, now: Moment, limit: Size) -> List<Message>
 // cancelled, it's settled but not sent again.
 pub fn Outbox.settle(edit self, outcomes: [Outcome])
     fails NotClaimed | NeedsReopening | Damaged | io.Error uses Random, files {
-  // It's only refused if a message isn't claimed or is named twice, and then nothing changes.
+  // It's only refused if a message or an attempt isn't claimed, or a message is named twice, and
+  // then nothing changes.
   claim if fails NeedsReopening(_) { old @is_unfinished }
   claim (fails NotClaimed) == (not old @is_unfinished and not can_settle(old @ledger, outcomes))
   claim if fails NotClaimed(_) { identical(self, old self) }
@@ -322,7 +325,7 @@ pub fn Outbox.settle(edit self, outcomes: [Outcome])
   // No other message that has gone out can go again.
   claim every id: MessageId {
     if @is_tracked() and (old self).has_left(id) and not @has_left(id) {
-      any outcome in outcomes { outcome is :retry(named, _) and named == id }
+      any outcome in outcomes { outcome is :retry(named, _, _) and named == id }
     }
   }
 
@@ -423,12 +426,13 @@ fn check_outcomes(ledger: Ledger, outcomes: [Outcome]) -> (Set<MessageId>, List<
     invariant is_settlement(ledger, outcomes[..at], ids, retries)
 
     id = match outcome {
-      :receipt(named) | :retry(named, _) => named
+      :receipt(named) | :retry(named, _, _) => named
     }
 
     claimed = ledger.claimed.get(id) else fail NotClaimed { id }
+    if outcome is :retry(_, attempt, _) and attempt != claimed.attempt { fail NotClaimed { id } }
     if not ids.add(id) { fail NotClaimed { id } }
-    if outcome is :retry(_, due) and not ledger.cancelled.has(claimed.campaign) {
+    if outcome is :retry(_, _, due) and not ledger.cancelled.has(claimed.campaign) {
       retries.push(Message { ..claimed, due, attempt: claimed.attempt + 1 })
     }
   }

@@ -163,7 +163,7 @@ test "a retry waits for its new time, and keeps its place in the order of accept
   var box = open(each(tiny, Options {}))
   box.add("a2 b7 c1")
   batch = box.claim_due(at(2), 9)
-  box.settle(batch.map(sent => Outcome.retry(sent.id, at(7))))
+  box.settle(batch.map(sent => Outcome.retry(sent.id, sent.attempt, at(7))))
   if each(false, true) { box = after_power_cut(box) }
   expect box.uncertain().is_empty() and box.claim_texts(6) == ""
   again = box.claim_due(at(7), 9)
@@ -175,7 +175,7 @@ test "an uncertain message is settled like any other" {
   box.add("a1 b2 c3")
   batch = box.claim_due(at(9), 9)
   box = after_power_cut(box)
-  box.settle([:receipt(batch[0].id), :retry(batch[1].id, at(0))])
+  box.settle([:receipt(batch[0].id), :retry(batch[1].id, 1, at(0))])
   expect box.claim_texts(9) == "b2"
   expect texts(box.uncertain()) == "c3"
 }
@@ -186,7 +186,7 @@ test "outcomes that name an unclaimed message, or one message twice, change noth
   _ = box.claim_texts(2)
   box.settle([:receipt(MessageId(0))])
   id = MessageId(each(0..4))  // These are settled, repeated, waiting and unknown.
-  expect box.settle([:retry(MessageId(1), at(0)), :retry(id, at(0))]) fails NotClaimed { .. }
+  expect box.settle([:retry(MessageId(1), 1, at(0)), :retry(id, 1, at(0))]) fails NotClaimed { .. }
   expect box.claim_texts(9) == "c9"
   expect texts(after_power_cut(box).uncertain()) == "b2 c9"
 }
@@ -195,11 +195,48 @@ test "a failure that's reported again during the next attempt doesn't send a thi
   var box = open()
   box.add("a0")
   first = box.claim_due(at(0), 9)[0]
-  report = Outcome.retry(first.id, at(5))
+  report = Outcome.retry(first.id, first.attempt, at(5))
   box.settle([report])
   expect box.claim_texts(5) == "a0"
   expect box.settle([report]) fails NotClaimed { .. }
   expect box.claim_texts(99) == ""
+}
+
+fn Outbox.refused_id(edit self, outcomes: [Outcome]) -> MessageId? {
+  @settle(outcomes) catch NotClaimed(refusal) { return refusal.id }
+  none
+}
+
+test "a retry of any attempt but the claimed one is refused, with the rest of its call" {
+  var box = open(each(tiny, Options {}))
+  box.add("a0 b0")
+  [a, b] = box.claim_due(at(0), 9).map(sent => sent.id) else panic("both are due")
+  box.settle([:retry(a, 1, at(5))])
+  expect box.claim_due(at(5), 9).map(sent => (sent.id, sent.attempt)) == [(a, 2)]
+
+  expect box.refused_id([:receipt(b), :retry(a, 1, at(5))]) == a
+  expect box.ledger.claimed.has(a) and box.ledger.claimed.has(b) and box.claim_texts(99) == ""
+  expect box.refused_id([:retry(a, 3, at(5))]) == a
+
+  box.settle([:retry(a, 2, at(9))])
+  expect box.claim_texts(8) == ""
+  expect box.claim_due(at(9), 9).map(sent => (sent.id, sent.attempt)) == [(a, 3)]
+}
+
+test "an uncertain attempt stays listed after a retry of an earlier one, until its receipt" {
+  var box = open(each(tiny, Options {}))
+  box.add("a0")
+  id = box.claim_due(at(0), 9)[0].id
+  box.settle([:retry(id, 1, at(5))])
+  second = box.claim_due(at(5), 9)
+  box = after_power_cut(box)
+  expect box.uncertain() == second and second[0].attempt == 2
+  expect box.settle([:retry(id, 1, at(5))]) fails NotClaimed { .. }
+  expect box.uncertain() == second
+
+  box.settle([:receipt(id)])
+  expect box.uncertain().is_empty() and box.claim_texts(99) == ""
+  expect after_power_cut(box).claim_texts(99) == ""
 }
 
 test "the journal doesn't grow with the number of messages sent" {
@@ -275,7 +312,7 @@ test "a cancelled campaign's claimed messages are still reported, but can't be s
   box.cancel(promo)
   box = after_power_cut(box)
   expect box.uncertain() == batch
-  box.settle([:retry(batch[0].id, at(1))])
+  box.settle([:retry(batch[0].id, 1, at(1))])
   expect box.uncertain().is_empty() and box.claim_texts(9) == ""
 }
 

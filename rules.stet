@@ -81,8 +81,8 @@ spec fn is_drafted(
 
 // Whether this is the next attempt at a claimed message, at the time that an outcome asks for.
 spec fn is_retried(entry: Entry, ledger: Ledger, outcomes: [Outcome]) -> Bool {
-  outcomes.has(:retry(entry.id, entry.due))
-    and ledger.claimed.get(entry.id) is some(claimed)
+  ledger.claimed.get(entry.id) is some(claimed)
+    and outcomes.has(:retry(entry.id, claimed.attempt, entry.due))
     and not ledger.cancelled.has(claimed.campaign)
     and entry.campaign == claimed.campaign
     and entry.attempt == claimed.attempt + 1
@@ -92,7 +92,7 @@ spec fn is_retried(entry: Entry, ledger: Ledger, outcomes: [Outcome]) -> Bool {
 
 spec fn Outcome.named(self) -> MessageId {
   match self {
-    :receipt(id) | :retry(id, _) => id
+    :receipt(id) | :retry(id, _, _) => id
   }
 }
 
@@ -100,10 +100,12 @@ spec fn names(outcomes: [Outcome], id: MessageId) -> Bool {
   any outcome in outcomes { outcome.named() == id }
 }
 
-// Whether each outcome names a claimed message that no earlier one does.
+// Whether each outcome names a claimed message that no earlier one does, and each retry names the
+// attempt that's claimed.
 spec fn can_settle(ledger: Ledger, outcomes: [Outcome]) -> Bool {
   every at, outcome in outcomes {
-    ledger.claimed.has(outcome.named())
+    ledger.claimed.get(outcome.named()) is some(claimed)
+      and (if outcome is :retry(_, attempt, _) { attempt == claimed.attempt })
       and every earlier in 0..at { outcomes[earlier].named() != outcome.named() }
   }
 }

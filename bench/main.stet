@@ -44,7 +44,7 @@ fn send_all(edit box: Outbox) -> Int {
       if message.recipient != recipient(Int(message.id)) { panic("a recipient has changed") }
       previous = key
       if message.attempt == 1 and Int(message.id) % 100 == 0 {
-        outcomes.push(:retry(message.id, last.due + 5m))
+        outcomes.push(:retry(message.id, message.attempt, last.due + 5m))
       } else {
         outcomes.push(:receipt(message.id))
         receipts += 1

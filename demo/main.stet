@@ -35,7 +35,7 @@ fn morning(folder: Path) {
   batch = send_due(edit box, 9)
 
   // The network takes the first and is too busy for the third. The second has no answer yet.
-  box.settle([:receipt(batch[0].id), :retry(batch[2].id, at(10))])
+  box.settle([:receipt(batch[0].id), :retry(batch[2].id, batch[2].attempt, at(10))])
   Console.print("the sender stops, with one message unanswered")
 }
 

@@ -30,12 +30,12 @@ pub fn Model.claim_due(edit self, now: Moment, limit: Size) -> List<Message> {
 
 pub fn Model.settle(edit self, outcome: Outcome) {
   id = match outcome {
-    :receipt(named) | :retry(named, _) => named
+    :receipt(named) | :retry(named, _, _) => named
   }
 
   for message in @in_flight + @uncertain {
-    if message.id == id and outcome is :retry(_, due) {
-      @waiting.push(Message { ..message, due, attempt: message.attempt + 1 })
+    if message.id == id and outcome is :retry(_, failed, due) {
+      @waiting.push(Message { ..message, due, attempt: failed + 1 })
     }
   }
 

@@ -71,9 +71,10 @@ fn Pair.settle(edit self, verdicts: [Verdict]) {
   claimed = @model.in_flight + @model.uncertain
   var outcomes = List<Outcome>()
   for index, verdict in verdicts.first_items(claimed.size) {
+    sent = claimed[index]
     match verdict {
-      :receipt => outcomes.push(:receipt(claimed[index].id))
-      :retry(second) => outcomes.push(:retry(claimed[index].id, Moment.from_seconds(second)))
+      :receipt => outcomes.push(:receipt(sent.id))
+      :retry(second) => outcomes.push(:retry(sent.id, sent.attempt, Moment.from_seconds(second)))
       :no_answer => {}
     }
   }

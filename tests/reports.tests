@@ -26,10 +26,12 @@ test "each attempt that's reported as failed leads to just one more" (
     match event {
       :send => sent.append(box.claim_due(now, 9))
       :report_failures(ages) => for age in ages {
-        attempt = sent[sent.size - 1 - age % sent.size]
-        is_news = not failed.has(attempt)
-        failed.push_unique(attempt)
-        box.settle([Outcome.retry(attempt.id, now)]) catch NotClaimed(_) { expect not is_news }
+        message = sent[sent.size - 1 - age % sent.size]
+        is_news = not failed.has(message)
+        failed.push_unique(message)
+        box.settle([Outcome.retry(message.id, message.attempt, now)]) catch NotClaimed(_) {
+          expect not is_news
+        }
       }
       :cut_power => {
         Disk.restart(0)
@@ -41,7 +43,7 @@ test "each attempt that's reported as failed leads to just one more" (
 
   sent.append(box.claim_due(now, 9))
   expect sent.size == text_count + failed.size
-  for attempt in failed {
-    expect sent.has(Message { ..attempt, attempt: attempt.attempt + 1 })
+  for message in failed {
+    expect sent.has(Message { ..message, attempt: message.attempt + 1 })
   }
 }
