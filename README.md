@@ -67,6 +67,7 @@ The claims are in [outbox.stet](outbox.stet), and the words that they use are in
 - `accept` adds just its drafts to the waiting messages, with the next ids. `settle` adds just its retries. `cancel` removes just its campaign's messages, and `claim_due` just its batch. So merging loses nothing.
 - A batch has the first waiting messages that are due, by time and then by acceptance, just as they were accepted or retried. One that's due is left behind only if the batch is full.
 - A message that has been handed out is never handed out again, unless `settle` retries it.
+- Once a retry of an attempt has been taken, that attempt is never waiting or claimed again, and no further retry of it is taken.
 
 That second list holds from any state in which the runs are in order, and no id is waiting twice, both waiting and claimed, or yet to be given out. A new outbox is proved to start in one. That a reopened outbox does is only tested.
 

@@ -113,6 +113,15 @@ pub unique type Outbox {
     }
   }
 
+  // An attempt that's over never comes back.
+  claim every pub method {
+    every id: MessageId {
+      every attempt: Size {
+        if @is_tracked() and (old self).is_past(id, attempt) { @is_past(id, attempt) }
+      }
+    }
+  }
+
   // Only claiming and settling change which messages are claimed.
   claim every pub method except [claim_due, settle] {
     every id: MessageId { @ledger.claimed.get(id) == (old @ledger.claimed).get(id) }
@@ -326,6 +335,14 @@ pub fn Outbox.settle(edit self, outcomes: [Outcome])
   claim every id: MessageId {
     if @is_tracked() and (old self).has_left(id) and not @has_left(id) {
       any outcome in outcomes { outcome is :retry(named, _, _) and named == id }
+    }
+  }
+
+  // A retry is only taken for an attempt that isn't over, and it ends that attempt. So one failure
+  // leads to at most one more attempt, however often it's reported.
+  claim every outcome in outcomes {
+    if succeeds and @is_tracked() and outcome is :retry(id, attempt, _) {
+      not (old self).is_past(id, attempt) and @is_past(id, attempt)
     }
   }
 

@@ -49,6 +49,15 @@ spec fn Outbox.has_left(self, id: MessageId) -> Bool {
   id < @ledger.next_id and every entry: Entry { entry.id != id or copies(@readers, entry) == 0 }
 }
 
+// Whether this id has been given out, and only later attempts at it are claimed or in a run.
+spec fn Outbox.is_past(self, id: MessageId, attempt: Size) -> Bool {
+  id < @ledger.next_id
+    and (if @ledger.claimed.get(id) is some(claimed) { claimed.attempt > attempt })
+    and every entry: Entry {
+      entry.id != id or entry.attempt > attempt or copies(@readers, entry) == 0
+    }
+}
+
 spec fn has_unique_ids(readers: [Reader], ledger: Ledger) -> Bool {
   (every id, _ in ledger.claimed { id < ledger.next_id })
     and (every entry: Entry {
