@@ -2,7 +2,7 @@
 // cut off, or from just after it, and go on agreeing with that one.
 import grants
 import io
-import outbox { CampaignCancelled, CampaignId, Outbox }
+import outbox { CampaignCancelled, CampaignId, Options, Outbox }
 import random
 import system { FakeDisk }
 import ./model { Model }
@@ -43,7 +43,7 @@ fn clear(fault: Fault, seed: Int) {
   if fault is :power_cut { Disk.restart(seed) }
 }
 
-fn open() -> Outbox { Outbox.open(grants.fake_folder(), tiny) }
+fn open(options: Options = tiny) -> Outbox { Outbox.open(grants.fake_folder(), options) }
 
 fn is_cancelled(edit box: Outbox, campaign: CampaignId) -> Bool {
   _ = box.accept(campaign, []) catch CampaignCancelled(_) { return true }
@@ -51,8 +51,8 @@ fn is_cancelled(edit box: Outbox, campaign: CampaignId) -> Bool {
 }
 
 // Opens the outbox, and pairs it with the first of the models that it matches.
-fn recover(possible: [Model]) -> Pair {
-  var box = open()
+fn recover(possible: [Model], options: Options = tiny) -> Pair {
+  var box = open(options)
   for candidate in possible {
     var model = copy candidate
     model.crash()
@@ -168,4 +168,43 @@ test "after a batch that doesn't fit on the disk, earlier messages still go out"
   both = recover(ending.possible)
   expect both.model.accepted == 3
   both.drain()
+}
+
+fn pick(edit rng: random.Rng, sizes: [Size]) -> Size { sizes[rng.below(sizes.size)] }
+
+fn random_options(edit rng: random.Rng) -> Options {
+  Options {
+    max_runs: pick(edit rng, [2, 3, 8, 64]),
+    block_size: pick(edit rng, [60, 4000, 64 << 10]),
+    journal_size: pick(edit rng, [200, 50_000, 8 << 20]),
+  }
+}
+
+// Each step is repeated, since it takes many of one kind in a row to use up the room.
+fn random_bursts(edit rng: random.Rng) -> List<Step> {
+  List.filled_by(5, _ => List.filled(rng.below(12), random_step(edit rng))).join([])
+}
+
+test "however it fills its disk, the outbox opens, cancels, takes receipts and sends" (seed: u32) {
+  set_time_limit(120s)
+  var rng = random.new(seed), possible: List<Model> = [Model {}]
+  Disk.free_bytes = 250_000 + rng.below(500_000)
+  for _ in 0..6 {
+    var both = recover(possible, random_options(edit rng))
+    both.padding = pick(edit rng, [100, 2000, 10_000, 60_000])
+    fault = Fault.all[rng.below(3)]
+    arm(fault, rng.below(300))
+    possible = run_until_failure(both, random_bursts(edit rng)).possible
+    clear(fault, rng.below(1000))
+  }
+
+  var last = recover(possible, random_options(edit rng))
+  last.step(:cancel(0))
+  while not last.model.uncertain.is_empty() { last.step(:settle([:receipt])) }
+  for _ in 0..last.model.waiting.size {
+    last.step(:claim_due(6, 1))
+    last.step(:settle([:receipt]))
+  }
+
+  last.drain()
 }

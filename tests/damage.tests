@@ -38,7 +38,7 @@ test "a flipped bit in the last record doesn't undo an accept, a claim, a settle
   }
 
   Disk.restart(0)
-  Pair { box, model } = take both
+  Pair { box, model, padding: _ } = take both
   box.close()
   intact = io.read("journal")
   for at in record_at..intact.size {
@@ -86,7 +86,7 @@ test "a changed byte in any file is reported or does no harm" {
   set_time_limit(120s)
   var both = Pair(tiny)
   for step in [Step.accept(1, [5, 1, 6, 2, 2])] + script { both.step(step) }
-  Pair { box, model } = take both
+  Pair { box, model, padding: _ } = take both
   box.close()
   files = io.list_names(".").map(name => (name, io.read("./{name}")))
   expect files.any(((name, _)) => name.starts_with("run-"))

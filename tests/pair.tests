@@ -17,7 +17,8 @@ pub type Step =
 
 pub const tiny = Options { max_runs: 3, block_size: 60, journal_size: 200 }
 
-pub unique type Pair { pub box: Outbox, pub model: Model }
+// Each new text is made longer by `padding` bytes.
+pub unique type Pair { pub box: Outbox, pub model: Model, pub padding: Size = 0 }
 
 pub fn Pair.new(options: Options) -> Pair {
   Pair { box: Outbox.open(grants.fake_folder(), options), model: Model {} }
@@ -54,7 +55,7 @@ fn Pair.accept(edit self, campaign: CampaignId, seconds: [Second]) {
   drafts = List.filled_by(seconds.size, index => Draft {
     due: Moment.from_seconds(seconds[index]),
     recipient: "+234803{(first + index).zero_pad(7)}",
-    text: "₦{first + index}",
+    text: "₦{first + index}{" ".repeat(@padding)}",
   })
 
   if @model.cancelled.has(campaign) {
