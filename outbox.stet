@@ -551,7 +551,11 @@ fn Outbox.tidy(edit self) {
   proved require @is_unfinished and @is_recorded()
   claim if succeeds { @is_recorded() }
 
-  while @spent_runs.pop() is some(number) { @folder.remove(run.file_name(number), durable: false) }
+  // The last removal syncs the folder, so that no file comes back once its room has been used.
+  while @spent_runs.pop() is some(number) {
+    @folder.remove(run.file_name(number), durable: @spent_runs.is_empty())
+  }
+
   if @journal.is_long(@options.journal_size) {
     @journal = Journal.create(edit @folder, bytes.encode(@ledger))
     @history = proof_only(History { snapshot: @ledger, changes: [] })

@@ -150,6 +150,14 @@ test "a run's file is removed once it has all been claimed" {
   expect box.claim_texts(9) == "" and run_file_count() == 0
 }
 
+test "a power cut doesn't bring back a removed run, whose room may have been used since" {
+  var box = open(Options { block_size: 60 })
+  box.add("a1 b2 c3 d4")
+  for _ in 0..2 { _ = box.claim_texts(9) }
+  Disk.restart(each(0..4))
+  expect run_file_count() == 0
+}
+
 test "a message with a receipt is neither uncertain nor sent again" {
   var box = open()
   box.add("a1 b2")
