@@ -99,6 +99,13 @@ fn Journal.write(edit self, record: [u8]) {
   @end.offset += framed.size
 }
 
+pub fn Journal.size(self) -> Size { @end.offset }
+
+// Returns the most that appending a record of up to this size adds to the file.
+pub fn max_growth(record_size: Int) -> Int {
+  record_size + min(record_size, max_spared_size) + 3 * frame.header_size
+}
+
 // Whether the records have outgrown both `limit` and the snapshot. The second test keeps a large
 // snapshot from being rewritten too often.
 pub fn Journal.is_long(self, limit: Size) -> Bool {

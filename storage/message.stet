@@ -78,6 +78,9 @@ pub spec fn Entry.encoding(self) -> [u8] {
     + text_bytes(@text)
 }
 
+// Returns the most that `encode_to` adds.
+pub fn Entry.max_size(self) -> Int { 6 * leb128.max_size + @recipient.size + @text.size }
+
 pub fn Entry.encode_to(self, edit out: List<u8>) {
   claim out == old out + @encoding()
 

@@ -1,0 +1,101 @@
+// How much of the disk a change may take, and how much has to stay free for the outbox to go on.
+// Every size here is in bytes, and errs on the safe side.
+import io
+import system { Disk }
+import ./frame
+import ./journal
+import ./ledger { Ledger }
+import ./message { Entry, Message }
+
+// These bound what `bytes.encode` writes, apart from a message's texts and a run's block.
+const ledger_overhead = 80
+const change_overhead = 24
+const message_overhead = 80
+const run_overhead = 80
+const progress_size = 40
+const campaign_size = 9
+
+// A receipt or a cancel takes this much of the journal, if it's the only one in its call.
+const small_write_size = 64
+
+// A real disk gives out whole blocks.
+const rounding = 4096
+
+// A cancel's write, and its id in every later snapshot.
+pub const for_cancel = small_write_size + campaign_size
+
+// No other call takes the room for this many cancels.
+pub const for_cancels = 50 * for_cancel
+
+// New texts and retries leave room to claim this many texts, with this many bytes among them.
+const sending_count = 100
+const sending_size = 64 << 10
+
+// Returns the free space on the disk that holds this file.
+pub fn free_space(file: io.File) -> Int {
+  match Disk.free_space(file.handle) {
+    :ok(size) => size
+    :failed(:unsupported) => Size.largest()  // A disk that doesn't say is used until it's full.
+    :failed(reason) => fail file.error(reason)
+  }
+}
+
+pub data Usage {
+  free: Int,
+  journal: Size,    // The size of the journal's file.
+  snapshot: Int,    // The size of the journal that reopening or compacting would write.
+  unsettled: Size,  // The number of claimed messages.
+}
+
+// Returns what's free beyond the room to take each receipt and to reopen, as often as need be.
+// None of those makes it less.
+pub fn Usage.spare(self) -> Int { min(@spare_once_compacted(), @usable() - @snapshot) }
+
+// A new journal is written beside the old one, and has to leave room for the next.
+pub fn Usage.spare_once_compacted(self) -> Int { @usable() + @journal - 2 * @snapshot }
+
+fn Usage.usable(self) -> Int { @free - rounding - @unsettled * small_write_size }
+
+// `claimed_size` is the total `message_size` of the ledger's claimed messages.
+pub fn snapshot_size(ledger: Ledger, claimed_size: Int) -> Int {
+  var size = ledger_overhead + claimed_size + ledger.cancelled.size * campaign_size
+  for _, run in ledger.runs {
+    size += run_overhead + match run.contents {
+      :one_block(block) => block.size
+      :file_of_size(_) => 0
+    }
+  }
+
+  size
+}
+
+// Returns what a claimed message takes in a record or a snapshot.
+pub fn message_size(message: Message) -> Int {
+  message_overhead + message.recipient.size + message.text.size
+}
+
+// Returns how much of what's spare it takes to claim a batch from this many runs.
+pub fn for_claim(batch: [Message], runs: Size) -> Int {
+  for_messages(batch.size, batch.sum(message_size), runs)
+}
+
+// Returns how much of what's spare it takes to write and record a run, given its entries' size.
+pub fn for_run(size: Int, block_size: Size) -> Int {
+  file_size = size + frame.header_size * (size / max(block_size, 1) + 1)
+  max(for_record(run_overhead) + file_size, for_record(run_overhead + min(size, block_size)))
+}
+
+// Returns what has to be spare, once these entries are waiting in one of this many runs, for
+// sending to go on.
+pub fn for_sending(entries: [Entry], runs: Size) -> Int {
+  var size = sending_size
+  for entry in entries { size = max(size, entry.recipient.size + entry.text.size) }
+  for_cancels + for_messages(sending_count, sending_count * message_overhead + size, runs)
+}
+
+fn for_messages(count: Size, size: Int, runs: Size) -> Int {
+  for_record(size + runs * progress_size) + count * small_write_size
+}
+
+// What a record holds is written once now, and again in the next snapshot.
+fn for_record(size: Int) -> Int { journal.max_growth(change_overhead + size) + size }

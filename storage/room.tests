@@ -1,0 +1,95 @@
+// The sizes in room.stet are compared here with what's really written.
+import bytes
+import grants
+import io
+import system { FakeDisk }
+import ./journal { Journal }
+import ./ledger { Change, Progress }
+import ./message { CampaignId, MessageId }
+import ./run { Position, Run }
+import ./samples { write_run }
+
+with Fs, Disk, FileInfo, FileControl = FakeDisk.new()
+
+// Every number here takes as many bytes as it can.
+const large: Size = (1 << 56) - 1
+const far = Position { block: large, offset: large }
+
+fn widest(index: Size, text_size: Size) -> Message {
+  Message {
+    due: Moment.epoch() - forever,
+    id: MessageId(Int.max_value() - index),
+    campaign: CampaignId(Int.min_value()),
+    attempt: large,
+    recipient: "",
+    text: "x".repeat(text_size),
+  }
+}
+
+fn widest_batch(text_sizes: [u16]) -> List<Message> {
+  List.filled_by(text_sizes.size, index => widest(index, text_sizes[index]))
+}
+
+unique type Books { folder: grants.Writable, journal: Journal, ledger: Ledger }
+
+fn Books.new() -> Books {
+  var folder = grants.fake_folder()
+  journal = Journal.create(edit folder, bytes.encode(Ledger()))
+  Books { folder, journal, ledger: Ledger() }
+}
+
+fn Books.usage(self) -> Usage {
+  Usage {
+    free: free_space(io.open(journal.file_name)),
+    journal: @journal.size(),
+    snapshot: snapshot_size(@ledger, @ledger.claimed.values().sum(message_size)),
+    unsettled: @ledger.claimed.size,
+  }
+}
+
+// Makes a change, and expects it to take no more than `cost` of what was spare `before`.
+fn Books.commit(edit self, change: Change, before: Usage, cost: Int) {
+  @journal.append(change.record())
+  @ledger.apply(change)
+  expect @usage().spare() >= before.spare() - cost
+}
+
+type Step =
+  | add_run(text_sizes: List<u16>, block_size: u16)
+  | claim(text_sizes: List<u16>)
+  | take_receipts(u8)
+  | cancel
+  | compact
+
+test "no change takes more room than it's charged, and receipts and reopening take none" (
+  steps: List<Step>,
+) {
+  set_time_limit(120s)
+  var books = Books()
+  for at, step in steps {
+    before = books.usage()
+    match step {
+      :add_run(text_sizes, block_size) => {
+        batch = widest_batch(text_sizes)
+        run = write_run(edit books.folder, large - 1 - at, batch, block_size) else continue
+        cost = for_run(batch.sum(message => Entry.of(message).max_size()), block_size)
+        books.commit(:accepted(run, 1 << 40), before, cost)
+      }
+      :claim(text_sizes) => {
+        batch = widest_batch(text_sizes)
+        progress = books.ledger.runs.keys().map(run => Progress { run, position: far })
+        books.commit(:claimed(batch, progress), before, for_claim(batch, progress.size))
+      }
+      :take_receipts(count) => {
+        ids = copy books.ledger.claimed.keys().first_items(count)
+        if not ids.is_empty() { books.commit(:settled(ids, none), before, 0) }
+      }
+      :cancel => books.commit(:cancelled(CampaignId(Int.min_value() + at)), before, for_cancel)
+      :compact => {
+        books.journal = Journal.create(edit books.folder, bytes.encode(books.ledger))
+        expect books.journal.size() <= before.snapshot
+        expect books.usage().spare() == before.spare_once_compacted() >= before.spare()
+      }
+    }
+  }
+}
