@@ -2,7 +2,8 @@
 //
 // Each call that changes the outbox is all or nothing, and is durable when it returns. If a call
 // fails with `io.Error` or `Damaged`, it may or may not have taken effect, and later calls fail
-// with `NeedsReopening`. Close the outbox and open it again to find out.
+// with `NeedsReopening`. Close the outbox and open it again to find out. Any other failure changes
+// nothing.
 
 pub module
 
@@ -17,6 +18,7 @@ import ./storage/journal { Journal }
 import ./storage/ledger { Change, History, Ledger, Progress }
 import ./storage/merge { are_faithful, copies, numbers, places }
 import ./storage/message { Entry, in_order }
+import ./storage/room { Usage }
 import ./storage/run { Reader, Run, Writer }
 
 pub type Message = message.Message
@@ -38,9 +40,10 @@ pub type Outcome = receipt(id: MessageId) | retry(id: MessageId, attempt: Size, 
 // These may differ each time that an outbox is opened. Fewer runs mean more merging, and with
 // `max_runs: 2`, adding a batch rewrites every waiting message.
 pub data Options {
-  max_runs: Size = 64,           // Runs are merged to stay within this. Each may keep a file open.
-  block_size: Size = 64 << 10,   // About this many bytes of each run are kept in memory.
+  max_runs: Size = 64,  // Runs are merged to stay within this. Each may keep a file open.
+  block_size: Size = 64 << 10,  // About this many bytes of each run are kept in memory.
   journal_size: Size = 8 << 20,  // The journal is compacted once it grows by this many bytes.
+  reserve: Size = 32 << 20,  // New messages leave this many bytes of the disk free, for sending.
 } where max_runs >= 2
 
 // Another Outbox has this folder open, in this process or another.
@@ -55,6 +58,10 @@ pub data NotClaimed { id: MessageId }
 
 // Messages were offered for a campaign that has been cancelled.
 pub data CampaignCancelled { campaign: CampaignId }
+
+// New messages would have eaten into `Options.reserve`, or another call would have left too little
+// of the disk for the outbox to go on.
+pub data NoRoom {}
 
 pub InUse is Shown {
   fn text(self) -> Text { "the outbox is already open" }
@@ -72,6 +79,12 @@ pub CampaignCancelled is Shown {
   fn text(self) -> Text { "campaign {Int(@campaign)} has been cancelled" }
 }
 
+pub NoRoom is Shown {
+  fn text(self) -> Text {
+    "there's no room on the outbox's disk, beyond what it keeps in reserve"
+  }
+}
+
 pub unique type Outbox {
   folder: Writable,
   options: Options,
@@ -81,6 +94,7 @@ pub unique type Outbox {
   readers: List<Reader>,          // There's one for each of the ledger's runs.
   uncertain_ids: Set<MessageId>,  // These were already claimed when the outbox was opened.
   spent_runs: List<Size>,         // The ledger has dropped these, but their files may remain.
+  claimed_size: Int,              // The total `room.message_size` of the claimed messages.
 
   // Set while a call is changing things, so that it stays set if the call fails.
   is_unfinished: Bool = false,
@@ -180,6 +194,7 @@ pub fn Outbox.open(take folder: Writable, options: Options = Options {}) -> Outb
   spent_runs = on_disk.filter(number => number < ledger.next_run and not ledger.runs.has(number))
   readers = open_readers(edit folder, ledger)
   uncertain_ids = Set.of(ledger.claimed.keys())
+  claimed_size = room.claimed_size(ledger, ledger.claimed.keys())
 
   // No proof can see what an earlier opening wrote in its runs.
   is_faithful: ProofOnly<Bool> = proof_only(readers.is_empty() and ledger.claimed.is_empty())
@@ -193,6 +208,7 @@ pub fn Outbox.open(take folder: Writable, options: Options = Options {}) -> Outb
     readers,
     uncertain_ids,
     spent_runs,
+    claimed_size,
     is_faithful,
     history,
   }
@@ -204,16 +220,17 @@ pub fn Outbox.close(take self) {}
 // Adds messages to a campaign, in any order of due time. They get consecutive ids, and the first is
 // returned. Pass a campaign that's too large for memory in several calls.
 pub fn Outbox.accept(edit self, campaign: CampaignId, drafts: [Draft]) -> MessageId
-    fails CampaignCancelled | NeedsReopening | Damaged | io.Error uses Random, files {
+    fails CampaignCancelled | NoRoom | NeedsReopening | Damaged | io.Error uses Random, files {
   claim if succeeds {
     result == old @ledger.next_id and Int(@ledger.next_id) == Int(result) + drafts.size
   }
 
-  // It's only refused for a cancelled campaign, and then nothing changes.
+  // It's only refused for a cancelled campaign or for lack of room, and then nothing changes.
   claim if fails NeedsReopening(_) { old @is_unfinished }
   claim (fails CampaignCancelled)
     == (not old @is_unfinished and (old @ledger.cancelled).has(campaign))
   claim if fails CampaignCancelled(_) { identical(self, old self) }
+  claim if fails NoRoom(_) { @looks_like(old self) }
 
   // The drafts join the waiting messages, and nothing else changes among those.
   claim every entry: Entry {
@@ -228,6 +245,7 @@ pub fn Outbox.accept(edit self, campaign: CampaignId, drafts: [Draft]) -> Messag
   entries = numbered(first_id, campaign, drafts)
 
   @begin()
+  if not @make_room_for_run(entries, @options.reserve) { @refuse() }
   if @write_run(entries) is some(written) { @commit(:accepted(written, drafts.size)) }
   @finish()
   first_id
@@ -316,12 +334,17 @@ pub fn Outbox.claim_due(edit self, now: Moment, limit: Size) -> List<Message>
 // message keeps its id, and so its place in the order of acceptance. If its campaign has been
 // cancelled, it's settled but not sent again.
 pub fn Outbox.settle(edit self, outcomes: [Outcome])
-    fails NotClaimed | NeedsReopening | Damaged | io.Error uses Random, files {
+    fails NotClaimed | NoRoom | NeedsReopening | Damaged | io.Error uses Random, files {
   // It's only refused if a message or an attempt isn't claimed, or a message is named twice, and
   // then nothing changes.
   claim if fails NeedsReopening(_) { old @is_unfinished }
   claim (fails NotClaimed) == (not old @is_unfinished and not can_settle(old @ledger, outcomes))
   claim if fails NotClaimed(_) { identical(self, old self) }
+
+  // Or it's refused because there's no room for its retries. There always is for receipts.
+  claim if fails NoRoom(_) {
+    @looks_like(old self) and any outcome in outcomes { outcome is :retry(_, _, _) }
+  }
 
   // Just the retried messages wait again, at their new times.
   claim every entry: Entry {
@@ -365,7 +388,9 @@ pub fn Outbox.settle(edit self, outcomes: [Outcome])
   if ids.is_empty() { return }
 
   @begin()
-  written = @write_run(sorted_entries(retries))
+  entries = sorted_entries(retries)
+  if not @make_room_for_run(entries, reserve: 0) { @refuse() }
+  written = @write_run(entries)
   @commit(:settled(ids.keys(), written))
   for id in ids { _ = @uncertain_ids.swap_remove(id) }
   @finish()
@@ -528,6 +553,15 @@ fn Outbox.finish(edit self) {
   @is_unfinished = false
 }
 
+// Ends a call that there's no room for.
+fn Outbox.refuse(edit self) -> never {
+  proved require @is_recorded() and are_in_step(@readers, @ledger)
+  proved require if @is_faithful { are_faithful(@readers) and has_unique_ids(@readers, @ledger) }
+
+  @finish()
+  fail NoRoom {}
+}
+
 // The ledger changes only here, and only once the change is durable.
 fn Outbox.commit(edit self, take change: Change) {
   proved require @is_unfinished and @is_recorded() and @awaits(change)
@@ -541,6 +575,7 @@ fn Outbox.commit(edit self, take change: Change) {
 
   @journal.append(change.record())
   @history = proof_only(History { ..@history, changes: @history.changes + [change] })
+  @claimed_size += room.claimed_growth(@ledger, change)
   @ledger.apply(change)
   proof ledger.one_more_change(old @history, old @ledger, old change, @ledger)
 }
@@ -556,15 +591,69 @@ fn Outbox.tidy(edit self) {
     @folder.remove(run.file_name(number), durable: @spent_runs.is_empty())
   }
 
-  if @journal.is_long(@options.journal_size) {
-    @journal = Journal.create(edit @folder, bytes.encode(@ledger))
-    @history = proof_only(History { snapshot: @ledger, changes: [] })
+  if @journal.is_long(@options.journal_size) { @compact() }
+}
+
+fn Outbox.compact(edit self) {
+  proved require @is_unfinished
+  claim if succeeds { @is_recorded() }
+
+  @journal = Journal.create(edit @folder, bytes.encode(@ledger))
+  @history = proof_only(History { snapshot: @ledger, changes: [] })
+}
+
+fn Outbox.usage(self) -> Usage {
+  Usage {
+    free: room.free_space(@lock),
+    journal: @journal.size(),
+    snapshot: room.snapshot_size(@ledger, @claimed_size),
+    unsettled: @ledger.claimed.size,
   }
+}
+
+// Returns whether this many bytes are spare, and compacts the journal if that's what it takes.
+fn Outbox.make_room(edit self, size: Int) -> Bool {
+  proved require @is_unfinished and @is_recorded()
+  claim if succeeds { @is_recorded() }
+
+  usage = @usage()
+  if usage.spare() >= size { return true }
+  if usage.free < usage.snapshot or usage.spare_once_compacted() < size { return false }
+  @compact()
+  @usage().spare() >= size
+}
+
+// Merges runs until there can be one more, and returns whether there's then room to write it.
+// Neither may eat into `reserve`, or into the room that sending needs.
+fn Outbox.make_room_for_run(edit self, entries: [Entry], reserve: Size) -> Bool {
+  proved require @is_changing() and are_in_step(@readers, @ledger)
+  claim @ledger.has_same_facts(old @ledger) and @readers.size <= old @readers.size
+  claim if succeeds { @has_gained(old self, []) and are_in_step(@readers, @ledger) }
+  claim if succeeds and entries.is_empty() { result }
+  claim if succeeds and result { entries.is_empty() or @readers.size < @options.max_runs }
+
+  if entries.is_empty() { return true }
+  @tidy()
+  kept = max(reserve, room.for_sending(entries, @readers.size + 1))
+  while @readers.size >= @options.max_runs {
+    invariant @ledger.has_same_facts(old @ledger)
+    invariant @has_gained(old self, []) and @readers.size <= old @readers.size
+    invariant are_in_step(@readers, @ledger)
+
+    sizes = @readers.map(reader => reader.unread_size())
+    chosen = merge.choose(sizes)
+    merged_size = chosen.sum(index => sizes[index])
+    if not @make_room(kept + room.for_run(merged_size, @options.block_size)) { return false }
+    @merge_runs(chosen)
+  }
+
+  @make_room(kept + room.for_run(entries.sum(entry => entry.max_size()), @options.block_size))
 }
 
 // Writes sorted entries as a run, for the caller to commit. Returns none if there are none.
 fn Outbox.write_run(edit self, entries: [Entry]) -> Run? {
   proved require in_order(entries) and @is_changing() and are_in_step(@readers, @ledger)
+  proved require entries.is_empty() or @readers.size < @options.max_runs
   claim if succeeds { @awaits(:merged([], result)) }  // The ledger lacks just the new run.
   claim @ledger.has_same_facts(old @ledger)
   claim @readers.size <= max(old @readers.size, @options.max_runs)
@@ -573,17 +662,6 @@ fn Outbox.write_run(edit self, entries: [Entry]) -> Run? {
   }
 
   if entries.is_empty() { return none }
-  @tidy()
-  while @readers.size >= @options.max_runs {
-    invariant @ledger.has_same_facts(old @ledger)
-    invariant @has_gained(old self, []) and @readers.size <= old @readers.size
-    invariant are_in_step(@readers, @ledger)
-
-    @merge_runs()
-  }
-
-  // The merges have made room for one more.
-  prove @readers.size < @options.max_runs
   var writer = Writer(@ledger.next_run, @options.block_size)
   for at, entry in entries {
     invariant writer.added == entries[..at]
@@ -595,14 +673,14 @@ fn Outbox.write_run(edit self, entries: [Entry]) -> Run? {
 }
 
 // Replaces several runs with one, or with none if all their messages are cancelled.
-fn Outbox.merge_runs(edit self) {
-  proved require @is_changing() and are_in_step(@readers, @ledger)
+fn Outbox.merge_runs(edit self, chosen: [Size]) {
+  proved require chosen.size >= 2 and @is_changing() and are_in_step(@readers, @ledger)
   claim if succeeds { are_in_step(@readers, @ledger) }
   claim @ledger.has_same_facts(old @ledger)
   claim if succeeds { @has_gained(old self, []) }
   claim @readers.size < old @readers.size and @options == old @options
 
-  var inputs = merge.take_inputs(edit @readers)
+  var inputs = merge.take_inputs(edit @readers, chosen)
   var writer = Writer(@ledger.next_run, @options.block_size)
   merge.drain(edit inputs, @ledger.cancelled, edit writer, edit @folder)
   @is_faithful = proof_only(@is_faithful and are_faithful(inputs))

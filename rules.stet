@@ -44,6 +44,15 @@ spec fn Outbox.is_uncertain(self, message: Message) -> Bool {
   @is_claimed(message) and @uncertain_ids.has(message.id)
 }
 
+// Whether no caller could tell the two apart: this one is usable, and has the same messages
+// waiting, claimed and uncertain, the same next id and the same cancelled campaigns.
+spec fn Outbox.looks_like(self, other: Outbox) -> Bool {
+  not @is_unfinished
+    and @ledger.has_same_facts(other.ledger)
+    and identical(@uncertain_ids, other.uncertain_ids)
+    and (not @is_tracked() or every entry: Entry { @is_waiting(entry) == other.is_waiting(entry) })
+}
+
 // Whether this id has been given out, and no message that has it is in a run.
 spec fn Outbox.has_left(self, id: MessageId) -> Bool {
   id < @ledger.next_id and every entry: Entry { entry.id != id or copies(@readers, entry) == 0 }

@@ -144,11 +144,10 @@ fn live_head(edit reader: Reader, cancelled: Set<CampaignId>) -> Head? {
   }
 }
 
-// Removes and returns the readers that are best merged.
-pub fn take_inputs(edit readers: List<Reader>) -> List<Reader> {
-  claim is_split(old readers, readers, result) and readers.size <= old readers.size - 2
+// Removes and returns the readers at these indexes.
+pub fn take_inputs(edit readers: List<Reader>, chosen: [Size]) -> List<Reader> {
+  claim is_split(old readers, readers, result) and readers.size == old readers.size - chosen.size
 
-  chosen = choose(readers.map(reader => reader.unread_size()))
   var inputs = List<Reader>()
   for index in reverse chosen.sorted() {
     invariant is_split(old readers, readers, inputs)

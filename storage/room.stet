@@ -4,8 +4,8 @@ import io
 import system { Disk }
 import ./frame
 import ./journal
-import ./ledger { Ledger }
-import ./message { Entry, Message }
+import ./ledger { Change, Ledger }
+import ./message { Entry, Message, MessageId }
 
 // These bound what `bytes.encode` writes, apart from a message's texts and a run's block.
 const ledger_overhead = 80
@@ -56,9 +56,9 @@ pub fn Usage.spare_once_compacted(self) -> Int { @usable() + @journal - 2 * @sna
 
 fn Usage.usable(self) -> Int { @free - rounding - @unsettled * small_write_size }
 
-// `claimed_size` is the total `message_size` of the ledger's claimed messages.
-pub fn snapshot_size(ledger: Ledger, claimed_size: Int) -> Int {
-  var size = ledger_overhead + claimed_size + ledger.cancelled.size * campaign_size
+// The caller keeps count of `all_claimed`, the size of the claimed messages, as there may be many.
+pub fn snapshot_size(ledger: Ledger, all_claimed: Int) -> Int {
+  var size = ledger_overhead + all_claimed + ledger.cancelled.size * campaign_size
   for _, run in ledger.runs {
     size += run_overhead + match run.contents {
       :one_block(block) => block.size
@@ -72,6 +72,20 @@ pub fn snapshot_size(ledger: Ledger, claimed_size: Int) -> Int {
 // Returns what a claimed message takes in a record or a snapshot.
 pub fn message_size(message: Message) -> Int {
   message_overhead + message.recipient.size + message.text.size
+}
+
+// Returns the total `message_size` of these claimed messages.
+pub fn claimed_size(ledger: Ledger, ids: [MessageId]) -> Int {
+  ids.sum(id => message_size(ledger.claimed.get(id) else panic("only a claimed id is looked up")))
+}
+
+// Returns what making a change would add to the size of the claimed messages.
+pub fn claimed_growth(ledger: Ledger, change: Change) -> Int {
+  match change {
+    :claimed(batch, _) => batch.sum(message_size)
+    :settled(ids, _) => -claimed_size(ledger, ids)
+    :accepted(_, _) | :merged(_, _) | :cancelled(_) => 0
+  }
 }
 
 // Returns how much of what's spare it takes to claim a batch from this many runs.

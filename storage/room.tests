@@ -4,8 +4,8 @@ import grants
 import io
 import system { FakeDisk }
 import ./journal { Journal }
-import ./ledger { Change, Progress }
-import ./message { CampaignId, MessageId }
+import ./ledger { Progress }
+import ./message { CampaignId }
 import ./run { Position, Run }
 import ./samples { write_run }
 

@@ -70,10 +70,11 @@ fn recover(possible: [Model], options: Options = tiny) -> Pair {
 // `possible` has the states that the disk may now hold, latest first.
 data Ending { steps_done: Size, possible: List<Model> }
 
-fn run_until_failure(take both: Pair, steps: [Step]) -> Ending {
+fn run_until_failure(take both: Pair, steps: [Step], may_lack_room: Bool = false) -> Ending {
   for steps_done, step in steps {
     before = copy both.model
-    both.step(step) catch io.Error(_) {
+    (if may_lack_room { both.try_step(step) } else { both.step(step) }) catch io.Error(failure) {
+      if may_lack_room { expect failure.reason is not :full }
       return Ending { steps_done, possible: [both.model, before] }
     }
   }
@@ -162,6 +163,9 @@ test "a long life of faults, some during recovery, loses nothing and repeats not
 test "after a batch that doesn't fit on the disk, earlier messages still go out" {
   var both = Pair(tiny)
   both.step(:accept(0, [1, 2, 3]))
+
+  // Another program takes the room just after the outbox has looked.
+  Disk.free_space.answer_next(:ok(Disk.free_bytes))
   Disk.free_bytes = 10_000
   ending = run_until_failure(both, [:accept(1, List.filled(1000, 1))])
   expect ending.steps_done == 0
@@ -177,6 +181,7 @@ fn random_options(edit rng: random.Rng) -> Options {
     max_runs: pick(edit rng, [2, 3, 8, 64]),
     block_size: pick(edit rng, [60, 4000, 64 << 10]),
     journal_size: pick(edit rng, [200, 50_000, 8 << 20]),
+    reserve: pick(edit rng, [0, 0, 300_000]),
   }
 }
 
@@ -194,7 +199,7 @@ test "however it fills its disk, the outbox opens, cancels, takes receipts and s
     both.padding = pick(edit rng, [100, 2000, 10_000, 60_000])
     fault = Fault.all[rng.below(3)]
     arm(fault, rng.below(300))
-    possible = run_until_failure(both, random_bursts(edit rng)).possible
+    possible = run_until_failure(both, random_bursts(edit rng), may_lack_room: true).possible
     clear(fault, rng.below(1000))
   }
 

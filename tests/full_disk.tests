@@ -1,13 +1,15 @@
 // What happens to an outbox whose own texts fill its disk.
+import codec
 import grants
 import io
-import outbox { CampaignId, Draft, Message, Options, Outbox, Outcome }
+import outbox { CampaignId, Draft, Message, NoRoom, Options, Outbox, Outcome }
 import system { FakeDisk }
 
 with Fs, Disk, FileInfo, FileControl = FakeDisk.new()
 
 const now = Moment.epoch()
 const batch_size = 1000
+const default_reserve = Options {}.reserve
 
 fn open(options: Options = Options {}) -> Outbox { Outbox.open(grants.fake_folder(), options) }
 
@@ -32,17 +34,108 @@ fn send_all(edit box: Outbox) -> List<Message> {
   }
 }
 
+// Accepts batches for campaigns 1 and 2 in turn until one is refused, and returns how many it took.
+fn fill(edit box: Outbox) -> Size {
+  var batches = 0
+  loop {
+    next_id = box.next_id()
+    _ = box.accept(CampaignId(1 + batches % 2), drafts(batch_size)) catch NoRoom(_) {
+      expect box.next_id() == next_id
+      return batches
+    }
+
+    batches += 1
+  }
+}
+
+fn filled_outbox(options: Options = Options {}) -> Outbox {
+  Disk.free_bytes = options.reserve + 2_000_000
+  var box = open(options)
+  expect fill(edit box) >= 5 and Disk.free_bytes >= options.reserve
+  box
+}
+
+fn after_power_cut(take box: Outbox) -> Outbox {
+  Disk.restart(0)
+  box.close()
+  open()
+}
+
 test "after campaigns have filled the disk, every text that was accepted goes out" {
   set_time_limit(120s)
-  Disk.free_bytes = 2_000_000
+  var box = filled_outbox(each(Options {}, Options { max_runs: 3 }))
+  if each(false, true) { box = after_power_cut(box) }
+  accepted = Int(box.next_id())
+  expect ids(send_all(edit box)) == ids_below(accepted)
+
+  // All of their room can be used again.
+  expect fill(edit box) * batch_size >= accepted
+}
+
+test "a filled outbox opens after a power cut, and takes a cancel and receipts" {
+  set_time_limit(120s)
+  var box = filled_outbox()
+  claimed = box.claim_due(now, 1000)
+  box = after_power_cut(box)
+  expect claimed.size == 1000 and box.uncertain() == claimed
+  box.cancel(CampaignId(2))
+  box.settle(receipts(claimed))
+  others = ids_below(Int(box.next_id())).filter(id => id >= 1000 and id / batch_size % 2 == 0)
+  expect ids(send_all(edit box)) == others
+}
+
+test "new texts are refused if their merge would eat into the reserve, even for a moment" {
+  var box = open(Options { max_runs: 2 })
+  for _ in 0..2 { _ = box.accept(CampaignId(1), drafts(batch_size)) }
+  merged_size = Fs.files["run-0"].size + Fs.files["run-1"].size
+  Disk.free_bytes = default_reserve + merged_size - 1
+  expect box.accept(CampaignId(1), drafts(1)) fails NoRoom {}
+  Disk.free_bytes += 10_000
+  expect box.accept(CampaignId(1), drafts(1)) succeeds
+}
+
+// This was written before there was a reserve, and holds 100 texts that are due.
+const earlier_journal = [
+  "eb020000000000004632413dde27984cff66af9996d01c808578380b3c417c96bc09f70118646060620083766bed",
+  "8245dd00c1ee2559bc02000002010001610001020100016100020201000161000302010001610004020100016100",
+  "05020100016100060201000161000702010001610008020100016100090201000161000a0201000161000b020100",
+  "0161000c0201000161000d0201000161000e0201000161000f020100016100100201000161001102010001610012",
+  "02010001610013020100016100140201000161001502010001610016020100016100170201000161001802010001",
+  "6100190201000161001a0201000161001b0201000161001c0201000161001d0201000161001e0201000161001f02",
+  "01000161002002010001610021020100016100220201000161002302010001610024020100016100250201000161",
+  "00260201000161002702010001610028020100016100290201000161002a0201000161002b0201000161002c0201",
+  "000161002d0201000161002e0201000161002f020100016100300201000161003102010001610032020100016100",
+  "33020100016100340201000161003502010001610036020100016100370201000161003802010001610039020100",
+  "0161003a0201000161003b0201000161003c0201000161003d0201000161003e0201000161003f02010001610040",
+  "02010001610041020100016100420201000161004302010001610044020100016100450201000161004602010001",
+  "61004702010001610048020100016100490201000161004a0201000161004b0201000161004c0201000161004d02",
+  "01000161004e0201000161004f020100016100500201000161005102010001610052020100016100530201000161",
+  "005402010001610055020100016100560201000161005702010001610058020100016100590201000161005a0201",
+  "000161005b0201000161005c0201000161005d0201000161005e0201000161005f02010001610060020100016100",
+  "6102010001610062020100016100630201000161826e5602c70000",
+].join("")
+
+test "an earlier folder with half of its reserve free refuses new texts, and sends its own" {
+  io.save("journal", try codec.from_hex(earlier_journal))
+  Disk.free_bytes = default_reserve / 2
   var box = open()
-  loop {
-    _ = box.accept(CampaignId(1), drafts(batch_size)) catch io.Error(_) { break }
-  }
+  expect box.accept(CampaignId(1), drafts(1)) fails NoRoom {}
+  expect ids(send_all(edit box)) == ids_below(100)
 
   box.close()
+  expect open(Options { reserve: default_reserve / 4 }).accept(CampaignId(1), drafts(1)) succeeds
+}
 
-  box = open()
-  accepted = Int(box.next_id())
-  expect accepted > 0 and ids(send_all(edit box)) == ids_below(accepted)
+test "a text is refused if there's room to store it but not to send it" {
+  Disk.free_bytes = 2_000_000
+  var box = open(Options { reserve: 0 })
+  expect box.accept(CampaignId(1), drafts(1, 900_000)) fails NoRoom {}
+  _ = box.accept(CampaignId(1), drafts(1, 500_000))
+  expect send_all(edit box).size == 1
+}
+
+test "a disk that doesn't say what's free is used as if it had room" {
+  var box = open()
+  Disk.free_space.answer_next(:failed(:unsupported))
+  expect box.accept(CampaignId(1), drafts(1)) succeeds
 }

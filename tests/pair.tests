@@ -1,6 +1,6 @@
 // Takes the same steps in an outbox and in the model, and expects the same answers.
 import grants
-import outbox { CampaignCancelled, CampaignId, Draft, MessageId, Options, Outbox, Outcome }
+import outbox { CampaignCancelled, CampaignId, Draft, MessageId, NoRoom, Options, Outbox, Outcome }
 import ./model { Model }
 
 // With so few values, times tie and steps name the same campaign.
@@ -41,6 +41,15 @@ pub fn Pair.step(edit self, step: Step) {
   }
 
   expect @box.uncertain() == @model.uncertain
+}
+
+// Takes a step that there may be no room for. If it's refused, the model leaves it out.
+pub fn Pair.try_step(edit self, step: Step) {
+  before = copy @model
+  @step(step) catch NoRoom(_) {
+    @model = before
+    expect @box.uncertain() == @model.uncertain and @box.next_id() == MessageId(@model.accepted)
+  }
 }
 
 // Expects the outbox to hold just the messages that the model does.
