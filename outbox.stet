@@ -260,8 +260,9 @@ pub fn Outbox.next_id(self) -> MessageId fails NeedsReopening {
 
 // Returns the first `limit` messages that are due at `now`, by due time and then in order of
 // acceptance. They're recorded as claimed first, so they're never returned again unless retried.
+// After `NoRoom`, settle some claimed messages or ask for fewer.
 pub fn Outbox.claim_due(edit self, now: Moment, limit: Size) -> List<Message>
-    fails NeedsReopening | Damaged | io.Error uses Random, files {
+    fails NoRoom | NeedsReopening | Damaged | io.Error uses Random, files {
   claim if succeeds { result.size <= limit }
   claim if succeeds {
     every sent in result { sent.due <= now }
@@ -282,6 +283,7 @@ pub fn Outbox.claim_due(edit self, now: Moment, limit: Size) -> List<Message>
   }
 
   claim if fails NeedsReopening(_) { old @is_unfinished }
+  claim if fails NoRoom(_) { @looks_like(old self) }
 
   // The journal's last record holds the batch.
   claim if succeeds and not result.is_empty() { Journal.append returned _ }
@@ -318,7 +320,14 @@ pub fn Outbox.claim_due(edit self, now: Moment, limit: Size) -> List<Message>
 
   @begin()
   @tidy()
+  marks = @readers.map(reader => reader.mark())
   batch = merge.take_due(edit @readers, @ledger.cancelled, now, limit)
+  if not @make_room_for_claim(batch) {
+    merge.rewind(edit @readers, marks)
+    @is_faithful = proof_only(@is_faithful and are_faithful(@readers))
+    @refuse()
+  }
+
   @is_faithful = proof_only(@is_faithful and are_faithful(@readers))
   progress = @collect_progress()
   if not batch.is_empty() or not progress.is_empty() { @commit(:claimed(batch, progress)) }
@@ -623,6 +632,15 @@ fn Outbox.make_room(edit self, size: Int) -> Bool {
   @usage().spare() >= size
 }
 
+// Returns whether there's room to record a batch that has just been read.
+fn Outbox.make_room_for_claim(edit self, batch: [Message]) -> Bool {
+  proved require @is_unfinished and @is_recorded()
+  claim if succeeds { @is_recorded() }
+
+  if batch.is_empty() and not @readers.any(reader => @has_progress(reader)) { return true }
+  @make_room(room.for_cancels + room.for_claim(batch, @readers.size))
+}
+
 // Merges runs until there can be one more, and returns whether there's then room to write it.
 // Neither may eat into `reserve`, or into the room that sending needs.
 fn Outbox.make_room_for_run(edit self, entries: [Entry], reserve: Size) -> Bool {
@@ -712,6 +730,10 @@ fn Outbox.finish_run(edit self, take writer: Writer) -> Run? {
   written
 }
 
+fn Outbox.has_progress(self, reader: Reader) -> Bool {
+  reader.is_at_end() or reader.position != @ledger.run(reader.number).position
+}
+
 // Returns how far the readers have got ahead of the ledger, and retires those that have ended.
 fn Outbox.collect_progress(edit self) -> List<Progress> {
   proved require @is_changing() and has_one_each(numbers(@readers), @ledger)
@@ -736,7 +758,7 @@ fn Outbox.collect_progress(edit self) -> List<Progress> {
     if reader.is_at_end() {
       progress.push(Progress { run: reader.number, position: none })
       @retire(@readers.swap_remove(index))
-    } else if reader.position != @ledger.run(reader.number).position {
+    } else if @has_progress(reader) {
       progress.push(Progress { run: reader.number, position: reader.position })
     }
   }

@@ -2,7 +2,7 @@
 // runs to merge. The messages of cancelled campaigns are dropped as they're reached.
 import grants { Writable }
 import ./message { CampaignId, Entry, Message, in_order }
-import ./run { Head, Reader, Writer }
+import ./run { Head, Mark, Reader, Writer }
 
 // Runs count as similar if the largest is at most this many times the smallest.
 const similar_size_ratio = 8
@@ -56,6 +56,13 @@ pub fn take_due(
 
   proof first_is_least(heap.items(), readers, cancelled)
   batch
+}
+
+// Takes each reader back to its mark.
+pub fn rewind(edit readers: [Reader], marks: [Mark]) {
+  require marks.size == readers.size
+
+  for at, mark in marks { readers[at].rewind(mark) }
 }
 
 // Moves all that's left in the readers to `writer`, in order.

@@ -236,6 +236,33 @@ pub fn Reader.skip(edit self, head: Head) {
   @unread = proof_only(@unread[min(1, @unread.size)..])
 }
 
+// A place that a reader can go back to.
+pub type Mark {
+  pub readonly position: Position,
+  pub readonly unread: ProofOnly<List<Entry>>,
+  pub readonly is_faithful: ProofOnly<Bool>,
+}
+  claim if @is_faithful { in_order(@unread) }
+
+pub fn Reader.mark(self) -> Mark {
+  Mark { position: @position, unread: @unread, is_faithful: @is_faithful }
+}
+
+// Goes back to one of this reader's marks, so that what it has skipped since is read again.
+pub fn Reader.rewind(edit self, mark: Mark) {
+  claim @position == mark.position and @unread == mark.unread
+  claim if @is_faithful { mark.is_faithful }
+
+  @is_faithful = proof_only(false)
+  if mark.position.block != @position.block {
+    @block = []
+    @next_block = mark.position.block
+  }
+
+  @position = mark.position
+  @note_entries(mark.unread, mark.is_faithful)
+}
+
 fn Reader.read_next_block(edit self) {
   file = @file else panic("a run with no file has no next block")
   offset = @next_block

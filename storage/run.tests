@@ -4,7 +4,12 @@ import ./samples { sample, write_run }
 with Fs, Disk, FileInfo, FileControl = FakeDisk.new()
 
 fn read_all(edit folder: Writable, run: Run) -> List<Message> {
-  var reader = Reader.open(edit folder, run), messages = List<Message>()
+  var reader = Reader.open(edit folder, run)
+  read_rest(edit reader)
+}
+
+fn read_rest(edit reader: Reader) -> List<Message> {
+  var messages = List<Message>()
   while reader.head() is some(head) {
     messages.push(reader.message())
     reader.skip(head)
@@ -34,6 +39,20 @@ test "a reader resumes from any position that another reached" {
     reader.skip(head)
     expect read_all(edit folder, Run { ..run, position: reader.position }) == messages[done + 1..]
   }
+}
+
+test "a reader goes back to its mark, from anywhere after it" {
+  var folder = grants.fake_folder()
+  messages = List.filled_by(5, id => sample(id))
+  run = try write_run(edit folder, 3, messages, each(1, 100, 10_000))
+  var reader = Reader.open(edit folder, run)
+  done = each(0..messages.size)
+  for _ in 0..done { reader.skip(try reader.head()) }
+  mark = reader.mark()
+  for _ in done..each(done..=messages.size) { reader.skip(try reader.head()) }
+  if each(false, true) { _ = reader.head() }
+  reader.rewind(mark)
+  expect read_rest(edit reader) == messages[done..]
 }
 
 test "a run that doesn't fill a block has no file" {

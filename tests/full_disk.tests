@@ -24,10 +24,10 @@ fn ids(messages: [Message]) -> List<Int> { messages.map(message => Int(message.i
 fn ids_below(count: Size) -> List<Int> { List.filled_by(count, id => id) }
 
 // Claims and receipts all that's due, 100 at a time.
-fn send_all(edit box: Outbox) -> List<Message> {
+fn send_all(edit box: Outbox, time: Moment = now) -> List<Message> {
   var sent = List<Message>()
   loop {
-    batch = box.claim_due(now, 100)
+    batch = box.claim_due(time, 100)
     if batch.is_empty() { return sent }
     box.settle(receipts(batch))
     sent.append(batch)
@@ -82,6 +82,89 @@ test "a filled outbox opens after a power cut, and takes a cancel and receipts" 
   box.settle(receipts(claimed))
   others = ids_below(Int(box.next_id())).filter(id => id >= 1000 and id / batch_size % 2 == 0)
   expect ids(send_all(edit box)) == others
+}
+
+fn retries(batch: [Message], due: Moment) -> List<Outcome> {
+  batch.map(sent => Outcome.retry(sent.id, sent.attempt, due))
+}
+
+test "a filled outbox still sends each text once, after 300 rounds of claims and retries" {
+  set_time_limit(120s)
+  var box = filled_outbox(), still_claimed = List<Message>()
+  retry_at = each(now - 1s, now)
+  for _ in 0..300 {
+    batch = box.claim_due(now, 1000) catch NoRoom(_) { break }
+    box.settle(retries(batch, retry_at)) catch NoRoom(_) {
+      still_claimed = batch
+      break
+    }
+  }
+
+  box.close()
+  box = open()
+  expect box.uncertain() == still_claimed
+  box.settle(receipts(still_claimed))
+  expect ids(still_claimed + send_all(edit box)).sorted() == ids_below(Int(box.next_id()))
+}
+
+// The runs have more than the reserve, and keep their room until their last texts are claimed.
+fn filled_with_long_runs(reserve: Size) -> Outbox {
+  Disk.free_bytes = reserve + 3_000_000
+  var box = open(Options { reserve })
+  var batch = drafts(batch_size)
+  batch[0].due = now + 1h
+  loop {
+    _ = box.accept(CampaignId(1), batch) catch NoRoom(_) { return box }
+  }
+}
+
+test "retries that use up the reserve are refused, and sending goes on" {
+  set_time_limit(120s)
+  var box = filled_with_long_runs(1_500_000), refused = List<Message>()
+  while refused.is_empty() {
+    batch = box.claim_due(now, 1000)
+    expect batch.size == 1000
+    box.settle(retries(batch, now + 1h)) catch NoRoom(_) { refused = batch }
+  }
+
+  if each(false, true) {
+    box = after_power_cut(box)
+    expect box.uncertain() == refused
+  }
+
+  box.settle(receipts(refused))
+  expect ids(refused + send_all(edit box, now + 1h)).sorted() == ids_below(Int(box.next_id()))
+}
+
+// Claims fewer and fewer at a time, until there's no room for even one.
+fn claim_until_refused(edit box: Outbox) -> List<Message> {
+  var claimed = List<Message>()
+  for limit in [1000, 100, 1] {
+    loop {
+      batch = box.claim_due(now, limit) catch NoRoom(_) { break }
+      expect batch.size == limit
+      claimed.append(batch)
+    }
+  }
+
+  claimed
+}
+
+test "claims that use up the reserve are refused, and their texts stay waiting" {
+  set_time_limit(120s)
+  var box = filled_with_long_runs(500_000)
+  claimed = claim_until_refused(edit box)
+  expect box.claim_due(now - 1s, 1000).is_empty()  // Asking needs no room if nothing is due.
+  if each(false, true) {
+    for _ in 0..3 { box = after_power_cut(box) }
+    expect box.uncertain() == claimed
+  }
+
+  for campaign in 0..50 { box.cancel(CampaignId(Int.min_value() + campaign)) }
+  for sent in claimed { box.settle([:receipt(sent.id)]) }
+  all = claimed + send_all(edit box, now + 1h)
+  expect all.map(sent => (sent.due, sent.id)).is_sorted()
+  expect ids(all).sorted() == ids_below(Int(box.next_id()))
 }
 
 test "new texts are refused if their merge would eat into the reserve, even for a moment" {
