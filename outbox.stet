@@ -407,7 +407,8 @@ pub fn Outbox.settle(edit self, outcomes: [Outcome])
 
 // Stops a campaign for good, with one small write. Its claimed messages still have to be settled,
 // since they may have been sent. Later claims and merges free the space that the rest take up.
-pub fn Outbox.cancel(edit self, campaign: CampaignId) fails NeedsReopening | io.Error uses files {
+pub fn Outbox.cancel(edit self, campaign: CampaignId) fails NoRoom | NeedsReopening | io.Error
+    uses files {
   claim if succeeds { @ledger.cancelled.has(campaign) }
   claim every entry: Entry {
     if succeeds {
@@ -416,11 +417,17 @@ pub fn Outbox.cancel(edit self, campaign: CampaignId) fails NeedsReopening | io.
   }
 
   claim if fails NeedsReopening(_) { old @is_unfinished }
+  claim if fails NoRoom(_) { identical(self, old self) }
   claim io.File.write_at.calls.size <= 1
-  claim never uses files except [io.File.write_at, io.File.sync]
+  claim never uses files except [io.File.write_at, io.File.sync, Disk.free_space]
 
+  @check_usable()
+  if @ledger.cancelled.has(campaign) { return }
+
+  // Other calls leave room for `room.for_cancels`, so it takes a long series of these to run out.
+  if @usage().spare() < room.for_cancel { fail NoRoom {} }
   @begin()
-  if not @ledger.cancelled.has(campaign) { @commit(:cancelled(campaign)) }
+  @commit(:cancelled(campaign))
   @finish()
 }
 

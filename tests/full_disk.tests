@@ -167,6 +167,23 @@ test "claims that use up the reserve are refused, and their texts stay waiting" 
   expect ids(all).sorted() == ids_below(Int(box.next_id()))
 }
 
+test "cancels can't use up the room to reopen and take receipts" {
+  set_time_limit(120s)
+  var box = filled_with_long_runs(500_000), cancels = 0
+  claimed = claim_until_refused(edit box)
+  loop {
+    box.cancel(CampaignId(Int.min_value() + cancels)) catch NoRoom(_) { break }
+    cancels += 1
+  }
+
+  expect cancels >= 50
+  expect box.cancel(CampaignId(Int.min_value())) succeeds  // This one has nothing to write.
+  box = after_power_cut(box)
+  expect box.uncertain() == claimed
+  for sent in claimed { box.settle([:receipt(sent.id)]) }
+  expect claimed.size + send_all(edit box, now + 1h).size == Int(box.next_id())
+}
+
 test "new texts are refused if their merge would eat into the reserve, even for a moment" {
   var box = open(Options { max_runs: 2 })
   for _ in 0..2 { _ = box.accept(CampaignId(1), drafts(batch_size)) }
