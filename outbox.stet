@@ -245,7 +245,7 @@ pub fn Outbox.accept(edit self, campaign: CampaignId, drafts: [Draft]) -> Messag
   entries = numbered(first_id, campaign, drafts)
 
   @begin()
-  if not @make_room_for_run(entries, @options.reserve) { @refuse() }
+  if not @make_room_for_run(entries, :new_messages) { @refuse() }
   if @write_run(entries) is some(written) { @commit(:accepted(written, drafts.size)) }
   @finish()
   first_id
@@ -398,7 +398,7 @@ pub fn Outbox.settle(edit self, outcomes: [Outcome])
 
   @begin()
   entries = sorted_entries(retries)
-  if not @make_room_for_run(entries, reserve: 0) { @refuse() }
+  if not @make_room_for_run(entries, :retries) { @refuse() }
   written = @write_run(entries)
   @commit(:settled(ids.keys(), written))
   for id in ids { _ = @uncertain_ids.swap_remove(id) }
@@ -648,9 +648,12 @@ fn Outbox.make_room_for_claim(edit self, batch: [Message]) -> Bool {
   @make_room(room.for_cancels + room.for_claim(batch, @readers.size))
 }
 
+// What a new run holds. Only retries may use the reserve.
+type Addition = new_messages | retries
+
 // Merges runs until there can be one more, and returns whether there's then room to write it.
-// Neither may eat into `reserve`, or into the room that sending needs.
-fn Outbox.make_room_for_run(edit self, entries: [Entry], reserve: Size) -> Bool {
+// Neither may take the room that sending needs.
+fn Outbox.make_room_for_run(edit self, entries: [Entry], addition: Addition) -> Bool {
   proved require @is_changing() and are_in_step(@readers, @ledger)
   claim @ledger.has_same_facts(old @ledger) and @readers.size <= old @readers.size
   claim if succeeds { @has_gained(old self, []) and are_in_step(@readers, @ledger) }
@@ -659,6 +662,7 @@ fn Outbox.make_room_for_run(edit self, entries: [Entry], reserve: Size) -> Bool 
 
   if entries.is_empty() { return true }
   @tidy()
+  reserve = if addition is :new_messages { @options.reserve } else { 0 }
   kept = max(reserve, room.for_sending(entries, @readers.size + 1))
   while @readers.size >= @options.max_runs {
     invariant @ledger.has_same_facts(old @ledger)
@@ -666,9 +670,14 @@ fn Outbox.make_room_for_run(edit self, entries: [Entry], reserve: Size) -> Bool 
     invariant are_in_step(@readers, @ledger)
 
     sizes = @readers.map(reader => reader.unread_size())
-    chosen = merge.choose(sizes)
-    merged_size = chosen.sum(index => sizes[index])
-    if not @make_room(kept + room.for_run(merged_size, @options.block_size)) { return false }
+    var chosen = merge.choose(sizes)
+    if not @make_room(kept + room.for_merge(sizes, chosen, @options.block_size)) {
+      // Small merges cost more in the long run, and tend to leave none that a retry has room for.
+      if addition is :new_messages { return false }
+      chosen = merge.two_smallest(sizes)
+      if not @make_room(kept + room.for_merge(sizes, chosen, @options.block_size)) { return false }
+    }
+
     @merge_runs(chosen)
   }
 

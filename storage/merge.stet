@@ -172,7 +172,7 @@ pub fn choose(sizes: [Size]) -> List<Size> {
   require sizes.size >= 2
   claim result.size >= 2
 
-  by_size = List.filled_by(sizes.size, index => Size(index)).sorted_by(index => sizes[index])
+  by_size = indexes_by_size(sizes)
   closest = closest_pair(by_size.map(index => sizes[index]))
   var best_start = closest, best_end = closest + 2, start = 0
   for last, index in by_size {
@@ -181,6 +181,18 @@ pub fn choose(sizes: [Size]) -> List<Size> {
   }
 
   copy by_size[best_start..best_end]
+}
+
+// Given each run's size, returns the indexes of those whose merge takes the least room.
+pub fn two_smallest(sizes: [Size]) -> List<Size> {
+  require sizes.size >= 2
+  claim result.size == 2
+
+  copy indexes_by_size(sizes)[..2]
+}
+
+fn indexes_by_size(sizes: [Size]) -> List<Size> {
+  List.filled_by(sizes.size, index => Size(index)).sorted_by(index => sizes[index])
 }
 
 // Returns where the two neighbors with the least ratio start.

@@ -55,6 +55,11 @@ test choose {
   [0, 0, 0, 7]                => [0, 1, 2]
 }
 
+test two_smallest {
+  [5, 5]                => [0, 1]
+  [9000, 1, 8000, 7000] => [1, 3]
+}
+
 // Returns how many times a byte is rewritten on average, if batches of these sizes are added.
 fn average_rewrites(batches: [Size], max_runs: Size) -> F64 {
   var sizes = List<Size>(), rewritten = 0

@@ -99,6 +99,11 @@ pub fn for_run(size: Int, block_size: Size) -> Int {
   max(for_record(run_overhead) + file_size, for_record(run_overhead + min(size, block_size)))
 }
 
+// Returns the same for merging the chosen runs, given what's left to read in each run.
+pub fn for_merge(sizes: [Size], chosen: [Size], block_size: Size) -> Int {
+  for_run(chosen.sum(index => sizes[index]), block_size)
+}
+
 // Returns what has to be spare, once these entries are waiting in one of this many runs, for
 // sending to go on.
 pub fn for_sending(entries: [Entry], runs: Size) -> Int {

@@ -194,6 +194,15 @@ test "new texts are refused if their merge would eat into the reserve, even for 
   expect box.accept(CampaignId(1), drafts(1)) succeeds
 }
 
+test "retries go on when there's no room for the merge that new texts would need" {
+  set_time_limit(120s)
+  Disk.free_bytes = 2_000_000
+  var box = open(Options { max_runs: 8, reserve: 600_000 })
+  expect fill(edit box) == 8
+  for _ in 0..20 { box.settle(retries(box.claim_due(now, 10), now + 1h)) }
+  expect ids(send_all(edit box, now + 1h)).sorted() == ids_below(8 * batch_size)
+}
+
 // This was written before there was a reserve, and holds 100 texts that are due.
 const earlier_journal = [
   "eb020000000000004632413dde27984cff66af9996d01c808578380b3c417c96bc09f70118646060620083766bed",
