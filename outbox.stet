@@ -324,6 +324,7 @@ pub fn Outbox.claim_due(edit self, now: Moment, limit: Size) -> List<Message>
   batch = merge.take_due(edit @readers, @ledger.cancelled, now, limit)
   if not @make_room_for_claim(batch) {
     merge.rewind(edit @readers, marks)
+    proof merge.rewinding_restores(old @readers, marks, @readers)
     @is_faithful = proof_only(@is_faithful and are_faithful(@readers))
     @refuse()
   }

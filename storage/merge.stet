@@ -61,6 +61,8 @@ pub fn take_due(
 // Takes each reader back to its mark.
 pub fn rewind(edit readers: [Reader], marks: [Mark]) {
   require marks.size == readers.size
+  claim numbers(readers) == numbers(old readers)
+  claim every at, mark in marks { readers[at].is_back_at(mark) }
 
   for at, mark in marks { readers[at].rewind(mark) }
 }
@@ -290,6 +292,14 @@ proof fn took_more(
 ) {
   require took_first(start, before, cancelled, taken), took_first(before, after, cancelled, more)
   claim took_first(start, after, cancelled, taken + more)
+}
+
+// Readers that are back at their marks are where they were, and have the same entries left.
+pub proof fn rewinding_restores(before: [Reader], marks: [Mark], after: [Reader]) {
+  require numbers(after) == numbers(before) and marks.size == before.size
+  require every at, mark in marks { before[at].is_back_at(mark) and after[at].is_back_at(mark) }
+  claim places(after) == places(before)
+  claim every entry: Entry { copies(after, entry) == copies(before, entry) }
 }
 
 // Nothing that's left in any run is ahead of the heap's first candidate.

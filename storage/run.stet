@@ -248,10 +248,13 @@ pub fn Reader.mark(self) -> Mark {
   Mark { position: @position, unread: @unread, is_faithful: @is_faithful }
 }
 
+pub spec fn Reader.is_back_at(self, mark: Mark) -> Bool {
+  @position == mark.position and @unread == mark.unread
+}
+
 // Goes back to one of this reader's marks, so that what it has skipped since is read again.
 pub fn Reader.rewind(edit self, mark: Mark) {
-  claim @position == mark.position and @unread == mark.unread
-  claim if @is_faithful { mark.is_faithful }
+  claim @is_back_at(mark)
 
   @is_faithful = proof_only(false)
   if mark.position.block != @position.block {
