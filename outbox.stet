@@ -422,13 +422,13 @@ pub fn Outbox.cancel(edit self, campaign: CampaignId) fails NoRoom | NeedsReopen
   claim io.File.write_at.calls.size <= 1
   claim never uses files except [io.File.write_at, io.File.sync, Disk.free_space]
 
-  @check_usable()
-  if @ledger.cancelled.has(campaign) { return }
-
-  // Other calls leave room for `room.for_cancels`, so it takes a long series of these to run out.
-  if @usage().spare() < room.for_cancel { fail NoRoom {} }
   @begin()
-  @commit(:cancelled(campaign))
+  if not @ledger.cancelled.has(campaign) {
+    // Other calls leave `room.for_cancels`, so only a long series of cancels can be refused.
+    if @usage().spare() < room.for_cancel { @refuse() }
+    @commit(:cancelled(campaign))
+  }
+
   @finish()
 }
 

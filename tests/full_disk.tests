@@ -2,7 +2,7 @@
 import codec
 import grants
 import io
-import outbox { CampaignId, Draft, Message, NoRoom, Options, Outbox, Outcome }
+import outbox { CampaignId, Draft, Message, NeedsReopening, NoRoom, Options, Outbox, Outcome }
 import system { FakeDisk }
 
 with Fs, Disk, FileInfo, FileControl = FakeDisk.new()
@@ -247,4 +247,36 @@ test "a disk that doesn't say what's free is used as if it had room" {
   var box = open()
   Disk.free_space.answer_next(:failed(:unsupported))
   expect box.accept(CampaignId(1), drafts(1)) succeeds
+}
+
+test "if the disk fails to say what's free, the call fails like any other and changes nothing" {
+  var box = open()
+  _ = box.accept(CampaignId(1), drafts(1))
+  Disk.free_space.answer_next(:failed(:other))
+  match each(0..3) {
+    0 => expect box.accept(CampaignId(1), drafts(1)) fails io.Error { .. }
+    1 => expect box.claim_due(now, 1) fails io.Error { .. }
+    else => expect box.cancel(CampaignId(1)) fails io.Error { .. }
+  }
+
+  expect box.uncertain() fails NeedsReopening {}
+  box = after_power_cut(box)
+  expect ids(send_all(edit box)) == [0]
+}
+
+test "nothing is lost while another program has filled the disk" {
+  var box = open()
+  _ = box.accept(CampaignId(1), drafts(batch_size))
+  claimed = box.claim_due(now, 10)
+  Disk.free_bytes = 0
+  expect box.accept(CampaignId(1), drafts(1)) fails NoRoom {}
+  expect box.claim_due(now, 10) fails NoRoom {}
+  expect box.settle(retries(claimed, now)) fails NoRoom {}
+  expect box.settle(receipts(claimed)) fails io.Error { .. }
+  box.close()
+  expect open() fails io.Error { .. }
+
+  Disk.free_bytes = 1_000_000
+  box = open()
+  expect box.uncertain() == claimed and ids(claimed + send_all(edit box)) == ids_below(batch_size)
 }
