@@ -280,3 +280,29 @@ test "nothing is lost while another program has filled the disk" {
   box = open()
   expect box.uncertain() == claimed and ids(claimed + send_all(edit box)) == ids_below(batch_size)
 }
+
+// This is README.md's rule.
+fn reserve_for(unsettled: Size, text_bytes: Size) -> Size {
+  1_000_000 + unsettled * (3 * text_bytes + 300)
+}
+
+// Each of these 160 characters takes four bytes, which is the most that one can.
+const widest_draft = Draft { due: now, recipient: "+2348031234567", text: "🎉".repeat(160) }
+const widest_size = widest_draft.recipient.size + widest_draft.text.size
+
+expect reserve_for(10_000, widest_size) <= default_reserve <= 64_000_000
+
+test "a reserve that's sized by the rule has room to claim, reopen and retry that many texts" {
+  set_time_limit(120s)
+  (unsettled, limit) = each((10_000, 10_000), (10_000, 100), (100, 100), (100, 1))
+  options = Options { reserve: reserve_for(unsettled, widest_size) }
+  var box = open(options)
+  _ = box.accept(CampaignId(1), List.filled(unsettled + 1, widest_draft))
+  Disk.free_bytes = options.reserve
+
+  for _ in 0..unsettled / limit { expect box.claim_due(now, limit).size == limit }
+  box = after_power_cut(box)
+  expect box.uncertain().size == unsettled
+  box.settle(retries(box.uncertain(), now))
+  expect box.claim_due(now, unsettled).size == unsettled
+}
