@@ -624,7 +624,6 @@ fn Outbox.usage(self) -> Usage {
     free: room.free_space(@lock),
     journal: @journal.size(),
     snapshot: room.snapshot_size(@ledger, @claimed_size),
-    unsettled: @ledger.claimed.size,
   }
 }
 

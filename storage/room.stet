@@ -18,6 +18,8 @@ const campaign_size = 9
 // A receipt or a cancel takes this much of the journal, if it's the only one in its call.
 const small_write_size = 64
 
+expect small_write_size <= message_overhead
+
 // A real disk gives out whole blocks.
 const rounding = 4096
 
@@ -42,19 +44,16 @@ pub fn free_space(file: io.File) -> Int {
 
 pub data Usage {
   free: Int,
-  journal: Size,    // The size of the journal's file.
-  snapshot: Int,    // The size of the journal that reopening or compacting would write.
-  unsettled: Size,  // The number of claimed messages.
+  journal: Size,  // The size of the journal's file.
+  snapshot: Int,  // The size of the journal that reopening or compacting would write.
 }
 
-// Returns what's free beyond the room to take each receipt and to reopen, as often as need be.
-// None of those makes it less.
-pub fn Usage.spare(self) -> Int { min(@spare_once_compacted(), @usable() - @snapshot) }
+// Returns what's free beyond the room to reopen, as often as need be. Reopening never makes it
+// less. Nor does a receipt, which takes its message out of the snapshot and writes less than that.
+pub fn Usage.spare(self) -> Int { min(@spare_once_compacted(), @free - rounding - @snapshot) }
 
 // A new journal is written beside the old one, and has to leave room for the next.
-pub fn Usage.spare_once_compacted(self) -> Int { @usable() + @journal - 2 * @snapshot }
-
-fn Usage.usable(self) -> Int { @free - rounding - @unsettled * small_write_size }
+pub fn Usage.spare_once_compacted(self) -> Int { @free - rounding + @journal - 2 * @snapshot }
 
 // The caller keeps count of `all_claimed`, the size of the claimed messages, as there may be many.
 pub fn snapshot_size(ledger: Ledger, all_claimed: Int) -> Int {
@@ -90,7 +89,7 @@ pub fn claimed_growth(ledger: Ledger, change: Change) -> Int {
 
 // Returns how much of what's spare it takes to claim a batch from this many runs.
 pub fn for_claim(batch: [Message], runs: Size) -> Int {
-  for_messages(batch.size, batch.sum(message_size), runs)
+  for_messages(batch.sum(message_size), runs)
 }
 
 // Returns how much of what's spare it takes to write and record a run, given its entries' size.
@@ -109,12 +108,10 @@ pub fn for_merge(sizes: [Size], chosen: [Size], block_size: Size) -> Int {
 pub fn for_sending(entries: [Entry], runs: Size) -> Int {
   var size = sending_size
   for entry in entries { size = max(size, entry.recipient.size + entry.text.size) }
-  for_cancels + for_messages(sending_count, sending_count * message_overhead + size, runs)
+  for_cancels + for_messages(sending_count * message_overhead + size, runs)
 }
 
-fn for_messages(count: Size, size: Int, runs: Size) -> Int {
-  for_record(size + runs * progress_size) + count * small_write_size
-}
+fn for_messages(size: Int, runs: Size) -> Int { for_record(size + runs * progress_size) }
 
 // What a record holds is written once now, and again in the next snapshot.
 fn for_record(size: Int) -> Int { journal.max_growth(change_overhead + size) + size }

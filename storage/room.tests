@@ -43,7 +43,6 @@ fn Books.usage(self) -> Usage {
     free: free_space(io.open(journal.file_name)),
     journal: @journal.size(),
     snapshot: snapshot_size(@ledger, @ledger.claimed.values().sum(message_size)),
-    unsettled: @ledger.claimed.size,
   }
 }
 
