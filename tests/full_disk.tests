@@ -167,6 +167,23 @@ test "claims that use up the reserve are refused, and their texts stay waiting" 
   expect ids(all).sorted() == ids_below(Int(box.next_id()))
 }
 
+test "a claim that only just fits leaves room for 50 cancels and for reopening" {
+  var box = open()
+  _ = box.accept(CampaignId(1), drafts(1))
+  Disk.free_bytes = 0
+  loop {
+    _ = box.claim_due(now, 1) catch NoRoom(_) {
+      Disk.free_bytes += 10
+      continue
+    }
+
+    break
+  }
+
+  for campaign in 0..50 { box.cancel(CampaignId(Int.min_value() + campaign)) }
+  expect after_power_cut(box).uncertain().size == 1
+}
+
 test "cancels can't use up the room to reopen and take receipts" {
   set_time_limit(120s)
   var box = filled_with_long_runs(500_000), cancels = 0
@@ -262,6 +279,16 @@ test "if the disk fails to say what's free, the call fails like any other and ch
   expect box.uncertain() fails NeedsReopening {}
   box = after_power_cut(box)
   expect ids(send_all(edit box)) == [0]
+}
+
+test "a long journal isn't compacted to make room if its replacement wouldn't fit" {
+  var box = open()
+  _ = box.accept(CampaignId(1), drafts(batch_size))
+  box.settle(receipts(box.claim_due(now, batch_size - 1)))
+  Disk.free_bytes = 10
+  expect box.claim_due(now, 1) fails NoRoom {}
+  Disk.free_bytes = 1000
+  expect box.claim_due(now, 1).size == 1
 }
 
 test "nothing is lost while another program has filled the disk" {
