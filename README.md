@@ -36,14 +36,34 @@ fn main() {
 | `next_id()` | Returns the id that the next accepted message will get. |
 | `close()` | Releases the folder. |
 
-Each change is all or nothing, and is durable when its call returns. After an `io.Error` or `Damaged`, close the outbox and open it again. An `accept` that was cut off may have taken effect, so note `next_id()` beforehand, and only submit those drafts again if it hasn't grown. Keep some disk space free, since opening and sending need it too.
+Each change is all or nothing, and is durable when its call returns. After an `io.Error` or `Damaged`, close the outbox and open it again. An `accept` that was cut off may have taken effect, so note `next_id()` beforehand, and only submit those drafts again if it hasn't grown.
 
 [demo/main.stet](demo/main.stet) shows a retry, a restart and a cancellation. Run it with `stet build demo/main.stet -o tmp/demo && tmp/demo`. To use a simulated disk, give a test `with Fs, Disk, FileInfo, FileControl = FakeDisk.new()` and open `grants.fake_folder()`, as [outbox.tests](outbox.tests) does.
+
+## When the disk fills
+The outbox turns new work away while it can still send what it has. A call that there's no room for fails with `NoRoom`. That changes nothing, and needs no reopening.
+
+| Call | It's refused if | What to do |
+|-|-|-|
+| `accept` | Its texts, or a merge that they need, would eat into `Options.reserve` | Try again once more has been sent |
+| `claim_due` | It would leave too little to reopen, take receipts and cancel | Settle some messages, or ask for fewer |
+| `settle` with retries | It would leave too little for those, and for a claim of 100 texts of 650 bytes | The messages stay claimed. Pass receipts in a call of their own, which always has room, and retry later |
+| `cancel` | It would leave too little to reopen and take receipts. Other calls leave room for 50 cancels | Record some receipts, or reopen, and cancel again |
+
+**To size the reserve,** allow 1 MB, and 3 × its bytes + 300 for each text that may be unsettled at once, counting its recipient among its bytes. That's enough to claim them all, reopen and retry them all. The default of 32 MB covers 10,000 texts of 160 characters in any script. Add the size of the texts that may be waiting for a retry. The reserve may differ at each opening, and an outbox that finds less than that free still sends what it has room to.
+
+The limits are:
+- **Another program, or another outbox, can take the room,** since the reserve is only free space. Calls, and opening, may then fail with `NoRoom` or `io.Error` until space is freed, but nothing is lost. A folder that was already too full to open needs space freed too.
+- **The disk has to report its free space truly,** in blocks of up to 4 KB. On one that doesn't say, such as ramfs, there's no reserve. A limit on files, or a quota or snapshot that the report leaves out, isn't seen.
+- **A retry may need a merge,** of at least the two smallest runs. If those are too large for what's free, retries are refused until sending has shortened them. That's likelier with few runs or very large batches.
+- **A text of over 64 KB** is only accepted if there's room to send it, but later texts and retries may use that room. Claims then stop at it until space is freed or its campaign is cancelled.
+- **Cancelled ids are kept for good,** and take 18 bytes of room each. On a full disk, thousands of new ones may use up the room to send.
+- **Room comes back a run at a time.** A run's file stays until its last text is claimed or it's merged, so one late text can hold a whole batch's room. A cancelled campaign's room comes back as `claim_due` or a merge reaches its texts.
 
 ## How it works
 Each batch of new or retried messages is sorted and written as a *run* of checksummed blocks. A *journal* records the runs, how far each has been read, the claimed messages and the cancelled campaigns. When there are `max_runs` runs (64), the next call that adds one first merges some of similar size, and so takes longer. A lower limit means more merging, and with 2, each new run rewrites every waiting message. Memory holds one block of each run (64 KB), the unsettled messages and the cancelled ids.
 
-[bench/main.stet](bench/main.stet) accepts messages of about 150 bytes in batches of 10,000, cancels a tenth, and claims and settles the rest. These times are from a disk whose sync takes under 0.1 ms. A claim, a cancel, a batch of receipts or a run of under one block takes one sync, and a longer run takes three. A journal record of over 128 KB, such as a claim of 1,000 of these messages, takes one more.
+[bench/main.stet](bench/main.stet) accepts messages of about 150 bytes in batches of 10,000, cancels a tenth, and claims and settles the rest. These times are from a disk whose sync takes under 0.1 ms. A claim, a cancel, a batch of receipts or a run of under one block takes one sync, and a longer run takes three. Removing spent runs takes one. A journal record of over 128 KB, such as a claim of 1,000 of these messages, takes one more.
 
 | Messages | Accepting | Reopening | Sending | Peak memory |
 |-:|-:|-:|-:|-:|
@@ -61,10 +81,12 @@ The claims are in [outbox.stet](outbox.stet), and the words that they use are in
 - Opening makes every message that the replay finds claimed uncertain. `uncertain` lists just the uncertain messages, in order. Only settling a message ends its claim or takes it off that list.
 - A `cancel` that succeeds leaves its campaign cancelled, and no call undoes that. It makes at most one write.
 - `CampaignCancelled` and `NotClaimed` are given just when they apply, and change nothing.
+- After `NoRoom` the outbox is still usable, and has the same next id, claimed and uncertain messages, and cancelled campaigns. A `settle` with only receipts never gives it.
 - No call takes the number of runs above `max_runs`.
 
 **As long as each run reads back as it was written, and no call has failed partway:**
 - `accept` adds just its drafts to the waiting messages, with the next ids. `settle` adds just its retries. `cancel` removes just its campaign's messages, and `claim_due` just its batch. So merging loses nothing.
+- A call that fails with `NoRoom` leaves just the same messages waiting.
 - A batch has the first waiting messages that are due, by time and then by acceptance, just as they were accepted or retried. One that's due is left behind only if the batch is full.
 - A message that has been handed out is never handed out again, unless `settle` retries it.
 - Once a retry of an attempt has been taken, that attempt is never waiting or claimed again, and no further retry of it is taken.
@@ -74,6 +96,7 @@ That second list holds from any state in which the runs are in order, and no id 
 ## What's only tested
 - That a run's entries are put into blocks, written and read back correctly, from its start or from a recorded place, and that its file is kept until it's spent. The outbox is compared with a plain list on generated steps, and reopened with other options.
 - That the journal's file splits back into the records that were written, and so what happens across a crash. On the simulated disk, the tests cut the power, fail a call or fail a sync at every point in a script, and at random in longer runs and in recovery. Several senders also compete for one folder.
+- All that's said above about room: when `NoRoom` is given, that the reserve is kept, and that a full outbox can still open, cancel, take receipts and send. The sizes that are charged are compared with what's written, and small simulated disks are filled by generated calls, with faults among them.
 - That a call on a healthy disk ends, and doesn't panic or fail with `io.Error` or `Damaged`.
 - That a changed byte in any file is reported or does no harm, and that a lost journal is reported.
 - That merging doesn't rewrite messages too often, with 3 to 10 runs and with 64.
@@ -81,5 +104,7 @@ That second list holds from any state in which the runs are in order, and no id 
 
 ## What's checked at run time
 Each block and record has checksums, and a bad one fails with `Damaged`. A journal record of up to 128 KB is written twice, and either copy will do. A longer one is followed by an empty record, so that damage to it isn't taken for a write that a crash cut short.
+
+**A damaged or missing run stops the outbox, for every campaign. It's never skipped, and there's no repair.** A damaged block stops claims once it's reached, and any call whose merge reaches it, though uncertain messages can still be listed and receipted after reopening. If a run's file is missing, the outbox doesn't open.
 
 The outbox still relies on the disk to keep what it has synced. If the journal's end is cut off or wiped out, taking every copy of the last records, that looks just like a crash, and those changes are dropped. **A text could then go out twice, or after its cancel.** So could one from an old copy of the journal, so don't restore that from a backup.

@@ -40,10 +40,10 @@ pub type Outcome = receipt(id: MessageId) | retry(id: MessageId, attempt: Size, 
 // These may differ each time that an outbox is opened. Fewer runs mean more merging, and with
 // `max_runs: 2`, adding a batch rewrites every waiting message.
 pub data Options {
-  max_runs: Size = 64,  // Runs are merged to stay within this. Each may keep a file open.
-  block_size: Size = 64 << 10,  // About this many bytes of each run are kept in memory.
+  max_runs: Size = 64,           // Runs are merged to stay within this. Each may keep a file open.
+  block_size: Size = 64 << 10,   // About this many bytes of each run are kept in memory.
   journal_size: Size = 8 << 20,  // The journal is compacted once it grows by this many bytes.
-  reserve: Size = 32 << 20,  // New messages leave this many bytes of the disk free, for sending.
+  reserve: Size = 32 << 20,      // New messages leave this many bytes free, for sending.
 } where max_runs >= 2
 
 // Another Outbox has this folder open, in this process or another.
@@ -345,13 +345,13 @@ pub fn Outbox.claim_due(edit self, now: Moment, limit: Size) -> List<Message>
 // cancelled, it's settled but not sent again.
 pub fn Outbox.settle(edit self, outcomes: [Outcome])
     fails NotClaimed | NoRoom | NeedsReopening | Damaged | io.Error uses Random, files {
-  // It's only refused if a message or an attempt isn't claimed, or a message is named twice, and
-  // then nothing changes.
+  // It's refused if a message or an attempt isn't claimed, or a message is named twice, and then
+  // nothing changes.
   claim if fails NeedsReopening(_) { old @is_unfinished }
   claim (fails NotClaimed) == (not old @is_unfinished and not can_settle(old @ledger, outcomes))
   claim if fails NotClaimed(_) { identical(self, old self) }
 
-  // Or it's refused because there's no room for its retries. There always is for receipts.
+  // Otherwise it's only refused if there's no room for its retries.
   claim if fails NoRoom(_) {
     @looks_like(old self) and any outcome in outcomes { outcome is :retry(_, _, _) }
   }
