@@ -478,6 +478,9 @@ fn numbered(first_id: MessageId, campaign: CampaignId, drafts: [Draft]) -> List<
 fn check_outcomes(ledger: Ledger, outcomes: [Outcome]) -> (Set<MessageId>, List<Message>) {
   claim succeeds == can_settle(ledger, outcomes)
   claim if succeeds { is_settlement(ledger, outcomes, result.0, result.1) }
+  claim if succeeds and not result.1.is_empty() {
+    any outcome in outcomes { outcome is :retry(_, _, _) }
+  }
 
   var ids = Set<MessageId>(), retries = List<Message>()
   for at, outcome in outcomes {
@@ -594,6 +597,8 @@ fn Outbox.commit(edit self, take change: Change) {
   @history = proof_only(History { ..@history, changes: @history.changes + [change] })
   @claimed_size += room.claimed_growth(@ledger, change)
   @ledger.apply(change)
+
+  // The longer history leads to the new ledger.
   proof ledger.one_more_change(old @history, old @ledger, old change, @ledger)
 }
 
@@ -665,6 +670,7 @@ fn Outbox.make_room_for_run(edit self, entries: [Entry], addition: Addition) -> 
   reserve = if addition is :new_messages { @options.reserve } else { 0 }
   kept = max(reserve, room.for_sending(entries, @readers.size + 1))
   while @readers.size >= @options.max_runs {
+    // A merge changes nothing that a caller can see, so the call can still be refused after one.
     invariant @ledger.has_same_facts(old @ledger)
     invariant @has_gained(old self, []) and @readers.size <= old @readers.size
     invariant are_in_step(@readers, @ledger)

@@ -93,7 +93,7 @@ fn Journal.write(edit self, record: [u8]) {
   spec sealed = framed
   if record.size <= max_spared_size { framed.append(copy framed) }
   prove framed[..sealed.size] == sealed
-  prove frame.first_body(framed, @end) == record
+  prove frame.first_body(framed, @end) == record  // The spare doesn't change how it reads.
   @file.write_at(@end.offset, framed)
   @file.sync()
   @end.offset += framed.size

@@ -93,6 +93,7 @@ pub fn drain(
     proof took_more(old readers, before, readers, cancelled, taken, before[first.reader].next())
   }
 
+  // The heap is empty, so every run is.
   proof first_is_least(heap.items(), readers, cancelled)
 }
 
