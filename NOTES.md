@@ -1,19 +1,22 @@
 # Notes
 
 ## Open questions
-- **Should a late receipt stop a retry that's still waiting?** It doesn't. A receipt for any attempt is taken while the text is claimed or uncertain, but between a retry and its next claim it's refused with `NotClaimed`, and the text goes out again. Taking it would need a record of the waiting texts to drop.
+None.
 
 ## Rules that must always hold
 1. No text goes out before its time.
-2. Due texts go out by time, and then in the order they were accepted.
+2. Due texts that aren't held go out by time, and then in the order they were accepted.
 3. Nobody gets a text twice unless we asked for a retry.
 4. After a crash, every text that was handed out with no receipt or retry is reported as uncertain.
 5. Once a campaign is cancelled, no more of its texts go out.
 6. An accepted text is never lost: it's waiting, claimed, uncertain, receipted or cancelled.
-7. Memory doesn't grow with the number of texts that are waiting.
+7. Memory doesn't grow with the number of texts that are waiting, whether or not they're held.
 8. One failed attempt leads to at most one more, however often it's reported.
-9. While nothing else writes to its disk, and within README.md's limits, the outbox never fills the disk so far that it can't be opened, list uncertain texts, take receipts, cancel, or send what it has accepted.
+9. While nothing else writes to its disk, and within README.md's limits, the outbox never fills the disk so far that it can't be opened, list uncertain texts, take receipts, cancel, release a held campaign, or send what it has accepted.
 10. A refused call loses no text and sends none twice, even if a crash follows.
+11. No text is handed out while its campaign is paused or outside its hours, or at or after its deadline, even after a crash.
+12. Holding and releasing, however often, loses no text and sends none twice.
+13. A held campaign never keeps another campaign's due texts from going out.
 
 ## Other rules
 - Closing an outbox is the same as crashing: its unsettled messages are uncertain at the next opening.
@@ -27,7 +30,9 @@
 - A receipt names no attempt, since a late one for any attempt means that the text arrived.
 - Recipients and texts are stored as given, with no check of format, and no limit on size but the room to send them.
 - If the journal is missing, or is more than one run behind the run files, opening fails with `Damaged` and removes nothing. To start afresh, empty the folder.
-- A claim that doesn't fit is refused whole, and is never cut short to fit. One that finds nothing to claim or to drop needs no room.
+- A claim that doesn't fit is refused whole, and is never cut short to fit. One that finds nothing to claim, drop or cancel needs no room.
 - The room to reopen is kept on top of the reserve, so new texts are refused sooner while many are unsettled.
-- A batch is charged up to 60 bytes more for each text than it will take, and a merge is charged for the cancelled texts that it would drop.
+- A batch is charged up to 60 bytes more for each text than it will take, and a merge is charged for the cancelled or already claimed texts that it would drop.
 - If there's no room for the usual merge, new texts are refused, but a retry merges the two smallest runs instead.
+- A deadline may be in the past. Until a claim acts on it, the campaign takes texts and reads as not cancelled. A refused claim cancels nothing.
+- A campaign keeps its settings, even with no texts left, until they're removed or it's cancelled.
