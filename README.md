@@ -30,7 +30,7 @@ fn main() {
 | `Outbox.open(folder, options)` | Opens or creates an outbox, recovering from any crash. It fails with `InUse` if the folder is already open. |
 | `accept(campaign, drafts)` | Adds messages, and returns the first of their consecutive ids. Pass a large campaign in several calls. |
 | `claim_due(now, limit)` | Claims and returns the next due messages. |
-| `settle(outcomes)` | Records a `:receipt(id)` or a `:retry(id, attempt, due)` for each of some claimed or uncertain messages. A retry names the attempt that failed, and is refused with `NotClaimed` unless that's the one that's claimed. So pass the attempt that the gateway's report is about, and not the latest. |
+| `settle(outcomes)` | Records a `:receipt(id)` or a `:retry(id, attempt, due)` for each of some claimed or uncertain messages. A retry names the attempt that failed, and is refused with `NotClaimed` unless that's the one that's claimed. So pass the attempt that the gateway's report is about, and not the latest. A late receipt doesn't stop a retry that's waiting: it's refused with `NotClaimed`, and the text goes out again. |
 | `uncertain()` | Lists the messages that were claimed before this opening, and are still unsettled. |
 | `cancel(campaign)` | Stops a campaign, with one write of at most 64 bytes. |
 | `next_id()` | Returns the id that the next accepted message will get. |

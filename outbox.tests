@@ -231,6 +231,15 @@ test "a retry of any attempt but the claimed one is refused, with the rest of it
   expect box.claim_due(at(9), 9).map(sent => (sent.id, sent.attempt)) == [(a, 3)]
 }
 
+test "a late receipt is refused while a retry is waiting, and doesn't stop it" {
+  var box = open()
+  box.add("a0")
+  id = box.claim_due(at(0), 9)[0].id
+  box.settle([:retry(id, 1, at(5))])
+  expect box.refused_id([:receipt(id)]) == id
+  expect box.claim_texts(5) == "a0"
+}
+
 test "an uncertain attempt stays listed after a retry of an earlier one, until its receipt" {
   var box = open(each(tiny, Options {}))
   box.add("a0")
