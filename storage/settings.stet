@@ -1,0 +1,54 @@
+// What a campaign's owner has said about when its messages may go out.
+
+const minutes_in_day = 24 * 60
+
+type MinuteOfDay = Int where 0 <= it < minutes_in_day
+type UtcOffset = Int where -720 <= it <= 840
+
+// The part of each day in which a campaign may send. The start is inside it, and the end is
+// outside. These are in minutes, and the offset is how far the local clock is ahead of UTC.
+pub data Hours { start_minute: MinuteOfDay, end_minute: MinuteOfDay, offset_minutes: UtcOffset }
+  where start_minute != end_minute
+
+pub data InvalidHours {}
+
+pub InvalidHours is Shown {
+  fn text(self) -> Text {
+    "sending hours need two different times of day and an offset of -12h to 14h, in whole minutes"
+  }
+}
+
+// From 08:00 to 20:00 in Lagos is `Hours(8h, 20h, offset: 1h)`. An end that's before the start runs
+// over midnight.
+pub fn Hours.new(start: Duration, end: Duration, offset: Duration) -> Hours fails InvalidHours {
+  if start == end { fail InvalidHours {} }
+  Hours {
+    start_minute: MinuteOfDay.of(whole_minutes(start)) else fail InvalidHours {},
+    end_minute: MinuteOfDay.of(whole_minutes(end)) else fail InvalidHours {},
+    offset_minutes: UtcOffset.of(whole_minutes(offset)) else fail InvalidHours {},
+  }
+}
+
+fn whole_minutes(duration: Duration) -> Int {
+  if duration.round_down(1m) != duration { fail InvalidHours {} }
+  duration / 1m
+}
+
+pub fn Hours.includes(self, time: Moment) -> Bool {
+  minute = (time.micros().floor_div(60_000_000) + @offset_minutes).floor_mod(minutes_in_day)
+  if @start_minute < @end_minute {
+    @start_minute <= minute < @end_minute
+  } else {
+    minute >= @start_minute or minute < @end_minute
+  }
+}
+
+pub data Settings { is_paused: Bool = false, hours: Hours? = none, deadline: Moment? = none }
+
+pub fn Settings.is_held_at(self, now: Moment) -> Bool {
+  @is_paused or (@hours is some(hours) and not hours.includes(now))
+}
+
+pub fn Settings.is_expired_at(self, now: Moment) -> Bool {
+  @deadline is some(deadline) and now >= deadline
+}
