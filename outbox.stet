@@ -15,16 +15,20 @@ import io
 import system { Disk }
 import ./storage/frame
 import ./storage/journal { Journal }
-import ./storage/ledger { Change, History, Ledger, Progress }
-import ./storage/merge { are_faithful, copies, numbers, places }
+import ./storage/ledger { Change, History, Ledger, Progress, Stops }
+import ./storage/merge { Sieve, are_faithful, copies, numbers, places }
 import ./storage/message { Entry, in_order }
 import ./storage/room { Usage }
 import ./storage/run { Reader, Run, Writer }
+import ./storage/settings
 
 pub type Message = message.Message
 pub type MessageId = message.MessageId
 pub type CampaignId = message.CampaignId
 pub type Damaged = frame.Damaged
+pub type Settings = settings.Settings
+pub type Hours = settings.Hours
+pub type InvalidHours = settings.InvalidHours
 
 // This empty file is saved after a folder's first journal, to tell a lost journal from a new
 // folder.
@@ -36,6 +40,9 @@ pub data Draft { due: Moment, recipient: Text, text: Text }
 // What became of a claimed message. A receipt is final, so also use one to give up on a message.
 // A retry names the attempt that failed, so that a repeat of its report isn't taken for the next's.
 pub type Outcome = receipt(id: MessageId) | retry(id: MessageId, attempt: Size, due: Moment)
+
+// A campaign is active until it's cancelled, even if it has no messages or is held.
+pub type Status = active(Settings) | cancelled
 
 // These may differ each time that an outbox is opened. Fewer runs mean more merging, and with
 // `max_runs: 2`, adding a batch rewrites every waiting message.
@@ -56,7 +63,7 @@ pub data NeedsReopening {}
 // the one that's claimed.
 pub data NotClaimed { id: MessageId }
 
-// Messages were offered for a campaign that has been cancelled.
+// Messages or settings were offered for a campaign that has been cancelled.
 pub data CampaignCancelled { campaign: CampaignId }
 
 // New messages would have eaten into `Options.reserve`, or another call would have left too little
@@ -260,6 +267,7 @@ pub fn Outbox.next_id(self) -> MessageId fails NeedsReopening {
 
 // Returns the first `limit` messages that are due at `now`, by due time and then in order of
 // acceptance. They're recorded as claimed first, so they're never returned again unless retried.
+// Campaigns whose deadlines have come are cancelled before the batch is chosen.
 // After `NoRoom`, settle some claimed messages or ask for fewer.
 pub fn Outbox.claim_due(edit self, now: Moment, limit: Size) -> List<Message>
     fails NoRoom | NeedsReopening | Damaged | io.Error uses Random, files {
@@ -288,7 +296,7 @@ pub fn Outbox.claim_due(edit self, now: Moment, limit: Size) -> List<Message>
   // The journal's last record holds the batch.
   claim if succeeds and not result.is_empty() { Journal.append returned _ }
   claim if succeeds and not result.is_empty() {
-    @history.changes.last() is some(:claimed(recorded, _)) and recorded == result
+    @history.changes.last() is some(:claimed_at(_, recorded, _)) and recorded == result
   }
 
   // The batch is in order, and has messages that were waiting and no longer are.
@@ -320,9 +328,11 @@ pub fn Outbox.claim_due(edit self, now: Moment, limit: Size) -> List<Message>
 
   @begin()
   @tidy()
+  stops = @ledger.stops_at(now)
   marks = @readers.map(reader => reader.mark())
-  batch = merge.take_due(edit @readers, @ledger.cancelled, now, limit)
-  if not @make_room_for_claim(batch) {
+  batch = merge.take_due(edit @readers, Sieve { ledger: @ledger, stops }, now, limit)
+  has_news = not batch.is_empty() or not stops.expired.is_empty()
+  if not @make_room_for_claim(batch, has_news) {
     merge.rewind(edit @readers, marks)
     proof merge.rewinding_restores(old @readers, marks, @readers)
     @is_faithful = proof_only(@is_faithful and are_faithful(@readers))
@@ -331,7 +341,7 @@ pub fn Outbox.claim_due(edit self, now: Moment, limit: Size) -> List<Message>
 
   @is_faithful = proof_only(@is_faithful and are_faithful(@readers))
   progress = @collect_progress()
-  if not batch.is_empty() or not progress.is_empty() { @commit(:claimed(batch, progress)) }
+  if has_news or not progress.is_empty() { @commit(:claimed_at(now, batch, progress)) }
   proof if @is_faithful {
     claiming_keeps_ids_unique(old @readers, old @ledger, @readers, @ledger, batch)
   }
@@ -430,6 +440,19 @@ pub fn Outbox.cancel(edit self, campaign: CampaignId) fails NoRoom | NeedsReopen
   }
 
   @finish()
+}
+
+// Sets, moves or removes a campaign's deadline. The first claim that succeeds at or after that time
+// cancels the campaign.
+pub fn Outbox.set_deadline(edit self, campaign: CampaignId, deadline: Moment?)
+    fails CampaignCancelled | NoRoom | NeedsReopening | io.Error uses files {
+  @configure(campaign, Settings { ..@ledger.settings_of(campaign), deadline })
+}
+
+// Returns a campaign's settings, or that it's cancelled.
+pub fn Outbox.status(self, campaign: CampaignId) -> Status fails NeedsReopening uses nothing {
+  @check_usable()
+  if @ledger.cancelled.has(campaign) { :cancelled } else { :active(@ledger.settings_of(campaign)) }
 }
 
 // Returns the messages that were claimed before the outbox was opened, and haven't been settled.
@@ -582,6 +605,17 @@ fn Outbox.refuse(edit self) -> never {
   fail NoRoom {}
 }
 
+// Gives a campaign these settings, with at most one small write.
+fn Outbox.configure(edit self, campaign: CampaignId, chosen: Settings) {
+  :active(current) = @status(campaign) else fail CampaignCancelled { campaign }
+  if chosen == current { return }
+
+  @begin()
+  if not @usage().fits_settings(room.settings_growth(@ledger, campaign, chosen)) { @refuse() }
+  @commit(:configured(campaign, chosen))
+  @finish()
+}
+
 // The ledger changes only here, and only once the change is durable.
 fn Outbox.commit(edit self, take change: Change) {
   proved require @is_unfinished and @is_recorded() and @awaits(change)
@@ -645,11 +679,11 @@ fn Outbox.make_room(edit self, size: Int) -> Bool {
 }
 
 // Returns whether there's room to record a batch that has just been read.
-fn Outbox.make_room_for_claim(edit self, batch: [Message]) -> Bool {
+fn Outbox.make_room_for_claim(edit self, batch: [Message], has_news: Bool) -> Bool {
   proved require @is_unfinished and @is_recorded()
   claim if succeeds { @is_recorded() }
 
-  if batch.is_empty() and not @readers.any(reader => @has_progress(reader)) { return true }
+  if not has_news and not @readers.any(reader => @has_progress(reader)) { return true }
   @make_room(room.for_cancels + room.for_claim(batch, @readers.size))
 }
 
@@ -720,9 +754,10 @@ fn Outbox.merge_runs(edit self, chosen: [Size]) {
   claim if succeeds { @has_gained(old self, []) }
   claim @readers.size < old @readers.size and @options == old @options
 
+  stops = Stops {}
   var inputs = merge.take_inputs(edit @readers, chosen)
   var writer = Writer(@ledger.next_run, @options.block_size)
-  merge.drain(edit inputs, @ledger.cancelled, edit writer, edit @folder)
+  merge.drain(edit inputs, Sieve { ledger: @ledger, stops }, edit writer, edit @folder)
   @is_faithful = proof_only(@is_faithful and are_faithful(inputs))
   output = @finish_run(writer)
   @commit(:merged(inputs.map(reader => reader.number), output))

@@ -4,6 +4,7 @@ import bytes { Bytes }
 import ./journal
 import ./message { CampaignId, Message, MessageId }
 import ./run { Position, Run }
+import ./settings { Settings }
 
 pub type Ledger {
   pub readonly next_id: MessageId = MessageId(0),
@@ -13,6 +14,9 @@ pub type Ledger {
 
   // These are kept whole, since their runs may be removed before they're settled.
   pub readonly claimed: Map<MessageId, Message> = Map(),
+
+  // This leaves out the campaigns that have none, and those that are cancelled.
+  pub readonly settings: Map<CampaignId, Settings> = Map(),
 }
   claim every id, message in @claimed { message.id == id }
   claim every number, run in @runs { run.number == number and number < @next_run }
@@ -24,10 +28,12 @@ pub data Progress { run: Size, position: Position? }
 
 pub type Change =
   | accepted(run: Run, count: Size)
-  | claimed(messages: List<Message>, progress: List<Progress>)
+  | claimed(messages: List<Message>, progress: List<Progress>)  // Only earlier journals have this.
+  | claimed_at(now: Moment, messages: List<Message>, progress: List<Progress>)
   | settled(ids: List<MessageId>, retries: Run?)
   | merged(inputs: List<Size>, output: Run?)
   | cancelled(campaign: CampaignId)
+  | configured(campaign: CampaignId, settings: Settings)
 
 pub Change is Bytes
 
@@ -74,6 +80,12 @@ pub fn Ledger.apply(edit self, take change: Change) {
       @add_claims(messages)
       @advance(progress)
     }
+    :claimed_at(now, messages, progress) => {
+      stops = @stops_at(now)
+      for campaign in stops.expired { @cancel(campaign) }
+      @add_claims(messages)
+      @advance(progress)
+    }
     :settled(ids, retries) => {
       @remove_claims(ids)
       if retries is some(run) { @add_run(run) }
@@ -82,12 +94,40 @@ pub fn Ledger.apply(edit self, take change: Change) {
       for number in inputs { _ = @runs.swap_remove(number) }
       if output is some(run) { @add_run(run) }
     }
-    :cancelled(campaign) => _ = @cancelled.add(campaign)
+    :cancelled(campaign) => @cancel(campaign)
+    :configured(campaign, chosen) => {
+      if chosen == Settings {} {
+        @settings.swap_remove(campaign)
+      } else {
+        @settings[campaign] = chosen
+      }
+    }
   }
+}
+
+pub fn Ledger.settings_of(self, campaign: CampaignId) -> Settings {
+  @settings.get(campaign) else Settings {}
+}
+
+// The campaigns that their settings stop from sending, at the time of one claim.
+pub data Stops { expired: Set<CampaignId> = Set() }
+
+pub fn Ledger.stops_at(self, now: Moment) -> Stops {
+  var stops = Stops {}
+  for campaign, chosen in @settings {
+    if chosen.is_expired_at(now) { stops.expired.add(campaign) }
+  }
+
+  stops
 }
 
 pub fn Ledger.run(self, number: Size) -> read Run {
   @runs.get(number) else panic("only a live run is looked up")
+}
+
+fn Ledger.cancel(edit self, campaign: CampaignId) {
+  @cancelled.add(campaign)
+  @settings.swap_remove(campaign)
 }
 
 fn Ledger.add_claims(edit self, take messages: List<Message>) {
@@ -158,9 +198,9 @@ spec fn Change.new_ids(self) -> Int {
 
 spec fn Change.claim_after(self, id: MessageId, before: Message?) -> Message? {
   match self {
-    :claimed(messages, _) => last_with(messages, id) else before
+    :claimed(messages, _) | :claimed_at(_, messages, _) => last_with(messages, id) else before
     :settled(ids, _) => if ids.has(id) { none } else { before }
-    :accepted(_, _) | :merged(_, _) | :cancelled(_) => before
+    :accepted(_, _) | :merged(_, _) | :cancelled(_) | :configured(_, _) => before
   }
 }
 
@@ -168,7 +208,7 @@ pub spec fn Change.run_after(self, number: Size, before: Run?) -> Run? {
   match self {
     :accepted(run, _) | :settled(_, some(run)) | :merged(_, some(run)) if run.number == number =>
       run
-    :claimed(_, progress) => advanced(before, number, progress)
+    :claimed(_, progress) | :claimed_at(_, _, progress) => advanced(before, number, progress)
     :merged(inputs, _) if inputs.has(number) => none
     else => before
   }

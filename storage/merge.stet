@@ -1,11 +1,19 @@
 // Reads several runs as one, to hand out what's due or to write a longer run, and chooses which
 // runs to merge. The messages of cancelled campaigns are dropped as they're reached.
 import grants { Writable }
+import ./ledger { Ledger, Stops }
 import ./message { CampaignId, Entry, Message, in_order }
 import ./run { Head, Mark, Reader, Writer }
 
 // Runs count as similar if the largest is at most this many times the smallest.
 const similar_size_ratio = 8
+
+// What decides which of a run's messages to pass over.
+pub data Sieve { ledger: read Ledger, stops: read Stops }
+
+pub fn Sieve.is_cancelled(self, campaign: CampaignId) -> Bool {
+  @ledger.cancelled.has(campaign) or @stops.expired.has(campaign)
+}
 
 // The next message of the reader at index `reader`.
 data Candidate { head: Head, reader: Size }
@@ -15,12 +23,7 @@ fn goes_before(a: Candidate, b: Candidate) -> Bool {
 }
 
 // Moves past the first `limit` messages that are due at `now`, and returns them in order.
-pub fn take_due(
-  edit readers: [Reader],
-  cancelled: Set<CampaignId>,
-  now: Moment,
-  limit: Size,
-) -> List<Message> {
+pub fn take_due(edit readers: [Reader], sieve: Sieve, now: Moment, limit: Size) -> List<Message> {
   claim numbers(readers) == numbers(old readers)
   claim if succeeds { result.size <= limit }
   claim if succeeds {
@@ -28,11 +31,11 @@ pub fn take_due(
   }
 
   claim if succeeds {
-    every message in result { not cancelled.has(message.campaign) }
+    every message in result { not sieve.is_cancelled(message.campaign) }
   }
 
   claim if succeeds {
-    took_first(old readers, readers, cancelled, result.map(Entry.of))
+    took_first(old readers, readers, sieve, result.map(Entry.of))
   }
 
   claim if succeeds and are_faithful(readers) and result.size < limit {
@@ -41,20 +44,20 @@ pub fn take_due(
     }
   }
 
-  var heap = candidates(edit readers, cancelled), batch = List<Message>()
+  var heap = candidates(edit readers, sieve), batch = List<Message>()
   while batch.size < limit and heap.peek() is some(first) and first.head.due <= now {
     // The batch so far is the start of what the runs held, and the heap has what comes next.
-    invariant has_heads(heap.items(), readers, cancelled)
-    invariant took_first(old readers, readers, cancelled, batch.map(Entry.of))
+    invariant has_heads(heap.items(), readers, sieve)
+    invariant took_first(old readers, readers, sieve, batch.map(Entry.of))
 
     spec before = readers
     spec taken = batch.map(Entry.of)
     batch.push(readers[first.reader].message())
-    advance(edit heap, edit readers, cancelled, first)
-    proof took_more(old readers, before, readers, cancelled, taken, before[first.reader].next())
+    advance(edit heap, edit readers, sieve, first)
+    proof took_more(old readers, before, readers, sieve, taken, before[first.reader].next())
   }
 
-  proof first_is_least(heap.items(), readers, cancelled)
+  proof first_is_least(heap.items(), readers, sieve)
   batch
 }
 
@@ -68,44 +71,39 @@ pub fn rewind(edit readers: [Reader], marks: [Mark]) {
 }
 
 // Moves all that's left in the readers to `writer`, in order.
-pub fn drain(
-  edit readers: [Reader],
-  cancelled: Set<CampaignId>,
-  edit writer: Writer,
-  edit folder: Writable,
-) {
+pub fn drain(edit readers: [Reader], sieve: Sieve, edit writer: Writer, edit folder: Writable) {
   proved require writer.added.is_empty()
   claim numbers(readers) == numbers(old readers)
-  claim if succeeds { took_first(old readers, readers, cancelled, writer.added) }
+  claim if succeeds { took_first(old readers, readers, sieve, writer.added) }
   claim if succeeds and are_faithful(readers) {
     every entry: Entry { copies(readers, entry) == 0 }
   }
 
-  var heap = candidates(edit readers, cancelled)
+  var heap = candidates(edit readers, sieve)
   while heap.peek() is some(first) {
-    invariant has_heads(heap.items(), readers, cancelled)
-    invariant took_first(old readers, readers, cancelled, writer.added)
+    invariant has_heads(heap.items(), readers, sieve)
+    invariant took_first(old readers, readers, sieve, writer.added)
 
     spec before = readers
     spec taken = writer.added
     writer.add_from(edit folder, readers[first.reader], first.head)
-    advance(edit heap, edit readers, cancelled, first)
-    proof took_more(old readers, before, readers, cancelled, taken, before[first.reader].next())
+    advance(edit heap, edit readers, sieve, first)
+    proof took_more(old readers, before, readers, sieve, taken, before[first.reader].next())
   }
 
   // The heap is empty, so every run is.
-  proof first_is_least(heap.items(), readers, cancelled)
+  proof first_is_least(heap.items(), readers, sieve)
 }
 
-fn candidates(edit readers: [Reader], cancelled: Set<CampaignId>) -> Heap<Candidate> {
-  claim if succeeds { has_heads(result.items(), readers, cancelled) }
-  claim if succeeds { took_first(old readers, readers, cancelled, []) }
+fn candidates(edit readers: [Reader], sieve: Sieve) -> Heap<Candidate> {
+  claim if succeeds { has_heads(result.items(), readers, sieve) }
+  claim if succeeds { took_first(old readers, readers, sieve, []) }
 
   var heap = Heap<Candidate>()
   for reader in 0..readers.size {
-    invariant has_heads(heap.items(), readers[..reader], cancelled)
+    invariant has_heads(heap.items(), readers[..reader], sieve)
 
-    if live_head(edit readers[reader], cancelled) is some(head) {
+    if live_head(edit readers[reader], sieve) is some(head) {
       heap.push(Candidate { head, reader }, goes_before)
     }
   }
@@ -114,42 +112,37 @@ fn candidates(edit readers: [Reader], cancelled: Set<CampaignId>) -> Heap<Candid
 }
 
 // Replaces the heap's first candidate with the next one from the same run.
-fn advance(
-  edit heap: Heap<Candidate>,
-  edit readers: [Reader],
-  cancelled: Set<CampaignId>,
-  first: Candidate,
-) {
-  proved require heap.peek() == first and has_heads(heap.items(), readers, cancelled)
-  claim if succeeds { has_heads(heap.items(), readers, cancelled) }
+fn advance(edit heap: Heap<Candidate>, edit readers: [Reader], sieve: Sieve, first: Candidate) {
+  proved require heap.peek() == first and has_heads(heap.items(), readers, sieve)
+  claim if succeeds { has_heads(heap.items(), readers, sieve) }
   claim if succeeds {
-    took_first(old readers, readers, cancelled, (old readers)[first.reader].next())
+    took_first(old readers, readers, sieve, (old readers)[first.reader].next())
   }
 
   proof first_is_alone(heap.items(), first.reader)
-  proof first_is_least(heap.items(), readers, cancelled)
+  proof first_is_least(heap.items(), readers, sieve)
   edit reader = readers[first.reader]
   reader.skip(first.head)
-  match live_head(edit reader, cancelled) {
+  match live_head(edit reader, sieve) {
     some(head) => _ = heap.replace_first(Candidate { ..first, head }, goes_before)
     none => _ = heap.pop(goes_before)
   }
 }
 
 // Moves to the reader's next message that isn't cancelled, and returns its head.
-fn live_head(edit reader: Reader, cancelled: Set<CampaignId>) -> Head? {
+fn live_head(edit reader: Reader, sieve: Sieve) -> Head? {
   claim if succeeds and result is some(found) {
-    reader.is_at(found) and not cancelled.has(found.campaign)
+    reader.is_at(found) and not sieve.is_cancelled(found.campaign)
   }
 
   claim if succeeds and result is none and reader.is_faithful { reader.unread.is_empty() }
-  claim if succeeds { skipped_cancelled(old reader, reader, cancelled) }
+  claim if succeeds { skipped_cancelled(old reader, reader, sieve) }
 
   loop {
-    invariant skipped_cancelled(old reader, reader, cancelled)
+    invariant skipped_cancelled(old reader, reader, sieve)
 
     head = try reader.head()
-    if not cancelled.has(head.campaign) { return head }
+    if not sieve.is_cancelled(head.campaign) { return head }
     reader.skip(head)
   }
 }
@@ -227,19 +220,14 @@ pub spec fn copies(readers: [Reader], entry: Entry) -> Int {
 
 // Whether `taken` has the first entries of `before`, in order, and `after` has the rest. Only those
 // of cancelled campaigns may be in neither.
-pub spec fn took_first(
-  before: [Reader],
-  after: [Reader],
-  cancelled: Set<CampaignId>,
-  taken: [Entry],
-) -> Bool {
+pub spec fn took_first(before: [Reader], after: [Reader], sieve: Sieve, taken: [Entry]) -> Bool {
   not are_faithful(after)
     or (are_faithful(before)
       and in_order(taken)
       and (every entry: Entry {
         kept = copies(after, entry) + taken.count_of(entry)
         kept == copies(before, entry)
-          or (kept < copies(before, entry) and cancelled.has(entry.campaign))
+          or (kept < copies(before, entry) and sieve.is_cancelled(entry.campaign))
       })
       and every left: Entry {
         copies(after, left) == 0 or every entry in taken { not left.is_ahead_of(entry) }
@@ -260,22 +248,22 @@ spec fn is_split(all: [Reader], some_of: [Reader], others: [Reader]) -> Bool {
     }
 }
 
-spec fn skipped_cancelled(before: Reader, after: Reader, cancelled: Set<CampaignId>) -> Bool {
+spec fn skipped_cancelled(before: Reader, after: Reader, sieve: Sieve) -> Bool {
   not after.is_faithful
     or (before.is_faithful and every entry: Entry {
       skipped = before.unread.count_of(entry) - after.unread.count_of(entry)
-      skipped == 0 or (skipped > 0 and cancelled.has(entry.campaign))
+      skipped == 0 or (skipped > 0 and sieve.is_cancelled(entry.campaign))
     })
 }
 
 // The heap has one candidate for each reader that hasn't ended. That's the reader's next message,
 // which isn't cancelled.
-spec fn has_heads(heap: [Candidate], readers: [Reader], cancelled: Set<CampaignId>) -> Bool {
+spec fn has_heads(heap: [Candidate], readers: [Reader], sieve: Sieve) -> Bool {
   is_heap(heap, goes_before)
     and (every candidate in heap {
       candidate.reader < readers.size
         and readers[candidate.reader].is_at(candidate.head)
-        and not cancelled.has(candidate.head.campaign)
+        and not sieve.is_cancelled(candidate.head.campaign)
     })
     and every index, reader in readers {
       count = heap.count(candidate => candidate.reader == index)
@@ -287,12 +275,12 @@ proof fn took_more(
   start: [Reader],
   before: [Reader],
   after: [Reader],
-  cancelled: Set<CampaignId>,
+  sieve: Sieve,
   taken: [Entry],
   more: [Entry],
 ) {
-  require took_first(start, before, cancelled, taken), took_first(before, after, cancelled, more)
-  claim took_first(start, after, cancelled, taken + more)
+  require took_first(start, before, sieve, taken), took_first(before, after, sieve, more)
+  claim took_first(start, after, sieve, taken + more)
 }
 
 // Readers that are back at their marks are where they were, and have the same entries left.
@@ -304,8 +292,8 @@ pub proof fn rewinding_restores(before: [Reader], marks: [Mark], after: [Reader]
 }
 
 // Nothing that's left in any run is ahead of the heap's first candidate.
-proof fn first_is_least(heap: [Candidate], readers: [Reader], cancelled: Set<CampaignId>) {
-  require has_heads(heap, readers, cancelled)
+proof fn first_is_least(heap: [Candidate], readers: [Reader], sieve: Sieve) {
+  require has_heads(heap, readers, sieve)
   claim every entry: Entry {
     if are_faithful(readers) and copies(readers, entry) > 0 {
       heap.size > 0 and not entry.is_ahead_of(readers[heap[0].reader].unread[0])

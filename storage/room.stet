@@ -5,7 +5,8 @@ import system { Disk }
 import ./frame
 import ./journal
 import ./ledger { Change, Ledger }
-import ./message { Entry, Message, MessageId }
+import ./message { CampaignId, Entry, Message, MessageId }
+import ./settings { Settings }
 
 // These bound what `bytes.encode` writes, apart from a message's texts and a run's block.
 const ledger_overhead = 80
@@ -19,6 +20,10 @@ const campaign_size = 9
 const small_write_size = 64
 
 expect small_write_size <= message_overhead
+
+// A change of settings takes this much of the journal. Each setting is charged as much in the
+// snapshot, though it takes less, so that removing it needs no room.
+const setting_size = 128
 
 // A real disk gives out whole blocks.
 const rounding = 4096
@@ -58,6 +63,7 @@ pub fn Usage.spare_once_compacted(self) -> Int { @free - rounding + @journal - 2
 // The caller keeps count of `all_claimed`, the size of the claimed messages, as there may be many.
 pub fn snapshot_size(ledger: Ledger, all_claimed: Int) -> Int {
   var size = ledger_overhead + all_claimed + ledger.cancelled.size * campaign_size
+  for _, chosen in ledger.settings { size += settings_size(chosen) }
   for _, run in ledger.runs {
     size += run_overhead + match run.contents {
       :one_block(block) => block.size
@@ -66,6 +72,27 @@ pub fn snapshot_size(ledger: Ledger, all_claimed: Int) -> Int {
   }
 
   size
+}
+
+fn settings_size(chosen: Settings) -> Int {
+  setting_size
+    * (Int(chosen.is_paused) + Int(chosen.hours is not none) + Int(chosen.deadline is not none))
+}
+
+// Returns what giving a campaign these settings would add to the snapshot.
+pub fn settings_growth(ledger: Ledger, campaign: CampaignId, chosen: Settings) -> Int {
+  settings_size(chosen) - settings_size(ledger.settings_of(campaign))
+}
+
+// Whether there's room for a change of settings that adds this much to the snapshot.
+pub fn Usage.fits_settings(self, growth: Int) -> Bool {
+  after = Usage {
+    free: @free - setting_size,
+    journal: @journal + setting_size,
+    snapshot: @snapshot + growth,
+  }
+
+  after.spare() >= 0
 }
 
 // Returns what a claimed message takes in a record or a snapshot.
@@ -81,9 +108,9 @@ pub fn claimed_size(ledger: Ledger, ids: [MessageId]) -> Int {
 // Returns what making a change would add to the size of the claimed messages.
 pub fn claimed_growth(ledger: Ledger, change: Change) -> Int {
   match change {
-    :claimed(batch, _) => batch.sum(message_size)
+    :claimed(batch, _) | :claimed_at(_, batch, _) => batch.sum(message_size)
     :settled(ids, _) => -claimed_size(ledger, ids)
-    :accepted(_, _) | :merged(_, _) | :cancelled(_) => 0
+    :accepted(_, _) | :merged(_, _) | :cancelled(_) | :configured(_, _) => 0
   }
 }
 

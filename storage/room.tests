@@ -8,16 +8,19 @@ import ./ledger { Progress }
 import ./message { CampaignId }
 import ./run { Position, Run }
 import ./samples { write_run }
+import ./settings { Hours }
 
 with Fs, Disk, FileInfo, FileControl = FakeDisk.new()
 
 // Every number here takes as many bytes as it can.
 const large: Size = (1 << 56) - 1
 const far = Position { block: large, offset: large }
+const earliest = Moment.epoch() - forever
+const widest_hours = Hours { start_minute: 1439, end_minute: 1438, offset_minutes: -720 }
 
 fn widest(index: Size, text_size: Size) -> Message {
   Message {
-    due: Moment.epoch() - forever,
+    due: earliest,
     id: MessageId(Int.max_value() - index),
     campaign: CampaignId(Int.min_value()),
     attempt: large,
@@ -53,11 +56,14 @@ fn Books.commit(edit self, change: Change, before: Usage, cost: Int) {
   expect @usage().spare() >= before.spare() - cost
 }
 
+type Campaign = Int where 0 <= it <= 7
+
 type Step =
   | add_run(text_sizes: List<u16>, block_size: u16)
   | claim(text_sizes: List<u16>)
   | take_receipts(u8)
   | cancel
+  | configure(campaign: Campaign, is_paused: Bool, has_hours: Bool, has_deadline: Bool)
   | compact
 
 test "no change takes more room than it's charged, and receipts and reopening take none" (
@@ -77,13 +83,28 @@ test "no change takes more room than it's charged, and receipts and reopening ta
       :claim(text_sizes) => {
         batch = widest_batch(text_sizes)
         progress = books.ledger.runs.keys().map(run => Progress { run, position: far })
-        books.commit(:claimed(batch, progress), before, for_claim(batch, progress.size))
+        books.commit(
+          :claimed_at(earliest, batch, progress),
+          before,
+          for_claim(batch, progress.size),
+        )
       }
       :take_receipts(count) => {
         ids = copy books.ledger.claimed.keys().first_items(count)
         if not ids.is_empty() { books.commit(:settled(ids, none), before, 0) }
       }
       :cancel => books.commit(:cancelled(CampaignId(Int.min_value() + at)), before, for_cancel)
+      :configure(number, is_paused, has_hours, has_deadline) => {
+        campaign = CampaignId(Int.min_value() + number)
+        chosen = Settings {
+          is_paused,
+          hours: if has_hours { widest_hours } else { none },
+          deadline: if has_deadline { earliest } else { none },
+        }
+
+        growth = settings_growth(books.ledger, campaign, chosen)
+        books.commit(:configured(campaign, chosen), before, growth + max(growth, setting_size))
+      }
       :compact => {
         books.journal = Journal.create(edit books.folder, bytes.encode(books.ledger))
         expect books.journal.size() <= before.snapshot

@@ -2,11 +2,11 @@
 // cut off, or from just after it, and go on agreeing with that one.
 import grants
 import io
-import outbox { CampaignCancelled, CampaignId, Options, Outbox }
+import outbox { Options, Outbox }
 import random
 import system { FakeDisk }
 import ./model { Model }
-import ./pair { Pair, Step, tiny }
+import ./pair { Pair, Step, look_alike, tiny }
 
 with Fs, Disk, FileInfo, FileControl = harsh_disk()
 
@@ -45,23 +45,13 @@ fn clear(fault: Fault, seed: Int) {
 
 fn open(options: Options = tiny) -> Outbox { Outbox.open(grants.fake_folder(), options) }
 
-fn is_cancelled(edit box: Outbox, campaign: CampaignId) -> Bool {
-  _ = box.accept(campaign, []) catch CampaignCancelled(_) { return true }
-  false
-}
-
 // Opens the outbox, and pairs it with the first of the models that it matches.
 fn recover(possible: [Model], options: Options = tiny) -> Pair {
   var box = open(options)
   for candidate in possible {
     var model = copy candidate
     model.crash()
-    if Int(box.next_id()) != model.accepted or box.uncertain() != model.uncertain { continue }
-    if model.cancelled.last() is some(campaign) and not is_cancelled(edit box, campaign) {
-      continue
-    }
-
-    return Pair { box, model }
+    if look_alike(box, model) { return Pair { box, model } }
   }
 
   panic("the outbox is in a state that it was never in")
@@ -95,6 +85,8 @@ const script: List<Step> = [
   :accept(2, [2, 2, 6]),
   :claim_due(5, 9),
   :accept(2, [4]),
+  :set(2, :deadline(6)),
+  :claim_due(6, 9),
 ]
 
 test "a fault at any point in a script loses nothing and repeats nothing" {

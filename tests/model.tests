@@ -1,6 +1,6 @@
 // The plain version of the outbox, written from the spec. It shares only its types with the
 // package.
-import outbox { CampaignId, Draft, Message, MessageId, Outcome }
+import outbox { CampaignId, Draft, Message, MessageId, Outcome, Settings, Status }
 
 pub data Model {
   accepted: Size = 0,
@@ -8,6 +8,7 @@ pub data Model {
   in_flight: List<Message> = [],
   uncertain: List<Message> = [],
   cancelled: List<CampaignId> = [],
+  deadlines: Map<CampaignId, Moment> = Map(),
 }
 
 fn in_order(messages: [Message]) -> List<Message> { messages.sorted_by(m => (m.due, m.id)) }
@@ -21,6 +22,10 @@ pub fn Model.accept(edit self, campaign: CampaignId, drafts: [Draft]) {
 }
 
 pub fn Model.claim_due(edit self, now: Moment, limit: Size) -> List<Message> {
+  for campaign, deadline in @deadlines {
+    if deadline <= now { @cancelled.push_unique(campaign) }
+  }
+
   var batch = in_order(@waiting.filter(m => m.due <= now and not @cancelled.has(m.campaign)))
   batch.truncate(limit)
   @waiting.retain(m => not batch.has(m))
@@ -41,6 +46,11 @@ pub fn Model.settle(edit self, outcome: Outcome) {
 
   @in_flight.retain(m => m.id != id)
   @uncertain.retain(m => m.id != id)
+}
+
+pub fn Model.status(self, campaign: CampaignId) -> Status {
+  if @cancelled.has(campaign) { return :cancelled }
+  :active(Settings { deadline: @deadlines.get(campaign) })
 }
 
 pub fn Model.crash(edit self) {

@@ -8,12 +8,14 @@ pub type Second = Int where 0 <= it <= 6
 pub type Campaign = Int where 0 <= it <= 3
 
 pub type Verdict = receipt | retry(Second) | no_answer
+pub type Setting = deadline(Second) | no_deadline
 
 pub type Step =
   | accept(Campaign, List<Second>)
   | claim_due(Second, limit: u8)
   | settle(List<Verdict>)  // These are for the messages in flight, and then the uncertain ones.
   | cancel(Campaign)
+  | set(Campaign, Setting)
 
 pub const tiny = Options { max_runs: 3, block_size: 60, journal_size: 200 }
 
@@ -38,9 +40,21 @@ pub fn Pair.step(edit self, step: Step) {
       @model.cancelled.push(CampaignId(campaign))
       @box.cancel(CampaignId(campaign))
     }
+    :set(campaign, setting) => if @model.cancelled.has(CampaignId(campaign)) {
+      expect @set(CampaignId(campaign), setting) fails CampaignCancelled { .. }
+    } else {
+      @set(CampaignId(campaign), setting)
+    }
   }
 
-  expect @box.uncertain() == @model.uncertain
+  expect look_alike(@box, @model)
+}
+
+// Whether the two give the same answers to every call that changes nothing.
+pub fn look_alike(box: Outbox, model: Model) -> Bool {
+  box.uncertain() == model.uncertain
+    and box.next_id() == MessageId(model.accepted)
+    and [0, 1, 2, 3].all(id => box.status(CampaignId(id)) == model.status(CampaignId(id)))
 }
 
 // Takes a step that there may be no room for. If it's refused, the model leaves it out.
@@ -48,7 +62,7 @@ pub fn Pair.try_step(edit self, step: Step) {
   before = copy @model
   @step(step) catch NoRoom(_) {
     @model = before
-    expect @box.uncertain() == @model.uncertain and @box.next_id() == MessageId(@model.accepted)
+    expect look_alike(@box, @model)
   }
 }
 
@@ -91,4 +105,17 @@ fn Pair.settle(edit self, verdicts: [Verdict]) {
 
   for outcome in outcomes { @model.settle(outcome) }
   @box.settle(outcomes)
+}
+
+fn Pair.set(edit self, campaign: CampaignId, setting: Setting) {
+  match setting {
+    :deadline(second) => {
+      @model.deadlines[campaign] = Moment.from_seconds(second)
+      @box.set_deadline(campaign, Moment.from_seconds(second))
+    }
+    :no_deadline => {
+      @model.deadlines.swap_remove(campaign)
+      @box.set_deadline(campaign, none)
+    }
+  }
 }
