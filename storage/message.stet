@@ -40,6 +40,15 @@ pub fn Entry.of(message: Message) -> Entry {
   }
 }
 
+// A message's place in the order of sending.
+pub data Rank { due: Moment, id: MessageId }
+
+pub fn Rank.is_before(self, other: Rank) -> Bool {
+  if @due == other.due { @id < other.id } else { @due < other.due }
+}
+
+pub fn Entry.rank(self) -> Rank { Rank { due: @due, id: @id } }
+
 // The order in which messages have to go out: by due time, and then by acceptance.
 pub spec fn Entry.is_ahead_of(self, other: Entry) -> Bool {
   @due < other.due or (@due == other.due and Int(@id) < Int(other.id))
