@@ -709,7 +709,7 @@ fn Outbox.make_room_for_run(edit self, entries: [Entry], addition: Addition) -> 
     invariant @has_gained(old self, []) and @readers.size <= old @readers.size
     invariant are_in_step(@readers, @ledger)
 
-    sizes = @readers.map(reader => reader.unread_size())
+    sizes = @readers.map(reader => reader.remaining_size())
     var chosen = merge.choose(sizes)
     if not @make_room(kept + room.for_merge(sizes, chosen, @options.block_size)) {
       // Small merges cost more in the long run, and tend to leave none that a retry has room for.

@@ -65,7 +65,7 @@ pub fn take_due(edit readers: [Reader], sieve: Sieve, now: Moment, limit: Size) 
 pub fn rewind(edit readers: [Reader], marks: [Mark]) {
   require marks.size == readers.size
   claim numbers(readers) == numbers(old readers)
-  claim every at, mark in marks { readers[at].is_back_at(mark) }
+  claim every at, mark in marks { readers[at].mark() == mark }
 
   for at, mark in marks { readers[at].rewind(mark) }
 }
@@ -286,7 +286,7 @@ proof fn took_more(
 // Readers that are back at their marks are where they were, and have the same entries left.
 pub proof fn rewinding_restores(before: [Reader], marks: [Mark], after: [Reader]) {
   require numbers(after) == numbers(before) and marks.size == before.size
-  require every at, mark in marks { before[at].is_back_at(mark) and after[at].is_back_at(mark) }
+  require every at, mark in marks { before[at].mark() == mark and after[at].mark() == mark }
   claim places(after) == places(before)
   claim every entry: Entry { copies(after, entry) == copies(before, entry) }
 }

@@ -103,14 +103,23 @@ pub unique type Reader {
   file_size: Size = 0,
   next_block: Size = 0,
 
-  // These are the entries that were added to the run, and haven't been skipped yet.
+  // How many messages there are between where the reader was opened and its position.
+  pub readonly passed: Size = 0,
+
+  // Where it passed each held campaign's first message, and the earliest of those places.
+  pub readonly holds: Map<CampaignId, Mark> = Map(),
+  pub readonly first_hold: Mark? = none,
+
+  // These are the entries that were added to the run, and those that haven't been passed yet.
+  pub readonly entries: ProofOnly<List<Entry>> = proof_only([]),
   pub readonly unread: ProofOnly<List<Entry>> = proof_only([]),
 
   // Whether each block so far has held the bytes of the entries that come next. The proofs about
   // runs assume this of the disk, and stop here.
   pub readonly is_faithful: ProofOnly<Bool> = proof_only(false),
 }
-  claim if @is_faithful { in_order(@unread) }
+  claim if @is_faithful { in_order(@entries) and in_order(@unread) }
+  claim if @is_faithful { @passed <= @entries.size and @unread == @entries[@passed..] }
   claim if @is_faithful {
     starts_run(rest_of(@block, @position.offset), @unread, @next_block == @file_size)
   }
@@ -156,9 +165,10 @@ pub fn Reader.open(edit folder: Writable, run: Run) -> Reader {
 
 // Tells proofs which entries were added to the run, if that's known. It does nothing at run time.
 pub fn Reader.note_entries(edit self, entries: ProofOnly<List<Entry>>, is_known: ProofOnly<Bool>) {
-  proved require if is_known { in_order(entries) }
-  claim @unread == entries and if @is_faithful { is_known }
+  proved require if is_known { in_order(entries) and @passed == 0 }
+  claim @entries == entries and if @is_faithful { is_known }
 
+  @entries = entries
   @unread = entries
   @is_faithful = proof_only(
     is_known and starts_run(rest_of(@block, @position.offset), @unread, @next_block == @file_size)
@@ -173,9 +183,15 @@ pub fn Reader.is_at_end(self) -> Bool {
   @position.offset >= @block.size and @next_block == @file_size
 }
 
-// Returns about how many bytes are left.
-pub fn Reader.unread_size(self) -> Size {
-  (if @has_file() { @file_size - @position.block } else { @block.size }) - @position.offset
+// Returns where another reader would have to start, to find all that this one has held or not read.
+pub fn Reader.start(self) -> Position { @first_hold?.position else @position }
+
+pub fn Reader.is_spent(self) -> Bool { @first_hold is none and @is_at_end() }
+
+// Returns about how many bytes there are from `start` on.
+pub fn Reader.remaining_size(self) -> Size {
+  start = @start()
+  (if @has_file() { @file_size - start.block } else { @block.size }) - start.offset
 }
 
 // Returns the head of the next message, or none at the end of the run.
@@ -233,37 +249,53 @@ pub fn Reader.skip(edit self, head: Head) {
   claim if @is_faithful { @unread == (old @unread)[1..] }
 
   @position.offset += head.size
+  @passed += 1
   @unread = proof_only(@unread[min(1, @unread.size)..])
 }
 
+// Moves past the message that `head` has just found, until its campaign is released.
+pub fn Reader.hold(edit self, head: Head) {
+  proved require @is_at(head)
+
+  mark = @mark()
+  @skip(head)
+  if @first_hold is none { @first_hold = mark }
+  if not @holds.has(head.campaign) { @holds[head.campaign] = mark }
+}
+
+// Goes back to the first message that it has held of any campaign but these.
+pub fn Reader.release(edit self, still_held: Set<CampaignId>) {
+  var earliest = @mark()
+  for campaign, mark in @holds {
+    if mark.passed < earliest.passed and not still_held.has(campaign) { earliest = mark }
+  }
+
+  @rewind(earliest)
+}
+
 // A place that a reader can go back to.
-pub type Mark {
-  pub readonly position: Position,
-  pub readonly unread: ProofOnly<List<Entry>>,
-  pub readonly is_faithful: ProofOnly<Bool>,
-}
-  claim if @is_faithful { in_order(@unread) }
+pub data Mark { position: Position, passed: Size }
 
-pub fn Reader.mark(self) -> Mark {
-  Mark { position: @position, unread: @unread, is_faithful: @is_faithful }
-}
+pub fn Reader.mark(self) -> Mark { Mark { position: @position, passed: @passed } }
 
-pub spec fn Reader.is_back_at(self, mark: Mark) -> Bool {
-  @position == mark.position and @unread == mark.unread
-}
-
-// Goes back to one of this reader's marks, so that what it has skipped since is read again.
+// Goes back to one of this reader's marks, so that what it has passed since is read again.
 pub fn Reader.rewind(edit self, mark: Mark) {
-  claim @is_back_at(mark)
+  require mark.passed <= @passed
+  claim @mark() == mark
 
-  @is_faithful = proof_only(false)
   if mark.position.block != @position.block {
     @block = []
     @next_block = mark.position.block
   }
 
-  @position = mark.position
-  @note_entries(mark.unread, mark.is_faithful)
+  (@position, @passed) = (mark.position, mark.passed)
+  @holds.retain((_, hold) => hold.passed < mark.passed)
+  if @first_hold is some(first) and first.passed >= mark.passed { @first_hold = none }
+  @unread = proof_only(@entries[min(@passed, @entries.size)..])
+  @is_faithful = proof_only(
+    @is_faithful
+      and starts_run(rest_of(@block, @position.offset), @unread, @next_block == @file_size),
+  )
 }
 
 fn Reader.read_next_block(edit self) {

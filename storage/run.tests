@@ -55,6 +55,25 @@ test "a reader goes back to its mark, from anywhere after it" {
   expect read_rest(edit reader) == messages[done..]
 }
 
+test "a reader goes back just as far as the first message that's released" {
+  var folder = grants.fake_folder()
+  messages = List.filled_by(7, id => sample(id, campaign: id % 3))
+  run = try write_run(edit folder, 3, messages, each(1, 100, 10_000))
+  var reader = Reader.open(edit folder, run)
+  while reader.head() is some(head) {
+    if head.campaign == CampaignId(0) { reader.skip(head) } else { reader.hold(head) }
+  }
+
+  reader.release(Set.of([CampaignId(1), CampaignId(2)]))
+  expect reader.is_at_end() and not reader.is_spent()
+  expect read_all(edit folder, Run { ..run, position: reader.start() }) == messages[1..]
+
+  reader.release(Set.of([CampaignId(1)]))
+  expect read_rest(edit reader) == messages[2..] and not reader.is_spent()
+  reader.release(Set())
+  expect read_rest(edit reader) == messages[1..] and reader.is_spent()
+}
+
 test "a run that doesn't fill a block has no file" {
   var folder = grants.fake_folder()
   run = try write_run(edit folder, 3, [sample(0), sample(1)], 1000)
