@@ -98,10 +98,11 @@ pub unique type Outbox {
   lock: io.File,
   journal: Journal,
   ledger: Ledger,
-  readers: List<Reader>,          // There's one for each of the ledger's runs.
+  readers: List<Reader>,  // There's one for each of the ledger's runs.
   uncertain_ids: Set<MessageId>,  // These were already claimed when the outbox was opened.
-  spent_runs: List<Size>,         // The ledger has dropped these, but their files may remain.
-  claimed_size: Int,              // The total `room.message_size` of the claimed messages.
+  spent_runs: List<Size>,  // The ledger has dropped these, but their files may remain.
+  claimed_size: Int,  // The total `room.message_size` of the claimed messages.
+  stops: Stops = Stops {},  // These are the latest claim's. The readers hold no other campaigns.
 
   // Set while a call is changing things, so that it stays set if the call fails.
   is_unfinished: Bool = false,
@@ -267,7 +268,7 @@ pub fn Outbox.next_id(self) -> MessageId fails NeedsReopening {
 
 // Returns the first `limit` messages that are due at `now`, by due time and then in order of
 // acceptance. They're recorded as claimed first, so they're never returned again unless retried.
-// Campaigns whose deadlines have come are cancelled before the batch is chosen.
+// Held campaigns are left out, and those whose deadlines have come are cancelled first.
 // After `NoRoom`, settle some claimed messages or ask for fewer.
 pub fn Outbox.claim_due(edit self, now: Moment, limit: Size) -> List<Message>
     fails NoRoom | NeedsReopening | Damaged | io.Error uses Random, files {
@@ -328,10 +329,10 @@ pub fn Outbox.claim_due(edit self, now: Moment, limit: Size) -> List<Message>
 
   @begin()
   @tidy()
-  stops = @ledger.stops_at(now)
+  @judge_at(now)
   marks = @readers.map(reader => reader.mark())
-  batch = merge.take_due(edit @readers, Sieve { ledger: @ledger, stops }, now, limit)
-  has_news = not batch.is_empty() or not stops.expired.is_empty()
+  batch = merge.take_due(edit @readers, Sieve { ledger: @ledger, stops: @stops }, limit)
+  has_news = not batch.is_empty() or not @stops.expired.is_empty()
   if not @make_room_for_claim(batch, has_news) {
     merge.rewind(edit @readers, marks)
     proof merge.rewinding_restores(old @readers, marks, @readers)
@@ -440,6 +441,24 @@ pub fn Outbox.cancel(edit self, campaign: CampaignId) fails NoRoom | NeedsReopen
   }
 
   @finish()
+}
+
+// Holds a campaign's messages back until it's resumed. They keep their places in the order.
+pub fn Outbox.pause(edit self, campaign: CampaignId)
+    fails CampaignCancelled | NoRoom | NeedsReopening | io.Error uses files {
+  @configure(campaign, Settings { ..@ledger.settings_of(campaign), is_paused: true })
+}
+
+// Ends a pause. The campaign is still held outside its hours.
+pub fn Outbox.resume(edit self, campaign: CampaignId)
+    fails CampaignCancelled | NoRoom | NeedsReopening | io.Error uses files {
+  @configure(campaign, Settings { ..@ledger.settings_of(campaign), is_paused: false })
+}
+
+// Sets, changes or removes a campaign's sending hours. A claim outside them holds it back.
+pub fn Outbox.set_hours(edit self, campaign: CampaignId, hours: Hours?)
+    fails CampaignCancelled | NoRoom | NeedsReopening | io.Error uses files {
+  @configure(campaign, Settings { ..@ledger.settings_of(campaign), hours })
 }
 
 // Sets, moves or removes a campaign's deadline. The first claim that succeeds at or after that time
@@ -570,9 +589,7 @@ fn open_readers(edit folder: Writable, ledger: Ledger) -> List<Reader> {
       numbers(readers).count_of(number) == Int(ledger.runs.has(number) and not _rest.has(number))
     }
 
-    invariant every reader in readers {
-      ledger.runs.get(reader.number)?.position == reader.position
-    }
+    invariant every reader in readers { ledger.runs.get(reader.number)?.position == reader.start() }
 
     readers.push(Reader.open(edit folder, live))
   }
@@ -603,6 +620,13 @@ fn Outbox.refuse(edit self) -> never {
 
   @finish()
   fail NoRoom {}
+}
+
+// Decides which campaigns are stopped, and goes back for the messages of any that are released.
+fn Outbox.judge_at(edit self, now: Moment) {
+  stops = @ledger.stops_at(now)
+  if not stops.held.has_all(@stops.held) { merge.release(edit @readers, stops.held) }
+  @stops = stops
 }
 
 // Gives a campaign these settings, with at most one small write.
@@ -754,10 +778,10 @@ fn Outbox.merge_runs(edit self, chosen: [Size]) {
   claim if succeeds { @has_gained(old self, []) }
   claim @readers.size < old @readers.size and @options == old @options
 
-  stops = Stops {}
   var inputs = merge.take_inputs(edit @readers, chosen)
+  merge.release(edit inputs, Set())
   var writer = Writer(@ledger.next_run, @options.block_size)
-  merge.drain(edit inputs, Sieve { ledger: @ledger, stops }, edit writer, edit @folder)
+  merge.drain(edit inputs, Sieve { ledger: @ledger, stops: Stops {} }, edit writer, edit @folder)
   @is_faithful = proof_only(@is_faithful and are_faithful(inputs))
   output = @finish_run(writer)
   @commit(:merged(inputs.map(reader => reader.number), output))
@@ -788,7 +812,7 @@ fn Outbox.finish_run(edit self, take writer: Writer) -> Run? {
 }
 
 fn Outbox.has_progress(self, reader: Reader) -> Bool {
-  reader.is_at_end() or reader.position != @ledger.run(reader.number).position
+  reader.is_spent() or reader.start() != @ledger.run(reader.number).position
 }
 
 // Returns how far the readers have got ahead of the ledger, and retires those that have ended.
@@ -808,15 +832,15 @@ fn Outbox.collect_progress(edit self) -> List<Progress> {
     invariant every at, each in @readers {
       recorded = @ledger.runs.get(each.number)
       advanced = ledger.advanced(recorded, each.number, progress)
-      if at < index { advanced == recorded } else { advanced?.position == each.position }
+      if at < index { advanced == recorded } else { advanced?.position == each.start() }
     }
 
     reader = @readers[index]
-    if reader.is_at_end() {
+    if reader.is_spent() {
       progress.push(Progress { run: reader.number, position: none })
       @retire(@readers.swap_remove(index))
     } else if @has_progress(reader) {
-      progress.push(Progress { run: reader.number, position: reader.position })
+      progress.push(Progress { run: reader.number, position: reader.start() })
     }
   }
 

@@ -13,7 +13,7 @@ spec fn Outbox.is_recorded(self) -> Bool {
 // Whether the ledger has one run for each reader, at that reader's position.
 spec fn are_in_step(readers: [Reader], ledger: Ledger) -> Bool {
   has_one_each(numbers(readers), ledger)
-    and every reader in readers { ledger.runs.get(reader.number)?.position == reader.position }
+    and every reader in readers { ledger.runs.get(reader.number)?.position == reader.start() }
 }
 
 // Whether the ledger will be in step once this change is made.
@@ -23,7 +23,7 @@ spec fn Outbox.awaits(self, change: Change) -> Bool {
       == Int(change.run_after(number, @ledger.runs.get(number)) is not none)
   })
     and every reader in @readers {
-      change.run_after(reader.number, @ledger.runs.get(reader.number))?.position == reader.position
+      change.run_after(reader.number, @ledger.runs.get(reader.number))?.position == reader.start()
     }
 }
 

@@ -2,9 +2,10 @@
 // and its records are Changes, and `apply` is used both as they happen and to replay them.
 import bytes { Bytes }
 import ./journal
-import ./message { CampaignId, Message, MessageId }
+import ./message { CampaignId, Message, MessageId, Rank }
 import ./run { Position, Run }
 import ./settings { Settings }
+import ./sweeps { Sweep, Sweeps }
 
 pub type Ledger {
   pub readonly next_id: MessageId = MessageId(0),
@@ -17,6 +18,9 @@ pub type Ledger {
 
   // This leaves out the campaigns that have none, and those that are cancelled.
   pub readonly settings: Map<CampaignId, Settings> = Map(),
+
+  // A run's position can't pass a held message, so these say which later ones have been claimed.
+  pub readonly sweeps: Sweeps = Sweeps(),
 }
   claim every id, message in @claimed { message.id == id }
   claim every number, run in @runs { run.number == number and number < @next_run }
@@ -83,8 +87,13 @@ pub fn Ledger.apply(edit self, take change: Change) {
     :claimed_at(now, messages, progress) => {
       stops = @stops_at(now)
       for campaign in stops.expired { @cancel(campaign) }
-      @add_claims(messages)
       @advance(progress)
+      if messages.last() is some(last) {
+        sweep = Sweep { runs_below: @next_run, last: Rank { due: last.due, id: last.id } }
+        @sweeps.add(sweep, stops.held, @runs.keys())
+      }
+
+      @add_claims(messages)
     }
     :settled(ids, retries) => {
       @remove_claims(ids)
@@ -110,12 +119,20 @@ pub fn Ledger.settings_of(self, campaign: CampaignId) -> Settings {
 }
 
 // The campaigns that their settings stop from sending, at the time of one claim.
-pub data Stops { expired: Set<CampaignId> = Set() }
+pub data Stops {
+  now: Moment = Moment.epoch(),
+  expired: Set<CampaignId> = Set(),
+  held: Set<CampaignId> = Set(),
+}
 
 pub fn Ledger.stops_at(self, now: Moment) -> Stops {
-  var stops = Stops {}
+  var stops = Stops { now }
   for campaign, chosen in @settings {
-    if chosen.is_expired_at(now) { stops.expired.add(campaign) }
+    if chosen.is_expired_at(now) {
+      stops.expired.add(campaign)
+    } else if chosen.is_held_at(now) {
+      stops.held.add(campaign)
+    }
   }
 
   stops

@@ -1,8 +1,9 @@
 // Reads several runs as one, to hand out what's due or to write a longer run, and chooses which
-// runs to merge. The messages of cancelled campaigns are dropped as they're reached.
+// runs to merge. The messages of cancelled campaigns are dropped as they're reached, and those of
+// held campaigns are left where they are.
 import grants { Writable }
 import ./ledger { Ledger, Stops }
-import ./message { CampaignId, Entry, Message, in_order }
+import ./message { CampaignId, Entry, Message, Rank, in_order }
 import ./run { Head, Mark, Reader, Writer }
 
 // Runs count as similar if the largest is at most this many times the smallest.
@@ -15,6 +16,17 @@ pub fn Sieve.is_cancelled(self, campaign: CampaignId) -> Bool {
   @ledger.cancelled.has(campaign) or @stops.expired.has(campaign)
 }
 
+// Whether a message in this run has been cancelled, or claimed from it.
+fn Sieve.is_gone(self, run: Size, head: Head) -> Bool {
+  @is_cancelled(head.campaign)
+    or @ledger.sweeps.covers(run, head.campaign, Rank { due: head.due, id: head.id })
+}
+
+// A held message isn't passed until it's due, since nothing after it can be due either.
+fn Sieve.is_held(self, head: Head) -> Bool {
+  @stops.held.has(head.campaign) and head.due <= @stops.now
+}
+
 // The next message of the reader at index `reader`.
 data Candidate { head: Head, reader: Size }
 
@@ -22,8 +34,10 @@ fn goes_before(a: Candidate, b: Candidate) -> Bool {
   if a.head.due == b.head.due { a.head.id < b.head.id } else { a.head.due < b.head.due }
 }
 
-// Moves past the first `limit` messages that are due at `now`, and returns them in order.
-pub fn take_due(edit readers: [Reader], sieve: Sieve, now: Moment, limit: Size) -> List<Message> {
+// Moves past the first `limit` messages that are due and not held, and returns them in order.
+pub fn take_due(edit readers: [Reader], sieve: Sieve, limit: Size) -> List<Message> {
+  spec now = sieve.stops.now
+
   claim numbers(readers) == numbers(old readers)
   claim if succeeds { result.size <= limit }
   claim if succeeds {
@@ -45,7 +59,7 @@ pub fn take_due(edit readers: [Reader], sieve: Sieve, now: Moment, limit: Size) 
   }
 
   var heap = candidates(edit readers, sieve), batch = List<Message>()
-  while batch.size < limit and heap.peek() is some(first) and first.head.due <= now {
+  while batch.size < limit and heap.peek() is some(first) and first.head.due <= sieve.stops.now {
     // The batch so far is the start of what the runs held, and the heap has what comes next.
     invariant has_heads(heap.items(), readers, sieve)
     invariant took_first(old readers, readers, sieve, batch.map(Entry.of))
@@ -59,6 +73,11 @@ pub fn take_due(edit readers: [Reader], sieve: Sieve, now: Moment, limit: Size) 
 
   proof first_is_least(heap.items(), readers, sieve)
   batch
+}
+
+// Takes each reader back to the messages that it has held of any campaign but these.
+pub fn release(edit readers: [Reader], still_held: Set<CampaignId>) {
+  for edit reader in readers { reader.release(still_held) }
 }
 
 // Takes each reader back to its mark.
@@ -129,7 +148,7 @@ fn advance(edit heap: Heap<Candidate>, edit readers: [Reader], sieve: Sieve, fir
   }
 }
 
-// Moves to the reader's next message that isn't cancelled, and returns its head.
+// Moves to the reader's next message that's neither gone nor held, and returns its head.
 fn live_head(edit reader: Reader, sieve: Sieve) -> Head? {
   claim if succeeds and result is some(found) {
     reader.is_at(found) and not sieve.is_cancelled(found.campaign)
@@ -142,8 +161,13 @@ fn live_head(edit reader: Reader, sieve: Sieve) -> Head? {
     invariant skipped_cancelled(old reader, reader, sieve)
 
     head = try reader.head()
-    if not sieve.is_cancelled(head.campaign) { return head }
-    reader.skip(head)
+    if sieve.is_gone(reader.number, head) {
+      reader.skip(head)
+    } else if sieve.is_held(head) {
+      reader.hold(head)
+    } else {
+      return head
+    }
   }
 }
 
@@ -208,7 +232,7 @@ pub spec fn are_faithful(readers: [Reader]) -> Bool {
 pub spec fn numbers(readers: [Reader]) -> [Size] { readers.map(reader => reader.number) }
 
 pub spec fn places(readers: [Reader]) -> [(Size, run.Position)] {
-  readers.map(reader => (reader.number, reader.position))
+  readers.map(reader => (reader.number, reader.start()))
 }
 
 // How many times an entry is still to be read.

@@ -5,10 +5,9 @@ with Fs, Disk, FileInfo, FileControl = FakeDisk.new()
 
 type Second = Int where 0 <= it <= 4  // With so few, many messages tie.
 
-const empty_ledger = Ledger()
-const no_stops = Stops {}
-
-fn keep_all() -> Sieve { Sieve { ledger: empty_ledger, stops: no_stops } }
+fn take_at(edit readers: [Reader], now: Moment, limit: Size) -> List<Message> {
+  take_due(edit readers, Sieve { ledger: Ledger(), stops: Stops { now } }, limit)
+}
 
 // Writes a run for each list of due times. Returns their readers, and all their messages in order.
 fn runs_of(edit folder: Writable, due_times: [List<Second>]) -> (List<Reader>, List<Message>) {
@@ -32,19 +31,19 @@ test "due messages come out by time and then by id" (
   var folder = grants.fake_folder()
   var (readers, all) = runs_of(edit folder, runs)
   now = Moment.from_seconds(second)
-  batch = take_due(edit readers, keep_all(), now, limit)
+  batch = take_at(edit readers, now, limit)
   expect batch == all.filter(each => each.due <= now).first_items(limit)
-  expect take_due(edit readers, keep_all(), now + 1h, all.size) == all[batch.size..]
+  expect take_at(edit readers, now + 1h, all.size) == all[batch.size..]
 }
 
 test "a merged run has all that was left, in order" (runs: List<List<Second>>, limit: u8) {
   var folder = grants.fake_folder(), writer = Writer(runs.size, 100)
   var (readers, all) = runs_of(edit folder, runs)
-  var seen = take_due(edit readers, keep_all(), Moment.from_seconds(1), limit)
-  drain(edit readers, keep_all(), edit writer, edit folder)
+  var seen = take_at(edit readers, Moment.from_seconds(1), limit)
+  drain(edit readers, Sieve { ledger: Ledger(), stops: Stops {} }, edit writer, edit folder)
   if writer.finish(edit folder) is some(run) {
     var merged = [Reader.open(edit folder, run)]
-    seen.append(take_due(edit merged, keep_all(), Moment.from_seconds(9), all.size + 1))
+    seen.append(take_at(edit merged, Moment.from_seconds(9), all.size + 1))
   }
 
   expect seen == all

@@ -1,6 +1,6 @@
 // The plain version of the outbox, written from the spec. It shares only its types with the
 // package.
-import outbox { CampaignId, Draft, Message, MessageId, Outcome, Settings, Status }
+import outbox { CampaignId, Draft, Hours, Message, MessageId, Outcome, Settings, Status }
 
 pub data Model {
   accepted: Size = 0,
@@ -8,6 +8,8 @@ pub data Model {
   in_flight: List<Message> = [],
   uncertain: List<Message> = [],
   cancelled: List<CampaignId> = [],
+  paused: List<CampaignId> = [],
+  hours: Map<CampaignId, Hours> = Map(),
   deadlines: Map<CampaignId, Moment> = Map(),
 }
 
@@ -27,10 +29,21 @@ pub fn Model.claim_due(edit self, now: Moment, limit: Size) -> List<Message> {
   }
 
   var batch = in_order(@waiting.filter(m => m.due <= now and not @cancelled.has(m.campaign)))
+  batch.retain(m => not @is_held(m.campaign, now))
   batch.truncate(limit)
   @waiting.retain(m => not batch.has(m))
   @in_flight.extend(batch)
   batch
+}
+
+fn Model.is_held(self, campaign: CampaignId, now: Moment) -> Bool {
+  if @paused.has(campaign) { return true }
+  hours = @hours.get(campaign) else return false
+
+  // It's outside its hours if they ended more recently than they started.
+  local = now.seconds() + 60 * hours.offset_minutes
+  since_end = (local - 60 * hours.end_minute).floor_mod(86_400)
+  since_end < (local - 60 * hours.start_minute).floor_mod(86_400)
 }
 
 pub fn Model.settle(edit self, outcome: Outcome) {
@@ -50,7 +63,11 @@ pub fn Model.settle(edit self, outcome: Outcome) {
 
 pub fn Model.status(self, campaign: CampaignId) -> Status {
   if @cancelled.has(campaign) { return :cancelled }
-  :active(Settings { deadline: @deadlines.get(campaign) })
+  :active(Settings {
+    is_paused: @paused.has(campaign),
+    hours: @hours.get(campaign),
+    deadline: @deadlines.get(campaign),
+  })
 }
 
 pub fn Model.crash(edit self) {

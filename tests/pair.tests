@@ -1,23 +1,33 @@
 // Takes the same steps in an outbox and in the model, and expects the same answers.
 import grants
-import outbox { CampaignCancelled, CampaignId, Draft, MessageId, NoRoom, Options, Outbox, Outcome }
+import outbox {
+  CampaignCancelled, CampaignId, Draft, Hours, MessageId, NoRoom, Options, Outbox, Outcome,
+}
 import ./model { Model }
 
 // With so few values, times tie and steps name the same campaign.
-pub type Second = Int where 0 <= it <= 6
+pub type Minute = Int where 0 <= it <= 6
 pub type Campaign = Int where 0 <= it <= 3
 
-pub type Verdict = receipt | retry(Second) | no_answer
-pub type Setting = deadline(Second) | no_deadline
+pub type Verdict = receipt | retry(Minute) | no_answer
+
+pub type Setting =
+  | pause
+  | resume
+  | hours(start: Minute, end: Minute)  // Equal times stand for no hours.
+  | deadline(Minute)
+  | no_deadline
 
 pub type Step =
-  | accept(Campaign, List<Second>)
-  | claim_due(Second, limit: u8)
+  | accept(Campaign, List<Minute>)
+  | claim_due(Minute, limit: u8)
   | settle(List<Verdict>)  // These are for the messages in flight, and then the uncertain ones.
   | cancel(Campaign)
   | set(Campaign, Setting)
 
 pub const tiny = Options { max_runs: 3, block_size: 60, journal_size: 200 }
+
+fn at(minute: Int) -> Moment { Moment.epoch() + 1m * minute }
 
 // Each new text is made longer by `padding` bytes.
 pub unique type Pair { pub box: Outbox, pub model: Model, pub padding: Size = 0 }
@@ -29,10 +39,10 @@ pub fn Pair.new(options: Options) -> Pair {
 // The model goes first, so it has taken the step even if the outbox fails.
 pub fn Pair.step(edit self, step: Step) {
   match step {
-    :accept(campaign, seconds) => @accept(CampaignId(campaign), seconds)
-    :claim_due(second, limit) => {
-      expected = @model.claim_due(Moment.from_seconds(second), limit)
-      batch = @box.claim_due(Moment.from_seconds(second), limit)
+    :accept(campaign, minutes) => @accept(CampaignId(campaign), minutes)
+    :claim_due(minute, limit) => {
+      expected = @model.claim_due(at(minute), limit)
+      batch = @box.claim_due(at(minute), limit)
       expect batch == expected
     }
     :settle(verdicts) => @settle(verdicts)
@@ -68,15 +78,15 @@ pub fn Pair.try_step(edit self, step: Step) {
 
 // Expects the outbox to hold just the messages that the model does.
 pub fn Pair.drain(edit self) {
-  (end, limit) = (Moment.from_seconds(99), @model.accepted + 1)
+  (end, limit) = (at(99), @model.accepted + 1)
   batch = @box.claim_due(end, limit)
   expect batch == @model.claim_due(end, limit)
 }
 
-fn Pair.accept(edit self, campaign: CampaignId, seconds: [Second]) {
+fn Pair.accept(edit self, campaign: CampaignId, minutes: [Minute]) {
   first = @model.accepted
-  drafts = List.filled_by(seconds.size, index => Draft {
-    due: Moment.from_seconds(seconds[index]),
+  drafts = List.filled_by(minutes.size, index => Draft {
+    due: at(minutes[index]),
     recipient: "+234803{(first + index).zero_pad(7)}",
     text: "₦{first + index}{" ".repeat(@padding)}",
   })
@@ -98,7 +108,7 @@ fn Pair.settle(edit self, verdicts: [Verdict]) {
     sent = claimed[index]
     match verdict {
       :receipt => outcomes.push(:receipt(sent.id))
-      :retry(second) => outcomes.push(:retry(sent.id, sent.attempt, Moment.from_seconds(second)))
+      :retry(minute) => outcomes.push(:retry(sent.id, sent.attempt, at(minute)))
       :no_answer => {}
     }
   }
@@ -109,9 +119,26 @@ fn Pair.settle(edit self, verdicts: [Verdict]) {
 
 fn Pair.set(edit self, campaign: CampaignId, setting: Setting) {
   match setting {
-    :deadline(second) => {
-      @model.deadlines[campaign] = Moment.from_seconds(second)
-      @box.set_deadline(campaign, Moment.from_seconds(second))
+    :pause => {
+      @model.paused.push(campaign)
+      @box.pause(campaign)
+    }
+    :resume => {
+      @model.paused.retain(other => other != campaign)
+      @box.resume(campaign)
+    }
+    :hours(start, end) if start == end => {
+      @model.hours.swap_remove(campaign)
+      @box.set_hours(campaign, none)
+    }
+    :hours(start, end) => {
+      hours = Hours(1h + 1m * start, 1h + 1m * end, offset: 1h)
+      @model.hours[campaign] = hours
+      @box.set_hours(campaign, hours)
+    }
+    :deadline(minute) => {
+      @model.deadlines[campaign] = at(minute)
+      @box.set_deadline(campaign, at(minute))
     }
     :no_deadline => {
       @model.deadlines.swap_remove(campaign)
