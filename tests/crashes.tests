@@ -6,7 +6,7 @@ import outbox { Options, Outbox }
 import random
 import system { FakeDisk }
 import ./model { Model }
-import ./pair { Pair, Step, look_alike, tiny }
+import ./pair { Pair, Setting, Step, look_alike, tiny }
 
 with Fs, Disk, FileInfo, FileControl = harsh_disk()
 
@@ -73,7 +73,7 @@ fn run_until_failure(take both: Pair, steps: [Step], may_lack_room: Bool = false
 }
 
 // This has every kind of record, both kinds of run, merges and compactions.
-const script: List<Step> = [
+const sending_script: List<Step> = [
   :accept(0, [3, 1, 1, 5, 2]),
   :accept(1, [1]),
   :claim_due(1, 2),
@@ -85,12 +85,38 @@ const script: List<Step> = [
   :accept(2, [2, 2, 6]),
   :claim_due(5, 9),
   :accept(2, [4]),
-  :set(2, :deadline(6)),
-  :claim_due(6, 9),
+]
+
+// This claims past held texts, and then merges, releases and cancels them.
+const holding_script: List<Step> = [
+  :accept(0, [1, 3, 5]),
+  :accept(1, [0, 2, 4]),
+  :accept(2, [1, 4, 6]),
+  :set(0, :pause),
+  :set(1, :hours(3, 5)),
+  :accept(3, [2]),
+  :claim_due(2, 9),
+  :settle([:retry(0), :receipt]),
+  :claim_due(4, 3),
+  :accept(0, [0]),
+  :accept(2, [0]),
+  :accept(3, [5]),
+  :set(1, :deadline(5)),
+  :set(0, :resume),
+  :claim_due(5, 3),
 ]
 
 test "a fault at any point in a script loses nothing and repeats nothing" {
   set_time_limit(120s)
+  try_each_fault(sending_script)
+}
+
+test "a fault at any point in holding and releasing loses nothing and repeats nothing" {
+  set_time_limit(120s)
+  try_each_fault(holding_script)
+}
+
+fn try_each_fault(script: [Step]) {
   (fault, seed) =
     each((Fault.power_cut, each(0..4)), (Fault.failed_call, 0), (Fault.failed_sync, 0))
   var delay = 0
@@ -119,7 +145,18 @@ test "a fault at any point in a script loses nothing and repeats nothing" {
   }
 }
 
-fn random_step(edit rng: random.Rng) -> Step {
+fn random_setting(edit rng: random.Rng) -> Setting {
+  match rng.below(30) {
+    0 => :deadline(rng.below(7))
+    1 => :no_deadline
+    2..=9 => :pause
+    10..=21 => :resume
+    else => :hours(rng.below(7), rng.below(7))
+  }
+}
+
+fn random_step(edit rng: random.Rng, has_settings: Bool) -> Step {
+  if has_settings and rng.below(4) == 0 { return :set(rng.below(4), random_setting(edit rng)) }
   match rng.below(40) {
     0 => :cancel(rng.below(3))
     1..=14 => :accept(rng.below(4), List.filled_by(rng.below(7), _ => rng.below(7)))
@@ -134,6 +171,7 @@ fn random_step(edit rng: random.Rng) -> Step {
 
 test "a long life of faults, some during recovery, loses nothing and repeats nothing" (seed: u32) {
   set_time_limit(120s)
+  has_settings = each(false, true)
   var rng = random.new(seed), possible: List<Model> = [Model {}]
   for _ in 0..15 {
     while_opening = Fault.all[rng.below(3)]
@@ -144,7 +182,8 @@ test "a long life of faults, some during recovery, loses nothing and repeats not
     both = recover(possible)
     fault = Fault.all[rng.below(3)]
     arm(fault, rng.below(40))
-    possible = run_until_failure(both, List.filled_by(10, _ => random_step(edit rng))).possible
+    possible =
+      run_until_failure(both, List.filled_by(10, _ => random_step(edit rng, has_settings))).possible
     clear(fault, rng.below(1000))
   }
 
@@ -178,12 +217,13 @@ fn random_options(edit rng: random.Rng) -> Options {
 }
 
 // Each step is repeated, since it takes many of one kind in a row to use up the room.
-fn random_bursts(edit rng: random.Rng) -> List<Step> {
-  List.filled_by(5, _ => List.filled(rng.below(12), random_step(edit rng))).join([])
+fn random_bursts(edit rng: random.Rng, has_settings: Bool) -> List<Step> {
+  List.filled_by(5, _ => List.filled(rng.below(12), random_step(edit rng, has_settings))).join([])
 }
 
 test "however it fills its disk, the outbox opens, cancels, takes receipts and sends" (seed: u32) {
   set_time_limit(120s)
+  has_settings = each(false, true)
   var rng = random.new(seed), possible: List<Model> = [Model {}]
   Disk.free_bytes = 250_000 + rng.below(500_000)
   for _ in 0..6 {
@@ -191,13 +231,15 @@ test "however it fills its disk, the outbox opens, cancels, takes receipts and s
     both.padding = pick(edit rng, [100, 2000, 10_000, 60_000])
     fault = Fault.all[rng.below(3)]
     arm(fault, rng.below(300))
-    possible = run_until_failure(both, random_bursts(edit rng), may_lack_room: true).possible
+    possible =
+      run_until_failure(both, random_bursts(edit rng, has_settings), may_lack_room: true).possible
     clear(fault, rng.below(1000))
   }
 
   var last = recover(possible, random_options(edit rng))
   last.step(:cancel(0))
   while not last.model.uncertain.is_empty() { last.step(:settle([:receipt])) }
+  last.release_all()
   for _ in 0..last.model.waiting.size {
     last.step(:claim_due(6, 1))
     last.step(:settle([:receipt]))

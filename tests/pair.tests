@@ -76,8 +76,15 @@ pub fn Pair.try_step(edit self, step: Step) {
   }
 }
 
+pub fn Pair.release_all(edit self) {
+  for campaign in 0..=3 {
+    for setting in [Setting.resume, :hours(0, 0), :no_deadline] { @step(:set(campaign, setting)) }
+  }
+}
+
 // Expects the outbox to hold just the messages that the model does.
 pub fn Pair.drain(edit self) {
+  @release_all()
   (end, limit) = (at(99), @model.accepted + 1)
   batch = @box.claim_due(end, limit)
   expect batch == @model.claim_due(end, limit)
