@@ -635,7 +635,7 @@ fn Outbox.configure(edit self, campaign: CampaignId, chosen: Settings) {
   if chosen == current { return }
 
   @begin()
-  if not @usage().fits_settings(room.settings_growth(@ledger, campaign, chosen)) { @refuse() }
+  if not @usage().fits_settings(@ledger, @claimed_size, campaign, chosen) { @refuse() }
   @commit(:configured(campaign, chosen))
   @finish()
 }
@@ -726,7 +726,7 @@ fn Outbox.make_room_for_run(edit self, entries: [Entry], addition: Addition) -> 
   if entries.is_empty() { return true }
   @tidy()
   reserve = if addition is :new_messages { @options.reserve } else { 0 }
-  kept = max(reserve, room.for_sending(entries, @readers.size + 1))
+  kept = max(reserve, room.for_sending(entries, @readers.size + 1)) + room.for_more_sweeps(@ledger)
   while @readers.size >= @options.max_runs {
     // A merge changes nothing that a caller can see, so the call can still be refused after one.
     invariant @ledger.has_same_facts(old @ledger)

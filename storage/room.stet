@@ -7,6 +7,7 @@ import ./journal
 import ./ledger { Change, Ledger }
 import ./message { CampaignId, Entry, Message, MessageId }
 import ./settings { Settings }
+import ./sweeps { Sweep }
 
 // These bound what `bytes.encode` writes, apart from a message's texts and a run's block.
 const ledger_overhead = 80
@@ -15,6 +16,8 @@ const message_overhead = 80
 const run_overhead = 80
 const progress_size = 40
 const campaign_size = 9
+const sweeps_overhead = 16
+const sweep_size = 32
 
 // A receipt or a cancel takes this much of the journal, if it's the only one in its call.
 const small_write_size = 64
@@ -63,7 +66,9 @@ pub fn Usage.spare_once_compacted(self) -> Int { @free - rounding + @journal - 2
 // The caller keeps count of `all_claimed`, the size of the claimed messages, as there may be many.
 pub fn snapshot_size(ledger: Ledger, all_claimed: Int) -> Int {
   var size = ledger_overhead + all_claimed + ledger.cancelled.size * campaign_size
-  for _, chosen in ledger.settings { size += settings_size(chosen) }
+  size += sweeps_size(ledger, ledger.sweeps.others)
+  for _, own in ledger.sweeps.held_back { size += sweeps_size(ledger, own) }
+  for campaign, chosen in ledger.settings { size += settings_size(ledger, campaign, chosen) }
   for _, run in ledger.runs {
     size += run_overhead + match run.contents {
       :one_block(block) => block.size
@@ -74,25 +79,44 @@ pub fn snapshot_size(ledger: Ledger, all_claimed: Int) -> Int {
   size
 }
 
-fn settings_size(chosen: Settings) -> Int {
-  setting_size
-    * (Int(chosen.is_paused) + Int(chosen.hours is not none) + Int(chosen.deadline is not none))
+// Claims can add just one sweep to a list until there's a new run. It's charged for in advance, so
+// that passing held messages needs no room.
+fn sweeps_size(ledger: Ledger, list: [Sweep]) -> Int {
+  sweeps_overhead + sweep_size * (1 + list.count(sweep => sweep.runs_below < ledger.next_run))
 }
 
-// Returns what giving a campaign these settings would add to the snapshot.
-pub fn settings_growth(ledger: Ledger, campaign: CampaignId, chosen: Settings) -> Int {
-  settings_size(chosen) - settings_size(ledger.settings_of(campaign))
+// A campaign with settings is also charged for the list of sweeps that it would get by being held.
+fn settings_size(ledger: Ledger, campaign: CampaignId, chosen: Settings) -> Int {
+  count = Int(chosen.is_paused) + Int(chosen.hours is not none) + Int(chosen.deadline is not none)
+  needs_list = count > 0 and not ledger.sweeps.held_back.has(campaign)
+  count * setting_size + if needs_list { sweeps_size(ledger, ledger.sweeps.others) } else { 0 }
 }
 
-// Whether there's room for a change of settings that adds this much to the snapshot.
-pub fn Usage.fits_settings(self, growth: Int) -> Bool {
+// Whether there's room to give a campaign these settings. A change that adds to the snapshot has to
+// leave room for a claim, once the claimed messages have their receipts.
+pub fn Usage.fits_settings(
+  self,
+  ledger: Ledger,
+  all_claimed: Int,
+  campaign: CampaignId,
+  chosen: Settings,
+) -> Bool {
+  growth = settings_size(ledger, campaign, chosen)
+    - settings_size(ledger, campaign, ledger.settings_of(campaign))
   after = Usage {
     free: @free - setting_size,
     journal: @journal + setting_size,
     snapshot: @snapshot + growth,
   }
 
-  after.spare() >= 0
+  once_settled = Usage { ..after, snapshot: after.snapshot - all_claimed }
+  for_one_claim = for_cancels + for_messages(message_overhead + sending_size, ledger.runs.size)
+  after.spare() >= 0 and (growth <= 0 or once_settled.spare_once_compacted() >= for_one_claim)
+}
+
+// Returns how much of what's spare a new run takes besides, by letting each list of sweeps grow.
+pub fn for_more_sweeps(ledger: Ledger) -> Int {
+  2 * sweep_size * (1 + ledger.sweeps.held_back.size + ledger.settings.size)
 }
 
 // Returns what a claimed message takes in a record or a snapshot.

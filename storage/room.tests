@@ -76,9 +76,10 @@ test "no change takes more room than it's charged, and receipts and reopening ta
     match step {
       :add_run(text_sizes, block_size) => {
         batch = widest_batch(text_sizes)
-        run = write_run(edit books.folder, large - 1 - at, batch, block_size) else continue
+        run = write_run(edit books.folder, large - 1 - steps.size + at, batch, block_size)
+          else continue
         cost = for_run(batch.sum(message => Entry.of(message).max_size()), block_size)
-        books.commit(:accepted(run, 1 << 40), before, cost)
+        books.commit(:accepted(run, 1 << 40), before, cost + for_more_sweeps(books.ledger))
       }
       :claim(text_sizes) => {
         batch = widest_batch(text_sizes)
@@ -102,8 +103,14 @@ test "no change takes more room than it's charged, and receipts and reopening ta
           deadline: if has_deadline { earliest } else { none },
         }
 
-        growth = settings_growth(books.ledger, campaign, chosen)
-        books.commit(:configured(campaign, chosen), before, growth + max(growth, setting_size))
+        books.journal.append(Change.configured(campaign, chosen).record())
+        expect books.journal.size() - before.journal <= setting_size
+
+        // With one byte less than the change really takes, it would have been refused.
+        old_ledger = copy books.ledger
+        books.ledger.apply(:configured(campaign, chosen))
+        short = Usage { ..before, free: before.free - books.usage().spare() - 1 }
+        expect not short.fits_settings(old_ledger, 1 << 30, campaign, chosen)
       }
       :compact => {
         books.journal = Journal.create(edit books.folder, bytes.encode(books.ledger))
@@ -112,4 +119,23 @@ test "no change takes more room than it's charged, and receipts and reopening ta
       }
     }
   }
+}
+
+test "sweeps take no more room than they're charged, even with one for each run" {
+  var ledger = Ledger()
+  for number in 0..70 {
+    ledger.apply(:accepted(Run { number: large - 100 + number, contents: :file_of_size(large) }, 1))
+    campaign = CampaignId(Int.min_value() + number)
+    ledger.apply(:configured(campaign, Settings { is_paused: true }))
+
+    // Each claim ends earlier than the one before.
+    (sent, charged) = (widest(number, 0), snapshot_size(ledger, 0))
+    ledger.apply(:claimed_at(earliest, [sent], []))
+    expect snapshot_size(ledger, 0) <= charged
+
+    lists = ledger.sweeps.held_back.values() + [ledger.sweeps.others]
+    expect bytes.encode(ledger.sweeps).size <= lists.sum(list => sweeps_size(ledger, list))
+  }
+
+  expect ledger.sweeps.others.size == 70
 }

@@ -333,3 +333,91 @@ test "a reserve that's sized by the rule has room to claim, reopen and retry tha
   box.settle(retries(box.uncertain(), now))
   expect box.claim_due(now, unsettled).size == unsettled
 }
+
+fn in_order(messages: [Message]) -> Bool { messages.map(sent => (sent.due, sent.id)).is_sorted() }
+
+test "when held texts have filled the disk, others go out, and then so do they" {
+  set_time_limit(120s)
+  Disk.free_bytes = 12_000_000
+  options = Options { reserve: 1_500_000, max_runs: 8 }
+  var box = open(options), batch = drafts(batch_size), batches = 0
+  for second, edit draft in batch { draft.due = now + 1s * second }
+  loop {
+    _ = box.accept(CampaignId(1 + Int(batches % 10 == 9)), batch) catch NoRoom(_) { break }
+    batches += 1
+  }
+
+  all = ids_below(batches * batch_size)
+  box.pause(CampaignId(1))
+  others = send_all(edit box, now + 1000s)
+  expect batches >= 20 and ids(others).sorted() == all.filter(id => id / batch_size % 10 == 9)
+
+  Disk.restart(0)
+  box.close()
+  box = open(options)
+  box.resume(CampaignId(1))
+  held = send_all(edit box, now + 1000s)
+  expect in_order(held) and ids(held).sorted() == all.filter(id => id / batch_size % 10 != 9)
+  expect box.accept(CampaignId(1 + Int(batches % 10 == 9)), batch) succeeds
+}
+
+test "pauses can't use up the room to send other texts, or to resume" {
+  set_time_limit(120s)
+  Disk.free_bytes = 500_000
+  var box = open(Options { reserve: 0 }), paused = 0
+  for count in [100, 1] {
+    loop {
+      _ = box.accept(CampaignId(1), drafts(count, 500)) catch NoRoom(_) { break }
+    }
+  }
+
+  loop {
+    box.pause(CampaignId(Int.min_value() + paused)) catch NoRoom(_) { break }
+    paused += 1
+  }
+
+  expect paused >= 40
+  first = box.claim_due(now, 100)
+  expect first.size == 100
+
+  // Moving a deadline takes no more of the snapshot, so it can use up all that's spare.
+  box.resume(CampaignId(Int.min_value()))
+  for moves in 0..10_000 {
+    box.set_deadline(CampaignId(Int.min_value()), now + 1h + 1s * moves) catch NoRoom(_) {
+      expect moves > 0
+      break
+    }
+  }
+
+  expect box.set_deadline(CampaignId(Int.min_value()), now) fails NoRoom {}
+  for campaign in 0..paused { box.resume(CampaignId(Int.min_value() + campaign)) }
+  box = after_power_cut(box)
+  box.settle(receipts(first))
+  expect ids(first + send_all(edit box)) == ids_below(Int(box.next_id()))
+}
+
+test "a claim needs no more room however many campaigns it holds back or cancels" {
+  set_time_limit(120s)
+  var box = open()
+  _ = box.accept(CampaignId(1), drafts(2))
+  for campaign in 0..1000 {
+    box.pause(CampaignId(Int.min_value() + campaign))
+    if campaign % 2 == 0 {
+      box.set_deadline(CampaignId(Int.min_value() + campaign), now + 1s)
+    }
+  }
+
+  box = after_power_cut(box)
+  Disk.free_bytes = 0
+  loop {
+    box.settle(receipts(box.claim_due(now, 1))) catch NoRoom(_) {
+      Disk.free_bytes += 1000
+      continue
+    }
+
+    break
+  }
+
+  expect ids(send_all(edit box, now + 1s)) == [1]
+  expect after_power_cut(box).status(CampaignId(Int.min_value())) == :cancelled
+}
