@@ -337,6 +337,7 @@ pub fn Outbox.claim_due(edit self, now: Moment, limit: Size) -> List<Message>
     merge.rewind(edit @readers, marks)
     proof merge.rewinding_restores(old @readers, marks, @readers)
     @is_faithful = proof_only(@is_faithful and are_faithful(@readers))
+    @pass_held()
     @refuse()
   }
 
@@ -629,6 +630,15 @@ fn Outbox.judge_at(edit self, now: Moment) {
   @stops = stops
 }
 
+// A merge or a refused claim leaves readers behind held messages that a claim has already passed.
+// This spares the next claim from passing them again.
+fn Outbox.pass_held(edit self) {
+  if @stops.held.is_empty() { return }
+  stops = Stops { ..@stops, expired: Set() }  // A refused claim hasn't cancelled those.
+  merge.pass_held(edit @readers, Sieve { ledger: @ledger, stops })
+  @is_faithful = proof_only(@is_faithful and are_faithful(@readers))
+}
+
 // Gives a campaign these settings, with at most one small write.
 fn Outbox.configure(edit self, campaign: CampaignId, chosen: Settings) {
   :active(current) = @status(campaign) else fail CampaignCancelled { campaign }
@@ -786,6 +796,7 @@ fn Outbox.merge_runs(edit self, chosen: [Size]) {
   output = @finish_run(writer)
   @commit(:merged(inputs.map(reader => reader.number), output))
   for reader in take inputs { @retire(reader) }
+  @pass_held()
   @tidy()
 }
 

@@ -80,6 +80,15 @@ pub fn release(edit readers: [Reader], still_held: Set<CampaignId>) {
   for edit reader in readers { reader.release(still_held) }
 }
 
+// Moves each reader past the held messages that come next, if that leaves nothing to record.
+pub fn pass_held(edit readers: [Reader], sieve: Sieve) {
+  for edit reader in readers {
+    (mark, start) = (reader.mark(), reader.start())
+    _ = live_head(edit reader, sieve)
+    if reader.start() != start { reader.rewind(mark) }
+  }
+}
+
 // Takes each reader back to its mark.
 pub fn rewind(edit readers: [Reader], marks: [Mark]) {
   require marks.size == readers.size

@@ -132,6 +132,32 @@ test "a claim that finds only held texts writes nothing, and needs no room" {
   expect claim_texts(edit box, at(9)) == "" and Disk.changes_tried == changes
 }
 
+fn read_count() -> Int { Disk.read_at.calls.size + Disk.read_at_yielding.calls.size }
+
+test "held texts aren't read again by later claims, even after a merge, a refusal or a release" {
+  var box = open(Options { max_runs: 2, block_size: 200 })
+  box.pause(promo)
+  _ = box.accept(promo, List.filled(1000, draft("held", at(0))))
+  _ = box.accept(alerts, [draft("A", at(1)), draft("B", at(2))])
+  expect claim_texts(edit box, at(1)) == "A" and read_count() > 200
+
+  if each(false, true) { _ = box.accept(alerts, [draft("C", at(3))]) }
+  if each(false, true) {
+    box.pause(alerts)
+    expect claim_texts(edit box, at(2)) == ""
+    box.resume(alerts)
+  }
+
+  if each(false, true) {
+    box = after_power_cut(box, Options {})
+    Disk.free_space.answer_next(:ok(0))
+    expect box.claim_due(at(2), 9) fails NoRoom {}
+  }
+
+  before = read_count()
+  expect claim_texts(edit box, at(2)) == "B" and read_count() - before < 10
+}
+
 test "the first claim at a campaign's deadline cancels it for good" {
   var box = open(each(tiny, Options {}))
   a = box.accept(promo, [draft("A", at(0)), draft("B", at(0)), draft("C", at(0))])
