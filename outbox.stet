@@ -126,7 +126,7 @@ pub unique type Outbox {
   }
 
   // No id is waiting twice, or both waiting and claimed.
-  claim if @is_tracked() { are_faithful(@readers) and has_unique_ids(@readers, @ledger) }
+  claim if @is_tracked() { @has_sound_readers() and has_unique_ids(@readers, @ledger) }
 
   // A message that has gone out never waits again, unless `settle` retries it.
   claim every pub method except [settle] {
@@ -155,6 +155,14 @@ pub unique type Outbox {
   // No call undoes a cancellation.
   claim every pub method {
     every campaign in old @ledger.cancelled { @ledger.cancelled.has(campaign) }
+  }
+
+  // A campaign keeps its settings until they're changed or it's cancelled.
+  claim every pub method except [pause, resume, set_hours, set_deadline] {
+    every campaign: CampaignId {
+      @ledger.cancelled.has(campaign)
+        or @ledger.settings_of(campaign) == (old @ledger).settings_of(campaign)
+    }
   }
 
   // Only settling a message takes it off the uncertain list.
@@ -282,6 +290,21 @@ pub fn Outbox.claim_due(edit self, now: Moment, limit: Size) -> List<Message>
   }
 
   claim if succeeds {
+    every sent in result {
+      not (old self).holds_back(sent.campaign, now)
+        and not (old self).is_past_deadline(sent.campaign, now)
+    }
+  }
+
+  // It cancels just the campaigns whose deadlines have come.
+  claim every campaign: CampaignId {
+    if succeeds {
+      @ledger.cancelled.has(campaign)
+        == ((old @ledger.cancelled).has(campaign) or (old self).is_past_deadline(campaign, now))
+    }
+  }
+
+  claim if succeeds {
     every sent in result { @ledger.claimed.has(sent.id) }
   }
 
@@ -313,16 +336,24 @@ pub fn Outbox.claim_due(edit self, now: Moment, limit: Size) -> List<Message>
     every sent in result { (old self).is_waiting(Entry.of(sent)) and @has_left(sent.id) }
   }
 
-  // Every other message is still waiting.
+  // Every other message is still waiting, held or not, unless its deadline has come.
   claim every entry: Entry {
     if succeeds and @is_tracked() {
-      @is_waiting(entry) == ((old self).is_waiting(entry) and not result.map(Entry.of).has(entry))
+      @is_waiting(entry)
+        == ((old self).is_waiting(entry)
+          and not result.map(Entry.of).has(entry)
+          and not (old self).is_past_deadline(entry.campaign, now))
     }
   }
 
-  // A due message is only left behind if the batch is full of ones that are ahead of it.
+  // A due message is only left behind if it's held, or the batch is full of ones that are ahead of
+  // it.
   claim every left: Entry {
-    if succeeds and @is_tracked() and @is_waiting(left) and left.due <= now {
+    if succeeds
+        and @is_tracked()
+        and @is_waiting(left)
+        and left.due <= now
+        and not (old self).holds_back(left.campaign, now) {
       result.size == limit and every sent in result { Entry.of(sent).is_ahead_of(left) }
     }
   }
@@ -330,20 +361,25 @@ pub fn Outbox.claim_due(edit self, now: Moment, limit: Size) -> List<Message>
   @begin()
   @tidy()
   @judge_at(now)
+  spec sieve = Sieve { ledger: @ledger, stops: @stops }
+  spec at_marks = @readers
   marks = @readers.map(reader => reader.mark())
   batch = merge.take_due(edit @readers, Sieve { ledger: @ledger, stops: @stops }, limit)
-  has_news = not batch.is_empty() or not @stops.expired.is_empty()
-  if not @make_room_for_claim(batch, has_news) {
+  spec past_batch = @readers
+  if not @make_room_for_claim(batch) {
     merge.rewind(edit @readers, marks)
-    proof merge.rewinding_restores(old @readers, marks, @readers)
+    proof merge.rewinding_restores(at_marks, past_batch, @readers, sieve)
     @is_faithful = proof_only(@is_faithful and are_faithful(@readers))
     @pass_held()
     @refuse()
   }
 
   @is_faithful = proof_only(@is_faithful and are_faithful(@readers))
-  progress = @collect_progress()
-  if has_news or not progress.is_empty() { @commit(:claimed_at(now, batch, progress)) }
+  proof if @is_faithful {
+    merge.taking_is_sound(at_marks, past_batch, sieve, batch.map(Entry.of))
+  }
+
+  @record_claim(batch)
   proof if @is_faithful {
     claiming_keeps_ids_unique(old @readers, old @ledger, @readers, @ledger, batch)
   }
@@ -447,18 +483,36 @@ pub fn Outbox.cancel(edit self, campaign: CampaignId) fails NoRoom | NeedsReopen
 // Holds a campaign's messages back until it's resumed. They keep their places in the order.
 pub fn Outbox.pause(edit self, campaign: CampaignId)
     fails CampaignCancelled | NoRoom | NeedsReopening | io.Error uses files {
+  claim if succeeds {
+    @is_configured(old self, campaign, Settings {
+      ..(old @ledger).settings_of(campaign),
+      is_paused: true,
+    })
+  }
+
   @configure(campaign, Settings { ..@ledger.settings_of(campaign), is_paused: true })
 }
 
 // Ends a pause. The campaign is still held outside its hours.
 pub fn Outbox.resume(edit self, campaign: CampaignId)
     fails CampaignCancelled | NoRoom | NeedsReopening | io.Error uses files {
+  claim if succeeds {
+    @is_configured(old self, campaign, Settings {
+      ..(old @ledger).settings_of(campaign),
+      is_paused: false,
+    })
+  }
+
   @configure(campaign, Settings { ..@ledger.settings_of(campaign), is_paused: false })
 }
 
 // Sets, changes or removes a campaign's sending hours. A claim outside them holds it back.
 pub fn Outbox.set_hours(edit self, campaign: CampaignId, hours: Hours?)
     fails CampaignCancelled | NoRoom | NeedsReopening | io.Error uses files {
+  claim if succeeds {
+    @is_configured(old self, campaign, Settings { ..(old @ledger).settings_of(campaign), hours })
+  }
+
   @configure(campaign, Settings { ..@ledger.settings_of(campaign), hours })
 }
 
@@ -466,6 +520,10 @@ pub fn Outbox.set_hours(edit self, campaign: CampaignId, hours: Hours?)
 // cancels the campaign.
 pub fn Outbox.set_deadline(edit self, campaign: CampaignId, deadline: Moment?)
     fails CampaignCancelled | NoRoom | NeedsReopening | io.Error uses files {
+  claim if succeeds {
+    @is_configured(old self, campaign, Settings { ..(old @ledger).settings_of(campaign), deadline })
+  }
+
   @configure(campaign, Settings { ..@ledger.settings_of(campaign), deadline })
 }
 
@@ -609,7 +667,7 @@ fn Outbox.begin(edit self) {
 
 fn Outbox.finish(edit self) {
   proved require @is_recorded() and are_in_step(@readers, @ledger)
-  proved require if @is_faithful { are_faithful(@readers) and has_unique_ids(@readers, @ledger) }
+  proved require if @is_faithful { @has_sound_readers() and has_unique_ids(@readers, @ledger) }
 
   @is_unfinished = false
 }
@@ -617,7 +675,7 @@ fn Outbox.finish(edit self) {
 // Ends a call that there's no room for.
 fn Outbox.refuse(edit self) -> never {
   proved require @is_recorded() and are_in_step(@readers, @ledger)
-  proved require if @is_faithful { are_faithful(@readers) and has_unique_ids(@readers, @ledger) }
+  proved require if @is_faithful { @has_sound_readers() and has_unique_ids(@readers, @ledger) }
 
   @finish()
   fail NoRoom {}
@@ -625,22 +683,46 @@ fn Outbox.refuse(edit self) -> never {
 
 // Decides which campaigns are stopped, and goes back for the messages of any that are released.
 fn Outbox.judge_at(edit self, now: Moment) {
+  proved require @is_changing() and are_in_step(@readers, @ledger)
+  claim @has_gained(old self, []) and are_in_step(@readers, @ledger)
+  claim @stops.now == now and @stops.agree_with(@ledger) and @readers.size == old @readers.size
+
   stops = @ledger.stops_at(now)
-  if not stops.held.has_all(@stops.held) { merge.release(edit @readers, stops.held) }
+  if not stops.held.has_all(@stops.held) {
+    merge.release(edit @readers, stops.held)
+    proof merge.releasing_is_sound(old @readers, @readers, @ledger, @stops.held, stops.held)
+    @is_faithful = proof_only(@is_faithful and are_faithful(@readers))
+  }
+
   @stops = stops
 }
 
 // A merge or a refused claim leaves readers behind held messages that a claim has already passed.
 // This spares the next claim from passing them again.
 fn Outbox.pass_held(edit self) {
+  proved require @is_changing() and are_in_step(@readers, @ledger)
+  claim if succeeds { @has_gained(old self, []) and are_in_step(@readers, @ledger) }
+  claim @readers.size == old @readers.size
+
   if @stops.held.is_empty() { return }
   stops = Stops { ..@stops, expired: Set() }  // A refused claim hasn't cancelled those.
   merge.pass_held(edit @readers, Sieve { ledger: @ledger, stops })
+  proof merge.same_starts_change_nothing(old @readers, @readers, @ledger.sweeps)
   @is_faithful = proof_only(@is_faithful and are_faithful(@readers))
 }
 
 // Gives a campaign these settings, with at most one small write.
 fn Outbox.configure(edit self, campaign: CampaignId, chosen: Settings) {
+  claim if succeeds { @is_configured(old self, campaign, chosen) }
+  claim (fails CampaignCancelled)
+    == (not old @is_unfinished and (old @ledger.cancelled).has(campaign))
+  claim if fails CampaignCancelled(_) { identical(self, old self) }
+  claim if fails NoRoom(_) { identical(self, old self) }
+  claim if fails { identical(@ledger, old @ledger) }
+  claim identical(@ledger.sweeps, old @ledger.sweeps) and @ledger.next_id == old @ledger.next_id
+  claim if chosen == (old @ledger).settings_of(campaign) { io.File.write_at never called }
+  claim never uses files except [io.File.write_at, io.File.sync, Disk.free_space]
+
   :active(current) = @status(campaign) else fail CampaignCancelled { campaign }
   if chosen == current { return }
 
@@ -659,6 +741,10 @@ fn Outbox.commit(edit self, take change: Change) {
 
   claim if succeeds { @history.changes == old @history.changes + [old change] }
   claim if fails { identical(@ledger, old @ledger) }
+  claim if old change is not :claimed_at(_, _, _) and (old self).has_sound_readers() {
+    @has_sound_readers()
+  }
+
   claim if old change is :cancelled(_) { io.File.write_at.calls.size <= 1 }
 
   @journal.append(change.record())
@@ -713,12 +799,50 @@ fn Outbox.make_room(edit self, size: Int) -> Bool {
 }
 
 // Returns whether there's room to record a batch that has just been read.
-fn Outbox.make_room_for_claim(edit self, batch: [Message], has_news: Bool) -> Bool {
+fn Outbox.make_room_for_claim(edit self, batch: [Message]) -> Bool {
   proved require @is_unfinished and @is_recorded()
   claim if succeeds { @is_recorded() }
 
-  if not has_news and not @readers.any(reader => @has_progress(reader)) { return true }
+  if not @has_news(batch) and not @readers.any(reader => @has_progress(reader)) { return true }
   @make_room(room.for_cancels + room.for_claim(batch, @readers.size))
+}
+
+// Whether a claim has anything to record, besides the readers' progress.
+fn Outbox.has_news(self, batch: [Message]) -> Bool {
+  not batch.is_empty() or not @stops.expired.is_empty()
+}
+
+// Records a batch that has just been read. The same record cancels the expired campaigns.
+fn Outbox.record_claim(edit self, batch: [Message]) {
+  spec sieve = Sieve { ledger: old @ledger, stops: old @stops }
+  spec taken = batch.map(Entry.of)
+
+  proved require @is_unfinished and @is_recorded() and has_one_each(numbers(@readers), @ledger)
+  proved require @stops.agree_with(@ledger)
+  proved require if @is_faithful {
+    merge.have_given(@readers, Sieve { ledger: @ledger, stops: @stops }, batch.map(Entry.of))
+  }
+
+  claim @readers.size <= old @readers.size and @ledger.next_id == old @ledger.next_id
+  claim if fails { identical(@ledger, old @ledger) }
+  claim if succeeds { @is_changing() and are_in_step(@readers, @ledger) }
+  claim every id, claimed in @ledger.claimed { (old @ledger.claimed).has(id) or batch.has(claimed) }
+  claim if succeeds and @is_faithful {
+    every entry: Entry {
+      kept = copies(@readers, @ledger.sweeps, entry) + taken.count_of(entry)
+      all = copies(old @readers, old @ledger.sweeps, entry)
+      kept == all or (kept < all and sieve.is_cancelled(entry.campaign))
+    }
+  }
+
+  progress = @collect_progress()
+  if @has_news(batch) or not progress.is_empty() {
+    @commit(:claimed_at(@stops.now, batch, progress))
+  }
+
+  proof if @is_faithful {
+    merge.sweeping_removes_batch(old @readers, @readers, sieve, taken, @ledger)
+  }
 }
 
 // What a new run holds. Only retries may use the reserve.
@@ -789,9 +913,16 @@ fn Outbox.merge_runs(edit self, chosen: [Size]) {
   claim @readers.size < old @readers.size and @options == old @options
 
   var inputs = merge.take_inputs(edit @readers, chosen)
-  merge.release(edit inputs, Set())
+  spec holding = inputs
+  stops = Stops {}  // Held messages are merged like any others.
+  merge.release(edit inputs, stops.held)
+  proof merge.releasing_is_sound(holding, inputs, @ledger, @stops.held, stops.held)
+  proof if @is_faithful and are_faithful(inputs) {
+    merge.allowed_is_unread(inputs, Sieve { ledger: @ledger, stops })
+  }
+
   var writer = Writer(@ledger.next_run, @options.block_size)
-  merge.drain(edit inputs, Sieve { ledger: @ledger, stops: Stops {} }, edit writer, edit @folder)
+  merge.drain(edit inputs, Sieve { ledger: @ledger, stops }, edit writer, edit @folder)
   @is_faithful = proof_only(@is_faithful and are_faithful(inputs))
   output = @finish_run(writer)
   @commit(:merged(inputs.map(reader => reader.number), output))
@@ -802,6 +933,7 @@ fn Outbox.merge_runs(edit self, chosen: [Size]) {
 
 fn Outbox.finish_run(edit self, take writer: Writer) -> Run? {
   proved require @is_changing() and if @is_faithful { in_order(writer.added) }
+  proved require writer.number == @ledger.next_run
   claim if succeeds { @has_gained(old self, writer.added) }
   claim @readers.size <= old @readers.size + 1
   claim if succeeds and result is none {
@@ -828,13 +960,14 @@ fn Outbox.has_progress(self, reader: Reader) -> Bool {
 
 // Returns how far the readers have got ahead of the ledger, and retires those that have ended.
 fn Outbox.collect_progress(edit self) -> List<Progress> {
-  proved require @is_changing() and has_one_each(numbers(@readers), @ledger)
-  claim @has_gained(old self, []) and @is_faithful == old @is_faithful
+  proved require @is_unfinished and has_one_each(numbers(@readers), @ledger)
+  claim merge.lacks_only_spent(old @readers, @readers, @ledger.sweeps)
   claim @awaits(:claimed([], result)) and @readers.size <= old @readers.size
 
   var progress = List<Progress>()
   for index in reverse 0..@readers.size {
-    invariant @has_gained(old self, []) and index <= @readers.size <= old @readers.size
+    invariant merge.lacks_only_spent(old @readers, @readers, @ledger.sweeps)
+    invariant index <= @readers.size <= old @readers.size
     invariant every number: Size {
       numbers(@readers).count_of(number)
         == Int(ledger.advanced(@ledger.runs.get(number), number, progress) is not none)

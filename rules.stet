@@ -33,7 +33,26 @@ spec fn has_one_each(numbers: [Size], ledger: Ledger) -> Bool {
 
 // Whether a message is in a run, and its campaign hasn't been cancelled.
 spec fn Outbox.is_waiting(self, entry: Entry) -> Bool {
-  copies(@readers, entry) > 0 and not @ledger.cancelled.has(entry.campaign)
+  copies(@readers, @ledger.sweeps, entry) > 0 and not @ledger.cancelled.has(entry.campaign)
+}
+
+// Whether a campaign is paused, or outside its hours.
+spec fn Outbox.holds_back(self, campaign: CampaignId, now: Moment) -> Bool {
+  chosen = @ledger.settings_of(campaign)
+  chosen.is_paused or (chosen.hours is some(hours) and not hours.includes(now))
+}
+
+spec fn Outbox.is_past_deadline(self, campaign: CampaignId, now: Moment) -> Bool {
+  @ledger.settings_of(campaign).deadline is some(deadline) and deadline <= now
+}
+
+// Whether this is `before`, but with these settings for one campaign.
+spec fn Outbox.is_configured(self, before: Outbox, campaign: CampaignId, chosen: Settings) -> Bool {
+  (every other: CampaignId {
+    @ledger.cancelled.has(other) == before.ledger.cancelled.has(other)
+      and @ledger.settings_of(other)
+        == if other == campaign { chosen } else { before.ledger.settings_of(other) }
+  }) and every entry: Entry { @is_waiting(entry) == before.is_waiting(entry) }
 }
 
 spec fn Outbox.is_claimed(self, message: Message) -> Bool {
@@ -45,7 +64,7 @@ spec fn Outbox.is_uncertain(self, message: Message) -> Bool {
 }
 
 // Whether no caller could tell the two apart: this one is usable, and has the same messages
-// waiting, claimed and uncertain, the same next id and the same cancelled campaigns.
+// waiting, claimed and uncertain, and the same next id, settings and cancelled campaigns.
 spec fn Outbox.looks_like(self, other: Outbox) -> Bool {
   not @is_unfinished
     and @ledger.has_same_facts(other.ledger)
@@ -55,7 +74,9 @@ spec fn Outbox.looks_like(self, other: Outbox) -> Bool {
 
 // Whether this id has been given out, and no message that has it is in a run.
 spec fn Outbox.has_left(self, id: MessageId) -> Bool {
-  id < @ledger.next_id and every entry: Entry { entry.id != id or copies(@readers, entry) == 0 }
+  id < @ledger.next_id and every entry: Entry {
+    entry.id != id or copies(@readers, @ledger.sweeps, entry) == 0
+  }
 }
 
 // Whether this id has been given out, and only later attempts at it are claimed or in a run.
@@ -63,21 +84,24 @@ spec fn Outbox.is_past(self, id: MessageId, attempt: Size) -> Bool {
   id < @ledger.next_id
     and (if @ledger.claimed.get(id) is some(claimed) { claimed.attempt > attempt })
     and every entry: Entry {
-      entry.id != id or entry.attempt > attempt or copies(@readers, entry) == 0
+      entry.id != id or entry.attempt > attempt or copies(@readers, @ledger.sweeps, entry) == 0
     }
 }
 
 spec fn has_unique_ids(readers: [Reader], ledger: Ledger) -> Bool {
   (every id, _ in ledger.claimed { id < ledger.next_id })
     and (every entry: Entry {
-      copies(readers, entry) == 0
-        or (copies(readers, entry) == 1
+      copies(readers, ledger.sweeps, entry) == 0
+        or (copies(readers, ledger.sweeps, entry) == 1
           and entry.id < ledger.next_id
           and not ledger.claimed.has(entry.id))
     })
     and every a: Entry {
       every b: Entry {
-        copies(readers, a) == 0 or copies(readers, b) == 0 or a.id != b.id or a == b
+        copies(readers, ledger.sweeps, a) == 0
+          or copies(readers, ledger.sweeps, b) == 0
+          or a.id != b.id
+          or a == b
       }
     }
 }
@@ -139,9 +163,14 @@ spec fn is_settlement(
   }
 }
 
+// Whether every waiting message is either still to be read, or held by the latest claim.
+spec fn Outbox.has_sound_readers(self) -> Bool {
+  are_faithful(@readers) and merge.are_sound(@readers, @ledger, @stops.held)
+}
+
 // What holds between the steps of a call.
 spec fn Outbox.is_changing(self) -> Bool {
-  @is_unfinished and @is_recorded() and (are_faithful(@readers) or not @is_faithful)
+  @is_unfinished and @is_recorded() and (@has_sound_readers() or not @is_faithful)
 }
 
 // Whether the runs hold what they did before, and `added`. They may have lost cancelled messages.
@@ -149,9 +178,10 @@ spec fn Outbox.has_gained(self, before: Outbox, added: [Entry]) -> Bool {
   @is_changing()
     and (not @is_faithful
       or (before.is_faithful and every entry: Entry {
-        all = copies(before.readers, entry) + added.count_of(entry)
-        copies(@readers, entry) == all
-          or (copies(@readers, entry) < all and @ledger.cancelled.has(entry.campaign))
+        all = copies(before.readers, @ledger.sweeps, entry) + added.count_of(entry)
+        copies(@readers, @ledger.sweeps, entry) == all
+          or (copies(@readers, @ledger.sweeps, entry) < all
+            and @ledger.cancelled.has(entry.campaign))
       }))
 }
 
@@ -164,7 +194,8 @@ proof fn claiming_keeps_ids_unique(
 ) {
   require has_unique_ids(readers, ledger) and new_ledger.next_id == ledger.next_id
   require every entry: Entry {
-    copies(new_readers, entry) + batch.map(Entry.of).count_of(entry) <= copies(readers, entry)
+    copies(new_readers, new_ledger.sweeps, entry) + batch.map(Entry.of).count_of(entry)
+      <= copies(readers, ledger.sweeps, entry)
   }
 
   require every id, claimed in new_ledger.claimed { ledger.claimed.has(id) or batch.has(claimed) }
@@ -175,6 +206,7 @@ proof fn claiming_keeps_ids_unique(
   }
 
   prove every sent in batch {
-    copies(readers, Entry.of(sent)) == 1 and copies(new_readers, Entry.of(sent)) == 0
+    copies(readers, ledger.sweeps, Entry.of(sent)) == 1
+      and copies(new_readers, new_ledger.sweeps, Entry.of(sent)) == 0
   }
 }

@@ -2,7 +2,7 @@
 // and its records are Changes, and `apply` is used both as they happen and to replay them.
 import bytes { Bytes }
 import ./journal
-import ./message { CampaignId, Message, MessageId, Rank }
+import ./message { CampaignId, Entry, Message, MessageId, Rank }
 import ./run { Position, Run }
 import ./settings { Settings }
 import ./sweeps { Sweep, Sweeps }
@@ -24,6 +24,7 @@ pub type Ledger {
 }
   claim every id, message in @claimed { message.id == id }
   claim every number, run in @runs { run.number == number and number < @next_run }
+  claim @sweeps.are_below(@next_run)
 
 pub Ledger is Bytes
 
@@ -86,13 +87,9 @@ pub fn Ledger.apply(edit self, take change: Change) {
     }
     :claimed_at(now, messages, progress) => {
       stops = @stops_at(now)
-      for campaign in stops.expired { @cancel(campaign) }
+      @cancel_all(stops.expired)
       @advance(progress)
-      if messages.last() is some(last) {
-        sweep = Sweep { runs_below: @next_run, last: Rank { due: last.due, id: last.id } }
-        @sweeps.add(sweep, stops.held, @runs.keys())
-      }
-
+      if messages.last() is some(last) { @sweep(Entry.of(last).rank(), stops.held) }
       @add_claims(messages)
     }
     :settled(ids, retries) => {
@@ -126,6 +123,8 @@ pub data Stops {
 }
 
 pub fn Ledger.stops_at(self, now: Moment) -> Stops {
+  claim result.now == now and result.agree_with(self)
+
   var stops = Stops { now }
   for campaign, chosen in @settings {
     if chosen.is_expired_at(now) {
@@ -145,6 +144,26 @@ pub fn Ledger.run(self, number: Size) -> read Run {
 fn Ledger.cancel(edit self, campaign: CampaignId) {
   @cancelled.add(campaign)
   @settings.swap_remove(campaign)
+}
+
+fn Ledger.cancel_all(edit self, campaigns: Set<CampaignId>) {
+  claim every campaign: CampaignId {
+    @cancelled.has(campaign) == ((old @cancelled).has(campaign) or campaigns.has(campaign))
+      and @settings.get(campaign)
+        == if campaigns.has(campaign) { none } else { (old @settings).get(campaign) }
+  }
+
+  for campaign in campaigns { @cancel(campaign) }
+}
+
+fn Ledger.sweep(edit self, last: Rank, held: Set<CampaignId>) {
+  claim every slot: Slot {
+    @is_swept(slot)
+      == ((old self).is_swept(slot)
+        or (@runs.has(slot.run) and not held.has(slot.campaign) and not last.is_before(slot.rank)))
+  }
+
+  @sweeps.add(Sweep { runs_below: @next_run, last }, held, @runs.keys())
 }
 
 fn Ledger.add_claims(edit self, take messages: List<Message>) {
@@ -170,7 +189,9 @@ fn Ledger.remove_claims(edit self, ids: [MessageId]) {
 }
 
 fn Ledger.add_run(edit self, take run: Run) {
-  @next_run = max(@next_run, run.number + 1)
+  require run.number >= @next_run  // Sweeps may cover an earlier number.
+
+  @next_run = run.number + 1
   @runs[run.number] = run
 }
 
@@ -192,7 +213,13 @@ fn Ledger.advance(edit self, progress: [Progress]) {
 pub spec fn Ledger.follows(self, before: Ledger, change: Change) -> Bool {
   Int(@next_id) == Int(before.next_id) + change.new_ids()
     and (every campaign: CampaignId {
-      @cancelled.has(campaign) == (before.cancelled.has(campaign) or change == :cancelled(campaign))
+      @standing(campaign) == change.standing_after(campaign, before.standing(campaign))
+    })
+    and (change is :claimed_at(_, _, _) or identical(@sweeps, before.sweeps))
+    and (every slot: Slot {
+      @is_swept(slot)
+        == (@runs.has(slot.run)
+          and (before.is_swept(slot) or change.takes(slot, before.settings_of(slot.campaign))))
     })
     and (every id: MessageId {
       @claimed.get(id) == change.claim_after(id, before.claimed.get(id))
@@ -205,8 +232,49 @@ pub spec fn Ledger.follows(self, before: Ledger, change: Change) -> Bool {
 // Whether the two differ in nothing but their runs.
 pub spec fn Ledger.has_same_facts(self, other: Ledger) -> Bool {
   @next_id == other.next_id
-    and (every campaign: CampaignId { @cancelled.has(campaign) == other.cancelled.has(campaign) })
+    and (every campaign: CampaignId { @standing(campaign) == other.standing(campaign) })
+    and identical(@sweeps, other.sweeps)
     and every id: MessageId { @claimed.get(id) == other.claimed.get(id) }
+}
+
+// Whether these are the campaigns that the ledger's settings stop.
+pub spec fn Stops.agree_with(self, ledger: Ledger) -> Bool {
+  every campaign: CampaignId {
+    chosen = ledger.settings_of(campaign)
+    @expired.has(campaign) == chosen.is_expired_at(@now)
+      and @held.has(campaign) == (chosen.is_held_at(@now) and not chosen.is_expired_at(@now))
+  }
+}
+
+pub spec data Standing { is_cancelled: Bool, settings: Settings }
+
+pub spec fn Ledger.standing(self, campaign: CampaignId) -> Standing {
+  Standing { is_cancelled: @cancelled.has(campaign), settings: @settings_of(campaign) }
+}
+
+spec fn Change.standing_after(self, campaign: CampaignId, before: Standing) -> Standing {
+  cancelled = Standing { is_cancelled: true, settings: Settings {} }
+  match self {
+    :cancelled(named) if named == campaign => cancelled
+    :claimed_at(now, _, _) if before.settings.is_expired_at(now) => cancelled
+    :configured(named, chosen) if named == campaign => Standing { ..before, settings: chosen }
+    else => before
+  }
+}
+
+// All that a sweep looks at, of a message in a run.
+pub data Slot { run: Size, campaign: CampaignId, rank: Rank }
+
+pub spec fn Ledger.is_swept(self, slot: Slot) -> Bool {
+  @runs.has(slot.run) and @sweeps.covers(slot.run, slot.campaign, slot.rank)
+}
+
+// Whether this is a claim that got as far as a message, and didn't hold its campaign.
+spec fn Change.takes(self, slot: Slot, chosen: Settings) -> Bool {
+  self is :claimed_at(now, messages, _)
+    and messages.last() is some(last)
+    and not Entry.of(last).rank().is_before(slot.rank)
+    and (chosen.is_expired_at(now) or not chosen.is_held_at(now))
 }
 
 spec fn Change.new_ids(self) -> Int {
@@ -232,6 +300,8 @@ pub spec fn Change.run_after(self, number: Size, before: Run?) -> Run? {
 }
 
 pub spec fn advanced(before: Run?, number: Size, progress: [Progress]) -> Run? {
+  claim if before is none { result is none }
+
   last = progress.last() else return before
   run = try advanced(before, number, progress[..progress.size - 1])
   if last.run == number { Run { ..run, position: try last.position } } else { run }
@@ -260,8 +330,10 @@ pub spec fn History.is_saved_as(self, snapshot: [u8], records: [[u8]]) -> Bool {
 pub spec fn History.leads_to(self, ledger: Ledger) -> Bool {
   Int(ledger.next_id) == Int(@snapshot.next_id) + @changes.sum(change => change.new_ids())
     and (every campaign: CampaignId {
-      ledger.cancelled.has(campaign)
-        == (@snapshot.cancelled.has(campaign) or @changes.has(:cancelled(campaign)))
+      ledger.standing(campaign) == standing_after(@changes, campaign, @snapshot.standing(campaign))
+    })
+    and (every slot: Slot {
+      ledger.is_swept(slot) == is_swept_after(@changes, slot, @snapshot)
     })
     and (every id: MessageId {
       ledger.claimed.get(id) == claim_after(@changes, id, @snapshot.claimed.get(id))
@@ -291,4 +363,17 @@ spec fn claim_after(changes: [Change], id: MessageId, before: Message?) -> Messa
 spec fn run_after(changes: [Change], number: Size, before: Run?) -> Run? {
   last = changes.last() else return before
   last.run_after(number, run_after(changes[..changes.size - 1], number, before))
+}
+
+spec fn standing_after(changes: [Change], campaign: CampaignId, before: Standing) -> Standing {
+  last = changes.last() else return before
+  last.standing_after(campaign, standing_after(changes[..changes.size - 1], campaign, before))
+}
+
+spec fn is_swept_after(changes: [Change], slot: Slot, before: Ledger) -> Bool {
+  last = changes.last() else return before.is_swept(slot)
+  earlier = changes[..changes.size - 1]
+  standing = standing_after(earlier, slot.campaign, before.standing(slot.campaign))
+  run_after(changes, slot.run, before.runs.get(slot.run)) is not none
+    and (is_swept_after(earlier, slot, before) or last.takes(slot, standing.settings))
 }

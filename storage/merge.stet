@@ -1,10 +1,13 @@
 // Reads several runs as one, to hand out what's due or to write a longer run, and chooses which
 // runs to merge. The messages of cancelled campaigns are dropped as they're reached, and those of
 // held campaigns are left where they are.
+part merge_proofs
+
 import grants { Writable }
 import ./ledger { Ledger, Stops }
 import ./message { CampaignId, Entry, Message, Rank, in_order }
 import ./run { Head, Mark, Reader, Writer }
+import ./sweeps { Sweeps }
 
 // Runs count as similar if the largest is at most this many times the smallest.
 const similar_size_ratio = 8
@@ -45,23 +48,24 @@ pub fn take_due(edit readers: [Reader], sieve: Sieve, limit: Size) -> List<Messa
   }
 
   claim if succeeds {
-    every message in result { not sieve.is_cancelled(message.campaign) }
+    every message in result { sieve.allows(message.campaign) }
   }
 
+  claim if succeeds { all_moved(old readers, readers, sieve) }
   claim if succeeds {
     took_first(old readers, readers, sieve, result.map(Entry.of))
   }
 
   claim if succeeds and are_faithful(readers) and result.size < limit {
     every entry: Entry {
-      if copies(readers, entry) > 0 { entry.due > now }
+      if unread(readers, sieve, entry) > 0 { entry.due > now }
     }
   }
 
   var heap = candidates(edit readers, sieve), batch = List<Message>()
   while batch.size < limit and heap.peek() is some(first) and first.head.due <= sieve.stops.now {
     // The batch so far is the start of what the runs held, and the heap has what comes next.
-    invariant has_heads(heap.items(), readers, sieve)
+    invariant has_heads(heap.items(), readers, sieve) and all_moved(old readers, readers, sieve)
     invariant took_first(old readers, readers, sieve, batch.map(Entry.of))
 
     spec before = readers
@@ -77,39 +81,60 @@ pub fn take_due(edit readers: [Reader], sieve: Sieve, limit: Size) -> List<Messa
 
 // Takes each reader back to the messages that it has held of any campaign but these.
 pub fn release(edit readers: [Reader], still_held: Set<CampaignId>) {
+  claim have_same_starts(old readers, readers)
+  claim every at, reader in readers {
+    reader.is_rewound_from((old readers)[at]) and holds_only(reader, still_held)
+  }
+
   for edit reader in readers { reader.release(still_held) }
 }
 
 // Moves each reader past the held messages that come next, if that leaves nothing to record.
 pub fn pass_held(edit readers: [Reader], sieve: Sieve) {
-  for edit reader in readers {
-    (mark, start) = (reader.mark(), reader.start())
-    _ = live_head(edit reader, sieve)
-    if reader.start() != start { reader.rewind(mark) }
+  claim numbers(readers) == numbers(old readers)
+  claim if succeeds { have_same_starts(old readers, readers) }
+  claim if succeeds {
+    every at, reader in readers { stays_sound((old readers)[at], reader, sieve) }
   }
+
+  for edit reader in readers { pass_held_in(edit reader, sieve) }
+}
+
+fn pass_held_in(edit reader: Reader, sieve: Sieve) {
+  claim if succeeds {
+    reader.start() == (old reader).start() and reader.reads_same_run(old reader)
+  }
+
+  claim if succeeds { stays_sound(old reader, reader, sieve) }
+
+  (mark, start) = (reader.mark(), reader.start())
+  _ = live_head(edit reader, sieve)
+  if reader.start() != start { reader.rewind(mark) }
 }
 
 // Takes each reader back to its mark.
 pub fn rewind(edit readers: [Reader], marks: [Mark]) {
   require marks.size == readers.size
   claim numbers(readers) == numbers(old readers)
-  claim every at, mark in marks { readers[at].mark() == mark }
+  claim every at, mark in marks {
+    readers[at].mark() == mark and readers[at].is_rewound_from((old readers)[at])
+  }
 
   for at, mark in marks { readers[at].rewind(mark) }
 }
 
 // Moves all that's left in the readers to `writer`, in order.
 pub fn drain(edit readers: [Reader], sieve: Sieve, edit writer: Writer, edit folder: Writable) {
-  proved require writer.added.is_empty()
+  proved require writer.added.is_empty() and sieve.stops.held.is_empty()
   claim numbers(readers) == numbers(old readers)
   claim if succeeds { took_first(old readers, readers, sieve, writer.added) }
   claim if succeeds and are_faithful(readers) {
-    every entry: Entry { copies(readers, entry) == 0 }
+    every entry: Entry { unread(readers, sieve, entry) == 0 }
   }
 
   var heap = candidates(edit readers, sieve)
   while heap.peek() is some(first) {
-    invariant has_heads(heap.items(), readers, sieve)
+    invariant has_heads(heap.items(), readers, sieve) and all_moved(old readers, readers, sieve)
     invariant took_first(old readers, readers, sieve, writer.added)
 
     spec before = readers
@@ -125,6 +150,7 @@ pub fn drain(edit readers: [Reader], sieve: Sieve, edit writer: Writer, edit fol
 
 fn candidates(edit readers: [Reader], sieve: Sieve) -> Heap<Candidate> {
   claim if succeeds { has_heads(result.items(), readers, sieve) }
+  claim if succeeds { all_moved(old readers, readers, sieve) }
   claim if succeeds { took_first(old readers, readers, sieve, []) }
 
   var heap = Heap<Candidate>()
@@ -142,7 +168,9 @@ fn candidates(edit readers: [Reader], sieve: Sieve) -> Heap<Candidate> {
 // Replaces the heap's first candidate with the next one from the same run.
 fn advance(edit heap: Heap<Candidate>, edit readers: [Reader], sieve: Sieve, first: Candidate) {
   proved require heap.peek() == first and has_heads(heap.items(), readers, sieve)
+  proved require not sieve.stops.held.has(first.head.campaign)
   claim if succeeds { has_heads(heap.items(), readers, sieve) }
+  claim if succeeds { all_moved(old readers, readers, sieve) }
   claim if succeeds {
     took_first(old readers, readers, sieve, (old readers)[first.reader].next())
   }
@@ -160,14 +188,19 @@ fn advance(edit heap: Heap<Candidate>, edit readers: [Reader], sieve: Sieve, fir
 // Moves to the reader's next message that's neither gone nor held, and returns its head.
 fn live_head(edit reader: Reader, sieve: Sieve) -> Head? {
   claim if succeeds and result is some(found) {
-    reader.is_at(found) and not sieve.is_cancelled(found.campaign)
+    reader.is_at(found) and not sieve.is_gone(reader.number, found) and not sieve.is_held(found)
   }
 
   claim if succeeds and result is none and reader.is_faithful { reader.unread.is_empty() }
-  claim if succeeds { skipped_cancelled(old reader, reader, sieve) }
+  claim if succeeds {
+    passed_over(old reader, reader, sieve) and moved(old reader, reader, sieve)
+  }
+
+  claim if succeeds { stays_sound(old reader, reader, sieve) }
 
   loop {
-    invariant skipped_cancelled(old reader, reader, sieve)
+    invariant stays_sound(old reader, reader, sieve)
+    invariant passed_over(old reader, reader, sieve) and moved(old reader, reader, sieve)
 
     head = try reader.head()
     if sieve.is_gone(reader.number, head) {
@@ -244,31 +277,58 @@ pub spec fn places(readers: [Reader]) -> [(Size, run.Position)] {
   readers.map(reader => (reader.number, reader.start()))
 }
 
-// How many times an entry is still to be read.
-pub spec fn copies(readers: [Reader], entry: Entry) -> Int {
+pub spec fn is_swept(sweeps: Sweeps, run: Size, entry: Entry) -> Bool {
+  sweeps.covers(run, entry.campaign, entry.rank())
+}
+
+// How many times an entry is in a run that it hasn't been claimed from.
+pub spec fn copies(readers: [Reader], sweeps: Sweeps, entry: Entry) -> Int {
   claim result >= 0
 
-  readers.sum(reader => reader.unread.count_of(entry))
+  readers.sum(reader => copies_in(reader, sweeps, entry))
+}
+
+pub spec fn copies_in(reader: Reader, sweeps: Sweeps, entry: Entry) -> Int {
+  claim result >= 0
+
+  if is_swept(sweeps, reader.number, entry) { 0 } else { reader.entries.count_of(entry) }
+}
+
+// How many of those copies are still to be read.
+pub spec fn unread(readers: [Reader], sieve: Sieve, entry: Entry) -> Int {
+  claim result >= 0
+
+  readers.sum(reader => unread_in(reader, sieve.ledger.sweeps, entry))
+}
+
+spec fn unread_in(reader: Reader, sweeps: Sweeps, entry: Entry) -> Int {
+  claim result >= 0
+
+  if is_swept(sweeps, reader.number, entry) { 0 } else { reader.unread.count_of(entry) }
+}
+
+pub spec fn Sieve.allows(self, campaign: CampaignId) -> Bool {
+  not @is_cancelled(campaign) and not @stops.held.has(campaign)
 }
 
 // Whether `taken` has the first entries of `before`, in order, and `after` has the rest. Only those
-// of cancelled campaigns may be in neither.
+// of cancelled or held campaigns may be in neither.
 pub spec fn took_first(before: [Reader], after: [Reader], sieve: Sieve, taken: [Entry]) -> Bool {
   not are_faithful(after)
     or (are_faithful(before)
       and in_order(taken)
       and (every entry: Entry {
-        kept = copies(after, entry) + taken.count_of(entry)
-        kept == copies(before, entry)
-          or (kept < copies(before, entry) and sieve.is_cancelled(entry.campaign))
+        kept = unread(after, sieve, entry) + taken.count_of(entry)
+        kept == unread(before, sieve, entry)
+          or (kept < unread(before, sieve, entry) and not sieve.allows(entry.campaign))
       })
       and every left: Entry {
-        copies(after, left) == 0 or every entry in taken { not left.is_ahead_of(entry) }
+        unread(after, sieve, left) == 0 or every entry in taken { not left.is_ahead_of(entry) }
       })
 }
 
 spec fn is_split(all: [Reader], some_of: [Reader], others: [Reader]) -> Bool {
-  (every reader in some_of {
+  (every reader in some_of + others {
     any other in all { identical(reader, other) }
   })
     and (every number: Size {
@@ -276,27 +336,31 @@ spec fn is_split(all: [Reader], some_of: [Reader], others: [Reader]) -> Bool {
         == numbers(some_of).count_of(number) + numbers(others).count_of(number)
     })
     and (not are_faithful(all) or (are_faithful(some_of) and are_faithful(others)))
-    and every entry: Entry {
-      copies(all, entry) == copies(some_of, entry) + copies(others, entry)
+    and every sweeps: Sweeps {
+      every entry: Entry {
+        copies(all, sweeps, entry) == copies(some_of, sweeps, entry) + copies(others, sweeps, entry)
+      }
     }
 }
 
-spec fn skipped_cancelled(before: Reader, after: Reader, sieve: Sieve) -> Bool {
+spec fn passed_over(before: Reader, after: Reader, sieve: Sieve) -> Bool {
   not after.is_faithful
     or (before.is_faithful and every entry: Entry {
-      skipped = before.unread.count_of(entry) - after.unread.count_of(entry)
-      skipped == 0 or (skipped > 0 and sieve.is_cancelled(entry.campaign))
+      sweeps = sieve.ledger.sweeps
+      skipped = unread_in(before, sweeps, entry) - unread_in(after, sweeps, entry)
+      skipped == 0 or (skipped > 0 and not sieve.allows(entry.campaign))
     })
 }
 
 // The heap has one candidate for each reader that hasn't ended. That's the reader's next message,
-// which isn't cancelled.
+// which is neither gone nor held.
 spec fn has_heads(heap: [Candidate], readers: [Reader], sieve: Sieve) -> Bool {
   is_heap(heap, goes_before)
     and (every candidate in heap {
       candidate.reader < readers.size
         and readers[candidate.reader].is_at(candidate.head)
-        and not sieve.is_cancelled(candidate.head.campaign)
+        and not sieve.is_gone(readers[candidate.reader].number, candidate.head)
+        and not sieve.is_held(candidate.head)
     })
     and every index, reader in readers {
       count = heap.count(candidate => candidate.reader == index)
@@ -313,22 +377,16 @@ proof fn took_more(
   more: [Entry],
 ) {
   require took_first(start, before, sieve, taken), took_first(before, after, sieve, more)
+  require all_moved(start, before, sieve), all_moved(before, after, sieve)
   claim took_first(start, after, sieve, taken + more)
-}
-
-// Readers that are back at their marks are where they were, and have the same entries left.
-pub proof fn rewinding_restores(before: [Reader], marks: [Mark], after: [Reader]) {
-  require numbers(after) == numbers(before) and marks.size == before.size
-  require every at, mark in marks { before[at].mark() == mark and after[at].mark() == mark }
-  claim places(after) == places(before)
-  claim every entry: Entry { copies(after, entry) == copies(before, entry) }
+  claim all_moved(start, after, sieve)
 }
 
 // Nothing that's left in any run is ahead of the heap's first candidate.
 proof fn first_is_least(heap: [Candidate], readers: [Reader], sieve: Sieve) {
   require has_heads(heap, readers, sieve)
   claim every entry: Entry {
-    if are_faithful(readers) and copies(readers, entry) > 0 {
+    if are_faithful(readers) and unread(readers, sieve, entry) > 0 {
       heap.size > 0 and not entry.is_ahead_of(readers[heap[0].reader].unread[0])
     }
   }

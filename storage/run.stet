@@ -118,6 +118,11 @@ pub unique type Reader {
   // runs assume this of the disk, and stop here.
   pub readonly is_faithful: ProofOnly<Bool> = proof_only(false),
 }
+  claim every _, mark in @holds {
+    @first_hold is some(first) and (first == mark or first.passed < mark.passed < @passed)
+  }
+
+  claim if @first_hold is some(first) { first.passed < @passed }
   claim if @is_faithful { in_order(@entries) and in_order(@unread) }
   claim if @is_faithful { @passed <= @entries.size and @unread == @entries[@passed..] }
   claim if @is_faithful {
@@ -256,6 +261,13 @@ pub fn Reader.skip(edit self, head: Head) {
 // Moves past the message that `head` has just found, until its campaign is released.
 pub fn Reader.hold(edit self, head: Head) {
   proved require @is_at(head)
+  claim @is_faithful == old @is_faithful and @passed == old @passed + 1
+  claim if @is_faithful { @unread == (old @unread)[1..] }
+  claim @first_hold == (old @first_hold else (old self).mark())
+  claim @holds.get(head.campaign) == ((old @holds).get(head.campaign) else (old self).mark())
+  claim every other: CampaignId {
+    other == head.campaign or @holds.get(other) == (old @holds).get(other)
+  }
 
   mark = @mark()
   @skip(head)
@@ -265,6 +277,9 @@ pub fn Reader.hold(edit self, head: Head) {
 
 // Goes back to the first message that it has held of any campaign but these.
 pub fn Reader.release(edit self, still_held: Set<CampaignId>) {
+  claim @is_rewound_from(old self) and @start() == (old self).start()
+  claim every campaign, _ in @holds { still_held.has(campaign) }
+
   var earliest = @mark()
   for campaign, mark in @holds {
     if mark.passed < earliest.passed and not still_held.has(campaign) { earliest = mark }
@@ -281,7 +296,7 @@ pub fn Reader.mark(self) -> Mark { Mark { position: @position, passed: @passed }
 // Goes back to one of this reader's marks, so that what it has passed since is read again.
 pub fn Reader.rewind(edit self, mark: Mark) {
   require mark.passed <= @passed
-  claim @mark() == mark
+  claim @mark() == mark and @is_rewound_from(old self)
 
   if mark.position.block != @position.block {
     @block = []
@@ -296,6 +311,41 @@ pub fn Reader.rewind(edit self, mark: Mark) {
     @is_faithful
       and starts_run(rest_of(@block, @position.offset), @unread, @next_block == @file_size),
   )
+}
+
+// Whether this is `before` at an earlier place, with just the holds that it had made by then.
+pub spec fn Reader.is_rewound_from(self, before: Reader) -> Bool {
+  @reads_same_run(before)
+    and @passed <= before.passed
+    and @first_hold == made_before(before.first_hold, @passed)
+    and every campaign: CampaignId {
+      @holds.get(campaign) == made_before(before.holds.get(campaign), @passed)
+    }
+}
+
+spec fn made_before(hold: Mark?, passed: Size) -> Mark? {
+  if hold is some(mark) and mark.passed < passed { hold } else { none }
+}
+
+// Whether this is `before` at a later place, with the same holds and perhaps some later ones.
+pub spec fn Reader.continues(self, before: Reader) -> Bool {
+  @reads_same_run(before)
+    and @passed >= before.passed
+    and before.first_hold == made_before(@first_hold, before.passed)
+    and every campaign: CampaignId {
+      before.holds.get(campaign) == made_before(@holds.get(campaign), before.passed)
+    }
+}
+
+pub spec fn Reader.reads_same_run(self, before: Reader) -> Bool {
+  @number == before.number
+    and @entries == before.entries
+    and (before.is_faithful or not @is_faithful)
+}
+
+// Whether releasing this campaign would take the reader back to the entry at this index.
+pub spec fn Reader.holds_from(self, campaign: CampaignId, index: Int) -> Bool {
+  @holds.get(campaign) is some(mark) and mark.passed <= index
 }
 
 fn Reader.read_next_block(edit self) {

@@ -21,6 +21,18 @@ pub InvalidHours is Shown {
 // From 08:00 to 20:00 in Lagos is `Hours(8h, 20h, offset: 1h)`. An end that's before the start runs
 // over midnight.
 pub fn Hours.new(start: Duration, end: Duration, offset: Duration) -> Hours fails InvalidHours {
+  claim succeeds
+    == (start != end
+      and 0m <= start < 24h
+      and 0m <= end < 24h
+      and -12h <= offset <= 14h
+      and every given in [start, end, offset] { given.micros() % 60_000_000 == 0 })
+  claim if succeeds {
+    1m * result.start_minute == start
+      and 1m * result.end_minute == end
+      and 1m * result.offset_minutes == offset
+  }
+
   if start == end { fail InvalidHours {} }
   Hours {
     start_minute: MinuteOfDay.of(whole_minutes(start)) else fail InvalidHours {},
@@ -35,12 +47,20 @@ fn whole_minutes(duration: Duration) -> Int {
 }
 
 pub fn Hours.includes(self, time: Moment) -> Bool {
+  // A time is inside the hours just if they've started more recently than they've ended.
+  claim result == (@time_since(@start_minute, time) < @time_since(@end_minute, time))
+
   minute = (time.micros().floor_div(60_000_000) + @offset_minutes).floor_mod(minutes_in_day)
   if @start_minute < @end_minute {
     @start_minute <= minute < @end_minute
   } else {
     minute >= @start_minute or minute < @end_minute
   }
+}
+
+// How many microseconds it has been since the local clock last reached this minute.
+spec fn Hours.time_since(self, minute: Int, time: Moment) -> Int {
+  (time.micros() + (@offset_minutes - minute) * 60_000_000).floor_mod(86_400_000_000)
 }
 
 pub data Settings { is_paused: Bool = false, hours: Hours? = none, deadline: Moment? = none }

@@ -33,11 +33,37 @@ pub fn Sweeps.covers(self, run: Size, campaign: CampaignId, rank: Rank) -> Bool 
 
 // Records a sweep for every campaign that isn't held, and forgets what none of `runs` needs.
 pub fn Sweeps.add(edit self, latest: Sweep, held: Set<CampaignId>, runs: [Size]) {
+  proved require @are_below(latest.runs_below)
+  claim @are_below(latest.runs_below)
+  claim every campaign: CampaignId {
+    before = (old self).of(campaign)
+    if held.has(campaign) {
+      @of(campaign) == before
+    } else {
+      extends(@of(campaign), before, latest, runs)
+    }
+  }
+
   for campaign in held {
+    invariant every each: CampaignId { @of(each) == (old self).of(each) }
+    invariant every each in held { _rest.has(each) or @held_back.has(each) }
+
     if not @held_back.has(campaign) { @held_back[campaign] = @others }
   }
 
+  spec listed = @held_back
   for campaign, edit sweeps in @held_back {
+    invariant every each: CampaignId { @held_back.has(each) == listed.has(each) }
+    invariant every each, own in @held_back {
+      before = (old self).of(each)
+      all_below(own, latest.runs_below)
+        and if held.has(each) or _rest.has(each) {
+          own == before
+        } else {
+          extends(own, before, latest, runs)
+        }
+    }
+
     if not held.has(campaign) { sweeps = extended(sweeps, latest, runs) }
   }
 
@@ -51,8 +77,20 @@ fn any_covers(sweeps: [Sweep], run: Size, rank: Rank) -> Bool {
 }
 
 fn extended(sweeps: [Sweep], latest: Sweep, runs: [Size]) -> List<Sweep> {
+  proved require all_below(sweeps, latest.runs_below)
+  claim extends(result, sweeps, latest, runs) and all_below(result, latest.runs_below)
+
   var kept = List<Sweep>()
-  for sweep in sweeps {
+  for at, sweep in sweeps {
+    invariant every each in kept { sweeps.has(each) }
+    invariant every run in runs {
+      every rank: Rank {
+        if any_covers(sweeps[..at], run, rank) {
+          any_covers(kept, run, rank) or latest.covers(run, rank)
+        }
+      }
+    }
+
     if latest.last.is_before(sweep.last) { keep_if_needed(edit kept, sweep, runs) }
   }
 
@@ -61,11 +99,32 @@ fn extended(sweeps: [Sweep], latest: Sweep, runs: [Size]) -> List<Sweep> {
 }
 
 fn keep_if_needed(edit kept: List<Sweep>, sweep: Sweep, runs: [Size]) {
+  claim kept == old kept or kept == old kept + [sweep]
+  claim extends(kept, old kept, sweep, runs)
+
   for run in runs {
     is_covered = kept.last() is some(previous) and previous.covers(run, sweep.last)
     if run < sweep.runs_below and not is_covered {
       kept.push(sweep)
       return
+    }
+  }
+}
+
+// Whether no sweep covers a run with this number or a later one.
+pub spec fn Sweeps.are_below(self, run: Size) -> Bool {
+  all_below(@others, run) and every _, sweeps in @held_back { all_below(sweeps, run) }
+}
+
+spec fn all_below(sweeps: [Sweep], run: Size) -> Bool {
+  every sweep in sweeps { sweep.runs_below <= run }
+}
+
+// Whether, in each of these runs, `after` covers just what `before` or `latest` does.
+spec fn extends(after: [Sweep], before: [Sweep], latest: Sweep, runs: [Size]) -> Bool {
+  every run in runs {
+    every rank: Rank {
+      any_covers(after, run, rank) == (any_covers(before, run, rank) or latest.covers(run, rank))
     }
   }
 }
