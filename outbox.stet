@@ -827,6 +827,12 @@ fn Outbox.record_claim(edit self, batch: [Message]) {
   claim if fails { identical(@ledger, old @ledger) }
   claim if succeeds { @is_changing() and are_in_step(@readers, @ledger) }
   claim every id, claimed in @ledger.claimed { (old @ledger.claimed).has(id) or batch.has(claimed) }
+  claim every campaign: CampaignId {
+    if succeeds {
+      @ledger.cancelled.has(campaign) == sieve.is_cancelled(campaign)
+    }
+  }
+
   claim if succeeds and @is_faithful {
     every entry: Entry {
       kept = copies(@readers, @ledger.sweeps, entry) + taken.count_of(entry)
