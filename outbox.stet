@@ -827,6 +827,10 @@ fn Outbox.record_claim(edit self, batch: [Message]) {
   claim if fails { identical(@ledger, old @ledger) }
   claim if succeeds { @is_changing() and are_in_step(@readers, @ledger) }
   claim every id, claimed in @ledger.claimed { (old @ledger.claimed).has(id) or batch.has(claimed) }
+  claim if succeeds {
+    every sent in batch { @ledger.claimed.has(sent.id) }
+  }
+
   claim every campaign: CampaignId {
     if succeeds {
       @ledger.cancelled.has(campaign) == sieve.is_cancelled(campaign)
@@ -871,7 +875,7 @@ fn Outbox.make_room_for_run(edit self, entries: [Entry], addition: Addition) -> 
     // A merge changes nothing that a caller can see, so the call can still be refused after one.
     invariant @ledger.has_same_facts(old @ledger)
     invariant @has_gained(old self, []) and @readers.size <= old @readers.size
-    invariant are_in_step(@readers, @ledger)
+    invariant are_in_step(@readers, @ledger)  // Each merge is recorded before the next.
 
     sizes = @readers.map(reader => reader.remaining_size())
     var chosen = merge.choose(sizes)

@@ -134,6 +134,7 @@ pub fn drain(edit readers: [Reader], sieve: Sieve, edit writer: Writer, edit fol
 
   var heap = candidates(edit readers, sieve)
   while heap.peek() is some(first) {
+    // What's written so far is the start of what the runs held, and the heap has what comes next.
     invariant has_heads(heap.items(), readers, sieve) and all_moved(old readers, readers, sieve)
     invariant took_first(old readers, readers, sieve, writer.added)
 
