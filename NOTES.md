@@ -8,7 +8,7 @@ None.
 2. Due texts that aren't held go out by time, and then in the order they were accepted.
 3. Nobody gets a text twice unless we asked for a retry.
 4. After a crash, every text that was handed out with no receipt or retry is reported as uncertain.
-5. Once a campaign is cancelled, no more of its texts go out.
+5. Once a campaign is cancelled, no more of its texts go out, even if its id is freed and used again.
 6. An accepted text is never lost: it's waiting, claimed, uncertain, receipted or cancelled.
 7. Memory doesn't grow with the number of texts that are waiting, whether or not they're held.
 8. One failed attempt leads to at most one more, however often it's reported.
@@ -17,15 +17,16 @@ None.
 11. No text is handed out while its campaign is paused or outside its hours, or at or after its deadline, even after a crash.
 12. Holding and releasing, however often, loses no text and sends none twice.
 13. A held campaign never keeps another campaign's due texts from going out.
+14. A cancelled id is refused until it's freed, and is then usable until it's cancelled again, even after a crash.
+15. Freeing an id changes nothing for any other campaign.
 
 ## Other rules
 - Closing an outbox is the same as crashing: its unsettled messages are uncertain at the next opening.
 - A claim never expires. A message stays claimed or uncertain until it's settled.
 - A due time or a retry time may be in the past. The message then goes ahead of those that are due later.
 - A retried text keeps its place in the order of acceptance.
-- A cancelled campaign's id is never used again, and new texts for it are refused.
 - A campaign can be cancelled before it has any messages, and cancelling it again writes nothing.
-- A cancelled campaign's claimed messages are still reported as uncertain. A retry of one settles it without sending it.
+- A cancelled campaign's claimed messages are still reported as uncertain. A retry of one settles it without sending it, even once its id has been freed.
 - If any outcome names a message or an attempt that isn't claimed, or names a message twice, `settle` records none of them.
 - A receipt names no attempt, since a late one for any attempt means that the text arrived.
 - Recipients and texts are stored as given, with no check of format, and no limit on size but the room to send them.
@@ -36,3 +37,4 @@ None.
 - If there's no room for the usual merge, new texts are refused, but a retry merges the two smallest runs instead.
 - A deadline may be in the past. Until a claim acts on it, the campaign takes texts and reads as not cancelled. A refused claim cancels nothing.
 - A campaign keeps its settings, even with no texts left, until they're removed or it's cancelled.
+- Freeing an id that isn't cancelled changes nothing, even if its deadline has passed. The next claim then still cancels it.
