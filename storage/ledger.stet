@@ -21,10 +21,15 @@ pub type Ledger {
 
   // A run's position can't pass a held message, so these say which later ones have been claimed.
   pub readonly sweeps: Sweeps = Sweeps(),
+
+  // What `next_id` was when each campaign's id was last freed. Its earlier messages may still be in
+  // runs or claimed, and stay cancelled.
+  pub readonly freed: Map<CampaignId, MessageId> = Map(),
 }
   claim every id, message in @claimed { message.id == id }
   claim every number, run in @runs { run.number == number and number < @next_run }
   claim @sweeps.are_below(@next_run)
+  claim every _, first_id in @freed { first_id <= @next_id }
 
 pub Ledger is Bytes
 
@@ -39,13 +44,14 @@ pub type Change =
   | merged(inputs: List<Size>, output: Run?)
   | cancelled(campaign: CampaignId)
   | configured(campaign: CampaignId, settings: Settings)
+  | freed(campaign: CampaignId)
 
 pub Change is Bytes
 
 // Returns the bytes for the journal.
 pub fn Change.record(self) -> List<u8> {
   claim bytes.spells(result, self)
-  claim if self is :cancelled(_) { result.size <= 16 }
+  claim if self is :cancelled(_) | :freed(_) { result.size <= 16 }
 
   bytes.encode(self)
 }
@@ -108,7 +114,13 @@ pub fn Ledger.apply(edit self, take change: Change) {
         @settings[campaign] = chosen
       }
     }
+    :freed(campaign) => @free(campaign)
   }
+}
+
+// Whether a message's campaign has been cancelled at any time since the message was accepted.
+pub fn Ledger.is_cancelled(self, campaign: CampaignId, id: MessageId) -> Bool {
+  @cancelled.has(campaign) or (@freed.get(campaign) is some(first_id) and id < first_id)
 }
 
 pub fn Ledger.settings_of(self, campaign: CampaignId) -> Settings {
@@ -144,6 +156,12 @@ pub fn Ledger.run(self, number: Size) -> read Run {
 fn Ledger.cancel(edit self, campaign: CampaignId) {
   @cancelled.add(campaign)
   @settings.swap_remove(campaign)
+}
+
+fn Ledger.free(edit self, campaign: CampaignId) {
+  @cancelled.swap_remove(campaign)
+  @settings.swap_remove(campaign)
+  @freed[campaign] = @next_id
 }
 
 fn Ledger.cancel_all(edit self, campaigns: Set<CampaignId>) {
@@ -215,6 +233,11 @@ pub spec fn Ledger.follows(self, before: Ledger, change: Change) -> Bool {
     and (every campaign: CampaignId {
       @standing(campaign) == change.standing_after(campaign, before.standing(campaign))
     })
+    and (change is :freed(_) or identical(@freed, before.freed))
+    and (every campaign: CampaignId {
+      @freed.get(campaign)
+        == if change.frees(campaign) { before.next_id } else { before.freed.get(campaign) }
+    })
     and (change is :claimed_at(_, _, _) or identical(@sweeps, before.sweeps))
     and (every slot: Slot {
       @is_swept(slot)
@@ -233,6 +256,7 @@ pub spec fn Ledger.follows(self, before: Ledger, change: Change) -> Bool {
 pub spec fn Ledger.has_same_facts(self, other: Ledger) -> Bool {
   @next_id == other.next_id
     and (every campaign: CampaignId { @standing(campaign) == other.standing(campaign) })
+    and identical(@freed, other.freed)
     and identical(@sweeps, other.sweeps)
     and every id: MessageId { @claimed.get(id) == other.claimed.get(id) }
 }
@@ -252,14 +276,24 @@ pub spec fn Ledger.standing(self, campaign: CampaignId) -> Standing {
   Standing { is_cancelled: @cancelled.has(campaign), settings: @settings_of(campaign) }
 }
 
+// A campaign's messages with lower ids than this were cancelled before its id was freed.
+spec fn Ledger.first_id(self, campaign: CampaignId) -> Int {
+  Int(@freed.get(campaign) else MessageId(0))
+}
+
 spec fn Change.standing_after(self, campaign: CampaignId, before: Standing) -> Standing {
   cancelled = Standing { is_cancelled: true, settings: Settings {} }
   match self {
     :cancelled(named) if named == campaign => cancelled
     :claimed_at(now, _, _) if before.settings.is_expired_at(now) => cancelled
     :configured(named, chosen) if named == campaign => Standing { ..before, settings: chosen }
+    :freed(named) if named == campaign => Standing { is_cancelled: false, settings: Settings {} }
     else => before
   }
+}
+
+spec fn Change.frees(self, campaign: CampaignId) -> Bool {
+  self is :freed(named) and named == campaign
 }
 
 // All that a sweep looks at, of a message in a run.
@@ -285,7 +319,7 @@ spec fn Change.claim_after(self, id: MessageId, before: Message?) -> Message? {
   match self {
     :claimed(messages, _) | :claimed_at(_, messages, _) => last_with(messages, id) else before
     :settled(ids, _) => if ids.has(id) { none } else { before }
-    :accepted(_, _) | :merged(_, _) | :cancelled(_) | :configured(_, _) => before
+    :accepted(_, _) | :merged(_, _) | :cancelled(_) | :configured(_, _) | :freed(_) => before
   }
 }
 
@@ -332,6 +366,9 @@ pub spec fn History.leads_to(self, ledger: Ledger) -> Bool {
     and (every campaign: CampaignId {
       ledger.standing(campaign) == standing_after(@changes, campaign, @snapshot.standing(campaign))
     })
+    and (every campaign: CampaignId {
+      ledger.first_id(campaign) == first_id_after(@changes, campaign, @snapshot)
+    })
     and (every slot: Slot {
       ledger.is_swept(slot) == is_swept_after(@changes, slot, @snapshot)
     })
@@ -368,6 +405,16 @@ spec fn run_after(changes: [Change], number: Size, before: Run?) -> Run? {
 spec fn standing_after(changes: [Change], campaign: CampaignId, before: Standing) -> Standing {
   last = changes.last() else return before
   last.standing_after(campaign, standing_after(changes[..changes.size - 1], campaign, before))
+}
+
+spec fn first_id_after(changes: [Change], campaign: CampaignId, before: Ledger) -> Int {
+  last = changes.last() else return before.first_id(campaign)
+  earlier = changes[..changes.size - 1]
+  if last.frees(campaign) {
+    Int(before.next_id) + earlier.sum(change => change.new_ids())
+  } else {
+    first_id_after(earlier, campaign, before)
+  }
 }
 
 spec fn is_swept_after(changes: [Change], slot: Slot, before: Ledger) -> Bool {

@@ -16,10 +16,11 @@ const message_overhead = 80
 const run_overhead = 80
 const progress_size = 40
 const campaign_size = 9
+const freed_size = 18
 const sweeps_overhead = 16
 const sweep_size = 32
 
-// A receipt or a cancel takes this much of the journal, if it's the only one in its call.
+// A receipt, a cancel or a free takes this much of the journal, if it's the only one in its call.
 const small_write_size = 64
 
 expect small_write_size <= message_overhead
@@ -66,7 +67,7 @@ pub fn Usage.spare_once_compacted(self) -> Int { @free - rounding + @journal - 2
 // The caller keeps count of `all_claimed`, the size of the claimed messages, as there may be many.
 pub fn snapshot_size(ledger: Ledger, all_claimed: Int) -> Int {
   var size = ledger_overhead + all_claimed + ledger.cancelled.size * campaign_size
-  size += sweeps_size(ledger, ledger.sweeps.others)
+  size += ledger.freed.size * freed_size + sweeps_size(ledger, ledger.sweeps.others)
   for _, own in ledger.sweeps.held_back { size += sweeps_size(ledger, own) }
   for campaign, chosen in ledger.settings { size += settings_size(ledger, campaign, chosen) }
   for _, run in ledger.runs {
@@ -134,7 +135,7 @@ pub fn claimed_growth(ledger: Ledger, change: Change) -> Int {
   match change {
     :claimed(batch, _) | :claimed_at(_, batch, _) => batch.sum(message_size)
     :settled(ids, _) => -claimed_size(ledger, ids)
-    :accepted(_, _) | :merged(_, _) | :cancelled(_) | :configured(_, _) => 0
+    :accepted(_, _) | :merged(_, _) | :cancelled(_) | :configured(_, _) | :freed(_) => 0
   }
 }
 

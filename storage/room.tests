@@ -35,10 +35,10 @@ fn widest_batch(text_sizes: [u16]) -> List<Message> {
 
 unique type Books { folder: grants.Writable, journal: Journal, ledger: Ledger }
 
-fn Books.new() -> Books {
+fn Books.of(take ledger: Ledger) -> Books {
   var folder = grants.fake_folder()
-  journal = Journal.create(edit folder, bytes.encode(Ledger()))
-  Books { folder, journal, ledger: Ledger() }
+  journal = Journal.create(edit folder, bytes.encode(ledger))
+  Books { folder, journal, ledger }
 }
 
 fn Books.usage(self) -> Usage {
@@ -70,7 +70,7 @@ test "no change takes more room than it's charged, and receipts and reopening ta
   steps: List<Step>,
 ) {
   set_time_limit(120s)
-  var books = Books()
+  var books = Books.of(Ledger())
   for at, step in steps {
     before = books.usage()
     match step {
@@ -138,4 +138,15 @@ test "sweeps take no more room than they're charged, even with one for each run"
   }
 
   expect ledger.sweeps.others.size == 70
+}
+
+test "freed ids take no more room than they're charged" {
+  var ledger = Ledger()
+  ledger.apply(:accepted(Run { number: large - 1, contents: :file_of_size(large) }, large))
+  for number in 0..300 {
+    campaign = CampaignId(Int.min_value() + number)
+    ledger.apply(:cancelled(campaign))
+    ledger.apply(:freed(campaign))
+    expect Books.of(ledger).journal.size() <= snapshot_size(ledger, 0)
+  }
 }
