@@ -286,7 +286,7 @@ pub fn Outbox.claim_due(edit self, now: Moment, limit: Size) -> List<Message>
   }
 
   claim if succeeds {
-    every sent in result { not (old @ledger.cancelled).has(sent.campaign) }
+    every sent in result { not (old @ledger).is_cancelled(sent.campaign, sent.id) }
   }
 
   claim if succeeds {
@@ -390,7 +390,7 @@ pub fn Outbox.claim_due(edit self, now: Moment, limit: Size) -> List<Message>
 
 // Records receipts and retry times for claimed messages, including uncertain ones. A retried
 // message keeps its id, and so its place in the order of acceptance. If its campaign has been
-// cancelled, it's settled but not sent again.
+// cancelled since it was accepted, it's settled but not sent again.
 pub fn Outbox.settle(edit self, outcomes: [Outcome])
     fails NotClaimed | NoRoom | NeedsReopening | Damaged | io.Error uses Random, files {
   // It's refused if a message or an attempt isn't claimed, or a message is named twice, and then
@@ -595,7 +595,7 @@ fn check_outcomes(ledger: Ledger, outcomes: [Outcome]) -> (Set<MessageId>, List<
     claimed = ledger.claimed.get(id) else fail NotClaimed { id }
     if outcome is :retry(_, attempt, _) and attempt != claimed.attempt { fail NotClaimed { id } }
     if not ids.add(id) { fail NotClaimed { id } }
-    if outcome is :retry(_, _, due) and not ledger.cancelled.has(claimed.campaign) {
+    if outcome is :retry(_, _, due) and not ledger.is_cancelled(claimed.campaign, id) {
       retries.push(Message { ..claimed, due, attempt: claimed.attempt + 1 })
     }
   }
@@ -824,6 +824,7 @@ fn Outbox.record_claim(edit self, batch: [Message]) {
   }
 
   claim @readers.size <= old @readers.size and @ledger.next_id == old @ledger.next_id
+  claim identical(@ledger.freed, old @ledger.freed)
   claim if fails { identical(@ledger, old @ledger) }
   claim if succeeds { @is_changing() and are_in_step(@readers, @ledger) }
   claim every id, claimed in @ledger.claimed { (old @ledger.claimed).has(id) or batch.has(claimed) }
@@ -832,16 +833,14 @@ fn Outbox.record_claim(edit self, batch: [Message]) {
   }
 
   claim every campaign: CampaignId {
-    if succeeds {
-      @ledger.cancelled.has(campaign) == sieve.is_cancelled(campaign)
-    }
+    if succeeds { @ledger.cancelled.has(campaign) == sieve.cancels(campaign) }
   }
 
   claim if succeeds and @is_faithful {
     every entry: Entry {
       kept = copies(@readers, @ledger.sweeps, entry) + taken.count_of(entry)
       all = copies(old @readers, old @ledger.sweeps, entry)
-      kept == all or (kept < all and sieve.is_cancelled(entry.campaign))
+      kept == all or (kept < all and sieve.is_cancelled(entry.campaign, entry.id))
     }
   }
 

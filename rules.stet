@@ -31,9 +31,9 @@ spec fn has_one_each(numbers: [Size], ledger: Ledger) -> Bool {
   every number: Size { numbers.count_of(number) == Int(ledger.runs.has(number)) }
 }
 
-// Whether a message is in a run, and its campaign hasn't been cancelled.
+// Whether a message is in a run, and hasn't been cancelled.
 spec fn Outbox.is_waiting(self, entry: Entry) -> Bool {
-  copies(@readers, @ledger.sweeps, entry) > 0 and not @ledger.cancelled.has(entry.campaign)
+  copies(@readers, @ledger.sweeps, entry) > 0 and not @ledger.is_cancelled(entry.campaign, entry.id)
 }
 
 // Whether a campaign is paused, or outside its hours.
@@ -125,7 +125,7 @@ spec fn is_drafted(
 spec fn is_retried(entry: Entry, ledger: Ledger, outcomes: [Outcome]) -> Bool {
   ledger.claimed.get(entry.id) is some(claimed)
     and outcomes.has(:retry(entry.id, claimed.attempt, entry.due))
-    and not ledger.cancelled.has(claimed.campaign)
+    and not ledger.is_cancelled(claimed.campaign, claimed.id)
     and entry.campaign == claimed.campaign
     and entry.attempt == claimed.attempt + 1
     and entry.recipient == claimed.recipient.bytes
@@ -181,7 +181,7 @@ spec fn Outbox.has_gained(self, before: Outbox, added: [Entry]) -> Bool {
         all = copies(before.readers, @ledger.sweeps, entry) + added.count_of(entry)
         copies(@readers, @ledger.sweeps, entry) == all
           or (copies(@readers, @ledger.sweeps, entry) < all
-            and @ledger.cancelled.has(entry.campaign))
+            and @ledger.is_cancelled(entry.campaign, entry.id))
       }))
 }
 

@@ -1,11 +1,11 @@
 // Reads several runs as one, to hand out what's due or to write a longer run, and chooses which
-// runs to merge. The messages of cancelled campaigns are dropped as they're reached, and those of
-// held campaigns are left where they are.
+// runs to merge. Cancelled messages are dropped as they're reached, and those of held campaigns are
+// left where they are.
 part merge_proofs
 
 import grants { Writable }
 import ./ledger { Ledger, Stops }
-import ./message { CampaignId, Entry, Message, Rank, in_order }
+import ./message { CampaignId, Entry, Message, MessageId, Rank, in_order }
 import ./run { Head, Mark, Reader, Writer }
 import ./sweeps { Sweeps }
 
@@ -15,13 +15,13 @@ const similar_size_ratio = 8
 // What decides which of a run's messages to pass over.
 pub data Sieve { ledger: read Ledger, stops: read Stops }
 
-pub fn Sieve.is_cancelled(self, campaign: CampaignId) -> Bool {
-  @ledger.cancelled.has(campaign) or @stops.expired.has(campaign)
+pub fn Sieve.is_cancelled(self, campaign: CampaignId, id: MessageId) -> Bool {
+  @ledger.is_cancelled(campaign, id) or @stops.expired.has(campaign)
 }
 
 // Whether a message in this run has been cancelled, or claimed from it.
 fn Sieve.is_gone(self, run: Size, head: Head) -> Bool {
-  @is_cancelled(head.campaign)
+  @is_cancelled(head.campaign, head.id)
     or @ledger.sweeps.covers(run, head.campaign, Rank { due: head.due, id: head.id })
 }
 
@@ -48,7 +48,7 @@ pub fn take_due(edit readers: [Reader], sieve: Sieve, limit: Size) -> List<Messa
   }
 
   claim if succeeds {
-    every message in result { sieve.allows(message.campaign) }
+    every message in result { sieve.allows(Entry.of(message)) }
   }
 
   claim if succeeds { all_moved(old readers, readers, sieve) }
@@ -308,12 +308,17 @@ spec fn unread_in(reader: Reader, sweeps: Sweeps, entry: Entry) -> Int {
   if is_swept(sweeps, reader.number, entry) { 0 } else { reader.unread.count_of(entry) }
 }
 
-pub spec fn Sieve.allows(self, campaign: CampaignId) -> Bool {
-  not @is_cancelled(campaign) and not @stops.held.has(campaign)
+// Whether a campaign is on the cancelled list once the claim has been recorded.
+pub spec fn Sieve.cancels(self, campaign: CampaignId) -> Bool {
+  @ledger.cancelled.has(campaign) or @stops.expired.has(campaign)
+}
+
+pub spec fn Sieve.allows(self, entry: Entry) -> Bool {
+  not @is_cancelled(entry.campaign, entry.id) and not @stops.held.has(entry.campaign)
 }
 
 // Whether `taken` has the first entries of `before`, in order, and `after` has the rest. Only those
-// of cancelled or held campaigns may be in neither.
+// that are cancelled or held may be in neither.
 pub spec fn took_first(before: [Reader], after: [Reader], sieve: Sieve, taken: [Entry]) -> Bool {
   not are_faithful(after)
     or (are_faithful(before)
@@ -321,7 +326,7 @@ pub spec fn took_first(before: [Reader], after: [Reader], sieve: Sieve, taken: [
       and (every entry: Entry {
         kept = unread(after, sieve, entry) + taken.count_of(entry)
         kept == unread(before, sieve, entry)
-          or (kept < unread(before, sieve, entry) and not sieve.allows(entry.campaign))
+          or (kept < unread(before, sieve, entry) and not sieve.allows(entry))
       })
       and every left: Entry {
         unread(after, sieve, left) == 0 or every entry in taken { not left.is_ahead_of(entry) }
@@ -349,7 +354,7 @@ spec fn passed_over(before: Reader, after: Reader, sieve: Sieve) -> Bool {
     or (before.is_faithful and every entry: Entry {
       sweeps = sieve.ledger.sweeps
       skipped = unread_in(before, sweeps, entry) - unread_in(after, sweeps, entry)
-      skipped == 0 or (skipped > 0 and not sieve.allows(entry.campaign))
+      skipped == 0 or (skipped > 0 and not sieve.allows(entry))
     })
 }
 

@@ -49,6 +49,18 @@ test "a merged run has all that was left, in order" (runs: List<List<Second>>, l
   expect seen == all
 }
 
+test "a freed id's earlier messages are passed over, and its later ones aren't" {
+  var folder = grants.fake_folder(), ledger = Ledger()
+  ledger.apply(:accepted(run.Run { number: 0, contents: :file_of_size(100) }, 2))
+  ledger.apply(:cancelled(CampaignId(1)))
+  ledger.apply(:freed(CampaignId(1)))
+
+  messages = [sample(0, campaign: 2), sample(1), sample(2)]
+  written = try write_run(edit folder, 1, messages, 100)
+  var readers = [Reader.open(edit folder, written)]
+  expect take_due(edit readers, Sieve { ledger, stops: Stops {} }, 9) == [messages[0], messages[2]]
+}
+
 test choose {
   [5, 5]                      => [0, 1]
   [9000, 10, 12, 11]          => [1, 3, 2]

@@ -13,7 +13,8 @@ pub spec fn is_sound(reader: Reader, ledger: Ledger, held: Set<CampaignId>) -> B
   claim if reader.is_faithful and reader.passed == 0 { result }
 
   reader.is_faithful and holds_only(reader, held) and every at, entry in reader.entries {
-    is_accounted_for(reader, ledger.sweeps, at, entry) or ledger.cancelled.has(entry.campaign)
+    is_accounted_for(reader, ledger.sweeps, at, entry)
+      or ledger.is_cancelled(entry.campaign, entry.id)
   }
 }
 
@@ -37,7 +38,7 @@ spec fn moved(before: Reader, after: Reader, sieve: Sieve) -> Bool {
     and (not after.is_faithful or every at, entry in after.entries {
       at < before.passed
         or is_accounted_for(after, sieve.ledger.sweeps, at, entry)
-        or sieve.is_cancelled(entry.campaign)
+        or sieve.is_cancelled(entry.campaign, entry.id)
         or not sieve.stops.held.has(entry.campaign)
     })
 }
@@ -131,7 +132,7 @@ pub proof fn allowed_is_unread(readers: [Reader], sieve: Sieve) {
   claim every entry: Entry {
     all = copies(readers, sieve.ledger.sweeps, entry)
     unread(readers, sieve, entry) == all
-      or (unread(readers, sieve, entry) < all and not sieve.allows(entry.campaign))
+      or (unread(readers, sieve, entry) < all and not sieve.allows(entry))
   }
 
   if readers.last() is some(last) {
@@ -145,7 +146,7 @@ proof fn allowed_is_unread_in(reader: Reader, sieve: Sieve) {
   claim every entry: Entry {
     passed =
       copies_in(reader, sieve.ledger.sweeps, entry) - unread_in(reader, sieve.ledger.sweeps, entry)
-    passed == 0 or (passed > 0 and not sieve.allows(entry.campaign))
+    passed == 0 or (passed > 0 and not sieve.allows(entry))
   }
 
   prove reader.entries == reader.entries[..reader.passed] + reader.unread
@@ -183,7 +184,7 @@ spec fn awaits_sweep(reader: Reader, sieve: Sieve, taken: [Entry]) -> Bool {
     and holds_only(reader, sieve.stops.held)
     and every at, entry in reader.entries {
       is_accounted_for(reader, sieve.ledger.sweeps, at, entry)
-        or sieve.is_cancelled(entry.campaign)
+        or sieve.is_cancelled(entry.campaign, entry.id)
         or reaches(taken, sieve.stops.held, entry)
     }
 }
@@ -200,14 +201,14 @@ pub spec fn have_given(readers: [Reader], sieve: Sieve, taken: [Entry]) -> Bool 
     }
 
     taken.count_of(entry) == swept
-      or (taken.count_of(entry) < swept and sieve.is_cancelled(entry.campaign))
+      or (taken.count_of(entry) < swept and sieve.is_cancelled(entry.campaign, entry.id))
   }
 }
 
 pub proof fn taking_is_sound(before: [Reader], after: [Reader], sieve: Sieve, taken: [Entry]) {
   require are_sound(before, sieve.ledger, sieve.stops.held) and are_faithful(after)
   require all_moved(before, after, sieve) and took_first(before, after, sieve, taken)
-  require every entry in taken { sieve.allows(entry.campaign) }
+  require every entry in taken { sieve.allows(entry) }
   require every entry: Entry { copies(before, sieve.ledger.sweeps, entry) <= 1 }
   require every a: Entry {
     every b: Entry {
@@ -222,8 +223,7 @@ pub proof fn taking_is_sound(before: [Reader], after: [Reader], sieve: Sieve, ta
   claim every entry: Entry {
     all = copies(before, sieve.ledger.sweeps, entry)
     copies(after, sieve.ledger.sweeps, entry) == all
-      and (all == unread(after, sieve, entry) + taken.count_of(entry)
-        or not sieve.allows(entry.campaign))
+      and (all == unread(after, sieve, entry) + taken.count_of(entry) or not sieve.allows(entry))
   }
 
   same_runs_have_same_copies(before, after, sieve.ledger.sweeps)
@@ -247,9 +247,8 @@ pub spec fn lacks_only_spent(before: [Reader], after: [Reader], sweeps: Sweeps) 
 
 // Whether `recorded` is the sieve's ledger with this batch's sweep and cancels, for these readers.
 spec fn records_batch(recorded: Ledger, readers: [Reader], sieve: Sieve, taken: [Entry]) -> Bool {
-  (every campaign: CampaignId {
-    recorded.cancelled.has(campaign) == sieve.is_cancelled(campaign)
-  })
+  (every campaign: CampaignId { recorded.cancelled.has(campaign) == sieve.cancels(campaign) })
+    and identical(recorded.freed, sieve.ledger.freed)
     and every reader in readers {
       every entry: Entry {
         is_swept(recorded.sweeps, reader.number, entry)
@@ -273,7 +272,7 @@ pub proof fn sweeping_removes_batch(
   claim every entry: Entry {
     kept = copies(after, recorded.sweeps, entry) + taken.count_of(entry)
     all = copies(before, sieve.ledger.sweeps, entry)
-    kept == all or (kept < all and sieve.is_cancelled(entry.campaign))
+    kept == all or (kept < all and sieve.is_cancelled(entry.campaign, entry.id))
   }
 
   sweeping_removes_reached(after, sieve, taken, recorded)
