@@ -63,7 +63,7 @@ pub data NeedsReopening {}
 // the one that's claimed.
 pub data NotClaimed { id: MessageId }
 
-// Messages or settings were offered for a campaign that has been cancelled.
+// Messages or settings were offered for a campaign that has been cancelled, and not freed since.
 pub data CampaignCancelled { campaign: CampaignId }
 
 // New messages would have eaten into `Options.reserve`, or another call would have left too little
@@ -152,13 +152,29 @@ pub unique type Outbox {
   // No call takes the number of open runs past the limit.
   claim every pub method { @readers.size <= max(old @readers.size, @options.max_runs) }
 
-  // No call undoes a cancellation.
-  claim every pub method {
+  // A cancelled id stays cancelled until it's freed.
+  claim every pub method except [free] {
     every campaign in old @ledger.cancelled { @ledger.cancelled.has(campaign) }
   }
 
+  // An id stays usable until it's cancelled, by hand or by its deadline.
+  claim every pub method except [cancel, claim_due] {
+    every campaign in @ledger.cancelled { (old @ledger.cancelled).has(campaign) }
+  }
+
+  // No call undoes the cancellation of a message that has been accepted.
+  claim every pub method {
+    every campaign: CampaignId {
+      every id: MessageId {
+        if id < old @ledger.next_id and (old @ledger).is_cancelled(campaign, id) {
+          @ledger.is_cancelled(campaign, id)
+        }
+      }
+    }
+  }
+
   // A campaign keeps its settings until they're changed or it's cancelled.
-  claim every pub method except [pause, resume, set_hours, set_deadline] {
+  claim every pub method except [pause, resume, set_hours, set_deadline, free] {
     every campaign: CampaignId {
       @ledger.cancelled.has(campaign)
         or @ledger.settings_of(campaign) == (old @ledger).settings_of(campaign)
@@ -454,11 +470,13 @@ pub fn Outbox.settle(edit self, outcomes: [Outcome])
   @finish()
 }
 
-// Stops a campaign for good, with one small write. Its claimed messages still have to be settled,
-// since they may have been sent. Later claims and merges free the space that the rest take up.
+// Stops a campaign's messages for good, with one small write, and refuses its id until that's
+// freed. Its claimed messages still have to be settled, since they may have been sent. Later claims
+// and merges free the space that the rest take up.
 pub fn Outbox.cancel(edit self, campaign: CampaignId) fails NoRoom | NeedsReopening | io.Error
     uses files {
   claim if succeeds { @ledger.cancelled.has(campaign) }
+  claim every other in @ledger.cancelled { other == campaign or (old @ledger.cancelled).has(other) }
   claim every entry: Entry {
     if succeeds {
       @is_waiting(entry) == ((old self).is_waiting(entry) and entry.campaign != campaign)
@@ -475,6 +493,50 @@ pub fn Outbox.cancel(edit self, campaign: CampaignId) fails NoRoom | NeedsReopen
     // Other calls leave `room.for_cancels`, so only a long series of cancels can be refused.
     if @usage().spare() < room.for_cancel { @refuse() }
     @commit(:cancelled(campaign))
+  }
+
+  @finish()
+}
+
+// Lets a cancelled campaign's id be used again, with one small write. It starts with no settings,
+// and the messages that were cancelled stay so. This does nothing if the id isn't cancelled.
+pub fn Outbox.free(edit self, campaign: CampaignId) fails NoRoom | NeedsReopening | io.Error
+    uses files {
+  spec was_cancelled = (old @ledger.cancelled).has(campaign)
+
+  claim if succeeds and was_cancelled {
+    not @ledger.cancelled.has(campaign) and @ledger.settings_of(campaign) == Settings {}
+  }
+
+  claim if not was_cancelled {
+    fails == old @is_unfinished and identical(self, old self) and io.File.write_at never called
+  }
+
+  // No cancelled message comes back, and no other is lost.
+  claim every entry: Entry {
+    if @is_tracked() { @is_waiting(entry) == (old self).is_waiting(entry) }
+  }
+
+  // Every other campaign is as it was, and so is whether its claimed messages can be retried.
+  claim every other: CampaignId {
+    if other != campaign {
+      @ledger.standing(other) == (old @ledger).standing(other) and every id: MessageId {
+        @ledger.is_cancelled(other, id) == (old @ledger).is_cancelled(other, id)
+      }
+    }
+  }
+
+  claim @ledger.next_id == old @ledger.next_id
+  claim if fails { identical(@ledger, old @ledger) }
+  claim if fails NeedsReopening(_) { old @is_unfinished }
+  claim if fails NoRoom(_) { identical(self, old self) }
+  claim io.File.write_at.calls.size <= 1
+  claim never uses files except [io.File.write_at, io.File.sync, Disk.free_space]
+
+  @begin()
+  if @ledger.cancelled.has(campaign) {
+    if not @usage().fits_free(@ledger, @claimed_size, campaign) { @refuse() }
+    @commit(:freed(campaign))
   }
 
   @finish()
@@ -745,7 +807,7 @@ fn Outbox.commit(edit self, take change: Change) {
     @has_sound_readers()
   }
 
-  claim if old change is :cancelled(_) { io.File.write_at.calls.size <= 1 }
+  claim if old change is :cancelled(_) | :freed(_) { io.File.write_at.calls.size <= 1 }
 
   @journal.append(change.record())
   @history = proof_only(History { ..@history, changes: @history.changes + [change] })

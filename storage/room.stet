@@ -93,8 +93,7 @@ fn settings_size(ledger: Ledger, campaign: CampaignId, chosen: Settings) -> Int 
   count * setting_size + if needs_list { sweeps_size(ledger, ledger.sweeps.others) } else { 0 }
 }
 
-// Whether there's room to give a campaign these settings. A change that adds to the snapshot has to
-// leave room for a claim, once the claimed messages have their receipts.
+// Whether there's room to give a campaign these settings.
 pub fn Usage.fits_settings(
   self,
   ledger: Ledger,
@@ -104,15 +103,29 @@ pub fn Usage.fits_settings(
 ) -> Bool {
   growth = settings_size(ledger, campaign, chosen)
     - settings_size(ledger, campaign, ledger.settings_of(campaign))
-  after = Usage {
-    free: @free - setting_size,
-    journal: @journal + setting_size,
-    snapshot: @snapshot + growth,
-  }
+  @fits_write(ledger, all_claimed, setting_size, growth, kept: 0)
+}
 
+// Whether there's room to free a cancelled id. That mustn't stand in the way of a later cancel.
+pub fn Usage.fits_free(self, ledger: Ledger, all_claimed: Int, campaign: CampaignId) -> Bool {
+  growth = (if ledger.freed.has(campaign) { 0 } else { freed_size }) - campaign_size
+  @fits_write(ledger, all_claimed, small_write_size, growth, kept: for_cancels)
+}
+
+// Whether a write of this size leaves `kept` spare. One that adds to the snapshot also has to leave
+// room for a claim, once the claimed messages have their receipts.
+fn Usage.fits_write(
+  self,
+  ledger: Ledger,
+  all_claimed: Int,
+  size: Size,
+  growth: Int,
+  kept: Int,
+) -> Bool {
+  after = Usage { free: @free - size, journal: @journal + size, snapshot: @snapshot + growth }
   once_settled = Usage { ..after, snapshot: after.snapshot - all_claimed }
   for_one_claim = for_cancels + for_messages(message_overhead + sending_size, ledger.runs.size)
-  after.spare() >= 0 and (growth <= 0 or once_settled.spare_once_compacted() >= for_one_claim)
+  after.spare() >= kept and (growth <= 0 or once_settled.spare_once_compacted() >= for_one_claim)
 }
 
 // Returns how much of what's spare a new run takes besides, by letting each list of sweeps grow.

@@ -226,3 +226,12 @@ test "an earlier folder opens with no settings, and its campaigns can be held" {
   box.resume(promo)
   expect claim_texts(edit box, at(9)) == "c3 e5"
 }
+
+test "freeing an id in that earlier folder doesn't bring back its cancelled text" {
+  io.save("has-journal", "")
+  io.save("journal", try codec.from_hex(earlier_journal))
+  io.save("run-2", try codec.from_hex(earlier_run))
+  var box = open()
+  box.free(CampaignId(3))
+  expect claim_texts(edit box, at(9)) == "b2 c3 d4 e5 f6"
+}

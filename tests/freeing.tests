@@ -1,0 +1,218 @@
+// Using a cancelled campaign's id again, by example.
+import codec
+import grants
+import io
+import outbox {
+  CampaignCancelled, CampaignId, Draft, Hours, Message, MessageId, Options, Outbox, Outcome,
+  Settings, Status,
+}
+import system { FakeDisk }
+import ./pair { tiny }
+
+with Fs, Disk, FileInfo, FileControl = FakeDisk.new()
+
+const offer = CampaignId(1)
+const alerts = CampaignId(2)
+const unused = Status.active(Settings {})
+
+fn open(options: Options = tiny) -> Outbox { Outbox.open(grants.fake_folder(), options) }
+
+fn after_power_cut(take box: Outbox, options: Options = tiny) -> Outbox {
+  Disk.restart(0)
+  box.close()
+  open(options)
+}
+
+fn at(second: Int) -> Moment { Moment.from_seconds(second) }
+
+fn in_lagos(time: Duration) -> Moment { Moment.epoch() + time - 1h }
+
+fn draft(text: Str, due: Moment) -> Draft { Draft { due, recipient: "+2348031234567", text } }
+
+fn texts(messages: [Message]) -> Text { messages.map(message => message.text).join(" ") }
+
+fn claim_texts(edit box: Outbox, now: Moment) -> Text { texts(box.claim_due(now, 1000)) }
+
+// Claims what's due, and receipts it.
+fn send(edit box: Outbox, now: Moment) -> List<Message> {
+  batch = box.claim_due(now, 1000)
+  box.settle(batch.map(sent => Outcome.receipt(sent.id)))
+  batch
+}
+
+test "a cancelled id is refused until it's freed" {
+  var box = open(each(tiny, Options {}))
+  box.cancel(offer)
+  expect box.accept(offer, [draft("A", at(5))]) fails CampaignCancelled { .. }
+  box.free(offer)
+  expect box.status(offer) == unused
+  _ = box.accept(offer, [draft("A", at(5))])
+  expect claim_texts(edit box, at(4)) == ""
+  expect box.claim_due(at(5), 1000).map(sent => (sent.text, sent.attempt)) == [("A", 1)]
+}
+
+test "an id that its deadline cancelled is freed without its old settings" {
+  var box = open(each(tiny, Options {}))
+  box.set_hours(offer, Hours(8h, 20h, offset: 1h))
+  box.set_deadline(offer, in_lagos(20h))
+  a = box.accept(offer, [draft("A", in_lagos(9h))])
+  expect texts(send(edit box, in_lagos(9h))) == "A"
+  box.pause(offer)
+  expect claim_texts(edit box, in_lagos(20h)) == "" and box.status(offer) == :cancelled
+  box.free(offer)
+
+  box = after_power_cut(box)
+  expect box.status(offer) == unused
+  expect box.accept(offer, [draft("B", in_lagos(21h))]) == MessageId(Int(a) + 1)
+  expect claim_texts(edit box, in_lagos(21h)) == "B"
+}
+
+test "freeing an id that isn't cancelled changes nothing, and writes nothing" {
+  var box = open()
+  box.pause(alerts)
+  box.set_deadline(alerts, at(100))
+  _ = box.accept(alerts, [draft("A", at(0))])
+  changes = Disk.changes_tried
+  for campaign in [alerts, CampaignId(9)] { box.free(campaign) }
+  expect Disk.changes_tried == changes
+  expect box.status(alerts) == :active(Settings { is_paused: true, deadline: at(100) })
+  expect claim_texts(edit box, at(10)) == ""
+  box.resume(alerts)
+  expect claim_texts(edit box, at(10)) == "A"
+}
+
+test "freeing an id doesn't stop a deadline that no claim has acted on" {
+  var box = open()
+  box.set_deadline(offer, at(-5))
+  _ = box.accept(offer, [draft("A", at(-9))])
+  changes = Disk.changes_tried
+  box.free(offer)
+  expect Disk.changes_tried == changes
+  expect claim_texts(edit box, at(0)) == "" and box.status(offer) == :cancelled
+}
+
+test "freeing an id leaves other campaigns alone, even those that share its run" {
+  options = each(Options { max_runs: 2 }, Options { ..tiny, max_runs: 2 })
+  var box = open(options)
+  box.pause(alerts)
+  _ = box.accept(alerts, [draft("X", at(1))])
+  _ = box.accept(offer, [draft("A", at(2))])
+  _ = box.accept(CampaignId(3), [draft("Y", at(1000))])
+  expect texts(send(edit box, at(2))) == "A"
+  for campaign in [offer, CampaignId(4)] { box.cancel(campaign) }
+  box.free(offer)
+  _ = box.accept(offer, [draft("B", at(0))])
+
+  box = after_power_cut(box, options)
+  expect box.status(CampaignId(4)) == :cancelled
+  expect claim_texts(edit box, at(2)) == "B"
+  box.resume(alerts)
+  expect claim_texts(edit box, at(1000)) == "X Y"
+}
+
+test "an id can be cancelled and freed a thousand times" {
+  set_time_limit(120s)
+  var box = open(each(tiny, Options {}))
+  for round in 0..1000 {
+    _ = box.accept(offer, [draft("{round}", at(0))])
+    expect send(edit box, at(0)).map(sent => (sent.text, Int(sent.id))) == [("{round}", round)]
+    box.cancel(offer)
+    expect box.accept(offer, [draft("late", at(0))]) fails CampaignCancelled { .. }
+    box.free(offer)
+  }
+
+  box = after_power_cut(box)
+  expect io.read("journal").size < 200
+}
+
+test "freeing takes one small write, even if the journal is due for compaction" {
+  var box = open()
+  campaign = CampaignId(Int.min_value())
+  _ = box.accept(campaign, List.filled(2000, draft("A", at(0))))
+  _ = box.claim_due(at(0), 100)
+  box.cancel(campaign)
+  changes = Disk.changes_tried
+  for _ in 0..2 { box.free(campaign) }
+  expect Disk.changes_tried == changes + 2  // These are the write and its sync.
+  expect Disk.write_at.calls.last() is some(call) and call.args.data.size <= 64
+}
+
+test "a power cut at any point in freeing leaves the id cancelled or free" {
+  Disk.garbles_torn_writes = each(false, true)
+  var box = open()
+  box.cancel(offer)
+  Disk.power_loss_after = each(0..=2)
+  is_done = {
+    box.free(offer)
+    true
+  } catch io.Error(_) {
+    false
+  }
+
+  Disk.power_loss_after = -1
+  Disk.restart(each(0..12))
+  box.close()
+
+  box = open()
+  expect box.status(offer) == unused or (box.status(offer) == :cancelled and not is_done)
+  box.free(offer)
+  _ = box.accept(offer, [draft("A", at(0))])
+  expect claim_texts(edit box, at(0)) == "A"
+}
+
+test "texts that were waiting when their campaign was cancelled never go out" {
+  var box = open(each(tiny, Options {}, Options { max_runs: 2 }))
+  _ = box.accept(alerts, [draft("X", at(1))])
+  _ = box.accept(offer, [draft("A", at(2)), draft("B", at(9))])
+  _ = box.accept(alerts, [draft("Y", at(3))])
+  if each(false, true) {
+    box.cancel(offer)
+  } else {
+    box.set_deadline(offer, at(0))
+    expect claim_texts(edit box, at(0)) == ""
+  }
+
+  box.free(offer)
+  _ = box.accept(offer, [draft("C", at(2))])
+  for _ in 0..each(0..=2) { box = after_power_cut(box) }
+  expect claim_texts(edit box, at(99)) == "X C Y"
+}
+
+test "a text that was claimed before the cancel is still reported, but a retry doesn't send it" {
+  var box = open()
+  a = box.accept(offer, [draft("A", at(0))])
+  expect claim_texts(edit box, at(0)) == "A"
+  box.cancel(offer)
+  box.free(offer)
+  b = box.accept(offer, [draft("B", at(0))])
+  expect claim_texts(edit box, at(0)) == "B"
+  if each(false, true) {
+    box = after_power_cut(box)
+    expect texts(box.uncertain()) == "A B"
+  }
+
+  box.settle([:retry(a, 1, at(0)), :retry(b, 1, at(0))])
+  expect box.uncertain().is_empty()
+  expect box.claim_due(at(0), 1000).map(sent => (sent.text, sent.attempt)) == [("B", 2)]
+}
+
+// This was written before ids could be freed. Campaign 1 has A, due at second 1. Campaign 3's
+// cancel is in the snapshot, and campaign 4's is a record.
+const earlier_journal = [
+  "25000000000000000bebe8280e211c966dc4c160d8320580870e1378380b3cab7b417c96bc09f7600000829d1757",
+  "ea60606103606024000000000000002f60ec44eb3859adc2802a83766bed8245dd00c1ee254d80897a000201042b",
+  "3233340141826e5602c700000124000000000000002f60ec44eb3859adc2802a83766bed8245dd00c1ee254d8089",
+  "7a000201042b3233340141826e5602c70000010400000000000000fc845da5054269f2c1417c0404000000000000",
+  "00fc845da5054269f2c1417c04",
+].join("")
+
+test "an earlier folder's cancelled ids can be freed" {
+  io.save("has-journal", "")
+  io.save("journal", try codec.from_hex(earlier_journal))
+  var box = open()
+  expect box.status(CampaignId(3)) == :cancelled
+  box.free(CampaignId(3))
+  _ = box.accept(CampaignId(3), [draft("B", at(2))])
+  expect claim_texts(edit box, at(2)) == "A B"
+  expect box.accept(CampaignId(4), [draft("C", at(2))]) fails CampaignCancelled { .. }
+}
