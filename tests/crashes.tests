@@ -106,6 +106,28 @@ const holding_script: List<Step> = [
   :claim_due(5, 3),
 ]
 
+// This frees ids whose cancelled texts are waiting, held, claimed and retried, and then merges
+// them.
+const freeing_script: List<Step> = [
+  :accept(0, [1, 1, 3, 5]),
+  :accept(1, [0, 2, 4]),
+  :accept(2, [2, 6]),
+  :set(1, :pause),
+  :set(1, :deadline(2)),
+  :claim_due(1, 9),
+  :settle([:retry(4), :no_answer]),
+  :cancel(0),
+  :free(0),
+  :accept(0, [2, 4]),
+  :claim_due(2, 1),
+  :free(1),
+  :settle([:retry(0), :retry(3)]),
+  :accept(1, [3]),
+  :cancel(0),
+  :free(0),
+  :accept(0, [0]),
+]
+
 test "a fault at any point in a script loses nothing and repeats nothing" {
   set_time_limit(120s)
   try_each_fault(sending_script)
@@ -114,6 +136,11 @@ test "a fault at any point in a script loses nothing and repeats nothing" {
 test "a fault at any point in holding and releasing loses nothing and repeats nothing" {
   set_time_limit(120s)
   try_each_fault(holding_script)
+}
+
+test "a fault at any point in freeing and reusing ids brings back no cancelled text" {
+  set_time_limit(120s)
+  try_each_fault(freeing_script)
 }
 
 fn try_each_fault(script: [Step]) {
@@ -155,8 +182,18 @@ fn random_setting(edit rng: random.Rng) -> Setting {
   }
 }
 
-fn random_step(edit rng: random.Rng, has_settings: Bool) -> Step {
-  if has_settings and rng.below(4) == 0 { return :set(rng.below(4), random_setting(edit rng)) }
+// Which kinds of step to draw. Each has those of the one before.
+type Mix = sending | holding | freeing
+
+fn random_step(edit rng: random.Rng, mix: Mix) -> Step {
+  if mix is :freeing and rng.below(4) == 0 {
+    return if rng.below(4) == 0 { :cancel(rng.below(4)) } else { :free(rng.below(4)) }
+  }
+
+  if mix is not :sending and rng.below(4) == 0 {
+    return :set(rng.below(4), random_setting(edit rng))
+  }
+
   match rng.below(40) {
     0 => :cancel(rng.below(3))
     1..=14 => :accept(rng.below(4), List.filled_by(rng.below(7), _ => rng.below(7)))
@@ -171,7 +208,7 @@ fn random_step(edit rng: random.Rng, has_settings: Bool) -> Step {
 
 test "a long life of faults, some during recovery, loses nothing and repeats nothing" (seed: u32) {
   set_time_limit(120s)
-  has_settings = each(false, true)
+  mix = each(Mix.all)
   var rng = random.new(seed), possible: List<Model> = [Model {}]
   for _ in 0..15 {
     while_opening = Fault.all[rng.below(3)]
@@ -182,8 +219,7 @@ test "a long life of faults, some during recovery, loses nothing and repeats not
     both = recover(possible)
     fault = Fault.all[rng.below(3)]
     arm(fault, rng.below(40))
-    possible =
-      run_until_failure(both, List.filled_by(10, _ => random_step(edit rng, has_settings))).possible
+    possible = run_until_failure(both, List.filled_by(10, _ => random_step(edit rng, mix))).possible
     clear(fault, rng.below(1000))
   }
 
@@ -217,13 +253,13 @@ fn random_options(edit rng: random.Rng) -> Options {
 }
 
 // Each step is repeated, since it takes many of one kind in a row to use up the room.
-fn random_bursts(edit rng: random.Rng, has_settings: Bool) -> List<Step> {
-  List.filled_by(5, _ => List.filled(rng.below(12), random_step(edit rng, has_settings))).join([])
+fn random_bursts(edit rng: random.Rng, mix: Mix) -> List<Step> {
+  List.filled_by(5, _ => List.filled(rng.below(12), random_step(edit rng, mix))).join([])
 }
 
 test "however it fills its disk, the outbox opens, cancels, takes receipts and sends" (seed: u32) {
   set_time_limit(120s)
-  has_settings = each(false, true)
+  mix = each(Mix.all)
   var rng = random.new(seed), possible: List<Model> = [Model {}]
   Disk.free_bytes = 250_000 + rng.below(500_000)
   for _ in 0..6 {
@@ -231,8 +267,7 @@ test "however it fills its disk, the outbox opens, cancels, takes receipts and s
     both.padding = pick(edit rng, [100, 2000, 10_000, 60_000])
     fault = Fault.all[rng.below(3)]
     arm(fault, rng.below(300))
-    possible =
-      run_until_failure(both, random_bursts(edit rng, has_settings), may_lack_room: true).possible
+    possible = run_until_failure(both, random_bursts(edit rng, mix), may_lack_room: true).possible
     clear(fault, rng.below(1000))
   }
 

@@ -27,9 +27,10 @@ const script: List<Step> = [
   :settle([:retry(4), :no_answer]),
   :settle([:receipt]),
   :cancel(0),
+  :free(0),
 ]
 
-test "a flipped bit in the last record doesn't undo an accept, a claim, a settle or a cancel" {
+test "a flipped bit in the last record doesn't undo an accept, claim, settle, cancel or free" {
   set_time_limit(120s)
   var both = Pair(Options {}), record_at = 0
   for step in script[..each(1..=script.size)] {

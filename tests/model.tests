@@ -8,6 +8,7 @@ pub data Model {
   in_flight: List<Message> = [],
   uncertain: List<Message> = [],
   cancelled: List<CampaignId> = [],
+  not_to_retry: List<MessageId> = [],  // These were unsettled when their campaign's id was freed.
   paused: List<CampaignId> = [],
   hours: Map<CampaignId, Hours> = Map(),
   deadlines: Map<CampaignId, Moment> = Map(),
@@ -52,13 +53,26 @@ pub fn Model.settle(edit self, outcome: Outcome) {
   }
 
   for message in @in_flight + @uncertain {
-    if message.id == id and outcome is :retry(_, failed, due) {
+    if message.id == id and outcome is :retry(_, failed, due) and not @not_to_retry.has(id) {
       @waiting.push(Message { ..message, due, attempt: failed + 1 })
     }
   }
 
   @in_flight.retain(m => m.id != id)
   @uncertain.retain(m => m.id != id)
+}
+
+// Forgets all about a cancelled campaign, except that its unsettled messages have to be settled.
+pub fn Model.free(edit self, campaign: CampaignId) {
+  if not @cancelled.has(campaign) { return }
+  @cancelled.retain(other => other != campaign)
+  @paused.retain(other => other != campaign)
+  @hours.swap_remove(campaign)
+  @deadlines.swap_remove(campaign)
+  @waiting.retain(m => m.campaign != campaign)
+  for message in @in_flight + @uncertain {
+    if message.campaign == campaign { @not_to_retry.push(message.id) }
+  }
 }
 
 pub fn Model.status(self, campaign: CampaignId) -> Status {

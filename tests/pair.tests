@@ -23,6 +23,7 @@ pub type Step =
   | claim_due(Minute, limit: u8)
   | settle(List<Verdict>)  // These are for the messages in flight, and then the uncertain ones.
   | cancel(Campaign)
+  | free(Campaign)
   | set(Campaign, Setting)
 
 pub const tiny = Options { max_runs: 3, block_size: 60, journal_size: 200 }
@@ -49,6 +50,10 @@ pub fn Pair.step(edit self, step: Step) {
     :cancel(campaign) => {
       @model.cancelled.push(CampaignId(campaign))
       @box.cancel(CampaignId(campaign))
+    }
+    :free(campaign) => {
+      @model.free(CampaignId(campaign))
+      @box.free(CampaignId(campaign))
     }
     :set(campaign, setting) => if @model.cancelled.has(CampaignId(campaign)) {
       expect @set(CampaignId(campaign), setting) fails CampaignCancelled { .. }
