@@ -63,6 +63,7 @@ type Step =
   | claim(text_sizes: List<u16>)
   | take_receipts(u8)
   | cancel
+  | cancel_and_free(Campaign)
   | configure(campaign: Campaign, is_paused: Bool, has_hours: Bool, has_deadline: Bool)
   | compact
 
@@ -95,6 +96,17 @@ test "no change takes more room than it's charged, and receipts and reopening ta
         if not ids.is_empty() { books.commit(:settled(ids, none), before, 0) }
       }
       :cancel => books.commit(:cancelled(CampaignId(Int.min_value() + at)), before, for_cancel)
+      :cancel_and_free(number) => {
+        campaign = CampaignId(Int.min_value() + number)
+        books.commit(:cancelled(campaign), before, for_cancel)
+        (cancelled, old_ledger) = (books.usage(), copy books.ledger)
+        books.commit(:freed(campaign), cancelled, small_write_size + freed_size)
+
+        // If it would have left one byte too little for cancels, it would have been refused.
+        excess = books.usage().spare() - for_cancels
+        short = Usage { ..cancelled, free: cancelled.free - excess - 1 }
+        expect not short.fits_free(old_ledger, 1 << 30, campaign)
+      }
       :configure(number, is_paused, has_hours, has_deadline) => {
         campaign = CampaignId(Int.min_value() + number)
         chosen = Settings {

@@ -269,10 +269,12 @@ test "a disk that doesn't say what's free is used as if it had room" {
 test "if the disk fails to say what's free, the call fails like any other and changes nothing" {
   var box = open()
   _ = box.accept(CampaignId(1), drafts(1))
+  box.cancel(CampaignId(2))
   Disk.free_space.answer_next(:failed(:other))
-  match each(0..3) {
+  match each(0..4) {
     0 => expect box.accept(CampaignId(1), drafts(1)) fails io.Error { .. }
     1 => expect box.claim_due(now, 1) fails io.Error { .. }
+    2 => expect box.free(CampaignId(2)) fails io.Error { .. }
     else => expect box.cancel(CampaignId(1)) fails io.Error { .. }
   }
 
@@ -420,4 +422,50 @@ test "a claim needs no more room however many campaigns it holds back or cancels
 
   expect ids(send_all(edit box, now + 1s)) == [1]
   expect after_power_cut(box).status(CampaignId(Int.min_value())) == :cancelled
+}
+
+test "a free that only just fits leaves room for 50 cancels, for reopening and for sending" {
+  set_time_limit(120s)
+  var box = open()
+  _ = box.accept(CampaignId(1), drafts(1, 60_000))
+  box.cancel(CampaignId(2))
+  Disk.free_bytes = 0
+  expect box.free(CampaignId(1)) succeeds  // This one has nothing to write.
+  loop {
+    box.free(CampaignId(2)) catch NoRoom(_) {
+      expect box.status(CampaignId(2)) == :cancelled
+      Disk.free_bytes += 100
+      continue
+    }
+
+    break
+  }
+
+  if each(false, true) {
+    for campaign in 0..50 { box.cancel(CampaignId(Int.min_value() + campaign)) }
+    expect after_power_cut(box).status(CampaignId(2)) is :active(_)
+  } else {
+    expect ids(send_all(edit box)) == [0]
+  }
+}
+
+test "freeing one id again and again can't use up the room to cancel or to send" {
+  set_time_limit(120s)
+  Disk.free_bytes = 500_000
+  var box = open(Options { reserve: 0 }), rounds = 0
+  loop {
+    _ = box.accept(CampaignId(1), drafts(10, 500)) catch NoRoom(_) { break }
+  }
+
+  loop {
+    box.cancel(CampaignId(2))
+    box.free(CampaignId(2)) catch NoRoom(_) { break }
+    rounds += 1
+  }
+
+  expect rounds >= 50
+  for campaign in 0..49 { box.cancel(CampaignId(Int.min_value() + campaign)) }
+  if each(false, true) { box = after_power_cut(box) }
+  expect ids(send_all(edit box)) == ids_below(Int(box.next_id()))
+  expect box.free(CampaignId(2)) succeeds
 }
