@@ -102,7 +102,7 @@ pub unique type Outbox {
   uncertain_ids: Set<MessageId>,  // These were already claimed when the outbox was opened.
   spent_runs: List<Size>,  // The ledger has dropped these, but their files may remain.
   claimed_size: Int,  // The total `room.message_size` of the claimed messages.
-  stops: Stops = Stops {},  // These are the latest claim's. The readers hold no other campaigns.
+  stops: Stops = Stops {},  // As of the latest claim's time. The readers hold no other campaigns.
 
   // Set while a call is changing things, so that it stays set if the call fails.
   is_unfinished: Bool = false,
@@ -537,6 +537,9 @@ pub fn Outbox.free(edit self, campaign: CampaignId) fails NoRoom | NeedsReopenin
   if @ledger.cancelled.has(campaign) {
     if not @usage().fits_free(@ledger, @claimed_size, campaign) { @refuse() }
     @commit(:freed(campaign))
+
+    // If the id is held again by the next claim, that wouldn't go back to drop its old messages.
+    @judge_at(@stops.now)
   }
 
   @finish()

@@ -469,3 +469,18 @@ test "freeing one id again and again can't use up the room to cancel or to send"
   expect ids(send_all(edit box)) == ids_below(Int(box.next_id()))
   expect box.free(CampaignId(2)) succeeds
 }
+
+test "cancelled texts give their room back, even if their id is freed and held again at once" {
+  set_time_limit(120s)
+  var box = filled_with_long_runs(500_000)
+  box.pause(CampaignId(1))
+  expect box.claim_due(now, 1).is_empty()
+  expect box.accept(CampaignId(2), drafts(2 * batch_size)) fails NoRoom {}
+
+  // No claim sees the campaign between its two pauses.
+  box.cancel(CampaignId(1))
+  box.free(CampaignId(1))
+  box.pause(CampaignId(1))
+  expect box.claim_due(now, 1).is_empty()
+  expect box.accept(CampaignId(2), drafts(2 * batch_size)) succeeds
+}
