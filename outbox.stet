@@ -398,6 +398,12 @@ pub fn Outbox.claim_due(edit self, now: Moment, limit: Size) -> List<Message>
   @record_claim(batch)
   proof if @is_faithful {
     claiming_keeps_ids_unique(old @readers, old @ledger, @readers, @ledger, batch)
+
+    // So no attempt that was over is claimed.
+    prove every _, claimed in @ledger.claimed {
+      (old self).is_claimed(claimed)
+        or copies(old @readers, old @ledger.sweeps, Entry.of(claimed)) > 0
+    }
   }
 
   @finish()
@@ -537,6 +543,9 @@ pub fn Outbox.free(edit self, campaign: CampaignId) fails NoRoom | NeedsReopenin
   if @ledger.cancelled.has(campaign) {
     if not @usage().fits_free(@ledger, @claimed_size, campaign) { @refuse() }
     @commit(:freed(campaign))
+    proof if @is_faithful {
+      merge.freeing_is_sound(@readers, old @ledger, @ledger, @stops.held)
+    }
 
     // If the id is held again by the next claim, that wouldn't go back to drop its old messages.
     @judge_at(@stops.now)
@@ -806,7 +815,7 @@ fn Outbox.commit(edit self, take change: Change) {
 
   claim if succeeds { @history.changes == old @history.changes + [old change] }
   claim if fails { identical(@ledger, old @ledger) }
-  claim if old change is not :claimed_at(_, _, _) and (old self).has_sound_readers() {
+  claim if old change is not :claimed_at(_, _, _) | :freed(_) and (old self).has_sound_readers() {
     @has_sound_readers()
   }
 
@@ -892,9 +901,15 @@ fn Outbox.record_claim(edit self, batch: [Message]) {
   claim identical(@ledger.freed, old @ledger.freed)
   claim if fails { identical(@ledger, old @ledger) }
   claim if succeeds { @is_changing() and are_in_step(@readers, @ledger) }
-  claim every id, claimed in @ledger.claimed { (old @ledger.claimed).has(id) or batch.has(claimed) }
+  claim every _, claimed in @ledger.claimed { (old self).is_claimed(claimed) or batch.has(claimed) }
+  claim every id, claimed in old @ledger.claimed {
+    @ledger.claimed.get(id) == claimed or any sent in batch { sent.id == id }
+  }
+
   claim if succeeds {
-    every sent in batch { @ledger.claimed.has(sent.id) }
+    every sent in batch {
+      @ledger.claimed.get(sent.id) is some(claimed) and batch.has(claimed)
+    }
   }
 
   claim every campaign: CampaignId {

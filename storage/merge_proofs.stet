@@ -106,6 +106,28 @@ pub proof fn releasing_is_sound(
   same_starts_change_nothing(before, after, ledger.sweeps)
 }
 
+// The cancelled messages that readers have passed have to stay cancelled.
+pub proof fn freeing_is_sound(
+  readers: [Reader],
+  before: Ledger,
+  after: Ledger,
+  held: Set<CampaignId>,
+) {
+  require are_sound(readers, before, held) and identical(after.sweeps, before.sweeps)
+  require every entry: Entry {
+    copies(readers, before.sweeps, entry) == 0
+      or after.is_cancelled(entry.campaign, entry.id)
+        == before.is_cancelled(entry.campaign, entry.id)
+  }
+
+  claim are_sound(readers, after, held)
+
+  if readers.last() is some(last) {
+    freeing_is_sound(readers[..readers.size - 1], before, after, held)
+    prove is_sound(last, after, held)
+  }
+}
+
 // Readers that have gone on, and then back to their marks, are as they were.
 pub proof fn rewinding_restores(
   before: [Reader],
