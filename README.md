@@ -33,6 +33,7 @@ fn main() {
 | `settle(outcomes)` | Records a `:receipt(id)` or a `:retry(id, attempt, due)` for each of some claimed or uncertain messages. A retry names the attempt that failed, and is refused with `NotClaimed` unless that's the one that's claimed. So pass the attempt that the gateway's report is about, and not the latest. A late receipt doesn't stop a retry that's waiting: it's refused with `NotClaimed`, and the text goes out again. |
 | `uncertain()` | Lists the messages that were claimed before this opening, and are still unsettled. |
 | `cancel(campaign)` | Stops a campaign, with one write of at most 64 bytes. |
+| `free(campaign)` | Lets a cancelled campaign's id be used again, with one write of at most 64 bytes. If the id isn't cancelled, it does nothing. |
 | `pause(campaign)`, `resume(campaign)` | Holds a campaign back, and lets it go on. |
 | `set_hours(campaign, hours)` | Sets its daily sending hours, or removes them if given `none`. |
 | `set_deadline(campaign, time)` | Sets or moves its deadline, or removes it if given `none`. |
@@ -58,7 +59,21 @@ The three settings are independent, may be set before a campaign has texts, and 
 
 One claim may be slow for passing many held texts. Later ones don't pass them again, unless the outbox is reopened, a campaign with earlier texts in their run is released or cancelled, or they lie after the first text of a batch that was refused with `NoRoom`. Each claim, and each check for room, also looks at every campaign that has settings, so remove those of a finished campaign or give it a deadline.
 
-A folder from before there were settings opens with none. Once this version has opened it, earlier versions can't.
+A folder from before there were settings opens with none.
+
+## Using an id again
+```stet
+box.free(promo)  // Yesterday's deadline cancelled it.
+box.set_deadline(promo, now + 12h)
+_ = box.accept(promo, todays_drafts)
+```
+
+A freed id reads as active with no settings, and can be cancelled and freed any number of times.
+
+- **The texts that were cancelled stay cancelled.** Those that were waiting never go out. Those that were claimed still have to be settled, and are reported as uncertain after a crash, but a retry doesn't send them.
+- **A deadline only cancels at a claim.** Until then `free` does nothing, and the old deadline will cancel the new texts too, unless it's moved. To be sure of a fresh start, call `cancel` and then `free`.
+
+An earlier folder's cancelled ids can be freed too. Once this version has opened a folder, earlier versions can't.
 
 ## When the disk fills
 The outbox turns new work away while it can still send what it has. A call that there's no room for fails with `NoRoom`. That changes nothing, and needs no reopening.
@@ -70,6 +85,7 @@ The outbox turns new work away while it can still send what it has. A call that 
 | `settle` with retries | It would leave too little for those, and for a claim of 100 texts of 650 bytes | The messages stay claimed. Pass receipts in a call of their own, which always has room, and retry later |
 | `cancel` | It would leave too little to reopen and take receipts. Other calls leave room for 50 cancels | Record some receipts, or reopen, and cancel again |
 | Adding or changing a setting | It would leave too little to reopen and take receipts. A new setting also has to leave room for a claim of 64 KB, once the unsettled texts have receipts | Send some texts, record some receipts or reopen, and try again. Resuming, and removing hours or a deadline, always have room |
+| `free` | It would leave too little to reopen, take receipts and cancel. An id's first one also has to leave the room for a claim that a new setting does | The id stays cancelled. Send some texts, record some receipts or reopen, and try again |
 
 **To size the reserve,** allow 1 MB, and 3 × its bytes + 300 for each text that may be unsettled at once, counting its recipient among its bytes. That's enough to claim them all, reopen and retry them all. The default of 32 MB covers 10,000 texts of 160 characters in any script. Add the size of the texts that may be waiting for a retry, including held ones, and 1 KB for each campaign that may have settings. The reserve may differ at each opening, and an outbox that finds less than that free still sends what it has room to.
 
@@ -78,13 +94,15 @@ The limits are:
 - **The disk has to report its free space truly,** in blocks of up to 4 KB. On one that doesn't say, such as ramfs, there's no reserve. A limit on files, or a quota or snapshot that the report leaves out, isn't seen.
 - **A retry may need a merge,** of at least the two smallest runs. If those are too large for what's free, retries are refused until sending has shortened them. That's likelier with few runs or very large batches.
 - **A text of over 64 KB** is only accepted if there's room to send it, but later texts and retries may use that room. Claims then stop at it until space is freed or its campaign is cancelled.
-- **Cancelled ids are kept for good,** and take 18 bytes of room each. On a full disk, thousands of new ones may use up the room to send.
+- **Cancelled and freed ids are remembered.** An id takes 18 bytes of room while it's cancelled, and 36 for good once it has been freed, however often. On a full disk, thousands of new ones may use up the room to send.
 - **Settings take their room when they're set,** so that holding and releasing need none. That's 350 to 950 bytes for a campaign, so on a full disk, a long series of pauses is refused. It's 64 bytes more for each further run that claims have got less far in than the run before, as when ever earlier texts keep being added. That's charged when the run is added, and is at most 4 KB with 64 runs.
 - **A held text keeps its whole run's room,** even once the run's other texts have gone out. A merge frees that, but needs room for all of the run from the held text on. So on a full disk, new texts and retries may be refused, for any campaign, until the held ones are sent or cancelled.
 - **Room comes back a run at a time.** A run's file stays until its last text is claimed or it's merged, so one late text can hold a whole batch's room. A cancelled campaign's room comes back as `claim_due` or a merge reaches its texts.
 
 ## How it works
-Each batch of new or retried messages is sorted and written as a *run* of checksummed blocks. A *journal* records the runs, how far each has been read, the claimed messages, the settings and the cancelled campaigns. When there are `max_runs` runs (64), the next call that adds one first merges some of similar size, and so takes longer. A lower limit means more merging, and with 2, each new run rewrites every waiting message. Memory holds one block of each run (64 KB), the unsettled messages, the settings and the cancelled ids.
+Each batch of new or retried messages is sorted and written as a *run* of checksummed blocks. A *journal* records the runs, how far each has been read, the claimed messages, the settings and the cancelled and freed ids. When there are `max_runs` runs (64), the next call that adds one first merges some of similar size, and so takes longer. A lower limit means more merging, and with 2, each new run rewrites every waiting message. Memory holds one block of each run (64 KB), the unsettled messages, the settings and those ids.
+
+Cancelled texts stay in their runs until a claim or a merge reaches them. So freeing an id records the next message id, and that campaign's texts with lower ids still count as cancelled.
 
 Held texts stay in their runs. A run's recorded place stops at its first held text, while its reader goes on, and remembers where to go back to for each held campaign. To tell which of the later texts have gone out, the journal keeps *sweeps*: how far in the order claims have got, for each campaign that has been held back, and for all the others together.
 
@@ -101,21 +119,23 @@ Held texts stay in their runs. A run's recorded place stops at its first held te
 The claims are in [outbox.stet](outbox.stet), and the words that they use are in [rules.stet](rules.stet).
 
 **Of every open outbox:**
-- A batch has no message whose due time is after `now`, none from a cancelled campaign, and no more than its limit.
+- A batch has no message whose due time is after `now`, none that has been cancelled, and no more than its limit.
 - A batch has no message whose campaign is paused, is outside its hours at `now`, or has a deadline at or before `now`. A claim that succeeds cancels just the campaigns that have such a deadline.
 - `Hours(…)` takes just the values described above, and a time is inside the hours just if they've started more recently than they've ended.
-- A change of a setting that succeeds changes just that setting of that campaign, and leaves the same messages waiting. No other call changes the settings of a campaign that it leaves uncancelled.
+- A change of a setting that succeeds changes just that setting of that campaign, and leaves the same messages waiting. No other call but `free` changes the settings of a campaign that it leaves uncancelled.
 - Reading a message from a run takes all of its fields from one stored entry, and an entry's bytes decode to what was encoded.
 - A batch is marked as claimed before it's returned, and a record that holds the whole batch has been written and synced.
-- Whenever a call succeeds, replaying the snapshot and records that have been written would give the outbox's claimed messages, its settings and cancelled campaigns, its next id, its place in each run, and which texts after that place have been claimed.
+- Whenever a call succeeds, replaying the snapshot and records that have been written would give the outbox's claimed messages, its settings and cancelled campaigns, the message id at which each campaign was last freed, its next id, its place in each run, and which texts after that place have been claimed.
 - Opening makes every message that the replay finds claimed uncertain. `uncertain` lists just the uncertain messages, in order. Only settling a message ends its claim or takes it off that list.
-- A `cancel` that succeeds leaves its campaign cancelled, and no call undoes that. It makes at most one write.
+- A `cancel` that succeeds leaves its campaign cancelled, and only `free` undoes that. Only `cancel` or a deadline cancels a campaign, and no call undoes the cancellation of a message that has been accepted.
+- A `free` of a cancelled id that succeeds leaves it active with no settings. For any other id, it changes and writes nothing. It never changes the next id, the claimed or uncertain messages, or another campaign's settings or cancellation.
+- `cancel` and `free` each make at most one write.
 - `CampaignCancelled` and `NotClaimed` are given just when they apply, and change nothing.
 - After `NoRoom` the outbox is still usable, and has the same next id, claimed and uncertain messages, settings and cancelled campaigns. A `settle` with only receipts never gives it.
 - No call takes the number of runs above `max_runs`.
 
 **As long as each run reads back as it was written, and no call has failed partway:**
-- `accept` adds just its drafts to the waiting messages, with the next ids. `settle` adds just its retries. `cancel` removes just its campaign's messages, and `claim_due` just its batch and the campaigns that it cancels. So merging, holding and releasing lose nothing.
+- `accept` adds just its drafts to the waiting messages, with the next ids. `settle` adds just its retries. `cancel` removes just its campaign's messages, and `claim_due` just its batch and the campaigns that it cancels. `free` adds and removes none. So merging, holding, releasing and freeing lose nothing.
 - A call that fails with `NoRoom` leaves just the same messages waiting.
 - A batch has the first waiting messages that are due and not held, by time and then by acceptance, just as they were accepted or retried. Such a message is left behind only if the batch is full, so a held campaign takes no other's place.
 - A message that has been handed out is never handed out again, unless `settle` retries it.
@@ -128,11 +148,11 @@ That second list holds from any state in which the runs are in order, no waiting
 - That the journal's file splits back into the records that were written, and so what happens across a crash. On the simulated disk, the tests cut the power, fail a call or fail a sync at every point in a script, and at random in longer runs and in recovery. Several senders also compete for one folder.
 - All that's said above about room: when `NoRoom` is given, that the reserve is kept, and that a full outbox can still open, cancel, release, take receipts and send. The sizes that are charged are compared with what's written, and small simulated disks are filled by generated calls, with faults among them.
 - That a change of settings is one small write, that `status` reports it, and that an earlier folder opens.
-- That later claims don't read held texts again.
+- That later claims don't read held texts again, and that cancelled ones give their room back even if their id is freed and held again.
 - That a call on a healthy disk ends, and doesn't panic or fail with `io.Error` or `Damaged`.
 - That a changed byte in any file is reported or does no harm, and that a lost journal is reported.
 - That merging doesn't rewrite messages too often, with 3 to 10 runs and with 64.
-- That memory stays under 40 MB on a real disk, and doesn't grow with the load. That's tried with three million messages in batches of 10,000 and of 300, with 100,000 batches of one, and with three million that are held.
+- That memory stays under 40 MB on a real disk, and doesn't grow with the load. That's tried with three million messages in batches of 10,000 and of 300, with 100,000 batches of one, with three million that are held, and with 1,000 ids that are each freed 30 times.
 
 ## What's checked at run time
 Each block and record has checksums, and a bad one fails with `Damaged`. A journal record of up to 128 KB is written twice, and either copy will do. A longer one is followed by an empty record, so that damage to it isn't taken for a write that a crash cut short.
