@@ -901,6 +901,10 @@ fn Outbox.record_claim(edit self, batch: [Message]) {
   claim identical(@ledger.freed, old @ledger.freed)
   claim if fails { identical(@ledger, old @ledger) }
   claim if succeeds { @is_changing() and are_in_step(@readers, @ledger) }
+  claim if succeeds and not batch.is_empty() {
+    @history.changes.last() is some(:claimed_at(_, recorded, _)) and recorded == batch
+  }
+
   claim every _, claimed in @ledger.claimed { (old self).is_claimed(claimed) or batch.has(claimed) }
   claim every id, claimed in old @ledger.claimed {
     @ledger.claimed.get(id) == claimed or any sent in batch { sent.id == id }
