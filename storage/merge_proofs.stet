@@ -124,7 +124,6 @@ pub proof fn freeing_is_sound(
 
   if readers.last() is some(last) {
     freeing_is_sound(readers[..readers.size - 1], before, after, held)
-    prove is_sound(last, after, held)
   }
 }
 
