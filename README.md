@@ -116,35 +116,35 @@ Held texts stay in their runs. A run's recorded place stops at its first held te
 [bench/night.stet](bench/night.stet) holds three million texts in 1,000 campaigns, in under 10 MB. The first claim takes 0.3 s to pass them, each later one takes under 0.5 ms with its receipt, and they're all sent in about 3 s once they're released.
 
 ## What's proved
-The claims are in [outbox.stet](outbox.stet), and the words that they use are in [rules.stet](rules.stet).
+The claims are in [outbox.stet](outbox.stet), and the words that they use are in [rules.stet](rules.stet). They cover one opening of the outbox. What survives a crash is only tested, and so is that a call has the room to succeed.
 
 **Of every open outbox:**
-- A batch has no message whose due time is after `now`, none that has been cancelled, and no more than its limit.
+- A batch has no message that's due after `now`, none that has been cancelled, and no more than its limit.
 - A batch has no message whose campaign is paused, is outside its hours at `now`, or has a deadline at or before `now`. A claim that succeeds cancels just the campaigns that have such a deadline.
-- `Hours(…)` takes just the values described above, and a time is inside the hours just if they've started more recently than they've ended.
-- A change of a setting that succeeds changes just that setting of that campaign, and leaves the same messages waiting. No other call but `free` changes the settings of a campaign that it leaves uncancelled.
-- Reading a message from a run takes all of its fields from one stored entry, and an entry's bytes decode to what was encoded.
-- A batch is marked as claimed before it's returned, and a record that holds the whole batch has been written and synced.
-- Whenever a call succeeds, replaying the snapshot and records that have been written would give the outbox's claimed messages, its settings and cancelled campaigns, the message id at which each campaign was last freed, its next id, its place in each run, and which texts after that place have been claimed.
-- Opening makes every message that the replay finds claimed uncertain. `uncertain` lists just the uncertain messages, in order. Only settling a message ends its claim or takes it off that list.
-- A `cancel` that succeeds leaves its campaign cancelled, and only `free` undoes that. Only `cancel` or a deadline cancels a campaign, and no call undoes the cancellation of a message that has been accepted.
+- `Hours(…)` takes just the values described above. Hours include their start and not their end, even over midnight.
+- A change of a setting that succeeds changes no other setting, of any campaign. A campaign keeps its settings until you change them or it's cancelled.
+- A message's stored bytes decode to that same message.
+- Before you get a batch, it's marked as claimed, and a record of all of it is written and synced.
+- After any call that succeeds, the journal's records are enough to rebuild the claimed messages, the settings, the cancelled and freed ids, the next id, and which texts have been claimed from each run.
+- Opening makes every message that those records show as claimed uncertain. `uncertain` lists just the uncertain messages, in order. Only settling a message ends its claim or takes it off that list.
+- A `cancel` that succeeds leaves its id cancelled until it's freed. Only `cancel` or a deadline cancels a campaign. A message that has been cancelled stays so, even if its campaign's id is freed.
 - A `free` of a cancelled id that succeeds leaves it active with no settings. For any other id, it changes and writes nothing. It never changes the next id, the claimed or uncertain messages, or another campaign's settings or cancellation.
 - `cancel` and `free` each make at most one write.
 - `CampaignCancelled` and `NotClaimed` are given just when they apply, and change nothing.
-- After `NoRoom` the outbox is still usable, and has the same next id, claimed and uncertain messages, settings and cancelled campaigns. A `settle` with only receipts never gives it.
+- After `NoRoom` the outbox is still usable, and has the same next id, claimed and uncertain messages, settings and cancelled campaigns. A `settle` with only receipts never gives `NoRoom`, though a disk that's really full can fail it with `io.Error`.
 - No call takes the number of runs above `max_runs`.
 
-**As long as each run reads back as it was written, and no call has failed partway:**
-- `accept` adds just its drafts to the waiting messages, with the next ids. `settle` adds just its retries. `cancel` removes just its campaign's messages, and `claim_due` just its batch and the campaigns that it cancels. `free` adds and removes none. So merging, holding, releasing and freeing lose nothing.
-- A call that fails with `NoRoom` leaves just the same messages waiting.
+**Of an outbox that was empty when it was opened:**
+- No waiting message is lost. `accept` adds just its drafts, with the next ids, and `settle` adds just its retries. `cancel` removes just its campaign's messages, and `claim_due` just its batch and the messages of the campaigns that it cancels.
+- A `free`, a change of a setting, or a call that fails with `NoRoom` leaves just the same messages waiting.
 - A batch has the first waiting messages that are due and not held, by time and then by acceptance, just as they were accepted or retried. Such a message is left behind only if the batch is full, so a held campaign takes no other's place.
 - A message that has been handed out is never handed out again, unless `settle` retries it.
 - Once a retry of an attempt has been taken, that attempt is never waiting or claimed again, and no further retry of it is taken.
 
-That second list holds from any state in which the runs are in order, no waiting message has been passed without being held, and no id is waiting twice, both waiting and claimed, or yet to be given out. A new outbox is proved to start in one. That a reopened outbox does is only tested.
+**Once an outbox has been reopened with messages in it, that second list is only tested.** Its proofs also assume that no call has failed partway, and that each run reads back as it was written. That rests on the package's own code for writing and reading runs, as well as on the disk.
 
 ## What's only tested
-- That a run's entries are put into blocks, written and read back correctly, from its start or from a recorded place, and that its file is kept until it's spent. The outbox is compared with a plain list on generated steps, and reopened with other options.
+- That a run's entries are put into blocks, written and read back correctly, from its start, from a recorded place or on going back for held texts, and that its file is kept until it's spent. The outbox is compared with a plain list on generated steps, and reopened with other options.
 - That the journal's file splits back into the records that were written, and so what happens across a crash. On the simulated disk, the tests cut the power, fail a call or fail a sync at every point in a script, and at random in longer runs and in recovery. Several senders also compete for one folder.
 - All that's said above about room: when `NoRoom` is given, that the reserve is kept, and that a full outbox can still open, cancel, release, take receipts and send. The sizes that are charged are compared with what's written, and small simulated disks are filled by generated calls, with faults among them.
 - That a change of settings is one small write, that `status` reports it, and that an earlier folder opens.
