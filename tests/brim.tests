@@ -1,0 +1,73 @@
+// What an outbox still has room for, once calls of one kind have been made until they're refused.
+import grants
+import outbox { CampaignId, Draft, NoRoom, Options, Outbox }
+import system { FakeDisk }
+
+with Fs, Disk, FileInfo, FileControl = FakeDisk.new()
+
+const now = Moment.epoch()
+const promo = CampaignId(1)
+
+fn open(reserve: Size) -> Outbox { Outbox.open(grants.fake_folder(), Options { reserve }) }
+
+fn drafts(count: Size, length: Size = 120) -> List<Draft> {
+  List.filled(count, Draft { due: now, recipient: "+2348031234567", text: "x".repeat(length) })
+}
+
+// Makes a call again and again, numbered from 0, and returns how many there was room for.
+fn until_refused<E>(call: fn(Size) fails NoRoom | E) -> Size fails E {
+  var count = 0
+  loop {
+    call(count) catch NoRoom(_) { return count }
+    count += 1
+  }
+}
+
+fn fill(edit box: Outbox, batch: [Draft]) {
+  expect until_refused(_ => { _ = box.accept(promo, batch) }) > 0
+}
+
+// Each run keeps its room until its late text is claimed.
+fn fill_with_long_runs(edit box: Outbox) {
+  var batch = drafts(1000)
+  batch[0].due = now + 1h
+  fill(edit box, batch)
+}
+
+fn claim_to_the_brim(edit box: Outbox) {
+  for limit in [1000, 100, 1] {
+    _ = until_refused(_ => {
+      batch = box.claim_due(now, limit)
+      expect batch.size == limit
+    })
+  }
+}
+
+fn move_deadline_to_the_brim(edit box: Outbox) {
+  expect until_refused(moves => box.set_deadline(promo, now + 2h + 1s * moves)) > 1000
+}
+
+fn cancel_unused_ids(edit box: Outbox, count: Size) {
+  for index in 0..count { box.cancel(CampaignId(Int.min_value() + index)) }
+}
+
+test "pauses leave room for 50 cancels" {
+  set_time_limit(120s)
+  Disk.free_bytes = 4_000_000
+  var box = open(reserve: 1_000_000)
+  fill_with_long_runs(edit box)
+  claim_to_the_brim(edit box)
+  _ = until_refused(index => box.pause(CampaignId(100 + index)))
+  box.cancel(promo)
+  cancel_unused_ids(edit box, 49)
+}
+
+test "moving a deadline leaves room for 50 cancels" {
+  set_time_limit(120s)
+  Disk.free_bytes = 3_500_000
+  var box = open(reserve: 500_000)
+  fill_with_long_runs(edit box)
+  move_deadline_to_the_brim(edit box)
+  box.cancel(promo)
+  cancel_unused_ids(edit box, 49)
+}
