@@ -19,6 +19,7 @@ None.
 13. A held campaign never keeps another campaign's due texts from going out.
 14. A cancelled id is refused until it's freed, and is then usable until it's cancelled again, even after a crash.
 15. Freeing an id changes nothing for any other campaign.
+16. While nothing else writes to the disk, only cancels can use up the room for 50 cancels.
 
 ## Other rules
 - Closing an outbox is the same as crashing: its unsettled messages are uncertain at the next opening.

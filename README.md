@@ -84,7 +84,7 @@ The outbox turns new work away while it can still send what it has. A call that 
 | `claim_due` | It would leave too little to reopen, take receipts and cancel | Settle some messages, or ask for fewer |
 | `settle` with retries | It would leave too little for those, and for a claim of 100 texts of 650 bytes | The messages stay claimed. Pass receipts in a call of their own, which always has room, and retry later |
 | `cancel` | It would leave too little to reopen and take receipts. Other calls leave room for 50 cancels | Record some receipts, or reopen, and cancel again |
-| Adding or changing a setting | It would leave too little to reopen and take receipts. A new setting also has to leave room for a claim of 64 KB, once the unsettled texts have receipts | Send some texts, record some receipts or reopen, and try again. Resuming, and removing hours or a deadline, always have room |
+| Adding or changing a setting | It would leave too little to reopen, take receipts and cancel. A new setting also has to leave room for a claim of 64 KB, once the unsettled texts have receipts | Send some texts, record some receipts or reopen, and try again. Resuming, and removing hours or a deadline, always have room |
 | `free` | It would leave too little to reopen, take receipts and cancel. An id's first one also has to leave the room for a claim that a new setting does | The id stays cancelled. Send some texts, record some receipts or reopen, and try again |
 
 **To size the reserve,** allow 1 MB, and 3 × its bytes + 300 for each text that may be unsettled at once, counting its recipient among its bytes. That's enough to claim them all, reopen and retry them all. The default of 32 MB covers 10,000 texts of 160 characters in any script. Add the size of the texts that may be waiting for a retry, including held ones, and 1 KB for each campaign that may have settings. The reserve may differ at each opening, and an outbox that finds less than that free still sends what it has room to.

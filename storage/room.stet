@@ -93,7 +93,7 @@ fn settings_size(ledger: Ledger, campaign: CampaignId, chosen: Settings) -> Int 
   count * setting_size + if needs_list { sweeps_size(ledger, ledger.sweeps.others) } else { 0 }
 }
 
-// Whether there's room to give a campaign these settings.
+// Whether there's room to give a campaign these settings. Removing one takes nothing that's spare.
 pub fn Usage.fits_settings(
   self,
   ledger: Ledger,
@@ -103,7 +103,7 @@ pub fn Usage.fits_settings(
 ) -> Bool {
   growth = settings_size(ledger, campaign, chosen)
     - settings_size(ledger, campaign, ledger.settings_of(campaign))
-  @fits_write(ledger, all_claimed, setting_size, growth, kept: 0)
+  @fits_write(ledger, all_claimed, setting_size, growth, if growth < 0 { 0 } else { for_cancels })
 }
 
 // Whether there's room to free a cancelled id. That mustn't stand in the way of a later cancel.
