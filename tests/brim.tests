@@ -1,12 +1,18 @@
 // What an outbox still has room for, once calls of one kind have been made until they're refused.
 import grants
-import outbox { CampaignId, Draft, NoRoom, Options, Outbox }
+import outbox { CampaignId, Draft, NoRoom, Options, Outbox, Outcome }
 import system { FakeDisk }
+import ./small_disk { SmallDisk }
 
 with Fs, Disk, FileInfo, FileControl = FakeDisk.new()
 
 const now = Moment.epoch()
 const promo = CampaignId(1)
+
+// A disk of about this size, which counts either bytes or blocks of 4 KB.
+fn disk_near(capacity: Size) -> SmallDisk {
+  SmallDisk { capacity: capacity + each(0, 4096, 9000), block: each(1, 4096) }
+}
 
 fn open(reserve: Size) -> Outbox { Outbox.open(grants.fake_folder(), Options { reserve }) }
 
@@ -51,9 +57,8 @@ fn cancel_unused_ids(edit box: Outbox, count: Size) {
   for index in 0..count { box.cancel(CampaignId(Int.min_value() + index)) }
 }
 
-test "pauses leave room for 50 cancels" {
+test "pauses leave room for 50 cancels" with Disk = disk_near(4_000_000) {
   set_time_limit(120s)
-  Disk.free_bytes = 4_000_000
   var box = open(reserve: 1_000_000)
   fill_with_long_runs(edit box)
   claim_to_the_brim(edit box)
@@ -62,12 +67,57 @@ test "pauses leave room for 50 cancels" {
   cancel_unused_ids(edit box, 49)
 }
 
-test "moving a deadline leaves room for 50 cancels" {
+test "moving a deadline leaves room for 50 cancels" with Disk = disk_near(3_500_000) {
   set_time_limit(120s)
-  Disk.free_bytes = 3_500_000
   var box = open(reserve: 500_000)
   fill_with_long_runs(edit box)
   move_deadline_to_the_brim(edit box)
   box.cancel(promo)
+  cancel_unused_ids(edit box, 49)
+}
+
+test "a campaign is released and sent after its deadline has been moved to the brim"
+    with Disk = disk_near(4_096_000) {
+  set_time_limit(120s)
+  var box = open(reserve: 500_000), sent = List<Int>()
+  box.pause(promo)
+  fill(edit box, drafts(1000))
+  move_deadline_to_the_brim(edit box)
+  box.resume(promo)
+  box.set_deadline(promo, none)
+  loop {
+    batch = box.claim_due(now, 100)
+    if batch.is_empty() { break }
+    box.settle(batch.map(message => Outcome.receipt(message.id)))
+    sent.append(batch.map(message => Int(message.id)))
+  }
+
+  expect sent == List.filled_by(Int(box.next_id()), id => id)
+}
+
+test "a campaign is resumed after claims and cancels to the brim" with Disk = disk_near(4_124_672) {
+  set_time_limit(120s)
+  var box = open(reserve: 1_000_000)
+  _ = box.accept(promo, drafts(15_000))
+  box.pause(CampaignId(2))
+  claim_to_the_brim(edit box)
+  expect until_refused(index => box.cancel(CampaignId(100 + index))) >= 50
+  if each(false, true) {
+    box.close()
+    box = open(reserve: 1_000_000)
+  }
+
+  expect box.resume(CampaignId(2)) succeeds
+}
+
+test "freeing leaves room for 50 cancels" with Disk = disk_near(421_888) {
+  set_time_limit(120s)
+  var box = open(reserve: 0)
+  fill(edit box, drafts(10, 500))
+  loop {
+    box.cancel(CampaignId(2))
+    box.free(CampaignId(2)) catch NoRoom(_) { break }
+  }
+
   cancel_unused_ids(edit box, 49)
 }
