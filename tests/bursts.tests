@@ -1,9 +1,10 @@
-// Fills a small disk by bursts of every kind of call, in any order, and checks what's promised
-// about room all along.
+// Fills a small disk, with blocks of any size, by bursts of every kind of call in any order, and
+// checks what's promised about room all along.
 import grants
 import outbox { CampaignId, Draft, Hours, Message, NoRoom, Options, Outbox, Outcome, Settings }
 import random
 import system { FakeDisk }
+import ./small_disk { SmallDisk }
 
 with Fs, Disk, FileInfo, FileControl = FakeDisk.new()
 
@@ -141,12 +142,12 @@ fn Sender.reopened(take self, options: Options) -> Sender {
   Sender { box: reopened, rng, unsettled, receipted, configured, serial, cancels }
 }
 
-test "only cancels use up the room for 50, and a full outbox releases, opens and sends" (
-  seed: u32,
-) {
+test "only cancels use up the room for 50, and a full outbox releases, opens and sends" (seed: u32)
+    with Disk = SmallDisk {} {
   set_time_limit(120s)
   var rng = random.new(seed)
-  Disk.free_bytes = 260_000 + rng.below(200_000)
+  Disk.capacity = 260_000 + rng.below(200_000)
+  Disk.block = each(1, 4096, 1 + rng.below(4096))
   options = Options { reserve: 0, max_runs: 2 + rng.below(8), block_size: 1 << (8 + rng.below(9)) }
   var sender = Sender { box: Outbox.open(grants.fake_folder(), options), rng }
   sender.call_until_refused(:accept)
@@ -166,4 +167,36 @@ test "only cancels use up the room for 50, and a full outbox releases, opens and
   }
 
   sender.send_all()
+}
+
+test "new texts or retries that only just fit leave room to claim 100 texts of 650 bytes" (
+  seed: u32,
+) with Disk = SmallDisk {} {
+  set_time_limit(120s)
+  var rng = random.new(seed)
+  Disk.block = each(1, 4096, 1 + rng.below(4096))
+  var box = Outbox.open(grants.fake_folder(), Options { reserve: 0, block_size: 100 })
+  draft = Draft { due: now, recipient: "", text: "x".repeat(650) }
+  _ = box.accept(promo, [Draft { ..draft, text: "x".repeat(rng.below(5000)) }])
+  _ = box.accept(promo, List.filled(100, draft))
+
+  // These put the journal's end anywhere in its block.
+  for second in 0..rng.below(50) { box.set_deadline(promo, now + 1h + 1s * second) }
+  first = box.claim_due(now, 1)[0]
+  is_retry = each(false, true)
+  Disk.capacity = 280_000 + rng.below(100)
+  loop {
+    (if is_retry {
+      box.settle([:retry(first.id, first.attempt, now + 1s)])
+    } else {
+      _ = box.accept(promo, [Draft { ..draft, due: now + 1s }])
+    }) catch NoRoom(_) {
+      Disk.capacity += 100
+      continue
+    }
+
+    break
+  }
+
+  expect Disk.capacity >= 280_100 and box.claim_due(now, 100).size == 100
 }
