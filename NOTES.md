@@ -19,7 +19,7 @@ None.
 13. A held campaign never keeps another campaign's due texts from going out.
 14. A cancelled id is refused until it's freed, and is then usable until it's cancelled again, even after a crash.
 15. Freeing an id changes nothing for any other campaign.
-16. While nothing else writes to the disk, only cancels can use up the room for 50 cancels.
+16. While nothing else writes to the disk, only cancels can use up the room for 50 cancels, and resuming, or removing hours or a deadline, is never refused for room. This and rule 9 hold with blocks of any size up to 4 KB.
 
 ## Other rules
 - Closing an outbox is the same as crashing: its unsettled messages are uncertain at the next opening.
@@ -34,6 +34,7 @@ None.
 - If the journal is missing, or is more than one run behind the run files, opening fails with `Damaged` and removes nothing. To start afresh, empty the folder.
 - A claim that doesn't fit is refused whole, and is never cut short to fit. One that finds nothing to claim, drop or cancel needs no room.
 - The room to reopen is kept on top of the reserve, so new texts are refused sooner while many are unsettled.
+- The outbox can't tell the size of the disk's blocks, so it allows for 4 KB on every disk. That refuses a call up to 20 KB sooner than counting bytes would. A folder that an earlier version filled to the brim may need some receipts before it takes a cancel.
 - A batch is charged up to 60 bytes more for each text than it will take, and a merge is charged for the cancelled or already claimed texts that it would drop.
 - If there's no room for the usual merge, new texts are refused, but a retry merges the two smallest runs instead.
 - A deadline may be in the past. Until a claim acts on it, the campaign takes texts and reads as not cancelled. A refused claim cancels nothing.

@@ -29,14 +29,19 @@ expect small_write_size <= message_overhead
 // snapshot, though it takes less, so that removing it needs no room.
 const setting_size = 128
 
-// A real disk gives out whole blocks.
+// A disk gives out whole blocks, of up to this size, so a file may take this much more than it
+// holds. The rest of the journal's last block is usable, but isn't reported as free. So what's
+// spare can read this much too low, and room that's left for a later call has to allow for that.
 const rounding = 4096
+
+// The journal and its replacement may both be rounded up.
+const journals_rounding = 2 * rounding
 
 // A cancel's write, and its id in every later snapshot.
 pub const for_cancel = small_write_size + campaign_size
 
 // No other call takes the room for this many cancels.
-pub const for_cancels = 50 * for_cancel
+pub const for_cancels = 50 * for_cancel + rounding
 
 // New texts and retries leave room to claim this many texts, with this many bytes among them.
 const sending_count = 100
@@ -57,12 +62,16 @@ pub data Usage {
   snapshot: Int,  // The size of the journal that reopening or compacting would write.
 }
 
-// Returns what's free beyond the room to reopen, as often as need be. Reopening never makes it
-// less. Nor does a receipt, which takes its message out of the snapshot and writes less than that.
-pub fn Usage.spare(self) -> Int { min(@spare_once_compacted(), @free - rounding - @snapshot) }
+// Returns what's free beyond the room to reopen, as often as need be. Reopening takes none of
+// it. Nor does a receipt, which takes its message out of the snapshot and writes less than that.
+pub fn Usage.spare(self) -> Int {
+  min(@spare_once_compacted(), @free - journals_rounding - @snapshot)
+}
 
 // A new journal is written beside the old one, and has to leave room for the next.
-pub fn Usage.spare_once_compacted(self) -> Int { @free - rounding + @journal - 2 * @snapshot }
+pub fn Usage.spare_once_compacted(self) -> Int {
+  @free - journals_rounding + @journal - 2 * @snapshot
+}
 
 // The caller keeps count of `all_claimed`, the size of the claimed messages, as there may be many.
 pub fn snapshot_size(ledger: Ledger, all_claimed: Int) -> Int {
@@ -93,7 +102,7 @@ fn settings_size(ledger: Ledger, campaign: CampaignId, chosen: Settings) -> Int 
   count * setting_size + if needs_list { sweeps_size(ledger, ledger.sweeps.others) } else { 0 }
 }
 
-// Whether there's room to give a campaign these settings. Removing one takes nothing that's spare.
+// Whether there's room to give a campaign these settings.
 pub fn Usage.fits_settings(
   self,
   ledger: Ledger,
@@ -103,29 +112,26 @@ pub fn Usage.fits_settings(
 ) -> Bool {
   growth = settings_size(ledger, campaign, chosen)
     - settings_size(ledger, campaign, ledger.settings_of(campaign))
-  @fits_write(ledger, all_claimed, setting_size, growth, if growth < 0 { 0 } else { for_cancels })
+
+  // Removing a setting takes none of what's spare, so only another program can leave it no room.
+  if growth < 0 { return @free >= setting_size }
+  @fits_write(ledger, all_claimed, setting_size, growth)
 }
 
-// Whether there's room to free a cancelled id. That mustn't stand in the way of a later cancel.
+// Whether there's room to free a cancelled id.
 pub fn Usage.fits_free(self, ledger: Ledger, all_claimed: Int, campaign: CampaignId) -> Bool {
   growth = (if ledger.freed.has(campaign) { 0 } else { freed_size }) - campaign_size
-  @fits_write(ledger, all_claimed, small_write_size, growth, kept: for_cancels)
+  @fits_write(ledger, all_claimed, small_write_size, growth)
 }
 
-// Whether a write of this size leaves `kept` spare. One that adds to the snapshot also has to leave
-// room for a claim, once the claimed messages have their receipts.
-fn Usage.fits_write(
-  self,
-  ledger: Ledger,
-  all_claimed: Int,
-  size: Size,
-  growth: Int,
-  kept: Int,
-) -> Bool {
+// Whether a write of this size leaves the room for cancels. One that adds to the snapshot also has
+// to leave room for a claim, once the claimed messages have their receipts.
+fn Usage.fits_write(self, ledger: Ledger, all_claimed: Int, size: Size, growth: Int) -> Bool {
   after = Usage { free: @free - size, journal: @journal + size, snapshot: @snapshot + growth }
   once_settled = Usage { ..after, snapshot: after.snapshot - all_claimed }
-  for_one_claim = for_cancels + for_messages(message_overhead + sending_size, ledger.runs.size)
-  after.spare() >= kept and (growth <= 0 or once_settled.spare_once_compacted() >= for_one_claim)
+  for_one_claim = for_later_claim(message_overhead + sending_size, ledger.runs.size)
+  after.spare() >= for_cancels
+    and (growth <= 0 or once_settled.spare_once_compacted() >= for_one_claim)
 }
 
 // Returns how much of what's spare a new run takes besides, by letting each list of sweeps grow.
@@ -169,11 +175,16 @@ pub fn for_merge(sizes: [Size], chosen: [Size], block_size: Size) -> Int {
 }
 
 // Returns what has to be spare, once these entries are waiting in one of this many runs, for
-// sending to go on.
+// sending to go on. That allows for the run's file being rounded up.
 pub fn for_sending(entries: [Entry], runs: Size) -> Int {
   var size = sending_size
   for entry in entries { size = max(size, entry.recipient.size + entry.text.size) }
-  for_cancels + for_messages(sending_count * message_overhead + size, runs)
+  rounding + for_later_claim(sending_count * message_overhead + size, runs)
+}
+
+// Returns what to leave spare, so that a claim of this size isn't refused.
+fn for_later_claim(size: Int, runs: Size) -> Int {
+  for_cancels + for_messages(size, runs) + rounding
 }
 
 fn for_messages(size: Int, runs: Size) -> Int { for_record(size + runs * progress_size) }

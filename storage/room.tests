@@ -56,6 +56,10 @@ fn Books.commit(edit self, change: Change, before: Usage, cost: Int) {
   expect @usage().spare() >= before.spare() - cost
 }
 
+fn count_of(chosen: Settings) -> Int {
+  Int(chosen.is_paused) + Int(chosen.hours is not none) + Int(chosen.deadline is not none)
+}
+
 type Campaign = Int where 0 <= it <= 7
 
 type Step =
@@ -67,7 +71,7 @@ type Step =
   | configure(campaign: Campaign, is_paused: Bool, has_hours: Bool, has_deadline: Bool)
   | compact
 
-test "no change takes more room than it's charged, and receipts and reopening take none" (
+test "no change takes more room than it's charged, and receipts, releases and reopening take none" (
   steps: List<Step>,
 ) {
   set_time_limit(120s)
@@ -118,11 +122,16 @@ test "no change takes more room than it's charged, and receipts and reopening ta
         books.journal.append(Change.configured(campaign, chosen).record())
         expect books.journal.size() - before.journal <= setting_size
 
-        // With one byte less than the change really takes, it would have been refused.
         old_ledger = copy books.ledger
         books.ledger.apply(:configured(campaign, chosen))
-        short = Usage { ..before, free: before.free - books.usage().spare() - 1 }
-        expect not short.fits_settings(old_ledger, 1 << 30, campaign, chosen)
+        if count_of(chosen) < count_of(old_ledger.settings_of(campaign)) {
+          expect books.usage().spare() >= before.spare()
+        } else {
+          // If it would have left one byte too little for cancels, it would have been refused.
+          excess = books.usage().spare() - for_cancels
+          short = Usage { ..before, free: before.free - excess - 1 }
+          expect not short.fits_settings(old_ledger, 1 << 30, campaign, chosen)
+        }
       }
       :compact => {
         books.journal = Journal.create(edit books.folder, bytes.encode(books.ledger))

@@ -142,12 +142,14 @@ fn Sender.reopened(take self, options: Options) -> Sender {
   Sender { box: reopened, rng, unsettled, receipted, configured, serial, cancels }
 }
 
+fn random_block(edit rng: random.Rng) -> Size { [1, 4096, 4096, 1 + rng.below(4096)][rng.below(4)] }
+
 test "only cancels use up the room for 50, and a full outbox releases, opens and sends" (seed: u32)
     with Disk = SmallDisk {} {
   set_time_limit(120s)
   var rng = random.new(seed)
   Disk.capacity = 260_000 + rng.below(200_000)
-  Disk.block = each(1, 4096, 1 + rng.below(4096))
+  Disk.block = random_block(edit rng)
   options = Options { reserve: 0, max_runs: 2 + rng.below(8), block_size: 1 << (8 + rng.below(9)) }
   var sender = Sender { box: Outbox.open(grants.fake_folder(), options), rng }
   sender.call_until_refused(:accept)
@@ -174,7 +176,7 @@ test "new texts or retries that only just fit leave room to claim 100 texts of 6
 ) with Disk = SmallDisk {} {
   set_time_limit(120s)
   var rng = random.new(seed)
-  Disk.block = each(1, 4096, 1 + rng.below(4096))
+  Disk.block = random_block(edit rng)
   var box = Outbox.open(grants.fake_folder(), Options { reserve: 0, block_size: 100 })
   draft = Draft { due: now, recipient: "", text: "x".repeat(650) }
   _ = box.accept(promo, [Draft { ..draft, text: "x".repeat(rng.below(5000)) }])

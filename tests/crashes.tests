@@ -233,7 +233,7 @@ test "after a batch that doesn't fit on the disk, earlier messages still go out"
 
   // Another program takes the room just after the outbox has looked.
   Disk.free_space.answer_next(:ok(Disk.free_bytes))
-  Disk.free_bytes = 10_000
+  Disk.free_bytes = 20_000
   ending = run_until_failure(both, [:accept(1, List.filled(1000, 1))])
   expect ending.steps_done == 0
   both = recover(ending.possible)

@@ -310,6 +310,15 @@ test "nothing is lost while another program has filled the disk" {
   expect box.uncertain() == claimed and ids(claimed + send_all(edit box)) == ids_below(batch_size)
 }
 
+test "a release is refused, and needs no reopening, while another program has filled the disk" {
+  var box = open()
+  box.pause(CampaignId(1))
+  Disk.free_bytes = 0
+  expect box.resume(CampaignId(1)) fails NoRoom {}
+  Disk.free_bytes = 128
+  expect box.resume(CampaignId(1)) succeeds
+}
+
 // This is README.md's rule.
 fn reserve_for(unsettled: Size, text_bytes: Size) -> Size {
   1_000_000 + unsettled * (3 * text_bytes + 300)
