@@ -63,15 +63,16 @@ A folder from before there were settings opens with none.
 
 ## Using an id again
 ```stet
-box.free(promo)  // Yesterday's deadline cancelled it.
+box.cancel(promo)  // Without this, yesterday's expired offers could go out today.
+box.free(promo)
 box.set_deadline(promo, now + 12h)
 _ = box.accept(promo, todays_drafts)
 ```
 
-A freed id reads as active with no settings, and can be cancelled and freed any number of times.
+A freed id reads as active with no settings, and can be cancelled and freed any number of times. Do that once for each new use, before its first `accept`.
 
+- **Always cancel first, or yesterday's expired texts may be sent.** A deadline only cancels at a claim, and after an outage there may have been none. `free` then does nothing, and moving the deadline lets yesterday's waiting texts go out with today's. Leaving the old deadline would cancel today's too. If the id is cancelled already, `cancel` does nothing.
 - **The texts that were cancelled stay cancelled.** Those that were waiting never go out. Those that were claimed still have to be settled, and are reported as uncertain after a crash, but a retry doesn't send them.
-- **A deadline only cancels at a claim.** Until then `free` does nothing, and the old deadline will cancel the new texts too, unless it's moved. To be sure of a fresh start, call `cancel` and then `free`.
 
 An earlier folder's cancelled ids can be freed too. Once this version has opened a folder, earlier versions can't.
 
@@ -147,6 +148,7 @@ The claims are in [outbox.stet](outbox.stet), and the words that they use are in
 - That a run's entries are put into blocks, written and read back correctly, from its start, from a recorded place or on going back for held texts, and that its file is kept until it's spent. The outbox is compared with a plain list on generated steps, and reopened with other options.
 - That the journal's file splits back into the records that were written, and so what happens across a crash. On the simulated disk, the tests cut the power, fail a call or fail a sync at every point in a script, and at random in longer runs and in recovery. Several senders also compete for one folder.
 - All that's said above about room: when `NoRoom` is given, that the reserve is kept, and that a full outbox can still open, cancel, release, take receipts and send. The sizes that are charged are compared with what's written, and small simulated disks are filled by generated calls, with faults among them.
+- That the example of using an id again, as it's written above, sends none of yesterday's texts.
 - That a change of settings is one small write, that `status` reports it, and that an earlier folder opens.
 - That later claims don't read held texts again, and that cancelled ones give their room back even if their id is freed and held again.
 - That a call on a healthy disk ends, and doesn't panic or fail with `io.Error` or `Damaged`.
