@@ -1,4 +1,5 @@
-// A disk that gives out its room in whole blocks. It wraps the simulated one, which counts bytes.
+// A disk that gives out its room in whole blocks, and counts its traffic. It wraps the simulated
+// one.
 import io
 import system { Disk, FakeDisk, OpenFile }
 
@@ -6,7 +7,12 @@ with Fs, Disk, FileInfo, FileControl = FakeDisk.new()
 
 const inner_capacity = 1_000_000_000  // What a new FakeDisk has free.
 
-pub data SmallDisk { capacity: Size = inner_capacity, block: Size = 1, names: List<Text> = [] }
+pub data SmallDisk {
+  capacity: Size = inner_capacity,
+  block: Size = 1,
+  bytes_read: Int = 0,
+  names: List<Text> = [],
+}
 
 fn SmallDisk.used(edit self, file: OpenFile) -> Int {
   // Unlike `Fs.free_bytes`, this gives back the room of a file that has been replaced and dropped.
@@ -31,9 +37,24 @@ fn file_size(name: Text) -> Int {
 
 pub SmallDisk is Disk {
   forward open, open_like, open_to_change, open_above, save_target, draft, draft_in_turn, draft_like
-  forward create_to_replace, publish, copy_range, read_at, read_at_yielding, sync, sync_yielding
+  forward create_to_replace, publish, copy_range, sync, sync_yielding
   forward resize, reserve, truncate_and_reopen, size, stat_file, lock, is_locked, sync_parent
   forward unlink, keep_open, close, real_path
+
+  fn read_at(edit self, file: OpenFile, at: Int, edit into: [u8]) -> Disk.read_at {
+    @bytes_read += into.size
+    Disk.read_at(file, at, edit into)
+  }
+
+  fn read_at_yielding(
+    edit self,
+    file: OpenFile,
+    at: Int,
+    edit into: [u8],
+  ) -> Disk.read_at_yielding {
+    @bytes_read += into.size
+    Disk.read_at_yielding(file, at, edit into)
+  }
 
   fn write_at(edit self, file: OpenFile, at: Int, data: [u8]) -> Disk.write_at {
     answer = Disk.write_at(file, at, data)

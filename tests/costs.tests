@@ -1,0 +1,49 @@
+// How much accepting and retrying read and write.
+import grants
+import io
+import outbox { CampaignId, Draft, Hours, Options, Outbox, Outcome }
+import system { FakeDisk }
+import ./small_disk { SmallDisk }
+
+with Fs, Disk, FileInfo, FileControl = FakeDisk.new()
+
+const now = Moment.epoch()
+
+fn open(options: Options = Options {}) -> Outbox { Outbox.open(grants.fake_folder(), options) }
+
+fn draft(due: Moment) -> Draft {
+  Draft { due, recipient: "+2348031234567", text: "x".repeat(120) }
+}
+
+type Hold = nothing | pause | hours
+
+// Returns how many bytes the small calls read.
+fn accept_after_cancelling(hold: Hold) -> Int {
+  var box = open(), read = 0
+  large = List.filled(10_000, draft(now + 24h))
+  for _ in 0..100 { _ = box.accept(CampaignId(1), large) }
+  match hold {
+    :nothing => {}
+    :pause => box.pause(CampaignId(9))
+    :hours => box.set_hours(CampaignId(9), Hours(8h, 20h, offset: 0h))
+  }
+
+  expect box.claim_due(now, 1000).is_empty()
+  box.cancel(CampaignId(1))
+  with Disk = SmallDisk {} {
+    for _ in 0..5000 { _ = box.accept(CampaignId(2), [draft(now)]) }
+    read = Disk.bytes_read
+  }
+
+  expect box.claim_due(now + 24h, 10_000).map(sent => Int(sent.id))
+    == List.filled_by(5000, index => 1_000_000 + index)
+  box.close()
+  for name in io.list_names(".") { io.remove("./{name}") }
+  read
+}
+
+test "accepting after a large cancel reads about as much whatever is held" {
+  set_time_limit(120s)
+  usual = accept_after_cancelling(:nothing)
+  for hold in [Hold.pause, :hours] { expect accept_after_cancelling(hold) <= 3 * usual }
+}
