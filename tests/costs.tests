@@ -3,6 +3,7 @@ import grants
 import io
 import outbox { CampaignId, Draft, Hours, Options, Outbox, Outcome }
 import system { FakeDisk }
+import ./pair { Pair, Step }
 import ./small_disk { SmallDisk }
 
 with Fs, Disk, FileInfo, FileControl = FakeDisk.new()
@@ -46,4 +47,28 @@ test "accepting after a large cancel reads about as much whatever is held" {
   set_time_limit(120s)
   usual = accept_after_cancelling(:nothing)
   for hold in [Hold.pause, :hours] { expect accept_after_cancelling(hold) <= 3 * usual }
+}
+
+fn run_files() -> List<(Text, Int)> {
+  Fs.files.map((name, contents) => (name, contents.size)).filter(file => file.0.starts_with("run-"))
+}
+
+type FewRuns = Int where 3 <= it <= 6
+
+test "adding texts reads only the runs that it replaces or makes, and each just once" (
+  steps: List<Step>,
+  max_runs: FewRuns,
+  block_size: u8,
+) with Disk = SmallDisk {} {
+  set_time_limit(120s)
+  var both = Pair(Options { max_runs, block_size })
+  for step in steps {
+    (before, read_before) = (run_files(), Disk.bytes_read)
+    both.step(step)
+    if step is :claim_due(_, _) { continue }
+
+    after = run_files()
+    changed = (before + after).filter(file => before.has(file) != after.has(file))
+    expect Disk.bytes_read - read_before <= changed.sum(file => file.1)
+  }
 }
