@@ -20,6 +20,7 @@ None.
 14. A cancelled id is refused until it's freed, and is then usable until it's cancelled again, even after a crash.
 15. Freeing an id changes nothing for any other campaign.
 16. While nothing else writes to the disk, only cancels can use up the room for 50 cancels, and resuming, or removing hours or a deadline, is never refused for room. This and rule 9 hold with blocks of any size up to 4 KB.
+17. Holding one campaign doesn't make accepting for another much slower.
 
 ## Other rules
 - Closing an outbox is the same as crashing: its unsettled messages are uncertain at the next opening.

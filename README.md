@@ -150,6 +150,7 @@ The claims are in [outbox.stet](outbox.stet), and the words that they use are in
 - All that's said above about room: when `NoRoom` is given, that the reserve is kept, and that a full outbox can still open, cancel, release, take receipts and send. The sizes that are charged are compared with what's written, and small simulated disks are filled by generated calls, with faults among them.
 - That the example of using an id again, as it's written above, sends none of yesterday's texts.
 - That a change of settings is one small write, that `status` reports it, and that an earlier folder opens.
+- That accepting and retrying read only the runs that they merge or make, whatever is held or cancelled.
 - That later claims don't read held texts again, and that cancelled ones give their room back even if their id is freed and held again.
 - That a call on a healthy disk ends, and doesn't panic or fail with `io.Error` or `Damaged`.
 - That a changed byte in any file is reported or does no harm, and that a lost journal is reported.

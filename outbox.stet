@@ -386,7 +386,7 @@ pub fn Outbox.claim_due(edit self, now: Moment, limit: Size) -> List<Message>
     merge.rewind(edit @readers, marks)
     proof merge.rewinding_restores(at_marks, past_batch, @readers, sieve)
     @is_faithful = proof_only(@is_faithful and are_faithful(@readers))
-    @pass_held()
+    @pass_held(first_run: 0)
     @refuse()
   }
 
@@ -772,15 +772,15 @@ fn Outbox.judge_at(edit self, now: Moment) {
 }
 
 // A merge or a refused claim leaves readers behind held messages that a claim has already passed.
-// This spares the next claim from passing them again.
-fn Outbox.pass_held(edit self) {
+// This spares the next claim from passing them again, in the runs from `first_run` on.
+fn Outbox.pass_held(edit self, first_run: Size) {
   proved require @is_changing() and are_in_step(@readers, @ledger)
   claim if succeeds { @has_gained(old self, []) and are_in_step(@readers, @ledger) }
   claim @readers.size == old @readers.size
 
   if @stops.held.is_empty() { return }
   stops = Stops { ..@stops, expired: Set() }  // A refused claim hasn't cancelled those.
-  merge.pass_held(edit @readers, Sieve { ledger: @ledger, stops })
+  merge.pass_held(edit @readers, Sieve { ledger: @ledger, stops }, first_run)
   proof merge.same_starts_change_nothing(old @readers, @readers, @ledger.sweeps)
   @is_faithful = proof_only(@is_faithful and are_faithful(@readers))
 }
@@ -1020,7 +1020,9 @@ fn Outbox.merge_runs(edit self, chosen: [Size]) {
   output = @finish_run(writer)
   @commit(:merged(inputs.map(reader => reader.number), output))
   for reader in take inputs { @retire(reader) }
-  @pass_held()
+
+  // The other readers haven't lost their places, and may have many cancelled messages ahead.
+  if output is some(merged) { @pass_held(first_run: merged.number) }
   @tidy()
 }
 

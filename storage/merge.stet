@@ -89,15 +89,18 @@ pub fn release(edit readers: [Reader], still_held: Set<CampaignId>) {
   for edit reader in readers { reader.release(still_held) }
 }
 
-// Moves each reader past the held messages that come next, if that leaves nothing to record.
-pub fn pass_held(edit readers: [Reader], sieve: Sieve) {
+// Moves each reader of this run or a later one past the held messages that come next, if that
+// leaves nothing to record.
+pub fn pass_held(edit readers: [Reader], sieve: Sieve, first_run: Size) {
   claim numbers(readers) == numbers(old readers)
   claim if succeeds { have_same_starts(old readers, readers) }
   claim if succeeds {
     every at, reader in readers { stays_sound((old readers)[at], reader, sieve) }
   }
 
-  for edit reader in readers { pass_held_in(edit reader, sieve) }
+  for edit reader in readers {
+    if reader.number >= first_run { pass_held_in(edit reader, sieve) }
+  }
 }
 
 fn pass_held_in(edit reader: Reader, sieve: Sieve) {
