@@ -72,3 +72,23 @@ test "adding texts reads only the runs that it replaces or makes, and each just 
     expect Disk.bytes_read - read_before <= changed.sum(file => file.1)
   }
 }
+
+// Claims and retries this many texts at a time.
+fn retry_in_turn(edit box: Outbox, rounds: Size, count: Size = 1) {
+  for _ in 0..rounds {
+    batch = box.claim_due(now + 1h, count)
+    expect batch.size == count
+    box.settle(batch.map(sent => Outcome.retry(sent.id, sent.attempt, now + 2h)))
+  }
+}
+
+test "retries are cheap on a disk that's just over half full"
+    with Disk = SmallDisk { capacity: 170_000_000 } {
+  set_time_limit(120s)
+  var box = open()
+  batch = List.filled_by(10_000, index => draft(now + 8640ms * index))
+  for _ in 0..64 { _ = box.accept(CampaignId(1), batch) }
+  before = Disk.bytes_written
+  retry_in_turn(edit box, 3000)
+  expect Disk.bytes_written - before <= 300_000_000
+}

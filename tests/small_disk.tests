@@ -11,6 +11,7 @@ pub data SmallDisk {
   capacity: Size = inner_capacity,
   block: Size = 1,
   bytes_read: Int = 0,
+  bytes_written: Int = 0,
   names: List<Text> = [],
 }
 
@@ -57,6 +58,7 @@ pub SmallDisk is Disk {
   }
 
   fn write_at(edit self, file: OpenFile, at: Int, data: [u8]) -> Disk.write_at {
+    @bytes_written += data.size
     answer = Disk.write_at(file, at, data)
     if @used(file) > @capacity { :failed(:full) } else { answer }
   }
