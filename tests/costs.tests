@@ -2,6 +2,7 @@
 import grants
 import io
 import outbox { CampaignId, Draft, Hours, Options, Outbox, Outcome }
+import random
 import system { FakeDisk }
 import ./pair { Pair, Step }
 import ./small_disk { SmallDisk }
@@ -91,4 +92,24 @@ test "retries are cheap on a disk that's just over half full"
   before = Disk.bytes_written
   retry_in_turn(edit box, 3000)
   expect Disk.bytes_written - before <= 300_000_000
+}
+
+test "a retry writes far less than a batch, if there's room to merge two batches" (seed: u32)
+    with Disk = SmallDisk {} {
+  set_time_limit(120s)
+  var rng = random.new(seed)
+  (max_runs, retries) = (4 + rng.below(20), 100)
+  var box = open(Options { max_runs, block_size: 2000, reserve: 0 }), largest = 0
+  long = Draft { ..draft(now), text: "x".repeat(1000) }
+  for _ in 0..max_runs - rng.below(3) {
+    before = Disk.bytes_written
+    _ = box.accept(CampaignId(1), List.filled(200 + rng.below(200), long))
+    largest = max(largest, Disk.bytes_written - before)
+  }
+
+  // Sending needs 300 KB of its own, and the retried texts take some.
+  stored = Disk.bytes_written
+  Disk.capacity = stored + 300_000 + retries * 1100 + 2 * largest + rng.below(stored)
+  retry_in_turn(edit box, retries)
+  expect Disk.bytes_written - stored <= 2 * stored + retries * largest / 8
 }
