@@ -37,7 +37,7 @@ None.
 - The room to reopen is kept on top of the reserve, so new texts are refused sooner while many are unsettled.
 - The outbox can't tell the size of the disk's blocks, so it allows for 4 KB on every disk. That refuses a call up to 20 KB sooner than counting bytes would. A folder that an earlier version filled to the brim may need some receipts before it takes a cancel.
 - A batch is charged up to 60 bytes more for each text than it will take, and a merge is charged for the cancelled or already claimed texts that it would drop.
-- If there's no room for the usual merge, new texts are refused, but a retry merges the two smallest runs instead.
+- If there's no room for the usual merge, new texts are refused. A retry makes the usual merge only if there's room to rewrite every run. Otherwise it chooses among the smallest runs that fit in an eighth of the spare room, or the smallest three, and as a last resort it merges the smallest two.
 - A deadline may be in the past. Until a claim acts on it, the campaign takes texts and reads as not cancelled. A refused claim cancels nothing.
 - A campaign keeps its settings, even with no texts left, until they're removed or it's cancelled.
 - Freeing an id that isn't cancelled changes nothing, even if its deadline has passed. The next claim then still cancels it.

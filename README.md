@@ -94,11 +94,23 @@ The limits are:
 - **Another program, or another outbox, can take the room,** since the reserve is only free space. Calls, and opening, may then fail with `NoRoom` or `io.Error` until space is freed, but nothing is lost. A folder that was already too full to open needs space freed too.
 - **The disk has to report its free space truly,** in blocks of up to 4 KB. On one that doesn't say, such as ramfs, there's no reserve. A limit on files, or a quota or snapshot that the report leaves out, isn't seen.
 - **A retry may need a merge,** of at least the two smallest runs. If those are too large for what's free, retries are refused until sending has shortened them. That's likelier with few runs or very large batches.
+- **Retries cost more on a nearly full disk,** where their merges have to be small. With room for less than two batches, each call that retries may rewrite a whole batch, if it isn't refused. The table below has the cost with more than that.
 - **A text of over 64 KB** is only accepted if there's room to send it, but later texts and retries may use that room. Claims then stop at it until space is freed or its campaign is cancelled.
 - **Cancelled and freed ids are remembered.** An id takes 18 bytes of room while it's cancelled, and 36 for good once it has been freed, however often. On a full disk, thousands of new ones may use up the room to send.
 - **Settings take their room when they're set,** so that holding and releasing need none. That's 350 to 950 bytes for a campaign, so on a full disk, a long series of pauses is refused. It's 64 bytes more for each further run that claims have got less far in than the run before, as when ever earlier texts keep being added. That's charged when the run is added, and is at most 4 KB with 64 runs.
 - **A held text keeps its whole run's room,** even once the run's other texts have gone out. A merge frees that, but needs room for all of the run from the held text on. So on a full disk, new texts and retries may be refused, for any campaign, until the held ones are sent or cancelled.
 - **Room comes back a run at a time.** A run's file stays until its last text is claimed or it's merged, so one late text can hold a whole batch's room. A cancelled campaign's room comes back as `claim_due` or a merge reaches its texts.
+
+This is what retries write, with their claims, beside 64 batches of 10,000 texts. Those take 1.5 MB each, and 94 MB in all. The refusals come once the texts that wait for a retry have used up the room, so size the reserve for them.
+
+| Free | 3,000 retries of one text | Retrying all 640,000, 100 at a time |
+|-:|-:|-:|
+| 206 MB | 97 MB | 0.7 GB |
+| 76 MB | 40 MB | 0.7 GB |
+| 34 MB | 33 MB | 1.4 GB |
+| 20 MB | 94 MB | 2 GB |
+| 10 MB | 94 MB | Refused after 400,000 |
+| 4 MB | 96 MB | Refused sooner |
 
 ## How it works
 Each batch of new or retried messages is sorted and written as a *run* of checksummed blocks. A *journal* records the runs, how far each has been read, the claimed messages, the settings and the cancelled and freed ids. When there are `max_runs` runs (64), the next call that adds one first merges some of similar size, and so takes longer. A lower limit means more merging, and with 2, each new run rewrites every waiting message. Memory holds one block of each run (64 KB), the unsettled messages, the settings and those ids.
@@ -147,14 +159,14 @@ The claims are in [outbox.stet](outbox.stet), and the words that they use are in
 ## What's only tested
 - That a run's entries are put into blocks, written and read back correctly, from its start, from a recorded place or on going back for held texts, and that its file is kept until it's spent. The outbox is compared with a plain list on generated steps, and reopened with other options.
 - That the journal's file splits back into the records that were written, and so what happens across a crash. On the simulated disk, the tests cut the power, fail a call or fail a sync at every point in a script, and at random in longer runs and in recovery. Several senders also compete for one folder.
-- All that's said above about room: when `NoRoom` is given, that the reserve is kept, and that a full outbox can still open, cancel, release, take receipts and send. The sizes that are charged are compared with what's written, and small simulated disks are filled by generated calls, with faults among them.
+- All that's said above about room: when `NoRoom` is given, that the reserve is kept, and that a full outbox can still open, cancel, release, take receipts and send. The sizes that are charged are compared with what's written, and small simulated disks are filled by generated calls, either with faults among them or with blocks of any size up to 4 KB.
 - That the example of using an id again, as it's written above, sends none of yesterday's texts.
 - That a change of settings is one small write, that `status` reports it, and that an earlier folder opens.
 - That accepting and retrying read only the runs that they merge or make, whatever is held or cancelled.
 - That later claims don't read held texts again, and that cancelled ones give their room back even if their id is freed and held again.
 - That a call on a healthy disk ends, and doesn't panic or fail with `io.Error` or `Damaged`.
 - That a changed byte in any file is reported or does no harm, and that a lost journal is reported.
-- That merging doesn't rewrite messages too often, with 3 to 10 runs and with 64.
+- That merging doesn't rewrite messages too often, with 3 to 10 runs and with 64, and that a retry writes far less than a batch while there's room for two.
 - That memory stays under 40 MB on a real disk, and doesn't grow with the load. That's tried with three million messages in batches of 10,000 and of 300, with 100,000 batches of one, with three million that are held, and with 1,000 ids that are each freed 30 times.
 
 ## What's checked at run time

@@ -961,7 +961,7 @@ fn Outbox.make_room_for_run(edit self, entries: [Entry], addition: Addition) -> 
     invariant are_in_step(@readers, @ledger)  // Each merge is recorded before the next.
 
     sizes = @readers.map(reader => reader.remaining_size())
-    var chosen = merge.choose(sizes)
+    var chosen = @choose_merge(sizes, kept, addition)
     if not @make_room(kept + room.for_merge(sizes, chosen, @options.block_size)) {
       // Small merges cost more in the long run, and tend to leave none that a retry has room for.
       if addition is :new_messages { return false }
@@ -973,6 +973,18 @@ fn Outbox.make_room_for_run(edit self, entries: [Entry], addition: Addition) -> 
   }
 
   @make_room(kept + room.for_run(entries.sum(entry => entry.max_size()), @options.block_size))
+}
+
+// Returns the indexes of the runs to merge. For retries, that's only a small merge unless there's
+// room to rewrite every run and leave `kept` spare.
+fn Outbox.choose_merge(self, sizes: [Size], kept: Int, addition: Addition) -> List<Size> {
+  require sizes.size >= 2
+  claim if succeeds { result.size >= 2 }
+
+  if addition is :new_messages { return merge.choose(sizes) }
+  spare = @usage().spare_once_compacted() - kept
+  is_roomy = spare >= room.for_run(sizes.sum(), @options.block_size)
+  if is_roomy { merge.choose(sizes) } else { merge.choose_small(sizes, spare) }
 }
 
 // Writes sorted entries as a run, for the caller to commit. Returns none if there are none.

@@ -12,6 +12,11 @@ import ./sweeps { Sweeps }
 // Runs count as similar if the largest is at most this many times the smallest.
 const similar_size_ratio = 8
 
+// A small merge takes up to one part in this many of the spare room. A run keeps the room of the
+// messages that it has given until it's merged again, so runs that grew too long for that would
+// leave none for a long series of retries.
+const small_merge_share = 8
+
 // What decides which of a run's messages to pass over.
 pub data Sieve { ledger: read Ledger, stops: read Stops }
 
@@ -247,6 +252,22 @@ pub fn choose(sizes: [Size]) -> List<Size> {
   }
 
   copy by_size[best_start..best_end]
+}
+
+// Chooses in the same way for a disk with this little to spare, from just the smallest runs. It
+// looks at three or more, since the smallest two may be a short run and a long one every time.
+pub fn choose_small(sizes: [Size], spare: Int) -> List<Size> {
+  require sizes.size >= 2
+  claim result.size >= 2
+
+  var smallest = List<Size>(), total = 0
+  for index in indexes_by_size(sizes) {
+    total += sizes[index]
+    if total > spare / small_merge_share and smallest.size >= 3 { break }
+    smallest.push(index)
+  }
+
+  choose(smallest.map(index => sizes[index])).map(at => smallest[at])
 }
 
 // Given each run's size, returns the indexes of those whose merge takes the least room.

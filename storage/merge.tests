@@ -71,6 +71,15 @@ test choose {
   [0, 0, 0, 7]                => [0, 1, 2]
 }
 
+test choose_small {
+  [9000, 1], 0                      => [1, 0]
+  [9000, 1, 8000, 7000], 0          => [3, 2]
+  [9000, 1, 8000, 2], 0             => [1, 3]
+  [900, 1, 800, 700, 950], 8 * 2400 => [3, 2]
+  [900, 1, 800, 700, 950], 8 * 2401 => [3, 2, 0]
+  [900, 1, 800, 700, 950], 1 << 40  => [3, 2, 0, 4]
+}
+
 test two_smallest {
   [5, 5]                => [0, 1]
   [9000, 1, 8000, 7000] => [1, 3]

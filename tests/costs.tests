@@ -94,6 +94,18 @@ test "retries are cheap on a disk that's just over half full"
   expect Disk.bytes_written - before <= 300_000_000
 }
 
+test "every text on a disk that's just over half full can be retried, at a modest cost"
+    with Disk = SmallDisk { capacity: 17_000_000 } {
+  set_time_limit(120s)
+  var box = open(Options { block_size: 4000, reserve: 3_000_000 })
+  batch = List.filled_by(1000, index => draft(now + 3s * index))
+  for _ in 0..64 { _ = box.accept(CampaignId(1), batch) }
+  stored = Disk.bytes_written
+  count = each(20, 100)
+  retry_in_turn(edit box, 64_000 / count, count)
+  expect Disk.bytes_written - stored <= 10 * stored
+}
+
 test "a retry writes far less than a batch, if there's room to merge two batches" (seed: u32)
     with Disk = SmallDisk {} {
   set_time_limit(120s)
