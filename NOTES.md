@@ -35,7 +35,7 @@ None.
 - If the journal is missing, or is more than one run behind the run files, opening fails with `Damaged` and removes nothing. To start afresh, empty the folder.
 - A claim that doesn't fit is refused whole, and is never cut short to fit. One that finds nothing to claim, drop or cancel needs no room.
 - The room to reopen is kept on top of the reserve, so new texts are refused sooner while many are unsettled.
-- The outbox can't tell the size of the disk's blocks, so it allows for 4 KB on every disk. That refuses a call up to 20 KB sooner than counting bytes would. A folder that an earlier version filled to the brim may need some receipts before it takes a cancel.
+- The outbox can't tell the size of the disk's blocks, so it allows for 4 KB on every disk. That refuses a call up to 20 KB sooner than counting bytes would. A folder that an earlier version filled to the brim may need a smaller claim at first, or some receipts before it takes a cancel.
 - A batch is charged up to 60 bytes more for each text than it will take, and a merge is charged for the cancelled or already claimed texts that it would drop.
 - If there's no room for the usual merge, new texts are refused. A retry makes the usual merge only if there's room to rewrite every run. Otherwise it chooses among the smallest runs that fit in an eighth of the spare room, or the smallest three, and as a last resort it merges the smallest two.
 - A deadline may be in the past. Until a claim acts on it, the campaign takes texts and reads as not cancelled. A refused claim cancels nothing.
