@@ -6,21 +6,15 @@ None.
 ## Rules that must always hold
 1. No text goes out before its time.
 2. Due texts that aren't held go out by time, and then in the order they were accepted.
-3. Nobody gets a text twice unless we asked for a retry.
-4. After a crash, every text that was handed out with no receipt or retry is reported as uncertain.
-5. Once a campaign is cancelled, no more of its texts go out, even if its id is freed and used again.
-6. An accepted text is never lost: it's waiting, claimed, uncertain, receipted or cancelled.
-7. Memory doesn't grow with the number of texts that are waiting, whether or not they're held.
-8. One failed attempt leads to at most one more, however often it's reported.
-9. While nothing else writes to its disk, and within README.md's limits, the outbox never fills the disk so far that it can't be opened, list uncertain texts, take receipts, cancel, release a held campaign, or send what it has accepted.
-10. A refused call loses no text and sends none twice, even if a crash follows.
-11. No text is handed out while its campaign is paused or outside its hours, or at or after its deadline, even after a crash.
-12. Holding and releasing, however often, loses no text and sends none twice.
-13. A held campaign never keeps another campaign's due texts from going out.
-14. A cancelled id is refused until it's freed, and is then usable until it's cancelled again, even after a crash.
-15. Freeing an id changes nothing for any other campaign.
-16. While nothing else writes to the disk, only cancels can use up the room for 50 cancels, and resuming, or removing hours or a deadline, is never refused for room. This and rule 9 hold with blocks of any size up to 4 KB.
-17. Holding one campaign doesn't make accepting for another much slower.
+3. An accepted text is never lost, and nobody gets it twice unless we asked for a retry. It's always waiting, claimed, uncertain, receipted or cancelled, whatever is refused, held or released, and even after a crash.
+4. One failed attempt leads to at most one more, however often it's reported.
+5. After a crash, every text that was handed out with no receipt or retry is reported as uncertain.
+6. Once a campaign is cancelled, no more of its texts go out, even if its id is freed and used again.
+7. A cancelled id is refused until it's freed, and is then usable until it's cancelled again, even after a crash. Freeing it changes nothing for any other campaign.
+8. No text is handed out while its campaign is paused or outside its hours, or at or after its deadline, even after a crash.
+9. A held campaign never keeps another campaign's due texts from going out, and doesn't make accepting for another much slower.
+10. Memory doesn't grow with the number of texts that are waiting, whether or not they're held.
+11. While nothing else writes to its disk, and with blocks of any size up to 4 KB, only cancels can use up the room for 50 cancels, and resuming, or removing hours or a deadline, is never refused for room. On such a disk, and within README.md's limits, the outbox can always be opened, list uncertain texts, take receipts and send what it has accepted.
 
 ## Other rules
 - Closing an outbox is the same as crashing: its unsettled messages are uncertain at the next opening.
