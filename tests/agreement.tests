@@ -1,6 +1,6 @@
-import grants
-import outbox { Options, Outbox }
+import outbox { Options }
 import system { FakeDisk }
+import ./helpers { open }
 import ./model { Model }
 import ./pair { Pair, Step }
 
@@ -30,14 +30,14 @@ test "it still agrees when it's reopened with other options after each power cut
   for session in sessions.first_items(6) {
     Session { max_runs, block_size, journal_size, steps, seed } = session
     options = Options { max_runs, block_size, journal_size }
-    var both = Pair { box: Outbox.open(grants.fake_folder(), options), model }
+    var both = Pair { box: open(options), model }
     for step in steps { both.step(step) }
     Disk.restart(seed)
     model = both.model
     model.crash()
   }
 
-  var last = Pair { box: Outbox.open(grants.fake_folder()), model }
+  var last = Pair { box: open(), model }
   expect last.box.uncertain() == last.model.uncertain
   last.drain()
 }

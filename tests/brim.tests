@@ -1,23 +1,14 @@
 // What an outbox still has room for, once calls of one kind have been made until they're refused.
-import grants
 import outbox { CampaignId, Draft, NoRoom, Options, Outbox, Outcome }
 import system { FakeDisk }
+import ./helpers { drafts, now, open, promo }
 import ./small_disk { SmallDisk }
 
 with Fs, Disk, FileInfo, FileControl = FakeDisk.new()
 
-const now = Moment.epoch()
-const promo = CampaignId(1)
-
 // A disk of about this size, which counts either bytes or blocks of 4 KB.
 fn disk_near(capacity: Size) -> SmallDisk {
   SmallDisk { capacity: capacity + each(0, 4096, 9000), block: each(1, 4096) }
-}
-
-fn open(reserve: Size) -> Outbox { Outbox.open(grants.fake_folder(), Options { reserve }) }
-
-fn drafts(count: Size, length: Size = 120) -> List<Draft> {
-  List.filled(count, Draft { due: now, recipient: "+2348031234567", text: "x".repeat(length) })
 }
 
 // Makes a call again and again, numbered from 0, and returns how many there was room for.
@@ -59,7 +50,7 @@ fn cancel_unused_ids(edit box: Outbox, count: Size) {
 
 test "pauses leave room for 50 cancels" with Disk = disk_near(4_000_000) {
   set_time_limit(120s)
-  var box = open(reserve: 1_000_000)
+  var box = open(Options { reserve: 1_000_000 })
   fill_with_long_runs(edit box)
   claim_to_the_brim(edit box)
   _ = until_refused(index => box.pause(CampaignId(100 + index)))
@@ -69,7 +60,7 @@ test "pauses leave room for 50 cancels" with Disk = disk_near(4_000_000) {
 
 test "moving a deadline leaves room for 50 cancels" with Disk = disk_near(3_500_000) {
   set_time_limit(120s)
-  var box = open(reserve: 500_000)
+  var box = open(Options { reserve: 500_000 })
   fill_with_long_runs(edit box)
   move_deadline_to_the_brim(edit box)
   box.cancel(promo)
@@ -79,7 +70,7 @@ test "moving a deadline leaves room for 50 cancels" with Disk = disk_near(3_500_
 test "a campaign is released and sent after its deadline has been moved to the brim"
     with Disk = disk_near(4_096_000) {
   set_time_limit(120s)
-  var box = open(reserve: 500_000), sent = List<Int>()
+  var box = open(Options { reserve: 500_000 }), sent = List<Int>()
   box.pause(promo)
   fill(edit box, drafts(1000))
   move_deadline_to_the_brim(edit box)
@@ -97,14 +88,14 @@ test "a campaign is released and sent after its deadline has been moved to the b
 
 test "a campaign is resumed after claims and cancels to the brim" with Disk = disk_near(4_124_672) {
   set_time_limit(120s)
-  var box = open(reserve: 1_000_000)
+  var box = open(Options { reserve: 1_000_000 })
   _ = box.accept(promo, drafts(15_000))
   box.pause(CampaignId(2))
   claim_to_the_brim(edit box)
   expect until_refused(index => box.cancel(CampaignId(100 + index))) >= 50
   if each(false, true) {
     box.close()
-    box = open(reserve: 1_000_000)
+    box = open(Options { reserve: 1_000_000 })
   }
 
   expect box.resume(CampaignId(2)) succeeds
@@ -112,7 +103,7 @@ test "a campaign is resumed after claims and cancels to the brim" with Disk = di
 
 test "freeing leaves room for 50 cancels" with Disk = disk_near(421_888) {
   set_time_limit(120s)
-  var box = open(reserve: 0)
+  var box = open(Options { reserve: 0 })
   fill(edit box, drafts(10, 500))
   loop {
     box.cancel(CampaignId(2))

@@ -1,15 +1,12 @@
 // Fills a small disk, with blocks of any size, by bursts of every kind of call in any order, and
 // checks what's promised about room all along.
-import grants
-import outbox { CampaignId, Draft, Hours, Message, NoRoom, Options, Outbox, Outcome, Settings }
+import outbox { CampaignId, Draft, Hours, Message, NoRoom, Options, Outbox, Settings }
 import random
 import system { FakeDisk }
+import ./helpers { ids_below, now, open, promo, retries }
 import ./small_disk { SmallDisk }
 
 with Fs, Disk, FileInfo, FileControl = FakeDisk.new()
-
-const now = Moment.epoch()
-const promo = CampaignId(1)
 
 // These may be refused, but must leave room for 50 cancels if they aren't.
 type Call =
@@ -57,7 +54,7 @@ fn Sender.call(edit self, call: Call, count: Size) -> Bool {
     :retry => {
       if @unsettled.is_empty() { return false }
       kept = max(@unsettled.size - count, 0)
-      @box.settle(@unsettled[kept..].map(sent => Outcome.retry(sent.id, sent.attempt, now)))
+      @box.settle(retries(@unsettled[kept..], now))
       @unsettled.truncate(kept)
     }
     :pause_another => {
@@ -132,13 +129,13 @@ fn Sender.send_all(edit self) {
     if not @call(:claim_due, 1) { break }
   }
 
-  expect @receipted.sorted() == List.filled_by(Int(@box.next_id()), id => id)
+  expect @receipted.sorted() == ids_below(Int(@box.next_id()))
 }
 
 fn Sender.reopened(take self, options: Options) -> Sender {
   Sender { box, rng, unsettled, receipted, configured, serial, cancels } = take self
   box.close()
-  reopened = Outbox.open(grants.fake_folder(), options)
+  reopened = open(options)
   Sender { box: reopened, rng, unsettled, receipted, configured, serial, cancels }
 }
 
@@ -151,7 +148,7 @@ test "only cancels use up the room for 50, and a full outbox releases, opens and
   Disk.capacity = 260_000 + rng.below(200_000)
   Disk.block = random_block(edit rng)
   options = Options { reserve: 0, max_runs: 2 + rng.below(8), block_size: 1 << (8 + rng.below(9)) }
-  var sender = Sender { box: Outbox.open(grants.fake_folder(), options), rng }
+  var sender = Sender { box: open(options), rng }
   sender.call_until_refused(:accept)
   for _ in 0..8 {
     sender.call_until_refused(Call.all[sender.rng.below(Call.all.size)])
@@ -177,7 +174,7 @@ test "new texts or retries that only just fit leave room to claim 100 texts of 6
   set_time_limit(120s)
   var rng = random.new(seed)
   Disk.block = random_block(edit rng)
-  var box = Outbox.open(grants.fake_folder(), Options { reserve: 0, block_size: 100 })
+  var box = open(Options { reserve: 0, block_size: 100 })
   draft = Draft { due: now, recipient: "", text: "x".repeat(650) }
   _ = box.accept(promo, [Draft { ..draft, text: "x".repeat(rng.below(5000)) }])
   _ = box.accept(promo, List.filled(100, draft))

@@ -1,28 +1,20 @@
 // How much accepting and retrying read and write.
-import grants
 import io
-import outbox { CampaignId, Draft, Hours, Options, Outbox, Outcome }
+import outbox { CampaignId, Hours, Options, Outbox }
 import random
 import system { FakeDisk }
+import ./helpers { filler, ids, now, open, retries }
 import ./pair { Pair, Step }
 import ./small_disk { SmallDisk }
 
 with Fs, Disk, FileInfo, FileControl = FakeDisk.new()
-
-const now = Moment.epoch()
-
-fn open(options: Options = Options {}) -> Outbox { Outbox.open(grants.fake_folder(), options) }
-
-fn draft(due: Moment) -> Draft {
-  Draft { due, recipient: "+2348031234567", text: "x".repeat(120) }
-}
 
 type Hold = nothing | pause | hours
 
 // Returns how many bytes the small calls read.
 fn accept_after_cancelling(hold: Hold) -> Int {
   var box = open(), read = 0
-  large = List.filled(10_000, draft(now + 24h))
+  large = List.filled(10_000, filler(now + 24h))
   for _ in 0..100 { _ = box.accept(CampaignId(1), large) }
   match hold {
     :nothing => {}
@@ -33,12 +25,11 @@ fn accept_after_cancelling(hold: Hold) -> Int {
   expect box.claim_due(now, 1000).is_empty()
   box.cancel(CampaignId(1))
   with Disk = SmallDisk {} {
-    for _ in 0..5000 { _ = box.accept(CampaignId(2), [draft(now)]) }
+    for _ in 0..5000 { _ = box.accept(CampaignId(2), [filler(now)]) }
     read = Disk.bytes_read
   }
 
-  expect box.claim_due(now + 24h, 10_000).map(sent => Int(sent.id))
-    == List.filled_by(5000, index => 1_000_000 + index)
+  expect ids(box.claim_due(now + 24h, 10_000)) == List.filled_by(5000, index => 1_000_000 + index)
   box.close()
   for name in io.list_names(".") { io.remove("./{name}") }
   read
@@ -79,7 +70,7 @@ fn retry_in_turn(edit box: Outbox, rounds: Size, count: Size = 1) {
   for _ in 0..rounds {
     batch = box.claim_due(now + 1h, count)
     expect batch.size == count
-    box.settle(batch.map(sent => Outcome.retry(sent.id, sent.attempt, now + 2h)))
+    box.settle(retries(batch, now + 2h))
   }
 }
 
@@ -87,7 +78,7 @@ test "retries are cheap on a disk that's just over half full"
     with Disk = SmallDisk { capacity: 170_000_000 } {
   set_time_limit(120s)
   var box = open()
-  batch = List.filled_by(10_000, index => draft(now + 8640ms * index))
+  batch = List.filled_by(10_000, index => filler(now + 8640ms * index))
   for _ in 0..64 { _ = box.accept(CampaignId(1), batch) }
   before = Disk.bytes_written
   retry_in_turn(edit box, 3000)
@@ -98,7 +89,7 @@ test "every text on a disk that's just over half full can be retried, at a modes
     with Disk = SmallDisk { capacity: 17_000_000 } {
   set_time_limit(120s)
   var box = open(Options { block_size: 4000, reserve: 3_000_000 })
-  batch = List.filled_by(1000, index => draft(now + 3s * index))
+  batch = List.filled_by(1000, index => filler(now + 3s * index))
   for _ in 0..64 { _ = box.accept(CampaignId(1), batch) }
   stored = Disk.bytes_written
   count = each(20, 100)
@@ -110,9 +101,9 @@ test "a retry writes far less than a batch, if there's room to merge two batches
     with Disk = SmallDisk {} {
   set_time_limit(120s)
   var rng = random.new(seed)
-  (max_runs, retries) = (4 + rng.below(20), 100)
+  (max_runs, rounds) = (4 + rng.below(20), 100)
   var box = open(Options { max_runs, block_size: 2000, reserve: 0 }), largest = 0
-  long = Draft { ..draft(now), text: "x".repeat(1000) }
+  long = filler(now, 1000)
   for _ in 0..max_runs - rng.below(3) {
     before = Disk.bytes_written
     _ = box.accept(CampaignId(1), List.filled(200 + rng.below(200), long))
@@ -121,7 +112,7 @@ test "a retry writes far less than a batch, if there's room to merge two batches
 
   // Sending needs 300 KB of its own, and the retried texts take some.
   stored = Disk.bytes_written
-  Disk.capacity = stored + 300_000 + retries * 1100 + 2 * largest + rng.below(stored)
-  retry_in_turn(edit box, retries)
-  expect Disk.bytes_written - stored <= 2 * stored + retries * largest / 8
+  Disk.capacity = stored + 300_000 + rounds * 1100 + 2 * largest + rng.below(stored)
+  retry_in_turn(edit box, rounds)
+  expect Disk.bytes_written - stored <= 2 * stored + rounds * largest / 8
 }

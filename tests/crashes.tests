@@ -1,12 +1,12 @@
 // After any fault, the reopened outbox has to match the model from just before the step that was
 // cut off, or from just after it, and go on agreeing with that one.
-import grants
 import io
-import outbox { Options, Outbox }
+import outbox { Options }
 import random
 import system { FakeDisk }
+import ./helpers { open, tiny }
 import ./model { Model }
-import ./pair { Pair, Setting, Step, look_alike, tiny }
+import ./pair { Pair, Setting, Step, look_alike }
 
 with Fs, Disk, FileInfo, FileControl = harsh_disk()
 
@@ -42,8 +42,6 @@ fn clear(fault: Fault, seed: Int) {
   Disk.syncs_before_failure = none
   if fault is :power_cut { Disk.restart(seed) }
 }
-
-fn open(options: Options = tiny) -> Outbox { Outbox.open(grants.fake_folder(), options) }
 
 // Opens the outbox, and pairs it with the first of the models that it matches.
 fn recover(possible: [Model], options: Options = tiny) -> Pair {
@@ -213,7 +211,7 @@ test "a long life of faults, some during recovery, loses nothing and repeats not
   for _ in 0..15 {
     while_opening = Fault.all[rng.below(3)]
     arm(while_opening, rng.below(15))
-    { open().close() } catch io.Error(_) {}
+    { open(tiny).close() } catch io.Error(_) {}
     clear(while_opening, rng.below(1000))
 
     both = recover(possible)

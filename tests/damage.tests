@@ -1,15 +1,13 @@
 // What happens to an outbox whose files change while it's closed.
 import codec
-import grants
 import io
-import outbox { CampaignCancelled, CampaignId, Damaged, MessageId, Options, Outbox }
+import outbox { CampaignCancelled, CampaignId, Damaged, MessageId, Options }
 import system { FakeDisk }
+import ./helpers { open, tiny }
 import ./model { Model }
-import ./pair { Pair, Step, tiny }
+import ./pair { Pair, Step }
 
 with Fs, Disk, FileInfo, FileControl = FakeDisk.new()
-
-fn open() -> Outbox { Outbox.open(grants.fake_folder()) }
 
 // Opens the outbox, and expects it to be as the model is after a crash.
 fn expect_no_harm(model: Model) {

@@ -1,42 +1,21 @@
 // Using a cancelled campaign's id again, by example.
 import codec
-import grants
 import io
-import outbox {
-  CampaignCancelled, CampaignId, Draft, Hours, Message, MessageId, Options, Outbox, Outcome,
-  Settings, Status,
-}
+import outbox { CampaignCancelled, CampaignId, Hours, Message, MessageId, Options, Outbox, Settings, Status }
 import system { FakeDisk }
-import ./pair { tiny }
+import ./helpers {
+  after_power_cut, alerts, at, claim_texts, draft, in_lagos, open, receipts, texts, tiny,
+}
 
 with Fs, Disk, FileInfo, FileControl = FakeDisk.new()
 
 const offer = CampaignId(1)
-const alerts = CampaignId(2)
 const unused = Status.active(Settings {})
-
-fn open(options: Options = tiny) -> Outbox { Outbox.open(grants.fake_folder(), options) }
-
-fn after_power_cut(take box: Outbox, options: Options = tiny) -> Outbox {
-  Disk.restart(0)
-  box.close()
-  open(options)
-}
-
-fn at(second: Int) -> Moment { Moment.from_seconds(second) }
-
-fn in_lagos(time: Duration) -> Moment { Moment.epoch() + time - 1h }
-
-fn draft(text: Str, due: Moment) -> Draft { Draft { due, recipient: "+2348031234567", text } }
-
-fn texts(messages: [Message]) -> Text { messages.map(message => message.text).join(" ") }
-
-fn claim_texts(edit box: Outbox, now: Moment) -> Text { texts(box.claim_due(now, 1000)) }
 
 // Claims what's due, and receipts it.
 fn send(edit box: Outbox, now: Moment) -> List<Message> {
   batch = box.claim_due(now, 1000)
-  box.settle(batch.map(sent => Outcome.receipt(sent.id)))
+  box.settle(receipts(batch))
   batch
 }
 
@@ -61,14 +40,14 @@ test "an id that its deadline cancelled is freed without its old settings" {
   expect claim_texts(edit box, in_lagos(20h)) == "" and box.status(offer) == :cancelled
   box.free(offer)
 
-  box = after_power_cut(box)
+  box = after_power_cut(box, tiny)
   expect box.status(offer) == unused
   expect box.accept(offer, [draft("B", in_lagos(21h))]) == MessageId(Int(a) + 1)
   expect claim_texts(edit box, in_lagos(21h)) == "B"
 }
 
 test "freeing an id that isn't cancelled changes nothing, and writes nothing" {
-  var box = open()
+  var box = open(tiny)
   box.pause(alerts)
   box.set_deadline(alerts, at(100))
   _ = box.accept(alerts, [draft("A", at(0))])
@@ -82,7 +61,7 @@ test "freeing an id that isn't cancelled changes nothing, and writes nothing" {
 }
 
 test "freeing an id doesn't stop a deadline that no claim has acted on" {
-  var box = open()
+  var box = open(tiny)
   box.set_deadline(offer, at(-5))
   _ = box.accept(offer, [draft("A", at(-9))])
   changes = Disk.changes_tried
@@ -121,12 +100,12 @@ test "an id can be cancelled and freed a thousand times" {
     box.free(offer)
   }
 
-  box = after_power_cut(box)
+  box = after_power_cut(box, tiny)
   expect io.read("journal").size < 200
 }
 
 test "freeing takes one small write, even if the journal is due for compaction" {
-  var box = open()
+  var box = open(tiny)
   campaign = CampaignId(Int.min_value())
   _ = box.accept(campaign, List.filled(2000, draft("A", at(0))))
   _ = box.claim_due(at(0), 100)
@@ -139,7 +118,7 @@ test "freeing takes one small write, even if the journal is due for compaction" 
 
 test "a power cut at any point in freeing leaves the id cancelled or free" {
   Disk.garbles_torn_writes = each(false, true)
-  var box = open()
+  var box = open(tiny)
   box.cancel(offer)
   Disk.power_loss_after = each(0..=2)
   is_done = {
@@ -153,7 +132,7 @@ test "a power cut at any point in freeing leaves the id cancelled or free" {
   Disk.restart(each(0..12))
   box.close()
 
-  box = open()
+  box = open(tiny)
   expect box.status(offer) == unused or (box.status(offer) == :cancelled and not is_done)
   box.free(offer)
   _ = box.accept(offer, [draft("A", at(0))])
@@ -174,12 +153,12 @@ test "texts that were waiting when their campaign was cancelled never go out" {
 
   box.free(offer)
   _ = box.accept(offer, [draft("C", at(2))])
-  for _ in 0..each(0..=2) { box = after_power_cut(box) }
+  for _ in 0..each(0..=2) { box = after_power_cut(box, tiny) }
   expect claim_texts(edit box, at(99)) == "X C Y"
 }
 
 test "a text that was claimed before the cancel is still reported, but a retry doesn't send it" {
-  var box = open()
+  var box = open(tiny)
   a = box.accept(offer, [draft("A", at(0))])
   expect claim_texts(edit box, at(0)) == "A"
   box.cancel(offer)
@@ -187,7 +166,7 @@ test "a text that was claimed before the cancel is still reported, but a retry d
   b = box.accept(offer, [draft("B", at(0))])
   expect claim_texts(edit box, at(0)) == "B"
   if each(false, true) {
-    box = after_power_cut(box)
+    box = after_power_cut(box, tiny)
     expect texts(box.uncertain()) == "A B"
   }
 
@@ -209,7 +188,7 @@ const earlier_journal = [
 test "an earlier folder's cancelled ids can be freed" {
   io.save("has-journal", "")
   io.save("journal", try codec.from_hex(earlier_journal))
-  var box = open()
+  var box = open(tiny)
   expect box.status(CampaignId(3)) == :cancelled
   box.free(CampaignId(3))
   _ = box.accept(CampaignId(3), [draft("B", at(2))])

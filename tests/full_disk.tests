@@ -1,27 +1,14 @@
 // What happens to an outbox whose own texts fill its disk.
 import codec
-import grants
 import io
-import outbox { CampaignId, Draft, Message, NeedsReopening, NoRoom, Options, Outbox, Outcome }
+import outbox { CampaignId, Message, NeedsReopening, NoRoom, Options, Outbox }
 import system { FakeDisk }
+import ./helpers { after_power_cut, draft, drafts, ids, ids_below, now, open, receipts, retries }
 
 with Fs, Disk, FileInfo, FileControl = FakeDisk.new()
 
-const now = Moment.epoch()
 const batch_size = 1000
 const default_reserve = Options {}.reserve
-
-fn open(options: Options = Options {}) -> Outbox { Outbox.open(grants.fake_folder(), options) }
-
-fn drafts(count: Size, length: Size = 120) -> List<Draft> {
-  List.filled(count, Draft { due: now, recipient: "+2348031234567", text: "x".repeat(length) })
-}
-
-fn receipts(batch: [Message]) -> List<Outcome> { batch.map(sent => Outcome.receipt(sent.id)) }
-
-fn ids(messages: [Message]) -> List<Int> { messages.map(message => Int(message.id)) }
-
-fn ids_below(count: Size) -> List<Int> { List.filled_by(count, id => id) }
 
 // Claims and receipts all that's due, 100 at a time.
 fn send_all(edit box: Outbox, time: Moment = now) -> List<Message> {
@@ -55,16 +42,10 @@ fn filled_outbox(options: Options = Options {}) -> Outbox {
   box
 }
 
-fn after_power_cut(take box: Outbox) -> Outbox {
-  Disk.restart(0)
-  box.close()
-  open()
-}
-
 test "after campaigns have filled the disk, every text that was accepted goes out" {
   set_time_limit(120s)
   var box = filled_outbox(each(Options {}, Options { max_runs: 3 }))
-  if each(false, true) { box = after_power_cut(box) }
+  if each(false, true) { box = after_power_cut(box, Options {}) }
   accepted = Int(box.next_id())
   expect ids(send_all(edit box)) == ids_below(accepted)
 
@@ -76,16 +57,12 @@ test "a filled outbox opens after a power cut, and takes a cancel and receipts" 
   set_time_limit(120s)
   var box = filled_outbox()
   claimed = box.claim_due(now, 1000)
-  box = after_power_cut(box)
+  box = after_power_cut(box, Options {})
   expect claimed.size == 1000 and box.uncertain() == claimed
   box.cancel(CampaignId(2))
   box.settle(receipts(claimed))
   others = ids_below(Int(box.next_id())).filter(id => id >= 1000 and id / batch_size % 2 == 0)
   expect ids(send_all(edit box)) == others
-}
-
-fn retries(batch: [Message], due: Moment) -> List<Outcome> {
-  batch.map(sent => Outcome.retry(sent.id, sent.attempt, due))
 }
 
 test "a filled outbox still sends each text once, after 300 rounds of claims and retries" {
@@ -128,7 +105,7 @@ test "retries that use up the reserve are refused, and sending goes on" {
   }
 
   if each(false, true) {
-    box = after_power_cut(box)
+    box = after_power_cut(box, Options {})
     expect box.uncertain() == refused
   }
 
@@ -156,7 +133,7 @@ test "claims that use up the reserve are refused, and their texts stay waiting" 
   claimed = claim_until_refused(edit box)
   expect box.claim_due(now - 1s, 1000).is_empty()  // Asking needs no room if nothing is due.
   if each(false, true) {
-    for _ in 0..3 { box = after_power_cut(box) }
+    for _ in 0..3 { box = after_power_cut(box, Options {}) }
     expect box.uncertain() == claimed
   }
 
@@ -181,7 +158,7 @@ test "a claim that only just fits leaves room for 50 cancels and for reopening" 
   }
 
   for campaign in 0..50 { box.cancel(CampaignId(Int.min_value() + campaign)) }
-  expect after_power_cut(box).uncertain().size == 1
+  expect after_power_cut(box, Options {}).uncertain().size == 1
 }
 
 test "cancels can't use up the room to reopen and take receipts" {
@@ -195,7 +172,7 @@ test "cancels can't use up the room to reopen and take receipts" {
 
   expect cancels >= 50
   expect box.cancel(CampaignId(Int.min_value())) succeeds  // This one has nothing to write.
-  box = after_power_cut(box)
+  box = after_power_cut(box, Options {})
   expect box.uncertain() == claimed
   for sent in claimed { box.settle([:receipt(sent.id)]) }
   expect claimed.size + send_all(edit box, now + 1h).size == Int(box.next_id())
@@ -279,7 +256,7 @@ test "if the disk fails to say what's free, the call fails like any other and ch
   }
 
   expect box.uncertain() fails NeedsReopening {}
-  box = after_power_cut(box)
+  box = after_power_cut(box, Options {})
   expect ids(send_all(edit box)) == [0]
 }
 
@@ -325,7 +302,7 @@ fn reserve_for(unsettled: Size, text_bytes: Size) -> Size {
 }
 
 // Each of these 160 characters takes four bytes, which is the most that one can.
-const widest_draft = Draft { due: now, recipient: "+2348031234567", text: "🎉".repeat(160) }
+const widest_draft = draft("🎉".repeat(160), now)
 const widest_size = widest_draft.recipient.size + widest_draft.text.size
 
 expect reserve_for(10_000, widest_size) <= default_reserve <= 64_000_000
@@ -339,7 +316,7 @@ test "a reserve that's sized by the rule has room to claim, reopen and retry tha
   Disk.free_bytes = options.reserve
 
   for _ in 0..unsettled / limit { expect box.claim_due(now, limit).size == limit }
-  box = after_power_cut(box)
+  box = after_power_cut(box, Options {})
   expect box.uncertain().size == unsettled
   box.settle(retries(box.uncertain(), now))
   expect box.claim_due(now, unsettled).size == unsettled
@@ -352,7 +329,7 @@ test "when held texts have filled the disk, others go out, and then so do they" 
   Disk.free_bytes = 12_000_000
   options = Options { reserve: 1_500_000, max_runs: 8 }
   var box = open(options), batch = drafts(batch_size), batches = 0
-  for second, edit draft in batch { draft.due = now + 1s * second }
+  for second, edit each in batch { each.due = now + 1s * second }
   loop {
     _ = box.accept(CampaignId(1 + Int(batches % 10 == 9)), batch) catch NoRoom(_) { break }
     batches += 1
@@ -363,9 +340,7 @@ test "when held texts have filled the disk, others go out, and then so do they" 
   others = send_all(edit box, now + 1000s)
   expect batches >= 20 and ids(others).sorted() == all.filter(id => id / batch_size % 10 == 9)
 
-  Disk.restart(0)
-  box.close()
-  box = open(options)
+  box = after_power_cut(box, options)
   box.resume(CampaignId(1))
   held = send_all(edit box, now + 1000s)
   expect in_order(held) and ids(held).sorted() == all.filter(id => id / batch_size % 10 != 9)
@@ -402,7 +377,7 @@ test "pauses can't use up the room to send other texts, or to resume" {
 
   expect box.set_deadline(CampaignId(Int.min_value()), now) fails NoRoom {}
   for campaign in 0..paused { box.resume(CampaignId(Int.min_value() + campaign)) }
-  box = after_power_cut(box)
+  box = after_power_cut(box, Options {})
   box.settle(receipts(first))
   expect ids(first + send_all(edit box)) == ids_below(Int(box.next_id()))
 }
@@ -418,7 +393,7 @@ test "a claim needs no more room however many campaigns it holds back or cancels
     }
   }
 
-  box = after_power_cut(box)
+  box = after_power_cut(box, Options {})
   Disk.free_bytes = 0
   loop {
     box.settle(receipts(box.claim_due(now, 1))) catch NoRoom(_) {
@@ -430,7 +405,7 @@ test "a claim needs no more room however many campaigns it holds back or cancels
   }
 
   expect ids(send_all(edit box, now + 1s)) == [1]
-  expect after_power_cut(box).status(CampaignId(Int.min_value())) == :cancelled
+  expect after_power_cut(box, Options {}).status(CampaignId(Int.min_value())) == :cancelled
 }
 
 test "a free that only just fits leaves room for 50 cancels, for reopening and for sending" {
@@ -452,7 +427,7 @@ test "a free that only just fits leaves room for 50 cancels, for reopening and f
 
   if each(false, true) {
     for campaign in 0..50 { box.cancel(CampaignId(Int.min_value() + campaign)) }
-    expect after_power_cut(box).status(CampaignId(2)) is :active(_)
+    expect after_power_cut(box, Options {}).status(CampaignId(2)) is :active(_)
   } else {
     expect ids(send_all(edit box)) == [0]
   }
@@ -474,7 +449,7 @@ test "freeing one id again and again can't use up the room to cancel or to send"
 
   expect rounds >= 50
   for campaign in 0..49 { box.cancel(CampaignId(Int.min_value() + campaign)) }
-  if each(false, true) { box = after_power_cut(box) }
+  if each(false, true) { box = after_power_cut(box, Options {}) }
   expect ids(send_all(edit box)) == ids_below(Int(box.next_id()))
   expect box.free(CampaignId(2)) succeeds
 }

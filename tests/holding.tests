@@ -1,40 +1,15 @@
 // Pauses, sending hours and deadlines, by example.
 import codec
-import grants
 import io
-import outbox {
-  CampaignCancelled, CampaignId, Draft, Hours, Message, NoRoom, Options, Outbox, Settings,
-}
+import outbox { CampaignCancelled, CampaignId, Hours, NoRoom, Options, Settings }
 import system { FakeDisk }
-import ./pair { tiny }
+import ./helpers {
+  after_power_cut, alerts, at, claim_texts, draft, in_lagos, open, promo, texts, tiny,
+}
 
 with Fs, Disk, FileInfo, FileControl = FakeDisk.new()
 
-const promo = CampaignId(1)
-const alerts = CampaignId(2)
-
 fn day_hours() -> Hours { Hours(8h, 20h, offset: 1h) }
-
-fn open(options: Options = tiny) -> Outbox { Outbox.open(grants.fake_folder(), options) }
-
-fn after_power_cut(take box: Outbox, options: Options = tiny) -> Outbox {
-  Disk.restart(0)
-  box.close()
-  open(options)
-}
-
-fn at(second: Int) -> Moment { Moment.from_seconds(second) }
-
-// A time of over 24h is on the next day.
-fn in_lagos(time: Duration) -> Moment { Moment.epoch() + time - 1h }
-
-fn draft(text: Str, due: Moment) -> Draft { Draft { due, recipient: "+2348031234567", text } }
-
-fn texts(messages: [Message]) -> Text { messages.map(message => message.text).join(" ") }
-
-fn claim_texts(edit box: Outbox, now: Moment, limit: Size = 1000) -> Text {
-  texts(box.claim_due(now, limit))
-}
 
 test "a paused campaign's texts wait through a power cut, and keep their places" {
   var box = open(each(tiny, Options {}))
@@ -43,7 +18,7 @@ test "a paused campaign's texts wait through a power cut, and keep their places"
   box.pause(promo)
   expect claim_texts(edit box, at(10), 1) == "B"
 
-  box = after_power_cut(box)
+  box = after_power_cut(box, tiny)
   changes = Disk.changes_tried
   expect box.status(promo) == :active(Settings { is_paused: true })
   box.pause(promo)
@@ -64,7 +39,7 @@ test "hours are judged by the claim's time, and not by a text's" {
 }
 
 test "hours may run over midnight, and a claim may be earlier than the last" {
-  var box = open()
+  var box = open(tiny)
   box.set_hours(promo, Hours(22h, 6h, offset: 1h))
   _ = box.accept(promo, ["A", "B", "C"].map(text => draft(text, in_lagos(0h))))
   times = [22h, 22h - 1s, 0h, 6h, 6h - 1s]
@@ -78,7 +53,7 @@ test "a held campaign takes receipts, retries and new texts" {
   batch = box.claim_due(in_lagos(20h - 1m), 9)
   box.pause(promo)
 
-  box = after_power_cut(box)
+  box = after_power_cut(box, tiny)
   expect texts(box.uncertain()) == "A B"
   box.settle([:receipt(batch[0].id), :retry(batch[1].id, 1, in_lagos(20h + 4m))])
   _ = box.accept(promo, [draft("C", in_lagos(20h + 1m))])
@@ -108,7 +83,7 @@ test "campaigns that share a run are held and released in turn" {
 }
 
 test "each setting takes one small write and leaves the others, and a repeat writes nothing" {
-  var box = open()
+  var box = open(tiny)
   (changes, writes) = (Disk.changes_tried, Disk.write_at.calls.size)
   box.resume(promo)
   for _ in 0..2 {
@@ -167,7 +142,7 @@ test "the first claim at a campaign's deadline cancels it for good" {
   if each(false, true) { box.pause(promo) }
   expect claim_texts(edit box, at(100)) == ""
 
-  box = after_power_cut(box)
+  box = after_power_cut(box, tiny)
   expect box.status(promo) == :cancelled and claim_texts(edit box, at(99)) == ""
   expect box.accept(promo, [draft("D", at(0))]) fails CampaignCancelled { .. }
   expect box.resume(promo) fails CampaignCancelled { .. }
@@ -178,11 +153,11 @@ test "the first claim at a campaign's deadline cancels it for good" {
 }
 
 test "a deadline cancels a campaign that has no texts, unless it's removed first" {
-  var box = open()
+  var box = open(tiny)
   for campaign in [promo, alerts] { box.set_deadline(campaign, at(5)) }
   box.set_deadline(alerts, none)
   expect claim_texts(edit box, at(5), limit: 0) == ""
-  box = after_power_cut(box)
+  box = after_power_cut(box, tiny)
   expect box.status(promo) == :cancelled and box.status(alerts) == :active(Settings {})
 }
 
@@ -218,7 +193,7 @@ test "an earlier folder opens with no settings, and its campaigns can be held" {
   io.save("has-journal", "")
   io.save("journal", try codec.from_hex(earlier_journal))
   io.save("run-2", try codec.from_hex(earlier_run))
-  var box = open()
+  var box = open(tiny)
   expect texts(box.uncertain()) == "a1" and box.status(CampaignId(3)) == :cancelled
   for campaign in [promo, alerts] { expect box.status(campaign) == :active(Settings {}) }
   box.pause(promo)
@@ -231,7 +206,7 @@ test "freeing an id in that earlier folder doesn't bring back its cancelled text
   io.save("has-journal", "")
   io.save("journal", try codec.from_hex(earlier_journal))
   io.save("run-2", try codec.from_hex(earlier_run))
-  var box = open()
+  var box = open(tiny)
   box.free(CampaignId(3))
   expect claim_texts(edit box, at(9)) == "b2 c3 d4 e5 f6"
 }

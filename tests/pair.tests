@@ -1,8 +1,8 @@
 // Takes the same steps in an outbox and in the model, and expects the same answers.
-import grants
 import outbox {
   CampaignCancelled, CampaignId, Draft, Hours, MessageId, NoRoom, Options, Outbox, Outcome,
 }
+import ./helpers { open }
 import ./model { Model }
 
 // With so few values, times tie and steps name the same campaign.
@@ -26,24 +26,20 @@ pub type Step =
   | free(Campaign)
   | set(Campaign, Setting)
 
-pub const tiny = Options { max_runs: 3, block_size: 60, journal_size: 200 }
-
-fn at(minute: Int) -> Moment { Moment.epoch() + 1m * minute }
+fn at_minute(minute: Int) -> Moment { Moment.epoch() + 1m * minute }
 
 // Each new text is made longer by `padding` bytes.
 pub unique type Pair { pub box: Outbox, pub model: Model, pub padding: Size = 0 }
 
-pub fn Pair.new(options: Options) -> Pair {
-  Pair { box: Outbox.open(grants.fake_folder(), options), model: Model {} }
-}
+pub fn Pair.new(options: Options) -> Pair { Pair { box: open(options), model: Model {} } }
 
 // The model goes first, so it has taken the step even if the outbox fails.
 pub fn Pair.step(edit self, step: Step) {
   match step {
     :accept(campaign, minutes) => @accept(CampaignId(campaign), minutes)
     :claim_due(minute, limit) => {
-      expected = @model.claim_due(at(minute), limit)
-      batch = @box.claim_due(at(minute), limit)
+      expected = @model.claim_due(at_minute(minute), limit)
+      batch = @box.claim_due(at_minute(minute), limit)
       expect batch == expected
     }
     :settle(verdicts) => @settle(verdicts)
@@ -90,7 +86,7 @@ pub fn Pair.release_all(edit self) {
 // Expects the outbox to hold just the messages that the model does.
 pub fn Pair.drain(edit self) {
   @release_all()
-  (end, limit) = (at(99), @model.accepted + 1)
+  (end, limit) = (at_minute(99), @model.accepted + 1)
   batch = @box.claim_due(end, limit)
   expect batch == @model.claim_due(end, limit)
 }
@@ -98,7 +94,7 @@ pub fn Pair.drain(edit self) {
 fn Pair.accept(edit self, campaign: CampaignId, minutes: [Minute]) {
   first = @model.accepted
   drafts = List.filled_by(minutes.size, index => Draft {
-    due: at(minutes[index]),
+    due: at_minute(minutes[index]),
     recipient: "+234803{(first + index).zero_pad(7)}",
     text: "₦{first + index}{" ".repeat(@padding)}",
   })
@@ -120,7 +116,7 @@ fn Pair.settle(edit self, verdicts: [Verdict]) {
     sent = claimed[index]
     match verdict {
       :receipt => outcomes.push(:receipt(sent.id))
-      :retry(minute) => outcomes.push(:retry(sent.id, sent.attempt, at(minute)))
+      :retry(minute) => outcomes.push(:retry(sent.id, sent.attempt, at_minute(minute)))
       :no_answer => {}
     }
   }
@@ -149,8 +145,8 @@ fn Pair.set(edit self, campaign: CampaignId, setting: Setting) {
       @box.set_hours(campaign, hours)
     }
     :deadline(minute) => {
-      @model.deadlines[campaign] = at(minute)
-      @box.set_deadline(campaign, at(minute))
+      @model.deadlines[campaign] = at_minute(minute)
+      @box.set_deadline(campaign, at_minute(minute))
     }
     :no_deadline => {
       @model.deadlines.swap_remove(campaign)

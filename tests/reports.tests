@@ -1,8 +1,7 @@
 // A gateway's reports may come late, out of order and any number of times.
-import grants
-import outbox { CampaignId, Draft, Message, NotClaimed, Outbox, Outcome }
+import outbox { CampaignId, Message, NotClaimed, Outcome }
 import system { FakeDisk }
-import ./pair { tiny }
+import ./helpers { after_power_cut, draft, now, open, tiny }
 
 with Fs, Disk, FileInfo, FileControl = FakeDisk.new()
 
@@ -16,10 +15,8 @@ test "each attempt that's reported as failed leads to just one more" (
   events: List<Event>,
 ) {
   set_time_limit(120s)
-  now = Moment.epoch()
-  var box = Outbox.open(grants.fake_folder(), tiny)
-  draft = Draft { due: now, recipient: "+2348031234567", text: "Sannu" }
-  _ = box.accept(CampaignId(1), List.filled(text_count, draft))
+  var box = open(tiny)
+  _ = box.accept(CampaignId(1), List.filled(text_count, draft("Sannu", now)))
 
   var sent = box.claim_due(now, 9), failed = List<Message>()
   for event in events {
@@ -33,11 +30,7 @@ test "each attempt that's reported as failed leads to just one more" (
           expect not is_news
         }
       }
-      :cut_power => {
-        Disk.restart(0)
-        box.close()
-        box = Outbox.open(grants.fake_folder(), tiny)
-      }
+      :cut_power => box = after_power_cut(box, tiny)
     }
   }
 

@@ -1,11 +1,10 @@
 // Several senders compete for one folder, while the simulator crashes them and fails the disk.
-import grants
 import io
-import outbox { CampaignId, Draft, InUse, Outbox, Outcome }
+import outbox { CampaignId, InUse, Outbox }
 import sim
 import system { FakeDisk }
 import tasks
-import ./pair { tiny }
+import ./helpers { draft, ids, now, open, receipts, tiny }
 
 const message_count = 6
 
@@ -23,7 +22,7 @@ with Gateway = FakeGateway {}, Fs, Disk, FileInfo, FileControl = FakeDisk.new()
 
 fn open_when_free() -> Outbox {
   loop {
-    return Outbox.open(grants.fake_folder(), tiny) catch InUse(_) {
+    return open(tiny) catch InUse(_) {
       sim.sleep(1s)
       continue
     }
@@ -32,15 +31,14 @@ fn open_when_free() -> Outbox {
 
 fn fill() {
   var box = open_when_free()
-  draft = Draft { due: Moment.epoch(), recipient: "+2348031234567", text: "Sannu" }
-  _ = box.accept(CampaignId(1), List.filled(message_count, draft))
+  _ = box.accept(CampaignId(1), List.filled(message_count, draft("Sannu", now)))
 }
 
 fn send_two() {
   var box = open_when_free()
-  batch = box.claim_due(Moment.epoch(), 2)
+  batch = box.claim_due(now, 2)
   for message in batch { Gateway.send(Int(message.id)) }
-  box.settle(batch.map(message => Outcome.receipt(message.id)))
+  box.settle(receipts(batch))
 }
 
 test "senders that start together send each message once, in order" {
@@ -57,8 +55,8 @@ test "whatever fails, each message is sent at most once, and is sent, waiting or
 
   Disk.restart(Sim.below(9))
   var box = open_when_free()
-  uncertain = box.uncertain().map(message => Int(message.id))
-  waiting = box.claim_due(Moment.epoch(), 99).map(message => Int(message.id))
+  uncertain = ids(box.uncertain())
+  waiting = ids(box.claim_due(now, 99))
   for id in 0..message_count {
     sends = (Gateway.sent + waiting).count(other => other == id)
     expect sends == 1 or (sends == 0 and uncertain.has(id))
