@@ -1,7 +1,9 @@
 // Using a cancelled campaign's id again, by example.
 import codec
 import io
-import outbox { CampaignCancelled, CampaignId, Hours, Message, MessageId, Options, Outbox, Settings, Status }
+import outbox {
+  CampaignCancelled, CampaignId, Hours, Message, MessageId, Options, Outbox, Settings, Status,
+}
 import system { FakeDisk }
 import ./helpers {
   after_power_cut, alerts, at, claim_texts, draft, in_lagos, open, receipts, texts, tiny,

@@ -3,42 +3,24 @@ import codec
 import io
 import outbox { CampaignId, Message, NeedsReopening, NoRoom, Options, Outbox }
 import system { FakeDisk }
-import ./helpers { after_power_cut, draft, drafts, ids, ids_below, now, open, receipts, retries }
+import ./filling {
+  cancel_unused_ids, claim_to_the_brim, fill, fill_with_long_runs, free_to_the_brim, send_all,
+  until_refused, unused_id,
+}
+import ./helpers {
+  after_power_cut, alerts, draft, drafts, ids, ids_below, now, open, promo, receipts, retries,
+}
 
 with Fs, Disk, FileInfo, FileControl = FakeDisk.new()
 
 const batch_size = 1000
 const default_reserve = Options {}.reserve
 
-// Claims and receipts all that's due, 100 at a time.
-fn send_all(edit box: Outbox, time: Moment = now) -> List<Message> {
-  var sent = List<Message>()
-  loop {
-    batch = box.claim_due(time, 100)
-    if batch.is_empty() { return sent }
-    box.settle(receipts(batch))
-    sent.append(batch)
-  }
-}
-
-// Accepts batches for campaigns 1 and 2 in turn until one is refused, and returns how many it took.
-fn fill(edit box: Outbox) -> Size {
-  var batches = 0
-  loop {
-    next_id = box.next_id()
-    _ = box.accept(CampaignId(1 + batches % 2), drafts(batch_size)) catch NoRoom(_) {
-      expect box.next_id() == next_id
-      return batches
-    }
-
-    batches += 1
-  }
-}
-
 fn filled_outbox(options: Options = Options {}) -> Outbox {
   Disk.free_bytes = options.reserve + 2_000_000
   var box = open(options)
-  expect fill(edit box) >= 5 and Disk.free_bytes >= options.reserve
+  expect fill(edit box, drafts(batch_size), [promo, alerts]) >= 5
+    and Disk.free_bytes >= options.reserve
   box
 }
 
@@ -50,7 +32,7 @@ test "after campaigns have filled the disk, every text that was accepted goes ou
   expect ids(send_all(edit box)) == ids_below(accepted)
 
   // All of their room can be used again.
-  expect fill(edit box) * batch_size >= accepted
+  expect fill(edit box, drafts(batch_size), [promo, alerts]) * batch_size >= accepted
 }
 
 test "a filled outbox opens after a power cut, and takes a cancel and receipts" {
@@ -59,7 +41,7 @@ test "a filled outbox opens after a power cut, and takes a cancel and receipts" 
   claimed = box.claim_due(now, 1000)
   box = after_power_cut(box, Options {})
   expect claimed.size == 1000 and box.uncertain() == claimed
-  box.cancel(CampaignId(2))
+  box.cancel(alerts)
   box.settle(receipts(claimed))
   others = ids_below(Int(box.next_id())).filter(id => id >= 1000 and id / batch_size % 2 == 0)
   expect ids(send_all(edit box)) == others
@@ -88,11 +70,8 @@ test "a filled outbox still sends each text once, after 300 rounds of claims and
 fn filled_with_long_runs(reserve: Size) -> Outbox {
   Disk.free_bytes = reserve + 3_000_000
   var box = open(Options { reserve })
-  var batch = drafts(batch_size)
-  batch[0].due = now + 1h
-  loop {
-    _ = box.accept(CampaignId(1), batch) catch NoRoom(_) { return box }
-  }
+  fill_with_long_runs(edit box)
+  box
 }
 
 test "retries that use up the reserve are refused, and sending goes on" {
@@ -113,31 +92,17 @@ test "retries that use up the reserve are refused, and sending goes on" {
   expect ids(refused + send_all(edit box, now + 1h)).sorted() == ids_below(Int(box.next_id()))
 }
 
-// Claims fewer and fewer at a time, until there's no room for even one.
-fn claim_until_refused(edit box: Outbox) -> List<Message> {
-  var claimed = List<Message>()
-  for limit in [1000, 100, 1] {
-    loop {
-      batch = box.claim_due(now, limit) catch NoRoom(_) { break }
-      expect batch.size == limit
-      claimed.append(batch)
-    }
-  }
-
-  claimed
-}
-
 test "claims that use up the reserve are refused, and their texts stay waiting" {
   set_time_limit(120s)
   var box = filled_with_long_runs(500_000)
-  claimed = claim_until_refused(edit box)
+  claimed = claim_to_the_brim(edit box)
   expect box.claim_due(now - 1s, 1000).is_empty()  // Asking needs no room if nothing is due.
   if each(false, true) {
     for _ in 0..3 { box = after_power_cut(box, Options {}) }
     expect box.uncertain() == claimed
   }
 
-  for campaign in 0..50 { box.cancel(CampaignId(Int.min_value() + campaign)) }
+  cancel_unused_ids(edit box, 50)
   for sent in claimed { box.settle([:receipt(sent.id)]) }
   all = claimed + send_all(edit box, now + 1h)
   expect all.map(sent => (sent.due, sent.id)).is_sorted()
@@ -146,7 +111,7 @@ test "claims that use up the reserve are refused, and their texts stay waiting" 
 
 test "a claim that only just fits leaves room for 50 cancels and for reopening" {
   var box = open()
-  _ = box.accept(CampaignId(1), drafts(1))
+  _ = box.accept(promo, drafts(1))
   Disk.free_bytes = 0
   loop {
     _ = box.claim_due(now, 1) catch NoRoom(_) {
@@ -157,21 +122,16 @@ test "a claim that only just fits leaves room for 50 cancels and for reopening" 
     break
   }
 
-  for campaign in 0..50 { box.cancel(CampaignId(Int.min_value() + campaign)) }
+  cancel_unused_ids(edit box, 50)
   expect after_power_cut(box, Options {}).uncertain().size == 1
 }
 
 test "cancels can't use up the room to reopen and take receipts" {
   set_time_limit(120s)
-  var box = filled_with_long_runs(500_000), cancels = 0
-  claimed = claim_until_refused(edit box)
-  loop {
-    box.cancel(CampaignId(Int.min_value() + cancels)) catch NoRoom(_) { break }
-    cancels += 1
-  }
-
-  expect cancels >= 50
-  expect box.cancel(CampaignId(Int.min_value())) succeeds  // This one has nothing to write.
+  var box = filled_with_long_runs(500_000)
+  claimed = claim_to_the_brim(edit box)
+  expect until_refused(index => box.cancel(unused_id(index))) >= 50
+  expect box.cancel(unused_id(0)) succeeds  // This one has nothing to write.
   box = after_power_cut(box, Options {})
   expect box.uncertain() == claimed
   for sent in claimed { box.settle([:receipt(sent.id)]) }
@@ -180,19 +140,19 @@ test "cancels can't use up the room to reopen and take receipts" {
 
 test "new texts are refused if their merge would eat into the reserve, even for a moment" {
   var box = open(Options { max_runs: 2 })
-  for _ in 0..2 { _ = box.accept(CampaignId(1), drafts(batch_size)) }
+  for _ in 0..2 { _ = box.accept(promo, drafts(batch_size)) }
   merged_size = Fs.files["run-0"].size + Fs.files["run-1"].size
   Disk.free_bytes = default_reserve + merged_size - 1
-  expect box.accept(CampaignId(1), drafts(1)) fails NoRoom {}
+  expect box.accept(promo, drafts(1)) fails NoRoom {}
   Disk.free_bytes += 10_000
-  expect box.accept(CampaignId(1), drafts(1)) succeeds
+  expect box.accept(promo, drafts(1)) succeeds
 }
 
 test "retries go on when there's no room for the merge that new texts would need" {
   set_time_limit(120s)
   Disk.free_bytes = 2_000_000
   var box = open(Options { max_runs: 8, reserve: 600_000 })
-  expect fill(edit box) == 8
+  expect fill(edit box, drafts(batch_size), [promo, alerts]) == 8
   for _ in 0..20 { box.settle(retries(box.claim_due(now, 10), now + 1h)) }
   expect ids(send_all(edit box, now + 1h)).sorted() == ids_below(8 * batch_size)
 }
@@ -222,37 +182,37 @@ test "an earlier folder with half of its reserve free refuses new texts, and sen
   io.save("journal", try codec.from_hex(earlier_journal))
   Disk.free_bytes = default_reserve / 2
   var box = open()
-  expect box.accept(CampaignId(1), drafts(1)) fails NoRoom {}
+  expect box.accept(promo, drafts(1)) fails NoRoom {}
   expect ids(send_all(edit box)) == ids_below(100)
 
   box.close()
-  expect open(Options { reserve: default_reserve / 4 }).accept(CampaignId(1), drafts(1)) succeeds
+  expect open(Options { reserve: default_reserve / 4 }).accept(promo, drafts(1)) succeeds
 }
 
 test "a text is refused if there's room to store it but not to send it" {
   Disk.free_bytes = 2_000_000
   var box = open(Options { reserve: 0 })
-  expect box.accept(CampaignId(1), drafts(1, 900_000)) fails NoRoom {}
-  _ = box.accept(CampaignId(1), drafts(1, 500_000))
+  expect box.accept(promo, drafts(1, 900_000)) fails NoRoom {}
+  _ = box.accept(promo, drafts(1, 500_000))
   expect send_all(edit box).size == 1
 }
 
 test "a disk that doesn't say what's free is used as if it had room" {
   var box = open()
   Disk.free_space.answer_next(:failed(:unsupported))
-  expect box.accept(CampaignId(1), drafts(1)) succeeds
+  expect box.accept(promo, drafts(1)) succeeds
 }
 
 test "if the disk fails to say what's free, the call fails like any other and changes nothing" {
   var box = open()
-  _ = box.accept(CampaignId(1), drafts(1))
-  box.cancel(CampaignId(2))
+  _ = box.accept(promo, drafts(1))
+  box.cancel(alerts)
   Disk.free_space.answer_next(:failed(:other))
   match each(0..4) {
-    0 => expect box.accept(CampaignId(1), drafts(1)) fails io.Error { .. }
+    0 => expect box.accept(promo, drafts(1)) fails io.Error { .. }
     1 => expect box.claim_due(now, 1) fails io.Error { .. }
-    2 => expect box.free(CampaignId(2)) fails io.Error { .. }
-    else => expect box.cancel(CampaignId(1)) fails io.Error { .. }
+    2 => expect box.free(alerts) fails io.Error { .. }
+    else => expect box.cancel(promo) fails io.Error { .. }
   }
 
   expect box.uncertain() fails NeedsReopening {}
@@ -262,7 +222,7 @@ test "if the disk fails to say what's free, the call fails like any other and ch
 
 test "a long journal isn't compacted to make room if its replacement wouldn't fit" {
   var box = open()
-  _ = box.accept(CampaignId(1), drafts(batch_size))
+  _ = box.accept(promo, drafts(batch_size))
   box.settle(receipts(box.claim_due(now, batch_size - 1)))
   Disk.free_bytes = 10
   expect box.claim_due(now, 1) fails NoRoom {}
@@ -272,10 +232,10 @@ test "a long journal isn't compacted to make room if its replacement wouldn't fi
 
 test "nothing is lost while another program has filled the disk" {
   var box = open()
-  _ = box.accept(CampaignId(1), drafts(batch_size))
+  _ = box.accept(promo, drafts(batch_size))
   claimed = box.claim_due(now, 10)
   Disk.free_bytes = 0
-  expect box.accept(CampaignId(1), drafts(1)) fails NoRoom {}
+  expect box.accept(promo, drafts(1)) fails NoRoom {}
   expect box.claim_due(now, 10) fails NoRoom {}
   expect box.settle(retries(claimed, now)) fails NoRoom {}
   expect box.settle(receipts(claimed)) fails io.Error { .. }
@@ -289,11 +249,11 @@ test "nothing is lost while another program has filled the disk" {
 
 test "a release is refused, and needs no reopening, while another program has filled the disk" {
   var box = open()
-  box.pause(CampaignId(1))
+  box.pause(promo)
   Disk.free_bytes = 0
-  expect box.resume(CampaignId(1)) fails NoRoom {}
+  expect box.resume(promo) fails NoRoom {}
   Disk.free_bytes = 128
-  expect box.resume(CampaignId(1)) succeeds
+  expect box.resume(promo) succeeds
 }
 
 // This is README.md's rule.
@@ -312,7 +272,7 @@ test "a reserve that's sized by the rule has room to claim, reopen and retry tha
   (unsettled, limit) = each((10_000, 10_000), (10_000, 100), (100, 100), (100, 1))
   options = Options { reserve: reserve_for(unsettled, widest_size) }
   var box = open(options)
-  _ = box.accept(CampaignId(1), List.filled(unsettled + 1, widest_draft))
+  _ = box.accept(promo, List.filled(unsettled + 1, widest_draft))
   Disk.free_bytes = options.reserve
 
   for _ in 0..unsettled / limit { expect box.claim_due(now, limit).size == limit }
@@ -336,12 +296,12 @@ test "when held texts have filled the disk, others go out, and then so do they" 
   }
 
   all = ids_below(batches * batch_size)
-  box.pause(CampaignId(1))
+  box.pause(promo)
   others = send_all(edit box, now + 1000s)
   expect batches >= 20 and ids(others).sorted() == all.filter(id => id / batch_size % 10 == 9)
 
   box = after_power_cut(box, options)
-  box.resume(CampaignId(1))
+  box.resume(promo)
   held = send_all(edit box, now + 1000s)
   expect in_order(held) and ids(held).sorted() == all.filter(id => id / batch_size % 10 != 9)
   expect box.accept(CampaignId(1 + Int(batches % 10 == 9)), batch) succeeds
@@ -350,33 +310,24 @@ test "when held texts have filled the disk, others go out, and then so do they" 
 test "pauses can't use up the room to send other texts, or to resume" {
   set_time_limit(120s)
   Disk.free_bytes = 500_000
-  var box = open(Options { reserve: 0 }), paused = 0
-  for count in [100, 1] {
-    loop {
-      _ = box.accept(CampaignId(1), drafts(count, 500)) catch NoRoom(_) { break }
-    }
-  }
-
-  loop {
-    box.pause(CampaignId(Int.min_value() + paused)) catch NoRoom(_) { break }
-    paused += 1
-  }
-
+  var box = open(Options { reserve: 0 })
+  for count in [100, 1] { _ = fill(edit box, drafts(count, 500)) }
+  paused = until_refused(index => box.pause(unused_id(index)))
   expect paused >= 40
   first = box.claim_due(now, 100)
   expect first.size == 100
 
   // Moving a deadline takes no more of the snapshot, so it can use up all that's spare.
-  box.resume(CampaignId(Int.min_value()))
+  box.resume(unused_id(0))
   for moves in 0..10_000 {
-    box.set_deadline(CampaignId(Int.min_value()), now + 1h + 1s * moves) catch NoRoom(_) {
+    box.set_deadline(unused_id(0), now + 1h + 1s * moves) catch NoRoom(_) {
       expect moves > 0
       break
     }
   }
 
-  expect box.set_deadline(CampaignId(Int.min_value()), now) fails NoRoom {}
-  for campaign in 0..paused { box.resume(CampaignId(Int.min_value() + campaign)) }
+  expect box.set_deadline(unused_id(0), now) fails NoRoom {}
+  for campaign in 0..paused { box.resume(unused_id(campaign)) }
   box = after_power_cut(box, Options {})
   box.settle(receipts(first))
   expect ids(first + send_all(edit box)) == ids_below(Int(box.next_id()))
@@ -385,12 +336,10 @@ test "pauses can't use up the room to send other texts, or to resume" {
 test "a claim needs no more room however many campaigns it holds back or cancels" {
   set_time_limit(120s)
   var box = open()
-  _ = box.accept(CampaignId(1), drafts(2))
+  _ = box.accept(promo, drafts(2))
   for campaign in 0..1000 {
-    box.pause(CampaignId(Int.min_value() + campaign))
-    if campaign % 2 == 0 {
-      box.set_deadline(CampaignId(Int.min_value() + campaign), now + 1s)
-    }
+    box.pause(unused_id(campaign))
+    if campaign % 2 == 0 { box.set_deadline(unused_id(campaign), now + 1s) }
   }
 
   box = after_power_cut(box, Options {})
@@ -405,19 +354,19 @@ test "a claim needs no more room however many campaigns it holds back or cancels
   }
 
   expect ids(send_all(edit box, now + 1s)) == [1]
-  expect after_power_cut(box, Options {}).status(CampaignId(Int.min_value())) == :cancelled
+  expect after_power_cut(box, Options {}).status(unused_id(0)) == :cancelled
 }
 
 test "a free that only just fits leaves room for 50 cancels, for reopening and for sending" {
   set_time_limit(120s)
   var box = open()
-  _ = box.accept(CampaignId(1), drafts(1, 60_000))
-  box.cancel(CampaignId(2))
+  _ = box.accept(promo, drafts(1, 60_000))
+  box.cancel(alerts)
   Disk.free_bytes = 0
-  expect box.free(CampaignId(1)) succeeds  // This one has nothing to write.
+  expect box.free(promo) succeeds  // This one has nothing to write.
   loop {
-    box.free(CampaignId(2)) catch NoRoom(_) {
-      expect box.status(CampaignId(2)) == :cancelled
+    box.free(alerts) catch NoRoom(_) {
+      expect box.status(alerts) == :cancelled
       Disk.free_bytes += 100
       continue
     }
@@ -426,8 +375,8 @@ test "a free that only just fits leaves room for 50 cancels, for reopening and f
   }
 
   if each(false, true) {
-    for campaign in 0..50 { box.cancel(CampaignId(Int.min_value() + campaign)) }
-    expect after_power_cut(box, Options {}).status(CampaignId(2)) is :active(_)
+    cancel_unused_ids(edit box, 50)
+    expect after_power_cut(box, Options {}).status(alerts) is :active(_)
   } else {
     expect ids(send_all(edit box)) == [0]
   }
@@ -436,35 +385,26 @@ test "a free that only just fits leaves room for 50 cancels, for reopening and f
 test "freeing one id again and again can't use up the room to cancel or to send" {
   set_time_limit(120s)
   Disk.free_bytes = 500_000
-  var box = open(Options { reserve: 0 }), rounds = 0
-  loop {
-    _ = box.accept(CampaignId(1), drafts(10, 500)) catch NoRoom(_) { break }
-  }
-
-  loop {
-    box.cancel(CampaignId(2))
-    box.free(CampaignId(2)) catch NoRoom(_) { break }
-    rounds += 1
-  }
-
-  expect rounds >= 50
-  for campaign in 0..49 { box.cancel(CampaignId(Int.min_value() + campaign)) }
+  var box = open(Options { reserve: 0 })
+  _ = fill(edit box, drafts(10, 500))
+  expect free_to_the_brim(edit box, alerts) >= 50
+  cancel_unused_ids(edit box, 49)
   if each(false, true) { box = after_power_cut(box, Options {}) }
   expect ids(send_all(edit box)) == ids_below(Int(box.next_id()))
-  expect box.free(CampaignId(2)) succeeds
+  expect box.free(alerts) succeeds
 }
 
 test "cancelled texts give their room back, even if their id is freed and held again at once" {
   set_time_limit(120s)
   var box = filled_with_long_runs(500_000)
-  box.pause(CampaignId(1))
+  box.pause(promo)
   expect box.claim_due(now, 1).is_empty()
-  expect box.accept(CampaignId(2), drafts(2 * batch_size)) fails NoRoom {}
+  expect box.accept(alerts, drafts(2 * batch_size)) fails NoRoom {}
 
   // No claim sees the campaign between its two pauses.
-  box.cancel(CampaignId(1))
-  box.free(CampaignId(1))
-  box.pause(CampaignId(1))
+  box.cancel(promo)
+  box.free(promo)
+  box.pause(promo)
   expect box.claim_due(now, 1).is_empty()
-  expect box.accept(CampaignId(2), drafts(2 * batch_size)) succeeds
+  expect box.accept(alerts, drafts(2 * batch_size)) succeeds
 }
