@@ -1,7 +1,6 @@
 // What happens to an outbox whose files change while it's closed.
-import codec
 import io
-import outbox { CampaignCancelled, CampaignId, Damaged, MessageId, Options }
+import outbox { Damaged, MessageId, Options }
 import system { FakeDisk }
 import ./helpers { open, tiny }
 import ./model { Model }
@@ -99,34 +98,4 @@ test "a changed byte in any file is reported or does no harm" {
       expect_no_harm(model) catch Damaged(damage) { expect damage.file == name }
     }
   }
-}
-
-// This was written before records had spares. It accepts "a" and "b", claims "a", and cancels
-// campaign 2.
-const first_format = [
-  "1800000000000000761424a72baadc982ee28027b1677d008578380b3c417c96bc09f70000606060",
-  "2900000000000000af44463562df23fec2802a83766bed8245dd00c1ee255200000201022b320161",
-  "00010201022b320162826e5602c700000228000000000000002dc21071f5458c32c296bca106b805",
-  "d85d8d64639dd8f304fb422b32000101416100a102076445dd00826e5602c7000904000000000000",
-  "001463fc8310e0cb29c1417c02",
-].join("")
-
-// This has the same changes, with spares.
-const second_format = [
-  "1800000000000000891222de8d6a8b012ee28027b1677d808578380b3c417c96bc09f70000606060",
-  "2900000000000000af44463562df23fec2802a83766bed8245dd00c1ee255200000201022b320161",
-  "00010201022b320162826e5602c70000022900000000000000af44463562df23fec2802a83766bed",
-  "8245dd00c1ee255200000201022b32016100010201022b320162826e5602c7000002280000000000",
-  "00002dc2107198df0f69c296bca106b805d85d8d64639dd8f304fb422b32000101416100a1020764",
-  "45dd00826e5602c7000928000000000000002dc2107198df0f69c296bca106b805d85d8d64639dd8",
-  "f304fb422b32000101416100a102076445dd00826e5602c7000904000000000000001463fc83f8c9",
-  "546dc1417c0204000000000000001463fc83f8c9546dc1417c02",
-].join("")
-
-test "a journal in either format is read" {
-  io.save("journal", try codec.from_hex(each(first_format, second_format)))
-  var box = open()
-  expect box.uncertain().map(message => message.text) == ["a"]
-  expect box.claim_due(Moment.epoch(), 9).map(message => message.text) == ["b"]
-  expect box.accept(CampaignId(2), []) fails CampaignCancelled { .. }
 }

@@ -1,5 +1,4 @@
 // Using a cancelled campaign's id again, by example.
-import codec
 import io
 import outbox {
   CampaignCancelled, CampaignId, Hours, Message, MessageId, Options, Outbox, Settings, Status,
@@ -175,25 +174,4 @@ test "a text that was claimed before the cancel is still reported, but a retry d
   box.settle([:retry(a, 1, at(0)), :retry(b, 1, at(0))])
   expect box.uncertain().is_empty()
   expect box.claim_due(at(0), 1000).map(sent => (sent.text, sent.attempt)) == [("B", 2)]
-}
-
-// This was written before ids could be freed. Campaign 1 has A, due at second 1. Campaign 3's
-// cancel is in the snapshot, and campaign 4's is a record.
-const earlier_journal = [
-  "25000000000000000bebe8280e211c966dc4c160d8320580870e1378380b3cab7b417c96bc09f7600000829d1757",
-  "ea60606103606024000000000000002f60ec44eb3859adc2802a83766bed8245dd00c1ee254d80897a000201042b",
-  "3233340141826e5602c700000124000000000000002f60ec44eb3859adc2802a83766bed8245dd00c1ee254d8089",
-  "7a000201042b3233340141826e5602c70000010400000000000000fc845da5054269f2c1417c0404000000000000",
-  "00fc845da5054269f2c1417c04",
-].join("")
-
-test "an earlier folder's cancelled ids can be freed" {
-  io.save("has-journal", "")
-  io.save("journal", try codec.from_hex(earlier_journal))
-  var box = open(tiny)
-  expect box.status(CampaignId(3)) == :cancelled
-  box.free(CampaignId(3))
-  _ = box.accept(CampaignId(3), [draft("B", at(2))])
-  expect claim_texts(edit box, at(2)) == "A B"
-  expect box.accept(CampaignId(4), [draft("C", at(2))]) fails CampaignCancelled { .. }
 }

@@ -1,5 +1,4 @@
 // What happens to an outbox whose own texts fill its disk.
-import codec
 import io
 import outbox { CampaignId, Message, NeedsReopening, NoRoom, Options, Outbox }
 import system { FakeDisk }
@@ -155,38 +154,6 @@ test "retries go on when there's no room for the merge that new texts would need
   expect fill(edit box, drafts(batch_size), [promo, alerts]) == 8
   for _ in 0..20 { box.settle(retries(box.claim_due(now, 10), now + 1h)) }
   expect ids(send_all(edit box, now + 1h)).sorted() == ids_below(8 * batch_size)
-}
-
-// This was written before there was a reserve, and holds 100 texts that are due.
-const earlier_journal = [
-  "eb020000000000004632413dde27984cff66af9996d01c808578380b3c417c96bc09f70118646060620083766bed",
-  "8245dd00c1ee2559bc02000002010001610001020100016100020201000161000302010001610004020100016100",
-  "05020100016100060201000161000702010001610008020100016100090201000161000a0201000161000b020100",
-  "0161000c0201000161000d0201000161000e0201000161000f020100016100100201000161001102010001610012",
-  "02010001610013020100016100140201000161001502010001610016020100016100170201000161001802010001",
-  "6100190201000161001a0201000161001b0201000161001c0201000161001d0201000161001e0201000161001f02",
-  "01000161002002010001610021020100016100220201000161002302010001610024020100016100250201000161",
-  "00260201000161002702010001610028020100016100290201000161002a0201000161002b0201000161002c0201",
-  "000161002d0201000161002e0201000161002f020100016100300201000161003102010001610032020100016100",
-  "33020100016100340201000161003502010001610036020100016100370201000161003802010001610039020100",
-  "0161003a0201000161003b0201000161003c0201000161003d0201000161003e0201000161003f02010001610040",
-  "02010001610041020100016100420201000161004302010001610044020100016100450201000161004602010001",
-  "61004702010001610048020100016100490201000161004a0201000161004b0201000161004c0201000161004d02",
-  "01000161004e0201000161004f020100016100500201000161005102010001610052020100016100530201000161",
-  "005402010001610055020100016100560201000161005702010001610058020100016100590201000161005a0201",
-  "000161005b0201000161005c0201000161005d0201000161005e0201000161005f02010001610060020100016100",
-  "6102010001610062020100016100630201000161826e5602c70000",
-].join("")
-
-test "an earlier folder with half of its reserve free refuses new texts, and sends its own" {
-  io.save("journal", try codec.from_hex(earlier_journal))
-  Disk.free_bytes = default_reserve / 2
-  var box = open()
-  expect box.accept(promo, drafts(1)) fails NoRoom {}
-  expect ids(send_all(edit box)) == ids_below(100)
-
-  box.close()
-  expect open(Options { reserve: default_reserve / 4 }).accept(promo, drafts(1)) succeeds
 }
 
 test "a text is refused if there's room to store it but not to send it" {

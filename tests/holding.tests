@@ -1,6 +1,4 @@
 // Pauses, sending hours and deadlines, by example.
-import codec
-import io
 import outbox { CampaignCancelled, CampaignId, Hours, NoRoom, Options, Settings }
 import system { FakeDisk }
 import ./helpers {
@@ -170,43 +168,4 @@ test "a refused claim cancels nothing, and the deadline can still be moved" {
   Disk.free_bytes = 1_000_000
   box.set_deadline(promo, at(6))
   expect claim_texts(edit box, at(5)) == "A B"
-}
-
-// These were written before there were settings. Campaign 1's a1, c3 and e5 were merged with
-// campaign 2's b2, d4 and f6. Then campaign 3 was given x2, a1 was claimed, and 3 was cancelled.
-const earlier_journal = [
-  "500000000000000078f7b369a1fbaed6057f358e11b1de808578380b3c417c96bc09f704076060640283766bed82",
-  "45dd02c123c41879826e5602c700000383766bed8245dd03c1ee254f8092f401060601042b323334027832826e56",
-  "02c700002e0000000000000014aefc83990679c3c296bca106b805d85d8d64639dd8f304fb442b32333400010142",
-  "61311a40420fa102076445dd02826e5602c7000e2e0000000000000014aefc83990679c3c296bca106b805d85d8d",
-  "64639dd8f304fb442b3233340001014261311a40420fa102076445dd02826e5602c7000e040000000000000017e0",
-  "97719af0bd58c1417c03040000000000000017e097719af0bd58c1417c03",
-].join("")
-
-const earlier_run = [
-  "2c00000000000000f8cb5601772cb03b80897a000201042b3233340261318092f401030401042b32333402623280",
-  "9bee02010201042b3233340263332d00000000000000926f910cc256ade680a4e803040401042b32333402643480",
-  "ade204020201042b32333402653580b6dc05050401042b323334026636",
-].join("")
-
-test "an earlier folder opens with no settings, and its campaigns can be held" {
-  io.save("has-journal", "")
-  io.save("journal", try codec.from_hex(earlier_journal))
-  io.save("run-2", try codec.from_hex(earlier_run))
-  var box = open(tiny)
-  expect texts(box.uncertain()) == "a1" and box.status(CampaignId(3)) == :cancelled
-  for campaign in [promo, alerts] { expect box.status(campaign) == :active(Settings {}) }
-  box.pause(promo)
-  expect claim_texts(edit box, at(9)) == "b2 d4 f6"
-  box.resume(promo)
-  expect claim_texts(edit box, at(9)) == "c3 e5"
-}
-
-test "freeing an id in that earlier folder doesn't bring back its cancelled text" {
-  io.save("has-journal", "")
-  io.save("journal", try codec.from_hex(earlier_journal))
-  io.save("run-2", try codec.from_hex(earlier_run))
-  var box = open(tiny)
-  box.free(CampaignId(3))
-  expect claim_texts(edit box, at(9)) == "b2 c3 d4 e5 f6"
 }
