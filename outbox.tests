@@ -1,6 +1,7 @@
 import system { FakeDisk }
 import ./tests/helpers {
-  after_power_cut, alerts, at, claim_texts, draft, open, promo, receipts, retries, texts, tiny,
+  after_power_cut, alerts, at, claim_texts, draft, drafts, now, open, promo, receipts, retries,
+  texts, tiny,
 }
 
 with Fs, Disk, FileInfo, FileControl = FakeDisk.new()
@@ -30,12 +31,12 @@ test "the earliest and latest times, an empty text and a very long one are all k
   var box = open(tiny)
   (first, last) = (at(0) - forever, at(0) + forever)
   long = "₦".repeat(50_000)
-  drafts = [
+  extremes = [
     Draft { due: last, recipient: "", text: "" },
     Draft { due: first, recipient: "Adé", text: long },
   ]
 
-  _ = box.accept(CampaignId(Int.min_value()), drafts)
+  _ = box.accept(CampaignId(Int.min_value()), extremes)
   box = after_power_cut(box, tiny)
   expect box.claim_due(last, 9).map(each => (each.due, each.text)) == [(first, long), (last, "")]
 }
@@ -81,6 +82,26 @@ test "a batch whose record couldn't be synced isn't handed out, and the outbox s
   expect box.uncertain() fails NeedsReopening {}
 }
 
+test "after a failed sync, even a call with nothing to write asks for reopening" {
+  var box = open()
+  box.cancel(alerts)
+  Disk.syncs_before_failure = 0
+  expect box.pause(promo) fails io.Error { .. }
+  Disk.syncs_before_failure = none
+
+  changes = Disk.changes_tried
+  expect box.next_id() fails NeedsReopening {}
+  expect box.settle([]) fails NeedsReopening {}
+  expect box.status(promo) fails NeedsReopening {}
+  expect box.resume(promo) fails NeedsReopening {}
+  expect box.free(promo) fails NeedsReopening {}
+  expect box.cancel(alerts) fails NeedsReopening {}
+  expect box.accept(alerts, []) fails NeedsReopening {}
+  expect box.set_hours(alerts, none) fails NeedsReopening {}
+  expect box.set_deadline(alerts, none) fails NeedsReopening {}
+  expect Disk.changes_tried == changes
+}
+
 test "a long batch isn't handed out until the record after its own is synced too" {
   var box = open(Options {})
   _ = box.accept(promo, [Draft { due: at(1), recipient: "", text: "x".repeat(200_000) }])
@@ -111,6 +132,19 @@ test "a folder can only be open once at a time" {
   expect open(tiny) succeeds
 }
 
+fn failure_text<E: Shown>(call: fn() fails E) -> Text? {
+  call() catch failure { return "{failure}" }
+  none
+}
+
+test "a refusal says what's wrong" {
+  var box = open()
+  box.cancel(CampaignId(-3))
+  expect failure_text(() => open().close()) == "the outbox is already open"
+  expect failure_text(() => box.settle([:receipt(MessageId(7))])) == "message 7 isn't claimed"
+  expect failure_text(() => box.pause(CampaignId(-3))) == "campaign -3 has been cancelled"
+}
+
 test "a lost journal is reported, and the runs are kept" {
   var box = open(tiny)
   box.add("a1 b2 c3 d4")
@@ -127,6 +161,19 @@ test "a run's file is removed once it has all been claimed" {
   _ = claim_texts(edit box, at(9))
   if each(false, true) { box = after_power_cut(box, tiny) }
   expect claim_texts(edit box, at(9)) == "" and run_file_count() == 0
+}
+
+test "files that aren't the outbox's are left alone, even if their names are like a run's" {
+  strays = ["notes.txt", "run-007", "run-x"]
+  for name in strays { io.save("./{name}", name) }
+  var box = open()
+  _ = box.accept(promo, drafts(1000))
+  expect box.claim_due(now, 1000).size == 1000 and Fs.files.has("run-0")
+  box.close()
+
+  box = open()
+  expect box.claim_due(now, 1000).is_empty() and not Fs.files.has("run-0")
+  for name in strays { expect io.read("./{name}") == name.bytes }
 }
 
 test "a power cut doesn't bring back a removed run, whose room may have been used since" {

@@ -2,7 +2,7 @@
 import io
 import outbox { Damaged, MessageId, Options }
 import system { FakeDisk }
-import ./helpers { open, tiny }
+import ./helpers { drafts, ids, ids_below, now, open, promo, tiny }
 import ./model { Model }
 import ./pair { Pair, Step }
 
@@ -78,6 +78,20 @@ test "an old copy of the journal is reported, and the runs that it lacks are kep
   io.save("journal", outdated)
   expect open() fails Damaged { file: "journal", .. }
   expect Fs.files.has("run-0") and Fs.files.has("run-1")
+}
+
+test "a missing run is reported at every opening, and nothing is lost once it's put back" {
+  var box = open()
+  _ = box.accept(promo, drafts(1000))
+  _ = box.claim_due(now, 10)
+  box.close()
+  io.rename("run-0", "elsewhere")
+  for _ in 0..2 { expect open() fails Damaged { file: "run-0", .. } }
+
+  io.rename("elsewhere", "run-0")
+  box = open()
+  expect ids(box.uncertain()) == ids_below(10)
+  expect ids(box.claim_due(now, 1000)) == ids_below(1000)[10..]
 }
 
 test "a changed byte in any file is reported or does no harm" {

@@ -1,6 +1,6 @@
 // What happens to an outbox whose own texts fill its disk.
 import io
-import outbox { CampaignId, Message, NeedsReopening, NoRoom, Options, Outbox }
+import outbox { CampaignId, Message, MessageId, NeedsReopening, NoRoom, Options, Outbox }
 import system { FakeDisk }
 import ./filling {
   cancel_unused_ids, claim_to_the_brim, fill, fill_with_long_runs, free_to_the_brim, send_all,
@@ -9,6 +9,7 @@ import ./filling {
 import ./helpers {
   after_power_cut, alerts, draft, drafts, ids, ids_below, now, open, promo, receipts, retries,
 }
+import ./small_disk { SmallDisk }
 
 with Fs, Disk, FileInfo, FileControl = FakeDisk.new()
 
@@ -154,6 +155,44 @@ test "retries go on when there's no room for the merge that new texts would need
   expect fill(edit box, drafts(batch_size), [promo, alerts]) == 8
   for _ in 0..20 { box.settle(retries(box.claim_due(now, 10), now + 1h)) }
   expect ids(send_all(edit box, now + 1h)).sorted() == ids_below(8 * batch_size)
+}
+
+test "a disk that's half free refuses a new text whose merge wouldn't fit, but takes a retry"
+    with Disk = SmallDisk { capacity: 200_000_000 } {
+  set_time_limit(120s)
+  var box = open()
+  batch = drafts(10_000)
+  for _ in 0..64 { _ = box.accept(promo, batch) }
+  expect Disk.capacity - Disk.bytes_written > 100_000_000
+  expect box.accept(alerts, drafts(1)) fails NoRoom {}
+  box.settle(retries(box.claim_due(now, 1), now))
+  expect box.claim_due(now, 2).map(sent => (Int(sent.id), sent.attempt)) == [(0, 2), (1, 1)]
+}
+
+test "calls that are given nothing to do need no room, and write nothing" {
+  var box = open()
+  _ = box.accept(promo, drafts(3))
+  Disk.free_bytes = 0
+  changes = Disk.changes_tried
+  expect box.accept(promo, []) == MessageId(3)
+  expect box.settle([]) succeeds
+  expect box.claim_due(now, 0).is_empty()
+  expect Disk.changes_tried == changes
+}
+
+test "a retry of a cancelled text needs no room, unless its call retries another too" {
+  var box = open()
+  for campaign in [promo, alerts] { _ = box.accept(campaign, drafts(1)) }
+  batch = box.claim_due(now, 2)
+  box.cancel(promo)
+  Disk.free_bytes = 20_000
+  expect box.settle(retries(batch, now)) fails NoRoom {}
+  expect box.settle(retries(batch[..1], now)) succeeds
+  box.close()
+
+  box = open()
+  expect box.uncertain().map(sent => (Int(sent.id), sent.campaign)) == [(1, alerts)]
+  expect box.claim_due(now + 1h, 1000).is_empty()
 }
 
 test "a text is refused if there's room to store it but not to send it" {
