@@ -7,7 +7,7 @@
 
 pub module
 
-part rules
+part rules, parts/claiming, parts/journaling, parts/making_room, parts/new_runs, parts/recovery
 
 import bytes
 import grants { Writable }
@@ -29,10 +29,6 @@ pub type Damaged = frame.Damaged
 pub type Settings = settings.Settings
 pub type Hours = settings.Hours
 pub type InvalidHours = settings.InvalidHours
-
-// This empty file is saved after a folder's first journal, to tell a lost journal from a new
-// folder.
-const marker_name = "has-journal"
 
 // A message that hasn't been accepted yet.
 pub data Draft { due: Moment, recipient: Text, text: Text }
@@ -629,162 +625,6 @@ pub fn Outbox.uncertain(self) -> List<Message> fails NeedsReopening {
   messages
 }
 
-// Gives the drafts their ids, and puts them in order.
-fn numbered(first_id: MessageId, campaign: CampaignId, drafts: [Draft]) -> List<Entry> {
-  claim in_order(result) and result.size == drafts.size
-  claim every entry: Entry {
-    result.count_of(entry) == Int(is_drafted(entry, first_id, campaign, drafts))
-  }
-
-  var entries = List.filled_by(drafts.size, index => Entry {
-    due: drafts[index].due,
-    id: MessageId(Int(first_id) + index),
-    campaign,
-    attempt: 1,
-    recipient: drafts[index].recipient.bytes,
-    text: drafts[index].text.bytes,
-  })
-
-  entries.sort_by_int(entry => entry.due.micros())  // It's stable, so ties stay in order of id.
-  entries
-}
-
-// Returns the ids that the outcomes name, and the messages that are to be sent again.
-fn check_outcomes(ledger: Ledger, outcomes: [Outcome]) -> (Set<MessageId>, List<Message>) {
-  claim succeeds == can_settle(ledger, outcomes)
-  claim if succeeds { is_settlement(ledger, outcomes, result.0, result.1) }
-  claim if succeeds and not result.1.is_empty() {
-    any outcome in outcomes { outcome is :retry(_, _, _) }
-  }
-
-  var ids = Set<MessageId>(), retries = List<Message>()
-  for at, outcome in outcomes {
-    invariant can_settle(ledger, outcomes[..at])
-    invariant is_settlement(ledger, outcomes[..at], ids, retries)
-
-    id = match outcome {
-      :receipt(named) | :retry(named, _, _) => named
-    }
-
-    claimed = ledger.claimed.get(id) else fail NotClaimed { id }
-    if outcome is :retry(_, attempt, _) and attempt != claimed.attempt { fail NotClaimed { id } }
-    if not ids.add(id) { fail NotClaimed { id } }
-    if outcome is :retry(_, _, due) and not ledger.is_cancelled(claimed.campaign, id) {
-      retries.push(Message { ..claimed, due, attempt: claimed.attempt + 1 })
-    }
-  }
-
-  (ids, retries)
-}
-
-fn sorted_entries(messages: [Message]) -> List<Entry> {
-  claim in_order(result) and is_permutation(result, messages.map(Entry.of))
-
-  var entries = messages.map(Entry.of)
-  entries.sort_by(entry => (entry.due, entry.id))
-  entries
-}
-
-fn take_lock(edit folder: Writable) -> io.File {
-  file = folder.open("lock", :open_or_create, none)
-  match Disk.lock(file.handle, 0, 1, :exclusive) {
-    :done => file
-    :failed(:busy) => fail InUse {}
-    :failed(reason) => fail file.error(reason)
-  }
-}
-
-fn read_ledger(folder: Writable, had_journal: Bool) -> Ledger {
-  claim if succeeds and had_journal { grants.Readable.read returned _ }
-  claim if succeeds {
-    every grants.Readable.read(_, _, _) returned contents {
-      journal.parse(contents) returns parsed and result.is_replay_of(parsed)
-    }
-  }
-
-  contents = folder.readable.read(journal.file_name) catch io.Error { reason: :missing, .. } {
-    // Starting afresh would erase the runs, forget the claims and give out the same ids again.
-    if had_journal { fail journal.damaged(0) }
-    return Ledger()
-  }
-
-  Ledger.replay(journal.parse(contents))
-}
-
-fn open_readers(edit folder: Writable, ledger: Ledger) -> List<Reader> {
-  claim if succeeds {
-    are_in_step(result, ledger) and result.size == ledger.runs.size
-  }
-
-  var readers = List<Reader>()
-  for _, live in ledger.runs {
-    invariant every number: Size {
-      numbers(readers).count_of(number) == Int(ledger.runs.has(number) and not _rest.has(number))
-    }
-
-    invariant every reader in readers { ledger.runs.get(reader.number)?.position == reader.start() }
-
-    readers.push(Reader.open(edit folder, live))
-  }
-
-  readers
-}
-
-fn Outbox.check_usable(self) {
-  if @is_unfinished { fail NeedsReopening {} }
-}
-
-fn Outbox.begin(edit self) {
-  @check_usable()
-  @is_unfinished = true
-}
-
-fn Outbox.finish(edit self) {
-  proved require @is_recorded() and are_in_step(@readers, @ledger)
-  proved require if @is_faithful { @has_sound_readers() and has_unique_ids(@readers, @ledger) }
-
-  @is_unfinished = false
-}
-
-// Ends a call that there's no room for.
-fn Outbox.refuse(edit self) -> never {
-  proved require @is_recorded() and are_in_step(@readers, @ledger)
-  proved require if @is_faithful { @has_sound_readers() and has_unique_ids(@readers, @ledger) }
-
-  @finish()
-  fail NoRoom {}
-}
-
-// Decides which campaigns are stopped, and goes back for the messages of any that are released.
-fn Outbox.judge_at(edit self, now: Moment) {
-  proved require @is_changing() and are_in_step(@readers, @ledger)
-  claim @has_gained(old self, []) and are_in_step(@readers, @ledger)
-  claim @stops.now == now and @stops.agree_with(@ledger) and @readers.size == old @readers.size
-
-  stops = @ledger.stops_at(now)
-  if not stops.held.has_all(@stops.held) {
-    merge.release(edit @readers, stops.held)
-    proof merge.releasing_is_sound(old @readers, @readers, @ledger, @stops.held, stops.held)
-    @is_faithful = proof_only(@is_faithful and are_faithful(@readers))
-  }
-
-  @stops = stops
-}
-
-// A merge or a refused claim leaves readers behind held messages that a claim has already passed.
-// This spares the next claim from passing them again, in the runs from `first_run` on.
-fn Outbox.pass_held(edit self, first_run: Size) {
-  proved require @is_changing() and are_in_step(@readers, @ledger)
-  claim if succeeds { @has_gained(old self, []) and are_in_step(@readers, @ledger) }
-  claim @readers.size == old @readers.size
-
-  if @stops.held.is_empty() { return }
-  stops = Stops { ..@stops, expired: Set() }  // A refused claim hasn't cancelled those.
-  merge.pass_held(edit @readers, Sieve { ledger: @ledger, stops }, first_run)
-  proof merge.same_starts_change_nothing(old @readers, @readers, @ledger.sweeps)
-  @is_faithful = proof_only(@is_faithful and are_faithful(@readers))
-}
-
 // Gives a campaign these settings, with at most one small write.
 fn Outbox.configure(edit self, campaign: CampaignId, chosen: Settings) {
   claim if succeeds { @is_configured(old self, campaign, chosen) }
@@ -804,301 +644,4 @@ fn Outbox.configure(edit self, campaign: CampaignId, chosen: Settings) {
   if not @usage().fits_settings(@ledger, @claimed_size, campaign, chosen) { @refuse() }
   @commit(:configured(campaign, chosen))
   @finish()
-}
-
-// The ledger changes only here, and only once the change is durable.
-fn Outbox.commit(edit self, take change: Change) {
-  proved require @is_unfinished and @is_recorded() and @awaits(change)
-  claim if succeeds {
-    @is_recorded() and are_in_step(@readers, @ledger) and @ledger.follows(old @ledger, old change)
-  }
-
-  claim if succeeds { @history.changes == old @history.changes + [old change] }
-  claim if fails { identical(@ledger, old @ledger) }
-  claim if old change is not :claimed_at(_, _, _) | :freed(_) and (old self).has_sound_readers() {
-    @has_sound_readers()
-  }
-
-  claim if old change is :cancelled(_) | :freed(_) { io.File.write_at.calls.size <= 1 }
-
-  @journal.append(change.record())
-  @history = proof_only(History { ..@history, changes: @history.changes + [change] })
-  @claimed_size += room.claimed_growth(@ledger, change)
-  @ledger.apply(change)
-
-  // The longer history leads to the new ledger.
-  proof ledger.one_more_change(old @history, old @ledger, old change, @ledger)
-}
-
-// Frees disk space. Calls do this before they commit and not after, so that a failure here can't
-// keep a claimed batch from its caller.
-fn Outbox.tidy(edit self) {
-  proved require @is_unfinished and @is_recorded()
-  claim if succeeds { @is_recorded() }
-
-  // The last removal syncs the folder, so that no file comes back once its room has been used.
-  while @spent_runs.pop() is some(number) {
-    @folder.remove(run.file_name(number), durable: @spent_runs.is_empty())
-  }
-
-  if @journal.is_long(@options.journal_size) { @compact() }
-}
-
-fn Outbox.compact(edit self) {
-  proved require @is_unfinished
-  claim if succeeds { @is_recorded() }
-
-  @journal = Journal.create(edit @folder, bytes.encode(@ledger))
-  @history = proof_only(History { snapshot: @ledger, changes: [] })
-}
-
-fn Outbox.usage(self) -> Usage {
-  Usage {
-    free: room.free_space(@lock),
-    journal: @journal.size(),
-    snapshot: room.snapshot_size(@ledger, @claimed_size),
-  }
-}
-
-// Returns whether this many bytes are spare, and compacts the journal if that's what it takes.
-fn Outbox.make_room(edit self, size: Int) -> Bool {
-  proved require @is_unfinished and @is_recorded()
-  claim if succeeds { @is_recorded() }
-
-  usage = @usage()
-  if usage.spare() >= size { return true }
-  if usage.free < usage.snapshot or usage.spare_once_compacted() < size { return false }
-  @compact()
-  @usage().spare() >= size
-}
-
-// Returns whether there's room to record a batch that has just been read.
-fn Outbox.make_room_for_claim(edit self, batch: [Message]) -> Bool {
-  proved require @is_unfinished and @is_recorded()
-  claim if succeeds { @is_recorded() }
-
-  if not @has_news(batch) and not @readers.any(reader => @has_progress(reader)) { return true }
-  @make_room(room.for_cancels + room.for_claim(batch, @readers.size))
-}
-
-// Whether a claim has anything to record, besides the readers' progress.
-fn Outbox.has_news(self, batch: [Message]) -> Bool {
-  not batch.is_empty() or not @stops.expired.is_empty()
-}
-
-// Records a batch that has just been read. The same record cancels the expired campaigns.
-fn Outbox.record_claim(edit self, batch: [Message]) {
-  spec sieve = Sieve { ledger: old @ledger, stops: old @stops }
-  spec taken = batch.map(Entry.of)
-
-  proved require @is_unfinished and @is_recorded() and has_one_each(numbers(@readers), @ledger)
-  proved require @stops.agree_with(@ledger)
-  proved require if @is_faithful {
-    merge.have_given(@readers, Sieve { ledger: @ledger, stops: @stops }, batch.map(Entry.of))
-  }
-
-  claim @readers.size <= old @readers.size and @ledger.next_id == old @ledger.next_id
-  claim identical(@ledger.freed, old @ledger.freed)
-  claim if fails { identical(@ledger, old @ledger) }
-  claim if succeeds { @is_changing() and are_in_step(@readers, @ledger) }
-  claim if succeeds and not batch.is_empty() {
-    @history.changes.last() is some(:claimed_at(_, recorded, _)) and recorded == batch
-  }
-
-  claim every _, claimed in @ledger.claimed { (old self).is_claimed(claimed) or batch.has(claimed) }
-  claim every id, claimed in old @ledger.claimed {
-    @ledger.claimed.get(id) == claimed or any sent in batch { sent.id == id }
-  }
-
-  claim if succeeds {
-    every sent in batch {
-      @ledger.claimed.get(sent.id) is some(claimed) and batch.has(claimed)
-    }
-  }
-
-  claim every campaign: CampaignId {
-    if succeeds { @ledger.cancelled.has(campaign) == sieve.cancels(campaign) }
-  }
-
-  claim if succeeds and @is_faithful {
-    every entry: Entry {
-      kept = copies(@readers, @ledger.sweeps, entry) + taken.count_of(entry)
-      all = copies(old @readers, old @ledger.sweeps, entry)
-      kept == all or (kept < all and sieve.is_cancelled(entry.campaign, entry.id))
-    }
-  }
-
-  progress = @collect_progress()
-  if @has_news(batch) or not progress.is_empty() {
-    @commit(:claimed_at(@stops.now, batch, progress))
-  }
-
-  proof if @is_faithful {
-    merge.sweeping_removes_batch(old @readers, @readers, sieve, taken, @ledger)
-  }
-}
-
-// What a new run holds. Only retries may use the reserve.
-type Addition = new_messages | retries
-
-// Merges runs until there can be one more, and returns whether there's then room to write it.
-// Neither may take the room that sending needs.
-fn Outbox.make_room_for_run(edit self, entries: [Entry], addition: Addition) -> Bool {
-  proved require @is_changing() and are_in_step(@readers, @ledger)
-  claim @ledger.has_same_facts(old @ledger) and @readers.size <= old @readers.size
-  claim if succeeds { @has_gained(old self, []) and are_in_step(@readers, @ledger) }
-  claim if succeeds and entries.is_empty() { result }
-  claim if succeeds and result { entries.is_empty() or @readers.size < @options.max_runs }
-
-  if entries.is_empty() { return true }
-  @tidy()
-  reserve = if addition is :new_messages { @options.reserve } else { 0 }
-  kept = max(reserve, room.for_sending(entries, @readers.size + 1)) + room.for_more_sweeps(@ledger)
-  while @readers.size >= @options.max_runs {
-    // A merge changes nothing that a caller can see, so the call can still be refused after one.
-    invariant @ledger.has_same_facts(old @ledger)
-    invariant @has_gained(old self, []) and @readers.size <= old @readers.size
-    invariant are_in_step(@readers, @ledger)  // Each merge is recorded before the next.
-
-    sizes = @readers.map(reader => reader.remaining_size())
-    var chosen = @choose_merge(sizes, kept, addition)
-    if not @make_room(kept + room.for_merge(sizes, chosen, @options.block_size)) {
-      // Small merges cost more in the long run, and tend to leave none that a retry has room for.
-      if addition is :new_messages { return false }
-      chosen = merge.two_smallest(sizes)
-      if not @make_room(kept + room.for_merge(sizes, chosen, @options.block_size)) { return false }
-    }
-
-    @merge_runs(chosen)
-  }
-
-  @make_room(kept + room.for_run(entries.sum(entry => entry.max_size()), @options.block_size))
-}
-
-// Returns the indexes of the runs to merge. For retries, that's only a small merge unless there's
-// room to rewrite every run and leave `kept` spare.
-fn Outbox.choose_merge(self, sizes: [Size], kept: Int, addition: Addition) -> List<Size> {
-  require sizes.size >= 2
-  claim if succeeds { result.size >= 2 }
-
-  if addition is :new_messages { return merge.choose(sizes) }
-  spare = @usage().spare_once_compacted() - kept
-  is_roomy = spare >= room.for_run(sizes.sum(), @options.block_size)
-  if is_roomy { merge.choose(sizes) } else { merge.choose_small(sizes, spare) }
-}
-
-// Writes sorted entries as a run, for the caller to commit. Returns none if there are none.
-fn Outbox.write_run(edit self, entries: [Entry]) -> Run? {
-  proved require in_order(entries) and @is_changing() and are_in_step(@readers, @ledger)
-  proved require entries.is_empty() or @readers.size < @options.max_runs
-  claim if succeeds { @awaits(:merged([], result)) }  // The ledger lacks just the new run.
-  claim @ledger.has_same_facts(old @ledger)
-  claim @readers.size <= max(old @readers.size, @options.max_runs)
-  claim if succeeds {
-    @has_gained(old self, entries) and if result is none { entries.is_empty() }
-  }
-
-  if entries.is_empty() { return none }
-  var writer = Writer(@ledger.next_run, @options.block_size)
-  for at, entry in entries {
-    invariant writer.added == entries[..at]
-
-    writer.add(edit @folder, entry)
-  }
-
-  @finish_run(writer)
-}
-
-// Replaces several runs with one, or with none if all their messages are cancelled.
-fn Outbox.merge_runs(edit self, chosen: [Size]) {
-  proved require chosen.size >= 2 and @is_changing() and are_in_step(@readers, @ledger)
-  claim if succeeds { are_in_step(@readers, @ledger) }
-  claim @ledger.has_same_facts(old @ledger)
-  claim if succeeds { @has_gained(old self, []) }
-  claim @readers.size < old @readers.size and @options == old @options
-
-  var inputs = merge.take_inputs(edit @readers, chosen)
-  spec holding = inputs
-  stops = Stops {}  // Held messages are merged like any others.
-  merge.release(edit inputs, stops.held)
-  proof merge.releasing_is_sound(holding, inputs, @ledger, @stops.held, stops.held)
-  proof if @is_faithful and are_faithful(inputs) {
-    merge.allowed_is_unread(inputs, Sieve { ledger: @ledger, stops })
-  }
-
-  var writer = Writer(@ledger.next_run, @options.block_size)
-  merge.drain(edit inputs, Sieve { ledger: @ledger, stops }, edit writer, edit @folder)
-  @is_faithful = proof_only(@is_faithful and are_faithful(inputs))
-  output = @finish_run(writer)
-  @commit(:merged(inputs.map(reader => reader.number), output))
-  for reader in take inputs { @retire(reader) }
-
-  // The other readers haven't lost their places, and may have many cancelled messages ahead.
-  if output is some(merged) { @pass_held(first_run: merged.number) }
-  @tidy()
-}
-
-fn Outbox.finish_run(edit self, take writer: Writer) -> Run? {
-  proved require @is_changing() and if @is_faithful { in_order(writer.added) }
-  proved require writer.number == @ledger.next_run
-  claim if succeeds { @has_gained(old self, writer.added) }
-  claim @readers.size <= old @readers.size + 1
-  claim if succeeds and result is none {
-    writer.added.is_empty() and identical(@readers, old @readers)
-  }
-
-  claim if succeeds and result is some(new) {
-    new.number == writer.number
-      and places(@readers) == places(old @readers) + [(new.number, new.position)]
-  }
-
-  added = writer.added
-  written = try writer.finish(edit @folder)
-  var reader = Reader.open(edit @folder, written)
-  reader.note_entries(added, @is_faithful)
-  @is_faithful = reader.is_faithful
-  @readers.push(reader)
-  written
-}
-
-fn Outbox.has_progress(self, reader: Reader) -> Bool {
-  reader.is_spent() or reader.start() != @ledger.run(reader.number).position
-}
-
-// Returns how far the readers have got ahead of the ledger, and retires those that have ended.
-fn Outbox.collect_progress(edit self) -> List<Progress> {
-  proved require @is_unfinished and has_one_each(numbers(@readers), @ledger)
-  claim merge.lacks_only_spent(old @readers, @readers, @ledger.sweeps)
-  claim @awaits(:claimed([], result)) and @readers.size <= old @readers.size
-
-  var progress = List<Progress>()
-  for index in reverse 0..@readers.size {
-    invariant merge.lacks_only_spent(old @readers, @readers, @ledger.sweeps)
-    invariant index <= @readers.size <= old @readers.size
-    invariant every number: Size {
-      numbers(@readers).count_of(number)
-        == Int(ledger.advanced(@ledger.runs.get(number), number, progress) is not none)
-    }
-
-    invariant every at, each in @readers {
-      recorded = @ledger.runs.get(each.number)
-      advanced = ledger.advanced(recorded, each.number, progress)
-      if at < index { advanced == recorded } else { advanced?.position == each.start() }
-    }
-
-    reader = @readers[index]
-    if reader.is_spent() {
-      progress.push(Progress { run: reader.number, position: none })
-      @retire(@readers.swap_remove(index))
-    } else if @has_progress(reader) {
-      progress.push(Progress { run: reader.number, position: reader.start() })
-    }
-  }
-
-  progress
-}
-
-// The next `tidy` removes the run's file, so the caller has to commit the run's end before then.
-fn Outbox.retire(edit self, take reader: Reader) {
-  if reader.has_file() { @spent_runs.push(reader.number) }
 }
