@@ -4,6 +4,9 @@
 // fails with `io.Error` or `Damaged`, it may or may not have taken effect, and later calls fail
 // with `NeedsReopening`. Close the outbox and open it again to find out. Any other failure changes
 // nothing.
+//
+// This file has all that a caller can use. Each call starts with its claims, whose words are in
+// rules.stet, and its steps are in parts/.
 
 pub module
 
@@ -88,103 +91,6 @@ pub NoRoom is Shown {
   }
 }
 
-pub unique type Outbox {
-  folder: Writable,
-  options: Options,
-  lock: io.File,
-  journal: Journal,
-  ledger: Ledger,
-  readers: List<Reader>,  // There's one for each of the ledger's runs.
-  uncertain_ids: Set<MessageId>,  // These were already claimed when the outbox was opened.
-  spent_runs: List<Size>,  // The ledger has dropped these, but their files may remain.
-  claimed_size: Int,  // The total `room.message_size` of the claimed messages.
-  stops: Stops = Stops {},  // As of the latest claim's time. The readers hold no other campaigns.
-
-  // Set while a call is changing things, so that it stays set if the call fails.
-  is_unfinished: Bool = false,
-
-  // Whether every run has read back as it was written, so far.
-  is_faithful: ProofOnly<Bool>,
-
-  // The snapshot and the changes that the journal holds.
-  history: ProofOnly<History>,
-}
-  // The journal has all that it takes to rebuild the ledger.
-  claim @is_unfinished or @is_recorded()
-
-  // The ledger has just the runs that are being read, each at the place that its reader has
-  // reached. So a restart neither reads a message again nor skips one.
-  claim @is_unfinished or are_in_step(@readers, @ledger)
-
-  // A call that succeeds leaves the outbox usable.
-  claim every pub method {
-    if succeeds { not @is_unfinished }
-  }
-
-  // No id is waiting twice, or both waiting and claimed.
-  claim if @is_tracked() { @has_sound_readers() and has_unique_ids(@readers, @ledger) }
-
-  // A message that has gone out never waits again, unless `settle` retries it.
-  claim every pub method except [settle] {
-    every id: MessageId {
-      if @is_tracked() and (old self).has_left(id) { @has_left(id) }
-    }
-  }
-
-  // An attempt that's over never comes back.
-  claim every pub method {
-    every id: MessageId {
-      every attempt: Size {
-        if @is_tracked() and (old self).is_past(id, attempt) { @is_past(id, attempt) }
-      }
-    }
-  }
-
-  // Only claiming and settling change which messages are claimed.
-  claim every pub method except [claim_due, settle] {
-    every id: MessageId { @ledger.claimed.get(id) == (old @ledger.claimed).get(id) }
-  }
-
-  // No call takes the number of open runs past the limit.
-  claim every pub method { @readers.size <= max(old @readers.size, @options.max_runs) }
-
-  // A cancelled id stays cancelled until it's freed.
-  claim every pub method except [free] {
-    every campaign in old @ledger.cancelled { @ledger.cancelled.has(campaign) }
-  }
-
-  // An id stays usable until it's cancelled, by hand or by its deadline.
-  claim every pub method except [cancel, claim_due] {
-    every campaign in @ledger.cancelled { (old @ledger.cancelled).has(campaign) }
-  }
-
-  // No call undoes the cancellation of a message that has been accepted.
-  claim every pub method {
-    every campaign: CampaignId {
-      every id: MessageId {
-        if id < old @ledger.next_id and (old @ledger).is_cancelled(campaign, id) {
-          @ledger.is_cancelled(campaign, id)
-        }
-      }
-    }
-  }
-
-  // A campaign keeps its settings until they're changed or it's cancelled.
-  claim every pub method except [pause, resume, set_hours, set_deadline, free] {
-    every campaign: CampaignId {
-      @ledger.cancelled.has(campaign)
-        or @ledger.settings_of(campaign) == (old @ledger).settings_of(campaign)
-    }
-  }
-
-  // Only settling a message takes it off the uncertain list.
-  claim every pub method except [settle] { identical(@uncertain_ids, old @uncertain_ids) }
-
-  // Only settling a message ends its claim.
-  claim every pub method except [settle] {
-    every id, _ in old @ledger.claimed { @ledger.claimed.has(id) }
-  }
-
 // Opens the outbox in `folder`, or starts an empty one. This is also how to recover from a crash.
 pub fn Outbox.open(take folder: Writable, options: Options = Options {}) -> Outbox
     fails InUse | Damaged | io.Error uses Random, files {
@@ -203,23 +109,7 @@ pub fn Outbox.open(take folder: Writable, options: Options = Options {}) -> Outb
 
   folder.make_folders(".")
   lock = take_lock(edit folder)
-  names = folder.readable.list_names(".")
-  on_disk = names.filter_map(name => run.file_number(name))
-  is_marked = names.has(marker_name)
-  ledger = read_ledger(folder, had_journal: is_marked or not on_disk.is_empty())
-
-  // Each run is recorded before the next is written, so a later one shows that records were lost.
-  if on_disk.any(number => number > ledger.next_run) { fail journal.damaged(0) }
-
-  // A run that was never recorded goes first, since it may be what filled the disk. A spent one has
-  // to stay until the new journal is durable, since the record that dropped it may not be.
-  if on_disk.has(ledger.next_run) {
-    folder.remove(run.file_name(ledger.next_run), durable: false)
-  }
-
-  journal = Journal.create(edit folder, bytes.encode(ledger))
-  if not is_marked { folder.save(marker_name, []) }
-  spent_runs = on_disk.filter(number => number < ledger.next_run and not ledger.runs.has(number))
+  (ledger, journal, spent_runs) = recover(edit folder)
   readers = open_readers(edit folder, ledger)
   uncertain_ids = Set.of(ledger.claimed.keys())
   claimed_size = room.claimed_size(ledger, ledger.claimed.keys())
@@ -645,3 +535,101 @@ fn Outbox.configure(edit self, campaign: CampaignId, chosen: Settings) {
   @commit(:configured(campaign, chosen))
   @finish()
 }
+
+// An open outbox. The claims below it cover every call above, and any that's added later.
+pub unique type Outbox {
+  folder: Writable,
+  options: Options,
+  lock: io.File,
+  journal: Journal,
+  ledger: Ledger,
+  readers: List<Reader>,  // There's one for each of the ledger's runs.
+  uncertain_ids: Set<MessageId>,  // These were already claimed when the outbox was opened.
+  spent_runs: List<Size>,  // The ledger has dropped these, but their files may remain.
+  claimed_size: Int,  // The total `room.message_size` of the claimed messages.
+  stops: Stops = Stops {},  // As of the latest claim's time. The readers hold no other campaigns.
+
+  // Set while a call is changing things, so that it stays set if the call fails.
+  is_unfinished: Bool = false,
+
+  // Whether every run has read back as it was written, so far.
+  is_faithful: ProofOnly<Bool>,
+
+  // The snapshot and the changes that the journal holds.
+  history: ProofOnly<History>,
+}
+  // The journal has all that it takes to rebuild the ledger.
+  claim @is_unfinished or @is_recorded()
+
+  // The ledger has just the runs that are being read, each at the place that its reader has
+  // reached. So a restart neither reads a message again nor skips one.
+  claim @is_unfinished or are_in_step(@readers, @ledger)
+
+  // A call that succeeds leaves the outbox usable.
+  claim every pub method {
+    if succeeds { not @is_unfinished }
+  }
+
+  // No id is waiting twice, or both waiting and claimed.
+  claim if @is_tracked() { @has_sound_readers() and has_unique_ids(@readers, @ledger) }
+
+  // A message that has gone out never waits again, unless `settle` retries it.
+  claim every pub method except [settle] {
+    every id: MessageId {
+      if @is_tracked() and (old self).has_left(id) { @has_left(id) }
+    }
+  }
+
+  // An attempt that's over never comes back.
+  claim every pub method {
+    every id: MessageId {
+      every attempt: Size {
+        if @is_tracked() and (old self).is_past(id, attempt) { @is_past(id, attempt) }
+      }
+    }
+  }
+
+  // Only claiming and settling change which messages are claimed.
+  claim every pub method except [claim_due, settle] {
+    every id: MessageId { @ledger.claimed.get(id) == (old @ledger.claimed).get(id) }
+  }
+
+  // No call takes the number of open runs past the limit.
+  claim every pub method { @readers.size <= max(old @readers.size, @options.max_runs) }
+
+  // A cancelled id stays cancelled until it's freed.
+  claim every pub method except [free] {
+    every campaign in old @ledger.cancelled { @ledger.cancelled.has(campaign) }
+  }
+
+  // An id stays usable until it's cancelled, by hand or by its deadline.
+  claim every pub method except [cancel, claim_due] {
+    every campaign in @ledger.cancelled { (old @ledger.cancelled).has(campaign) }
+  }
+
+  // No call undoes the cancellation of a message that has been accepted.
+  claim every pub method {
+    every campaign: CampaignId {
+      every id: MessageId {
+        if id < old @ledger.next_id and (old @ledger).is_cancelled(campaign, id) {
+          @ledger.is_cancelled(campaign, id)
+        }
+      }
+    }
+  }
+
+  // A campaign keeps its settings until they're changed or it's cancelled.
+  claim every pub method except [pause, resume, set_hours, set_deadline, free] {
+    every campaign: CampaignId {
+      @ledger.cancelled.has(campaign)
+        or @ledger.settings_of(campaign) == (old @ledger).settings_of(campaign)
+    }
+  }
+
+  // Only settling a message takes it off the uncertain list.
+  claim every pub method except [settle] { identical(@uncertain_ids, old @uncertain_ids) }
+
+  // Only settling a message ends its claim.
+  claim every pub method except [settle] {
+    every id, _ in old @ledger.claimed { @ledger.claimed.has(id) }
+  }

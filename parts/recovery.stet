@@ -14,6 +14,29 @@ fn take_lock(edit folder: Writable) -> io.File {
   }
 }
 
+// Reads the ledger, and starts a new journal from it. Also returns the runs that the ledger has
+// dropped, but whose files remain.
+fn recover(edit folder: Writable) -> (Ledger, Journal, List<Size>) {
+  names = folder.readable.list_names(".")
+  on_disk = names.filter_map(name => run.file_number(name))
+  is_marked = names.has(marker_name)
+  ledger = read_ledger(folder, had_journal: is_marked or not on_disk.is_empty())
+
+  // Each run is recorded before the next is written, so a later one shows that records were lost.
+  if on_disk.any(number => number > ledger.next_run) { fail journal.damaged(0) }
+
+  // A run that was never recorded goes first, since it may be what filled the disk. A spent one has
+  // to stay until the new journal is durable, since the record that dropped it may not be.
+  if on_disk.has(ledger.next_run) {
+    folder.remove(run.file_name(ledger.next_run), durable: false)
+  }
+
+  journal = Journal.create(edit folder, bytes.encode(ledger))
+  if not is_marked { folder.save(marker_name, []) }
+  spent_runs = on_disk.filter(number => number < ledger.next_run and not ledger.runs.has(number))
+  (ledger, journal, spent_runs)
+}
+
 fn read_ledger(folder: Writable, had_journal: Bool) -> Ledger {
   claim if succeeds and had_journal { grants.Readable.read returned _ }
   claim if succeeds {
