@@ -10,7 +10,8 @@
 
 pub module
 
-part rules, parts/claiming, parts/journaling, parts/making_room, parts/new_runs, parts/recovery
+part parts/claiming, parts/journaling, parts/making_room, parts/new_runs, parts/recovery
+part parts/proofs, rules
 
 import bytes
 import grants { Writable }

@@ -1,7 +1,9 @@
 // Reads several runs as one, to hand out what's due or to write a longer run, and chooses which
 // runs to merge. Cancelled messages are dropped as they're reached, and those of held campaigns are
 // left where they are.
-part merge_proofs
+//
+// This file has the code, merge_rules.stet has every spec word, and merge_proofs.stet every lemma.
+part merge_proofs, merge_rules
 
 import grants { Writable }
 import ./ledger { Ledger, Stops }
@@ -290,142 +292,4 @@ fn closest_pair(ascending: [Size]) -> Size {
   ratios =
     List.filled_by(ascending.size - 1, at => F64(ascending[at + 1]) / F64(max(ascending[at], 1)))
   ratios.find_min_by(ratio => ratio) else panic("two sizes have a ratio")
-}
-
-pub spec fn are_faithful(readers: [Reader]) -> Bool {
-  every reader in readers { reader.is_faithful }
-}
-
-pub spec fn numbers(readers: [Reader]) -> [Size] { readers.map(reader => reader.number) }
-
-pub spec fn places(readers: [Reader]) -> [(Size, run.Position)] {
-  readers.map(reader => (reader.number, reader.start()))
-}
-
-pub spec fn is_swept(sweeps: Sweeps, run: Size, entry: Entry) -> Bool {
-  sweeps.covers(run, entry.campaign, entry.rank())
-}
-
-// How many times an entry is in a run that it hasn't been claimed from.
-pub spec fn copies(readers: [Reader], sweeps: Sweeps, entry: Entry) -> Int {
-  claim result >= 0
-
-  readers.sum(reader => copies_in(reader, sweeps, entry))
-}
-
-pub spec fn copies_in(reader: Reader, sweeps: Sweeps, entry: Entry) -> Int {
-  claim result >= 0
-
-  if is_swept(sweeps, reader.number, entry) { 0 } else { reader.entries.count_of(entry) }
-}
-
-// How many of those copies are still to be read.
-pub spec fn unread(readers: [Reader], sieve: Sieve, entry: Entry) -> Int {
-  claim result >= 0
-
-  readers.sum(reader => unread_in(reader, sieve.ledger.sweeps, entry))
-}
-
-spec fn unread_in(reader: Reader, sweeps: Sweeps, entry: Entry) -> Int {
-  claim result >= 0
-
-  if is_swept(sweeps, reader.number, entry) { 0 } else { reader.unread.count_of(entry) }
-}
-
-// Whether a campaign is on the cancelled list once the claim has been recorded.
-pub spec fn Sieve.cancels(self, campaign: CampaignId) -> Bool {
-  @ledger.cancelled.has(campaign) or @stops.expired.has(campaign)
-}
-
-pub spec fn Sieve.allows(self, entry: Entry) -> Bool {
-  not @is_cancelled(entry.campaign, entry.id) and not @stops.held.has(entry.campaign)
-}
-
-// Whether `taken` has the first entries of `before`, in order, and `after` has the rest. Only those
-// that are cancelled or held may be in neither.
-pub spec fn took_first(before: [Reader], after: [Reader], sieve: Sieve, taken: [Entry]) -> Bool {
-  not are_faithful(after)
-    or (are_faithful(before)
-      and in_order(taken)
-      and (every entry: Entry {
-        kept = unread(after, sieve, entry) + taken.count_of(entry)
-        kept == unread(before, sieve, entry)
-          or (kept < unread(before, sieve, entry) and not sieve.allows(entry))
-      })
-      and every left: Entry {
-        unread(after, sieve, left) == 0 or every entry in taken { not left.is_ahead_of(entry) }
-      })
-}
-
-spec fn is_split(all: [Reader], some_of: [Reader], others: [Reader]) -> Bool {
-  (every reader in some_of + others {
-    any other in all { identical(reader, other) }
-  })
-    and (every number: Size {
-      numbers(all).count_of(number)
-        == numbers(some_of).count_of(number) + numbers(others).count_of(number)
-    })
-    and (not are_faithful(all) or (are_faithful(some_of) and are_faithful(others)))
-    and every sweeps: Sweeps {
-      every entry: Entry {
-        copies(all, sweeps, entry) == copies(some_of, sweeps, entry) + copies(others, sweeps, entry)
-      }
-    }
-}
-
-spec fn passed_over(before: Reader, after: Reader, sieve: Sieve) -> Bool {
-  not after.is_faithful
-    or (before.is_faithful and every entry: Entry {
-      sweeps = sieve.ledger.sweeps
-      skipped = unread_in(before, sweeps, entry) - unread_in(after, sweeps, entry)
-      skipped == 0 or (skipped > 0 and not sieve.allows(entry))
-    })
-}
-
-// The heap has one candidate for each reader that hasn't ended. That's the reader's next message,
-// which is neither gone nor held.
-spec fn has_heads(heap: [Candidate], readers: [Reader], sieve: Sieve) -> Bool {
-  is_heap(heap, goes_before)
-    and (every candidate in heap {
-      candidate.reader < readers.size
-        and readers[candidate.reader].is_at(candidate.head)
-        and not sieve.is_gone(readers[candidate.reader].number, candidate.head)
-        and not sieve.is_held(candidate.head)
-    })
-    and every index, reader in readers {
-      count = heap.count(candidate => candidate.reader == index)
-      count == 1 or (count == 0 and (reader.unread.is_empty() or not reader.is_faithful))
-    }
-}
-
-proof fn took_more(
-  start: [Reader],
-  before: [Reader],
-  after: [Reader],
-  sieve: Sieve,
-  taken: [Entry],
-  more: [Entry],
-) {
-  require took_first(start, before, sieve, taken), took_first(before, after, sieve, more)
-  require all_moved(start, before, sieve), all_moved(before, after, sieve)
-  claim took_first(start, after, sieve, taken + more)
-  claim all_moved(start, after, sieve)
-}
-
-// Nothing that's left in any run is ahead of the heap's first candidate.
-proof fn first_is_least(heap: [Candidate], readers: [Reader], sieve: Sieve) {
-  require has_heads(heap, readers, sieve)
-  claim every entry: Entry {
-    if are_faithful(readers) and unread(readers, sieve, entry) > 0 {
-      heap.size > 0 and not entry.is_ahead_of(readers[heap[0].reader].unread[0])
-    }
-  }
-
-  heap_root_is_minimum(heap, goes_before)
-}
-
-proof fn first_is_alone(heap: [Candidate], reader: Int) {
-  require heap.size > 0 and heap[0].reader == reader
-  require heap.count(candidate => candidate.reader == reader) <= 1
-  claim every at in 1..heap.size { heap[at].reader != reader }
 }

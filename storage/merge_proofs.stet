@@ -1,74 +1,37 @@
-// Why passing held messages, and going back for them, loses none and repeats none.
+// The lemmas about merging. They show that the heap gives messages in order, and that passing held
+// messages, and going back for them, loses none and repeats none.
 part of merge
 
-// Whether the readers hold only these campaigns, and have passed no other waiting message.
-pub spec fn are_sound(readers: [Reader], ledger: Ledger, held: Set<CampaignId>) -> Bool {
-  every reader in readers { is_sound(reader, ledger, held) }
+proof fn took_more(
+  start: [Reader],
+  before: [Reader],
+  after: [Reader],
+  sieve: Sieve,
+  taken: [Entry],
+  more: [Entry],
+) {
+  require took_first(start, before, sieve, taken), took_first(before, after, sieve, more)
+  require all_moved(start, before, sieve), all_moved(before, after, sieve)
+  claim took_first(start, after, sieve, taken + more)
+  claim all_moved(start, after, sieve)
 }
 
-pub spec fn is_sound(reader: Reader, ledger: Ledger, held: Set<CampaignId>) -> Bool {
-  opaque
-
-  claim if result { reader.is_faithful }
-  claim if reader.is_faithful and reader.passed == 0 { result }
-
-  reader.is_faithful and holds_only(reader, held) and every at, entry in reader.entries {
-    is_accounted_for(reader, ledger.sweeps, at, entry)
-      or ledger.is_cancelled(entry.campaign, entry.id)
-  }
-}
-
-// Whether the entry at this index is still to be read, is held, or has been claimed.
-spec fn is_accounted_for(reader: Reader, sweeps: Sweeps, at: Int, entry: Entry) -> Bool {
-  at >= reader.passed
-    or reader.holds_from(entry.campaign, at)
-    or is_swept(sweeps, reader.number, entry)
-}
-
-pub spec fn holds_only(reader: Reader, held: Set<CampaignId>) -> Bool {
-  every campaign, _ in reader.holds { held.has(campaign) }
-}
-
-// Whether a reader has only gone on, and has held just the held campaigns' messages that it passed.
-spec fn moved(before: Reader, after: Reader, sieve: Sieve) -> Bool {
-  after.continues(before)
-    and (every campaign, _ in after.holds {
-      before.holds.has(campaign) or sieve.stops.held.has(campaign)
-    })
-    and (not after.is_faithful or every at, entry in after.entries {
-      at < before.passed
-        or is_accounted_for(after, sieve.ledger.sweeps, at, entry)
-        or sieve.is_cancelled(entry.campaign, entry.id)
-        or not sieve.stops.held.has(entry.campaign)
-    })
-}
-
-pub spec fn all_moved(before: [Reader], after: [Reader], sieve: Sieve) -> Bool {
-  before.size == after.size and every at, reader in after { moved(before[at], reader, sieve) }
-}
-
-pub spec fn have_same_starts(before: [Reader], after: [Reader]) -> Bool {
-  before.size == after.size and every at, reader in after {
-    reader.reads_same_run(before[at]) and reader.start() == before[at].start()
-  }
-}
-
-// Until a claim is recorded, passing an expired campaign's messages isn't sound.
-spec fn stays_sound(before: Reader, after: Reader, sieve: Sieve) -> Bool {
-  not after.is_faithful
-    or not sieve.stops.expired.is_empty()
-    or not is_sound(before, sieve.ledger, sieve.stops.held)
-    or is_sound(after, sieve.ledger, sieve.stops.held)
-}
-
-// Whether the readers have only moved within their runs, in ways that there's no need to record.
-pub spec fn is_rearranged(before: [Reader], after: [Reader], sweeps: Sweeps) -> Bool {
-  places(after) == places(before)
-    and numbers(after) == numbers(before)
-    and (are_faithful(before) or not are_faithful(after))
-    and every entry: Entry {
-      copies(after, sweeps, entry) == copies(before, sweeps, entry)
+// Nothing that's left in any run is ahead of the heap's first candidate.
+proof fn first_is_least(heap: [Candidate], readers: [Reader], sieve: Sieve) {
+  require has_heads(heap, readers, sieve)
+  claim every entry: Entry {
+    if are_faithful(readers) and unread(readers, sieve, entry) > 0 {
+      heap.size > 0 and not entry.is_ahead_of(readers[heap[0].reader].unread[0])
     }
+  }
+
+  heap_root_is_minimum(heap, goes_before)
+}
+
+proof fn first_is_alone(heap: [Candidate], reader: Int) {
+  require heap.size > 0 and heap[0].reader == reader
+  require heap.count(candidate => candidate.reader == reader) <= 1
+  claim every at in 1..heap.size { heap[at].reader != reader }
 }
 
 pub proof fn same_starts_change_nothing(before: [Reader], after: [Reader], sweeps: Sweeps) {
@@ -194,38 +157,6 @@ proof fn passed_is_not_unread(readers: [Reader], sieve: Sieve) {
   }
 }
 
-// Whether the sweep that records this batch covers an entry.
-pub spec fn reaches(taken: [Entry], held: Set<CampaignId>, entry: Entry) -> Bool {
-  taken.last() is some(last) and not last.is_ahead_of(entry) and not held.has(entry.campaign)
-}
-
-// Whether a reader will be sound once this batch has been recorded.
-spec fn awaits_sweep(reader: Reader, sieve: Sieve, taken: [Entry]) -> Bool {
-  reader.is_faithful
-    and holds_only(reader, sieve.stops.held)
-    and every at, entry in reader.entries {
-      is_accounted_for(reader, sieve.ledger.sweeps, at, entry)
-        or sieve.is_cancelled(entry.campaign, entry.id)
-        or reaches(taken, sieve.stops.held, entry)
-    }
-}
-
-// Whether these readers have just given a batch, whose sweep would cover no other waiting message.
-pub spec fn have_given(readers: [Reader], sieve: Sieve, taken: [Entry]) -> Bool {
-  opaque
-
-  (every reader in readers { awaits_sweep(reader, sieve, taken) }) and every entry: Entry {
-    swept = if reaches(taken, sieve.stops.held, entry) {
-      copies(readers, sieve.ledger.sweeps, entry)
-    } else {
-      0
-    }
-
-    taken.count_of(entry) == swept
-      or (taken.count_of(entry) < swept and sieve.is_cancelled(entry.campaign, entry.id))
-  }
-}
-
 pub proof fn taking_is_sound(before: [Reader], after: [Reader], sieve: Sieve, taken: [Entry]) {
   require are_sound(before, sieve.ledger, sieve.stops.held) and are_faithful(after)
   require all_moved(before, after, sieve) and took_first(before, after, sieve, taken)
@@ -252,31 +183,6 @@ pub proof fn taking_is_sound(before: [Reader], after: [Reader], sieve: Sieve, ta
   passed_is_not_unread(after, sieve)
   prove every entry in taken { reaches(taken, sieve.stops.held, entry) }
   prove every reader in after { awaits_sweep(reader, sieve, taken) }
-}
-
-// Whether `after` has the readers of `before`, apart from some that are spent.
-pub spec fn lacks_only_spent(before: [Reader], after: [Reader], sweeps: Sweeps) -> Bool {
-  (every reader in after {
-    any other in before { identical(reader, other) }
-  })
-    and every entry: Entry {
-      copies(after, sweeps, entry) == copies(before, sweeps, entry)
-        or (copies(after, sweeps, entry) < copies(before, sweeps, entry)
-          and any reader in before { reader.is_spent() and copies_in(reader, sweeps, entry) > 0 })
-    }
-}
-
-// Whether `recorded` is the sieve's ledger with this batch's sweep and cancels, for these readers.
-spec fn records_batch(recorded: Ledger, readers: [Reader], sieve: Sieve, taken: [Entry]) -> Bool {
-  (every campaign: CampaignId { recorded.cancelled.has(campaign) == sieve.cancels(campaign) })
-    and identical(recorded.freed, sieve.ledger.freed)
-    and every reader in readers {
-      every entry: Entry {
-        is_swept(recorded.sweeps, reader.number, entry)
-          == (is_swept(sieve.ledger.sweeps, reader.number, entry)
-            or reaches(taken, sieve.stops.held, entry))
-      }
-    }
 }
 
 // Recording a batch takes just its messages out of the runs, and perhaps cancelled ones.
