@@ -21,6 +21,7 @@ import ./storage/frame
 import ./storage/journal { Journal }
 import ./storage/ledger { Change, History, Ledger, Progress, Stops }
 import ./storage/merge { Sieve, are_faithful, copies, numbers, places }
+import ./storage/merge_choice { Merge }
 import ./storage/message { Entry, in_order }
 import ./storage/room { Usage }
 import ./storage/run { Reader, Run, Writer }

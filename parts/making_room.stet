@@ -53,29 +53,31 @@ fn Outbox.make_room_for_run(edit self, entries: [Entry], addition: Addition) -> 
     invariant @has_gained(old self, []) and @readers.size <= old @readers.size
     invariant are_in_step(@readers, @ledger)  // Each merge is recorded before the next.
 
-    sizes = @readers.map(reader => reader.remaining_size())
-    var chosen = @choose_merge(sizes, kept, addition)
-    if not @make_room(kept + room.for_merge(sizes, chosen, @options.block_size)) {
-      // Small merges cost more in the long run, and tend to leave none that a retry has room for.
-      if addition is :new_messages { return false }
-      chosen = merge.two_smallest(sizes)
-      if not @make_room(kept + room.for_merge(sizes, chosen, @options.block_size)) { return false }
-    }
-
+    chosen = @make_room_for_merge(kept, addition) else return false
     @merge_runs(chosen)
   }
 
   @make_room(kept + room.for_run(entries.sum(entry => entry.max_size()), @options.block_size))
 }
 
-// Returns the indexes of the runs to merge. For retries, that's only a small merge unless there's
-// room to rewrite every run and leave `kept` spare.
-fn Outbox.choose_merge(self, sizes: [Size], kept: Int, addition: Addition) -> List<Size> {
-  require sizes.size >= 2
-  claim if succeeds { result.size >= 2 }
+// Returns the best merge that there's room for, with `kept` left spare.
+fn Outbox.make_room_for_merge(edit self, kept: Int, addition: Addition) -> Merge? {
+  require @readers.size >= 2
+  proved require @is_unfinished and @is_recorded()
+  claim if succeeds { @is_recorded() }
+  claim if succeeds and result is some(chosen) { chosen.size >= 2 }
 
-  if addition is :new_messages { return merge.choose(sizes) }
-  spare = @usage().spare_once_compacted() - kept
-  is_roomy = spare >= room.for_run(sizes.sum(), @options.block_size)
-  if is_roomy { merge.choose(sizes) } else { merge.choose_small(sizes, spare) }
+  (sizes, block_size) = (@readers.map(reader => reader.remaining_size()), @options.block_size)
+  merges = match addition {
+    :new_messages => merge_choice.for_new_messages(sizes)
+    :retries => merge_choice.for_retries(sizes, @usage().spare_once_compacted() - kept, block_size)
+  }
+
+  for chosen in merges {
+    invariant @is_recorded()
+
+    if @make_room(kept + room.for_merge(sizes, chosen, block_size)) { return chosen }
+  }
+
+  none
 }

@@ -1,6 +1,5 @@
-// Reads several runs as one, to hand out what's due or to write a longer run, and chooses which
-// runs to merge. Cancelled messages are dropped as they're reached, and those of held campaigns are
-// left where they are.
+// Reads several runs as one, to hand out what's due or to write a longer run. Cancelled messages
+// are dropped as they're reached, and those of held campaigns are left where they are.
 //
 // This file has the code, merge_rules.stet has every spec word, and merge_proofs.stet every lemma.
 part merge_proofs, merge_rules
@@ -10,14 +9,6 @@ import ./ledger { Ledger, Stops }
 import ./message { CampaignId, Entry, Message, MessageId, Rank, in_order }
 import ./run { Head, Mark, Reader, Writer }
 import ./sweeps { Sweeps }
-
-// Runs count as similar if the largest is at most this many times the smallest.
-const similar_size_ratio = 8
-
-// A small merge takes up to one part in this many of the spare room. A run keeps the room of the
-// messages that it has given until it's merged again, so runs that grew too long for that would
-// leave none for a long series of retries.
-const small_merge_share = 8
 
 // What decides which of a run's messages to pass over.
 pub data Sieve { ledger: read Ledger, stops: read Stops }
@@ -236,60 +227,4 @@ pub fn take_inputs(edit readers: List<Reader>, chosen: [Size]) -> List<Reader> {
   }
 
   inputs
-}
-
-// Given each run's size, returns the indexes of those to merge. That's the largest group of similar
-// runs, or the two that are closest in size if no three are similar. Merging the smallest few would
-// instead rewrite a long run again and again to add a little to it.
-pub fn choose(sizes: [Size]) -> List<Size> {
-  require sizes.size >= 2
-  claim result.size >= 2
-
-  by_size = indexes_by_size(sizes)
-  closest = closest_pair(by_size.map(index => sizes[index]))
-  var best_start = closest, best_end = closest + 2, start = 0
-  for last, index in by_size {
-    while sizes[index] > sizes[by_size[start]] * similar_size_ratio { start += 1 }
-    if last + 1 - start > best_end - best_start { (best_start, best_end) = (start, last + 1) }
-  }
-
-  copy by_size[best_start..best_end]
-}
-
-// Chooses in the same way for a disk with this little to spare, from just the smallest runs. It
-// looks at three or more, since the smallest two may be a short run and a long one every time.
-pub fn choose_small(sizes: [Size], spare: Int) -> List<Size> {
-  require sizes.size >= 2
-  claim result.size >= 2
-
-  var smallest = List<Size>(), total = 0
-  for index in indexes_by_size(sizes) {
-    total += sizes[index]
-    if total > spare / small_merge_share and smallest.size >= 3 { break }
-    smallest.push(index)
-  }
-
-  choose(smallest.map(index => sizes[index])).map(at => smallest[at])
-}
-
-// Given each run's size, returns the indexes of those whose merge takes the least room.
-pub fn two_smallest(sizes: [Size]) -> List<Size> {
-  require sizes.size >= 2
-  claim result.size == 2
-
-  copy indexes_by_size(sizes)[..2]
-}
-
-fn indexes_by_size(sizes: [Size]) -> List<Size> {
-  List.filled_by(sizes.size, index => Size(index)).sorted_by(index => sizes[index])
-}
-
-// Returns where the two neighbors with the least ratio start.
-fn closest_pair(ascending: [Size]) -> Size {
-  require ascending.size >= 2
-  claim result + 2 <= ascending.size
-
-  ratios =
-    List.filled_by(ascending.size - 1, at => F64(ascending[at + 1]) / F64(max(ascending[at], 1)))
-  ratios.find_min_by(ratio => ratio) else panic("two sizes have a ratio")
 }
