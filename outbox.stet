@@ -23,7 +23,7 @@ import ./storage/ledger { Change, History, Ledger, Progress, Stops }
 import ./storage/merge { Sieve, are_faithful, copies, numbers, places }
 import ./storage/merge_choice { Merge }
 import ./storage/message { Entry, in_order }
-import ./storage/room { Usage }
+import ./storage/room { Addition, Need, Usage }
 import ./storage/run { Reader, Run, Writer }
 import ./storage/settings
 
@@ -384,8 +384,7 @@ pub fn Outbox.cancel(edit self, campaign: CampaignId) fails NoRoom | NeedsReopen
 
   @begin()
   if not @ledger.cancelled.has(campaign) {
-    // Other calls leave `room.for_cancels`, so only a long series of cancels can be refused.
-    if @usage().spare() < room.for_cancel { @refuse() }
+    if not @usage().fits(room.to_cancel()) { @refuse() }
     @commit(:cancelled(campaign))
   }
 
@@ -429,7 +428,7 @@ pub fn Outbox.free(edit self, campaign: CampaignId) fails NoRoom | NeedsReopenin
 
   @begin()
   if @ledger.cancelled.has(campaign) {
-    if not @usage().fits_free(@ledger, @claimed_size, campaign) { @refuse() }
+    if not @usage().fits(room.to_free(@ledger, campaign)) { @refuse() }
     @commit(:freed(campaign))
     proof if @is_faithful {
       merge.freeing_is_sound(@readers, old @ledger, @ledger, @stops.held)
@@ -533,7 +532,7 @@ fn Outbox.configure(edit self, campaign: CampaignId, chosen: Settings) {
   if chosen == current { return }
 
   @begin()
-  if not @usage().fits_settings(@ledger, @claimed_size, campaign, chosen) { @refuse() }
+  if not @usage().fits(room.to_configure(@ledger, campaign, chosen)) { @refuse() }
   @commit(:configured(campaign, chosen))
   @finish()
 }
@@ -548,7 +547,7 @@ pub unique type Outbox {
   readers: List<Reader>,  // There's one for each of the ledger's runs.
   uncertain_ids: Set<MessageId>,  // These were already claimed when the outbox was opened.
   spent_runs: List<Size>,  // The ledger has dropped these, but their files may remain.
-  claimed_size: Int,  // The total `room.message_size` of the claimed messages.
+  claimed_size: Int,  // What the claimed messages take in a snapshot.
   stops: Stops = Stops {},  // As of the latest claim's time. The readers hold no other campaigns.
 
   // Set while a call is changing things, so that it stays set if the call fails.

@@ -28,7 +28,7 @@ pub fn for_retries(sizes: [Size], spare: Int, block_size: Size) -> List<Merge> {
   require sizes.size >= 2
   claim every chosen in result { chosen.size >= 2 }
 
-  is_roomy = spare >= room.for_run(sizes.sum(), block_size)
+  is_roomy = spare >= room.run_cost(sizes.sum(), block_size)
   [if is_roomy { choose(sizes) } else { choose_small(sizes, spare) }, two_smallest(sizes)]
 }
 

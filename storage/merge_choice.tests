@@ -4,7 +4,7 @@ test for_new_messages {
 
 test "retries get the usual merge only with room to rewrite every run, and then the smallest" {
   sizes: List<Size> = [9000, 1, 8000, 7000]
-  enough = room.for_run(sizes.sum(), 1000)
+  enough = room.run_cost(sizes.sum(), 1000)
   expect for_retries(sizes, enough, 1000) == [[3, 2, 0], [1, 3]]
   expect for_retries(sizes, enough - 1, 1000) == [[3, 2], [1, 3]]
 }

@@ -1,5 +1,8 @@
-// How much of the disk a change may take, and how much has to stay free for the outbox to go on.
-// Every size here is in bytes, and errs on the safe side.
+// What each call takes of the disk, and what it has to leave for the outbox to go on. Every size
+// here is in bytes, and errs on the safe side.
+//
+// A name that starts with `to_` gives a call's whole rule. One that starts with `kept_for_` is room
+// that's left for later calls. room_sizes.stet has those that end in `_size` or `_cost`.
 part room_sizes
 
 import io
@@ -11,117 +14,186 @@ import ./message { CampaignId, Entry, Message, MessageId }
 import ./settings { Settings }
 import ./sweeps { Sweep }
 
+// A call is refused unless it can take the one and leave the other. Receipts and reopening have no
+// need, since their room is never spare.
+pub data Need { takes: Cost, leaves: Kept }
+
+pub type Cost =
+  | spare(Int)                            // Up to this much of what's spare.
+  | small_write(size: Size, growth: Int)  // One record, and what it adds to later snapshots.
+
+// Each of these includes the one before.
+pub type Kept =
+  | nothing
+  | reopening                      // The room to reopen, and to take receipts.
+  | cancels                        // The room for 50 cancels.
+  | cancels_and_claim(runs: Size)  // The room for a claim, once what's claimed has its receipts.
+  | sending(Int)                   // This much spare, which is enough to go on sending.
+
+// What a new run holds.
+pub type Addition = new_messages | retries
+
+// This is for `accept`, and for `settle` with retries. Only retries may use the reserve.
+pub fn to_add_run(
+  ledger: Ledger,
+  entries: [Entry],
+  addition: Addition,
+  reserve: Size,
+  block_size: Size,
+) -> Need {
+  reserved = if addition is :new_messages { reserve } else { 0 }
+  for_sending = kept_for_sending(entries, ledger.runs.size + 1)
+  Need {
+    takes: :spare(run_cost(entries.sum(entry => entry.max_size()), block_size)),
+    leaves: :sending(max(reserved, for_sending) + kept_for_sweeps(ledger)),
+  }
+}
+
+// A merge of this many bytes has to leave as much as the run that it makes way for.
+pub fn to_merge(size: Int, block_size: Size, new_run: Need) -> Need {
+  Need { takes: :spare(run_cost(size, block_size)), leaves: new_run.leaves }
+}
+
+pub fn to_claim(ledger: Ledger, batch: [Message]) -> Need {
+  Need { takes: :spare(claim_cost(batch.sum(message_size), ledger.runs.size)), leaves: :cancels }
+}
+
+// The calls that add to the outbox leave room for cancels, so only a long series is refused.
+pub fn to_cancel() -> Need { Need { takes: :spare(cancel_cost), leaves: :reopening } }
+
+// An id takes more of the snapshot the first time that it's freed, and then keeps that.
+pub fn to_free(ledger: Ledger, campaign: CampaignId) -> Need {
+  if ledger.freed.has(campaign) {
+    return Need { takes: :small_write(small_write_size, -campaign_size), leaves: :cancels }
+  }
+
+  Need {
+    takes: :small_write(small_write_size, freed_size - campaign_size),
+    leaves: :cancels_and_claim(ledger.runs.size),
+  }
+}
+
+pub fn to_configure(ledger: Ledger, campaign: CampaignId, chosen: Settings) -> Need {
+  current = ledger.settings_of(campaign)
+  growth = settings_size(ledger, campaign, chosen) - settings_size(ledger, campaign, current)
+  is_release = chosen.count() < current.count()
+  is_new = chosen.count() > current.count()
+  Need {
+    takes: :small_write(setting_size, growth),
+
+    // A release gives back at least what it writes, so only another program can leave it no room.
+    leaves: if is_release {
+      :nothing
+    } else if is_new {
+      :cancels_and_claim(ledger.runs.size)
+    } else {
+      :cancels
+    },
+  }
+}
+
 // A disk gives out whole blocks, of up to this size, so a file may take this much more than it
 // holds. The rest of the journal's last block is usable, but isn't reported as free. So what's
-// spare can read this much too low, and room that's left for a later call has to allow for that.
+// spare can read this much too low, and each later call that room is kept for has to allow for it.
 const rounding = 4096
 
-// The journal and its replacement may both be rounded up.
-const journals_rounding = 2 * rounding
-
-// A cancel's write, and its id in every later snapshot.
-pub const for_cancel = small_write_size + campaign_size
-
-// No other call takes the room for this many cancels.
-pub const for_cancels = 50 * for_cancel + rounding
+const kept_cancels = 50
 
 // New texts and retries leave room to claim this many texts, with this many bytes among them.
 const sending_count = 100
 const sending_size = 64 << 10
 
+// This allows one block, for the cancels.
+const kept_for_cancels = kept_cancels * cancel_cost + rounding
+
+// This is for a claim of one long text from this many runs, and the cancels that it has to leave.
+// It allows a block for each.
+fn kept_for_claim(runs: Size) -> Int {
+  claim_cost(message_overhead + sending_size, runs) + kept_cancels * cancel_cost + 2 * rounding
+}
+
+// This is the same for a claim of many texts, or of the longest of these entries. It allows a third
+// block, for the file of their run.
+fn kept_for_sending(entries: [Entry], runs: Size) -> Int {
+  var size = sending_size
+  for entry in entries { size = max(size, entry.recipient.size + entry.text.size) }
+  batch_size = sending_count * message_overhead + size
+  claim_cost(batch_size, runs) + kept_cancels * cancel_cost + 3 * rounding
+}
+
+// A new run lets claims add one more sweep to each list, in the journal and in its replacement.
+fn kept_for_sweeps(ledger: Ledger) -> Int {
+  2 * sweep_size * (1 + ledger.sweeps.held_back.size + ledger.settings.size)
+}
+
+// How full the outbox and its disk are.
+pub data Usage {
+  free: Int,
+  journal: Int,   // The size of the journal's file.
+  snapshot: Int,  // The size of the journal that reopening or compacting would write.
+  claimed: Int,   // How much of that snapshot is claimed messages.
+}
+
+// The caller keeps count of `claimed`, as there may be too many messages to add up at each call.
+pub fn Usage.measure(file: io.File, journal_size: Size, ledger: Ledger, claimed: Int) -> Usage {
+  snapshot = unclaimed_snapshot_size(ledger) + claimed
+  Usage { free: free_space(file), journal: journal_size, snapshot, claimed }
+}
+
+pub fn Usage.fits(self, need: Need) -> Bool { @after(need.takes).beyond(need.leaves) >= 0 }
+
+// Whether there's room to compact the journal, and then for this.
+pub fn Usage.fits_once_compacted(self, need: Need) -> Bool {
+  @free >= @snapshot and @compacted().fits(need)
+}
+
+// Returns the most that a merge could take, on the way to this run.
+pub fn Usage.spare_for_merge(self, new_run: Need) -> Int { @compacted().beyond(new_run.leaves) }
+
+// Returns how much room there is beyond what's kept. It's negative if there's too little.
+fn Usage.beyond(self, kept: Kept) -> Int {
+  match kept {
+    :nothing => @free
+    :reopening => @spare()
+    :cancels => @spare() - kept_for_cancels
+    :cancels_and_claim(runs) =>
+      min(@spare() - kept_for_cancels, @settled().compacted().spare() - kept_for_claim(runs))
+    :sending(size) => @spare() - size
+  }
+}
+
+// Returns what's free beyond the room to reopen, as often as need be. Reopening takes none of
+// it. Nor does a receipt, which takes its message out of the snapshot and writes less than that.
+fn Usage.spare(self) -> Int {
+  // A new journal is written beside the old one, and has to leave room for the next. Both may be
+  // rounded up.
+  min(@free, @compacted().free) - @snapshot - 2 * rounding
+}
+
+fn Usage.after(self, cost: Cost) -> Usage {
+  match cost {
+    :spare(size) => Usage { ..self, free: @free - size }
+    :small_write(size, growth) => Usage {
+      ..self,
+      free: @free - size,
+      journal: @journal + size,
+      snapshot: @snapshot + growth,
+    }
+  }
+}
+
+fn Usage.compacted(self) -> Usage {
+  Usage { ..self, free: @free + @journal - @snapshot, journal: @snapshot }
+}
+
+// Returns the usage once every claimed message has left the snapshot.
+fn Usage.settled(self) -> Usage { Usage { ..self, snapshot: @snapshot - @claimed, claimed: 0 } }
+
 // Returns the free space on the disk that holds this file.
-pub fn free_space(file: io.File) -> Int {
+fn free_space(file: io.File) -> Int {
   match Disk.free_space(file.handle) {
     :ok(size) => size
     :failed(:unsupported) => Size.largest()  // A disk that doesn't say is used until it's full.
     :failed(reason) => fail file.error(reason)
   }
 }
-
-pub data Usage {
-  free: Int,
-  journal: Size,  // The size of the journal's file.
-  snapshot: Int,  // The size of the journal that reopening or compacting would write.
-}
-
-// Returns what's free beyond the room to reopen, as often as need be. Reopening takes none of
-// it. Nor does a receipt, which takes its message out of the snapshot and writes less than that.
-pub fn Usage.spare(self) -> Int {
-  min(@spare_once_compacted(), @free - journals_rounding - @snapshot)
-}
-
-// A new journal is written beside the old one, and has to leave room for the next.
-pub fn Usage.spare_once_compacted(self) -> Int {
-  @free - journals_rounding + @journal - 2 * @snapshot
-}
-
-// Whether there's room to give a campaign these settings.
-pub fn Usage.fits_settings(
-  self,
-  ledger: Ledger,
-  all_claimed: Int,
-  campaign: CampaignId,
-  chosen: Settings,
-) -> Bool {
-  growth = settings_size(ledger, campaign, chosen)
-    - settings_size(ledger, campaign, ledger.settings_of(campaign))
-
-  // Removing a setting takes none of what's spare, so only another program can leave it no room.
-  if growth < 0 { return @free >= setting_size }
-  @fits_write(ledger, all_claimed, setting_size, growth)
-}
-
-// Whether there's room to free a cancelled id.
-pub fn Usage.fits_free(self, ledger: Ledger, all_claimed: Int, campaign: CampaignId) -> Bool {
-  growth = (if ledger.freed.has(campaign) { 0 } else { freed_size }) - campaign_size
-  @fits_write(ledger, all_claimed, small_write_size, growth)
-}
-
-// Whether a write of this size leaves the room for cancels. One that adds to the snapshot also has
-// to leave room for a claim, once the claimed messages have their receipts.
-fn Usage.fits_write(self, ledger: Ledger, all_claimed: Int, size: Size, growth: Int) -> Bool {
-  after = Usage { free: @free - size, journal: @journal + size, snapshot: @snapshot + growth }
-  once_settled = Usage { ..after, snapshot: after.snapshot - all_claimed }
-  for_one_claim = for_later_claim(message_overhead + sending_size, ledger.runs.size)
-  after.spare() >= for_cancels
-    and (growth <= 0 or once_settled.spare_once_compacted() >= for_one_claim)
-}
-
-// Returns how much of what's spare a new run takes besides, by letting each list of sweeps grow.
-pub fn for_more_sweeps(ledger: Ledger) -> Int {
-  2 * sweep_size * (1 + ledger.sweeps.held_back.size + ledger.settings.size)
-}
-
-// Returns how much of what's spare it takes to claim a batch from this many runs.
-pub fn for_claim(batch: [Message], runs: Size) -> Int {
-  for_messages(batch.sum(message_size), runs)
-}
-
-// Returns how much of what's spare it takes to write and record a run, given its entries' size.
-pub fn for_run(size: Int, block_size: Size) -> Int {
-  file_size = size + frame.header_size * (size / max(block_size, 1) + 1)
-  max(for_record(run_overhead) + file_size, for_record(run_overhead + min(size, block_size)))
-}
-
-// Returns the same for merging the chosen runs, given what's left to read in each run.
-pub fn for_merge(sizes: [Size], chosen: [Size], block_size: Size) -> Int {
-  for_run(chosen.sum(index => sizes[index]), block_size)
-}
-
-// Returns what has to be spare, once these entries are waiting in one of this many runs, for
-// sending to go on. That allows for the run's file being rounded up.
-pub fn for_sending(entries: [Entry], runs: Size) -> Int {
-  var size = sending_size
-  for entry in entries { size = max(size, entry.recipient.size + entry.text.size) }
-  rounding + for_later_claim(sending_count * message_overhead + size, runs)
-}
-
-// Returns what to leave spare, so that a claim of this size isn't refused.
-fn for_later_claim(size: Int, runs: Size) -> Int {
-  for_cancels + for_messages(size, runs) + rounding
-}
-
-fn for_messages(size: Int, runs: Size) -> Int { for_record(size + runs * progress_size) }
-
-// What a record holds is written once now, and again in the next snapshot.
-fn for_record(size: Int) -> Int { journal.max_growth(change_overhead + size) + size }

@@ -1,4 +1,4 @@
-// The sizes in room.stet are compared here with what's really written.
+// The sizes in room_sizes.stet are compared here with what's really written.
 import bytes
 import grants
 import io
@@ -42,11 +42,8 @@ fn Books.of(take ledger: Ledger) -> Books {
 }
 
 fn Books.usage(self) -> Usage {
-  Usage {
-    free: free_space(io.open(journal.file_name)),
-    journal: @journal.size(),
-    snapshot: snapshot_size(@ledger, @ledger.claimed.values().sum(message_size)),
-  }
+  claimed = @ledger.claimed.values().sum(message_size)
+  Usage.measure(io.open(journal.file_name), @journal.size(), @ledger, claimed)
 }
 
 // Makes a change, and expects it to take no more than `cost` of what was spare `before`.
@@ -83,8 +80,8 @@ test "no change takes more room than it's charged, and receipts, releases and re
         batch = widest_batch(text_sizes)
         run = write_run(edit books.folder, large - 1 - steps.size + at, batch, block_size)
           else continue
-        cost = for_run(batch.sum(message => Entry.of(message).max_size()), block_size)
-        books.commit(:accepted(run, 1 << 40), before, cost + for_more_sweeps(books.ledger))
+        cost = run_cost(batch.sum(message => Entry.of(message).max_size()), block_size)
+        books.commit(:accepted(run, 1 << 40), before, cost + kept_for_sweeps(books.ledger))
       }
       :claim(text_sizes) => {
         batch = widest_batch(text_sizes)
@@ -92,24 +89,24 @@ test "no change takes more room than it's charged, and receipts, releases and re
         books.commit(
           :claimed_at(earliest, batch, progress),
           before,
-          for_claim(batch, progress.size),
+          claim_cost(batch.sum(message_size), progress.size),
         )
       }
       :take_receipts(count) => {
         ids = copy books.ledger.claimed.keys().first_items(count)
         if not ids.is_empty() { books.commit(:settled(ids, none), before, 0) }
       }
-      :cancel => books.commit(:cancelled(CampaignId(Int.min_value() + at)), before, for_cancel)
+      :cancel => books.commit(:cancelled(CampaignId(Int.min_value() + at)), before, cancel_cost)
       :cancel_and_free(number) => {
         campaign = CampaignId(Int.min_value() + number)
-        books.commit(:cancelled(campaign), before, for_cancel)
+        books.commit(:cancelled(campaign), before, cancel_cost)
         (cancelled, old_ledger) = (books.usage(), copy books.ledger)
         books.commit(:freed(campaign), cancelled, small_write_size + freed_size)
 
         // If it would have left one byte too little for cancels, it would have been refused.
-        excess = books.usage().spare() - for_cancels
-        short = Usage { ..cancelled, free: cancelled.free - excess - 1 }
-        expect not short.fits_free(old_ledger, 1 << 30, campaign)
+        excess = books.usage().spare() - kept_for_cancels
+        short = Usage { ..cancelled, free: cancelled.free - excess - 1, claimed: 1 << 30 }
+        expect not short.fits(to_free(old_ledger, campaign))
       }
       :configure(number, is_paused, has_hours, has_deadline) => {
         campaign = CampaignId(Int.min_value() + number)
@@ -128,15 +125,15 @@ test "no change takes more room than it's charged, and receipts, releases and re
           expect books.usage().spare() >= before.spare()
         } else {
           // If it would have left one byte too little for cancels, it would have been refused.
-          excess = books.usage().spare() - for_cancels
-          short = Usage { ..before, free: before.free - excess - 1 }
-          expect not short.fits_settings(old_ledger, 1 << 30, campaign, chosen)
+          excess = books.usage().spare() - kept_for_cancels
+          short = Usage { ..before, free: before.free - excess - 1, claimed: 1 << 30 }
+          expect not short.fits(to_configure(old_ledger, campaign, chosen))
         }
       }
       :compact => {
         books.journal = Journal.create(edit books.folder, bytes.encode(books.ledger))
         expect books.journal.size() <= before.snapshot
-        expect books.usage().spare() == before.spare_once_compacted() >= before.spare()
+        expect books.usage().spare() == before.compacted().spare() >= before.spare()
       }
     }
   }
@@ -150,9 +147,9 @@ test "sweeps take no more room than they're charged, even with one for each run"
     ledger.apply(:configured(campaign, Settings { is_paused: true }))
 
     // Each claim ends earlier than the one before.
-    (sent, charged) = (widest(number, 0), snapshot_size(ledger, 0))
+    (sent, charged) = (widest(number, 0), unclaimed_snapshot_size(ledger))
     ledger.apply(:claimed_at(earliest, [sent], []))
-    expect snapshot_size(ledger, 0) <= charged
+    expect unclaimed_snapshot_size(ledger) <= charged
 
     lists = ledger.sweeps.held_back.values() + [ledger.sweeps.others]
     expect bytes.encode(ledger.sweeps).size <= lists.sum(list => sweeps_size(ledger, list))
@@ -168,6 +165,6 @@ test "freed ids take no more room than they're charged" {
     campaign = CampaignId(Int.min_value() + number)
     ledger.apply(:cancelled(campaign))
     ledger.apply(:freed(campaign))
-    expect Books.of(ledger).journal.size() <= snapshot_size(ledger, 0)
+    expect Books.of(ledger).journal.size() <= unclaimed_snapshot_size(ledger)
   }
 }

@@ -1,4 +1,5 @@
-// The most that each thing takes on the disk.
+// The most that each thing takes. A `_size` is its bytes in one record or snapshot, and a `_cost`
+// is all that writing it takes of what's spare.
 part of room
 
 // These bound what `bytes.encode` writes, apart from a message's texts and a run's block.
@@ -21,9 +22,9 @@ expect small_write_size <= message_overhead
 // snapshot, though it takes less, so that removing it needs no room.
 const setting_size = 128
 
-// The caller keeps count of `all_claimed`, the size of the claimed messages, as there may be many.
-pub fn snapshot_size(ledger: Ledger, all_claimed: Int) -> Int {
-  var size = ledger_overhead + all_claimed + ledger.cancelled.size * campaign_size
+// Returns the size of a snapshot, apart from its claimed messages.
+fn unclaimed_snapshot_size(ledger: Ledger) -> Int {
+  var size = ledger_overhead + ledger.cancelled.size * campaign_size
   size += ledger.freed.size * freed_size + sweeps_size(ledger, ledger.sweeps.others)
   for _, own in ledger.sweeps.held_back { size += sweeps_size(ledger, own) }
   for campaign, chosen in ledger.settings { size += settings_size(ledger, campaign, chosen) }
@@ -45,13 +46,13 @@ fn sweeps_size(ledger: Ledger, list: [Sweep]) -> Int {
 
 // A campaign with settings is also charged for the list of sweeps that it would get by being held.
 fn settings_size(ledger: Ledger, campaign: CampaignId, chosen: Settings) -> Int {
-  count = Int(chosen.is_paused) + Int(chosen.hours is not none) + Int(chosen.deadline is not none)
+  count = chosen.count()
   needs_list = count > 0 and not ledger.sweeps.held_back.has(campaign)
   count * setting_size + if needs_list { sweeps_size(ledger, ledger.sweeps.others) } else { 0 }
 }
 
 // Returns what a claimed message takes in a record or a snapshot.
-pub fn message_size(message: Message) -> Int {
+fn message_size(message: Message) -> Int {
   message_overhead + message.recipient.size + message.text.size
 }
 
@@ -68,3 +69,18 @@ pub fn claimed_growth(ledger: Ledger, change: Change) -> Int {
     :accepted(_, _) | :merged(_, _) | :cancelled(_) | :configured(_, _) | :freed(_) => 0
   }
 }
+
+// A cancel's write, and its id in every later snapshot.
+const cancel_cost = small_write_size + campaign_size
+
+// Returns the cost of claiming messages of this total `message_size`, from this many runs.
+fn claim_cost(size: Int, runs: Size) -> Int { record_cost(size + runs * progress_size) }
+
+// Returns the cost of writing and recording a run, given its entries' size.
+pub fn run_cost(size: Int, block_size: Size) -> Int {
+  file_size = size + frame.header_size * (size / max(block_size, 1) + 1)
+  max(record_cost(run_overhead) + file_size, record_cost(run_overhead + min(size, block_size)))
+}
+
+// What a record holds is written once now, and again in the next snapshot.
+fn record_cost(size: Int) -> Int { journal.max_growth(change_overhead + size) + size }

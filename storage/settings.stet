@@ -65,6 +65,11 @@ spec fn Hours.time_since(self, minute: Int, time: Moment) -> Int {
 
 pub data Settings { is_paused: Bool = false, hours: Hours? = none, deadline: Moment? = none }
 
+// Returns how many of the three are set.
+pub fn Settings.count(self) -> Int {
+  Int(@is_paused) + Int(@hours is not none) + Int(@deadline is not none)
+}
+
 pub fn Settings.is_held_at(self, now: Moment) -> Bool {
   @is_paused or (@hours is some(hours) and not hours.includes(now))
 }
