@@ -6,7 +6,7 @@ part merge_proofs, merge_rules
 
 import grants { Writable }
 import ./ledger { Ledger, Stops }
-import ./message { CampaignId, Entry, Message, MessageId, Rank, in_order }
+import ./message { CampaignId, Entry, Message, MessageId, in_order }
 import ./run { Head, Mark, Reader, Writer }
 import ./sweeps { Sweeps }
 
@@ -19,21 +19,18 @@ pub fn Sieve.is_cancelled(self, campaign: CampaignId, id: MessageId) -> Bool {
 
 // Whether a message in this run has been cancelled, or claimed from it.
 fn Sieve.is_gone(self, run: Size, head: Head) -> Bool {
-  @is_cancelled(head.campaign, head.id)
-    or @ledger.sweeps.covers(run, head.campaign, Rank { due: head.due, id: head.id })
+  @is_cancelled(head.campaign, head.rank.id) or @ledger.sweeps.covers(run, head.campaign, head.rank)
 }
 
+fn Sieve.is_due(self, head: Head) -> Bool { head.rank.due <= @stops.now }
+
 // A held message isn't passed until it's due, since nothing after it can be due either.
-fn Sieve.is_held(self, head: Head) -> Bool {
-  @stops.held.has(head.campaign) and head.due <= @stops.now
-}
+fn Sieve.is_held(self, head: Head) -> Bool { @stops.held.has(head.campaign) and @is_due(head) }
 
 // The next message of the reader at index `reader`.
 data Candidate { head: Head, reader: Size }
 
-fn goes_before(a: Candidate, b: Candidate) -> Bool {
-  if a.head.due == b.head.due { a.head.id < b.head.id } else { a.head.due < b.head.due }
-}
+fn goes_before(a: Candidate, b: Candidate) -> Bool { a.head.rank.is_before(b.head.rank) }
 
 // Moves past the first `limit` messages that are due and not held, and returns them in order.
 pub fn take_due(edit readers: [Reader], sieve: Sieve, limit: Size) -> List<Message> {
@@ -61,7 +58,7 @@ pub fn take_due(edit readers: [Reader], sieve: Sieve, limit: Size) -> List<Messa
   }
 
   var heap = candidates(edit readers, sieve), batch = List<Message>()
-  while batch.size < limit and heap.peek() is some(first) and first.head.due <= sieve.stops.now {
+  while batch.size < limit and heap.peek() is some(first) and sieve.is_due(first.head) {
     // The batch so far is the start of what the runs held, and the heap has what comes next.
     invariant has_heads(heap.items(), readers, sieve) and all_moved(old readers, readers, sieve)
     invariant took_first(old readers, readers, sieve, batch.map(Entry.of))

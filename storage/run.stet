@@ -6,7 +6,7 @@
 import grants { Writable }
 import io
 import ./frame { Address, Damaged }
-import ./message { CampaignId, Entry, Message, MessageId, in_order }
+import ./message { CampaignId, Entry, Message, Rank, in_order }
 
 const file_prefix = "run-"
 
@@ -89,10 +89,10 @@ fn Writer.write_block(edit self, edit folder: Writable) {
 }
 
 // What's needed to order a run's next message, and its size in bytes.
-pub data Head { due: Moment, id: MessageId, campaign: CampaignId, size: Size }
+pub data Head { rank: Rank, campaign: CampaignId, size: Size }
 
 pub spec fn Head.is_of(self, entry: Entry) -> Bool {
-  @due == entry.due and @id == entry.id and @campaign == entry.campaign
+  @rank == entry.rank() and @campaign == entry.campaign
 }
 
 pub unique type Reader {
@@ -211,7 +211,7 @@ pub fn Reader.head(edit self) -> Head? {
   }
 
   (entry, size) = message.decode(@block[@position.offset..]) else fail @damaged(@position.block)
-  Head { due: entry.due, id: entry.id, campaign: entry.campaign, size }
+  Head { rank: entry.rank(), campaign: entry.campaign, size }
 }
 
 // Whether `head` is that of the entry whose bytes come next.
