@@ -18,12 +18,26 @@ spec fn are_in_step(readers: [Reader], ledger: Ledger) -> Bool {
 
 // Whether the ledger will be in step once this change is made.
 spec fn Outbox.awaits(self, change: Change) -> Bool {
+  @is_in_step_after((number, run) => change.run_after(number, run))
+}
+
+// Whether the ledger lacks just this progress of its runs.
+spec fn Outbox.awaits_progress(self, progress: [Progress]) -> Bool {
+  @is_in_step_after((number, run) => ledger.advanced(run, number, progress))
+}
+
+// Whether the ledger lacks just this run, or nothing if there's none.
+spec fn Outbox.awaits_run(self, new: Run?) -> Bool {
+  @is_in_step_after((number, run) => if new?.number == number { new } else { run })
+}
+
+// Whether the ledger would be in step, if `update` gave its run for each number.
+spec fn Outbox.is_in_step_after(self, update: fn(Size, Run?) -> Run?) -> Bool {
   (every number: Size {
-    numbers(@readers).count_of(number)
-      == Int(change.run_after(number, @ledger.runs.get(number)) is not none)
+    numbers(@readers).count_of(number) == Int(update(number, @ledger.runs.get(number)) is not none)
   })
     and every reader in @readers {
-      change.run_after(reader.number, @ledger.runs.get(reader.number))?.position == reader.start()
+      update(reader.number, @ledger.runs.get(reader.number))?.position == reader.start()
     }
 }
 

@@ -96,7 +96,7 @@ fn Outbox.has_progress(self, reader: Reader) -> Bool {
 fn Outbox.collect_progress(edit self) -> List<Progress> {
   proved require @is_unfinished and has_one_each(numbers(@readers), @ledger)
   claim merge.lacks_only_spent(old @readers, @readers, @ledger.sweeps)
-  claim @awaits(:claimed([], result)) and @readers.size <= old @readers.size
+  claim @awaits_progress(result) and @readers.size <= old @readers.size
 
   var progress = List<Progress>()
   for index in reverse 0..@readers.size {

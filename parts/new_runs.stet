@@ -61,7 +61,7 @@ fn sorted_entries(messages: [Message]) -> List<Entry> {
 fn Outbox.write_run(edit self, entries: [Entry]) -> Run? {
   proved require in_order(entries) and @is_changing() and are_in_step(@readers, @ledger)
   proved require entries.is_empty() or @readers.size < @options.max_runs
-  claim if succeeds { @awaits(:merged([], result)) }  // The ledger lacks just the new run.
+  claim if succeeds { @awaits_run(result) }
   claim @ledger.has_same_facts(old @ledger)
   claim @readers.size <= max(old @readers.size, @options.max_runs)
   claim if succeeds {
