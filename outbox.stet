@@ -274,7 +274,7 @@ pub fn Outbox.claim_due(edit self, now: Moment, limit: Size) -> List<Message>
     merge.rewind(edit @readers, marks)
     proof merge.rewinding_restores(at_marks, past_batch, @readers, sieve)
     @is_faithful = proof_only(@is_faithful and are_faithful(@readers))
-    @pass_held(first_run: 0)
+    @pass_held(:every_run)
     @refuse()
   }
 
@@ -434,7 +434,9 @@ pub fn Outbox.free(edit self, campaign: CampaignId) fails NoRoom | NeedsReopenin
       merge.freeing_is_sound(@readers, old @ledger, @ledger, @stops.held)
     }
 
-    // If the id is held again by the next claim, that wouldn't go back to drop its old messages.
+    // The id has no settings now, so this takes the readers back to any of its old messages that
+    // they hold. The next claim then drops those and frees their room, even if the id has been
+    // paused again by then. The time stays the latest claim's, since this call is given none.
     @judge_at(@stops.now)
   }
 

@@ -18,15 +18,15 @@ fn Outbox.judge_at(edit self, now: Moment) {
 }
 
 // A merge or a refused claim leaves readers behind held messages that a claim has already passed.
-// This spares the next claim from passing them again, in the runs from `first_run` on.
-fn Outbox.pass_held(edit self, first_run: Size) {
+// This spares the next claim from passing them again.
+fn Outbox.pass_held(edit self, runs: merge.Runs) {
   proved require @is_changing() and are_in_step(@readers, @ledger)
   claim if succeeds { @has_gained(old self, []) and are_in_step(@readers, @ledger) }
   claim @readers.size == old @readers.size
 
   if @stops.held.is_empty() { return }
   stops = Stops { ..@stops, expired: Set() }  // A refused claim hasn't cancelled those.
-  merge.pass_held(edit @readers, Sieve { ledger: @ledger, stops }, first_run)
+  merge.pass_held(edit @readers, Sieve { ledger: @ledger, stops }, runs)
   proof merge.same_starts_change_nothing(old @readers, @readers, @ledger.sweeps)
   @is_faithful = proof_only(@is_faithful and are_faithful(@readers))
 }

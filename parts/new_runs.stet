@@ -104,7 +104,7 @@ fn Outbox.merge_runs(edit self, chosen: [Size]) {
   for reader in take inputs { @retire(reader) }
 
   // The other readers haven't lost their places, and may have many cancelled messages ahead.
-  if output is some(merged) { @pass_held(first_run: merged.number) }
+  if output is some(merged) { @pass_held(:just_run(merged.number)) }
   @tidy()
 }
 

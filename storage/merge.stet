@@ -84,9 +84,18 @@ pub fn release(edit readers: [Reader], still_held: Set<CampaignId>) {
   for edit reader in readers { reader.release(still_held) }
 }
 
-// Moves each reader of this run or a later one past the held messages that come next, if that
-// leaves nothing to record.
-pub fn pass_held(edit readers: [Reader], sieve: Sieve, first_run: Size) {
+pub type Runs = every_run | just_run(number: Size)
+
+fn Runs.has(self, run: Size) -> Bool {
+  match self {
+    :every_run => true
+    :just_run(number) => run == number
+  }
+}
+
+// Moves the readers of these runs past the held messages that come next, if that leaves nothing to
+// record.
+pub fn pass_held(edit readers: [Reader], sieve: Sieve, runs: Runs) {
   claim numbers(readers) == numbers(old readers)
   claim if succeeds { have_same_starts(old readers, readers) }
   claim if succeeds {
@@ -94,7 +103,7 @@ pub fn pass_held(edit readers: [Reader], sieve: Sieve, first_run: Size) {
   }
 
   for edit reader in readers {
-    if reader.number >= first_run { pass_held_in(edit reader, sieve) }
+    if runs.has(reader.number) { pass_held_in(edit reader, sieve) }
   }
 }
 
