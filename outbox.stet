@@ -273,12 +273,12 @@ pub fn Outbox.claim_due(edit self, now: Moment, limit: Size) -> List<Message>
   if not @make_room_for_claim(batch) {
     merge.rewind(edit @readers, marks)
     proof merge.rewinding_restores(at_marks, past_batch, @readers, sieve)
-    @is_faithful = proof_only(@is_faithful and are_faithful(@readers))
+    note_for_proofs(edit @is_faithful, @readers)
     @pass_held(:every_run)
     @refuse()
   }
 
-  @is_faithful = proof_only(@is_faithful and are_faithful(@readers))
+  note_for_proofs(edit @is_faithful, @readers)
   proof if @is_faithful {
     merge.taking_is_sound(at_marks, past_batch, sieve, batch.map(Entry.of))
   }
@@ -555,7 +555,7 @@ pub unique type Outbox {
   // Set while a call is changing things, so that it stays set if the call fails.
   is_unfinished: Bool = false,
 
-  // Whether every run has read back as it was written, so far.
+  // Whether every run has read back as it was written, so far. `note_for_proofs` keeps it up.
   is_faithful: ProofOnly<Bool>,
 
   // The snapshot and the changes that the journal holds.

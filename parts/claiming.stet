@@ -11,7 +11,7 @@ fn Outbox.judge_at(edit self, now: Moment) {
   if not stops.held.has_all(@stops.held) {
     merge.release(edit @readers, stops.held)
     proof merge.releasing_is_sound(old @readers, @readers, @ledger, @stops.held, stops.held)
-    @is_faithful = proof_only(@is_faithful and are_faithful(@readers))
+    note_for_proofs(edit @is_faithful, @readers)
   }
 
   @stops = stops
@@ -28,7 +28,7 @@ fn Outbox.pass_held(edit self, runs: merge.Runs) {
   stops = Stops { ..@stops, expired: Set() }  // A refused claim hasn't cancelled those.
   merge.pass_held(edit @readers, Sieve { ledger: @ledger, stops }, runs)
   proof merge.same_starts_change_nothing(old @readers, @readers, @ledger.sweeps)
-  @is_faithful = proof_only(@is_faithful and are_faithful(@readers))
+  note_for_proofs(edit @is_faithful, @readers)
 }
 
 // Whether a claim has anything to record, besides the readers' progress.

@@ -98,7 +98,7 @@ fn Outbox.merge_runs(edit self, chosen: [Size]) {
 
   var writer = Writer(@ledger.next_run, @options.block_size)
   merge.drain(edit inputs, Sieve { ledger: @ledger, stops }, edit writer, edit @folder)
-  @is_faithful = proof_only(@is_faithful and are_faithful(inputs))
+  note_for_proofs(edit @is_faithful, inputs)
   output = @finish_run(writer)
   @commit(:merged(inputs.map(reader => reader.number), output))
   for reader in take inputs { @retire(reader) }

@@ -1,5 +1,13 @@
-// The lemmas that the outbox's proofs use.
+// The lemmas and the bookkeeping that the outbox's proofs use. None of it does anything at run
+// time.
 part of outbox
+
+// The proofs about waiting messages only apply while every run has read back as it was written. A
+// reader knows that of its own run, but is dropped when the run ends, so the outbox remembers it
+// for them all. Call this after any step that moves readers.
+fn note_for_proofs(edit is_faithful: ProofOnly<Bool>, readers: [Reader]) {
+  is_faithful = proof_only(is_faithful and are_faithful(readers))
+}
 
 proof fn claiming_keeps_ids_unique(
   readers: [Reader],
