@@ -5,11 +5,10 @@
 //     daily EMPTY_FOLDER DAYS
 import grants
 import outbox { CampaignId, Draft, Outbox, Outcome }
-import unix { Process }
+import ./measure { filler, print_peak_memory, print_time }
 
 const campaigns = 1000
 const campaign_size = 100
-const filler = "Your data bundle expires soon. ".repeat(4)
 
 fn schedule(edit box: Outbox, midnight: Moment) {
   // Every other text comes due among the next day's.
@@ -58,8 +57,7 @@ fn main() -> u8 {
     box = Outbox.open(grants.writable("{folder}"))
   }
 
-  Console.print("free {days * campaigns}: {freeing.ms()} ms")
-  :ok(_, _, peak) = Process.resource_usage() else panic("the system doesn't report memory")
-  Console.print("peak memory: {peak >> 10} KB")
+  print_time("free {days * campaigns}", freeing)
+  print_peak_memory()
   0
 }

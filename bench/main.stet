@@ -6,13 +6,12 @@
 import grants
 import outbox { CampaignId, Draft, MessageId, Outbox, Outcome }
 import random
-import unix { Process }
+import ./measure { filler, print_peak_memory, timed }
 
 const campaigns = 10
 const cancelled = CampaignId(0)
 const week_in_seconds = 7 * 24 * 3600
 const claim_size = 5000
-const filler = "Your data bundle expires soon. ".repeat(4)
 
 fn recipient(id: Int) -> Text { "+234{id.zero_pad(10)}" }
 
@@ -55,13 +54,6 @@ fn send_all(edit box: Outbox) -> Int {
   }
 }
 
-fn timed<T: Owned, E>(name: Str, work: fn() -> T fails E) -> T fails E {
-  start = Clock.monotonic()
-  answer = work()
-  Console.print("{name}: {Clock.monotonic() - start}")
-  answer
-}
-
 fn usage() -> u8 {
   Log.line("usage: bench EMPTY_FOLDER BATCHES BATCH_SIZE")
   2
@@ -81,7 +73,6 @@ fn main() -> u8 {
   expected = (batches - batches.ceil_div(campaigns)) * batch_size
   receipts = timed("send {expected}", () => send_all(edit box))
   if receipts != expected { panic("messages were lost or repeated") }
-  :ok(_, _, peak) = Process.resource_usage() else panic("the system doesn't report memory")
-  Console.print("peak memory: {peak >> 10} KB")
+  print_peak_memory()
   0
 }

@@ -7,13 +7,12 @@
 import grants
 import outbox { CampaignId, Draft, Hours, Message, MessageId, Outbox, Outcome }
 import random
-import unix { Process }
+import ./measure { filler, print_peak_memory, timed }
 
 const campaigns = 1000
 const campaign_size = 3000
 const alert_count = 1000
 const alerts = CampaignId(campaigns)
-const filler = "Your data bundle expires soon. ".repeat(4)
 
 fn in_lagos(time: Duration) -> Moment { Moment.epoch() + time - 1h }
 
@@ -60,12 +59,6 @@ fn send_held(edit box: Outbox) {
   if count != campaigns * campaign_size { panic("texts were lost or repeated") }
 }
 
-fn timed<E>(name: Str, work: fn() fails E) fails E {
-  start = Clock.monotonic()
-  work()
-  Console.print("{name}: {(Clock.monotonic() - start).ms()} ms")
-}
-
 fn usage() -> u8 {
   Log.line("usage: night EMPTY_FOLDER PARTS, where PARTS divides {campaign_size}")
   2
@@ -84,7 +77,6 @@ fn main() -> u8 {
   })
 
   timed("morning", () => send_held(edit box))
-  :ok(_, _, peak) = Process.resource_usage() else panic("the system doesn't report memory")
-  Console.print("peak memory: {peak >> 10} KB")
+  print_peak_memory()
   0
 }
