@@ -1,6 +1,7 @@
 #!/usr/bin/env python3
-"""Runs README.md's example of using an id again, as it's written, however yesterday ended."""
+"""Runs README.md's first program, and its example of using an id again, as they're written."""
 import re
+import shutil
 import subprocess
 import tempfile
 from pathlib import Path
@@ -33,14 +34,43 @@ fn main() {
 }
 """
 
-example = re.search(r"## Using an id again\n```stet\n(.*?)```", Path("README.md").read_text(), re.S)
-indented = "\n".join("  " + line for line in example[1].splitlines())
-Path("tmp").mkdir(exist_ok=True)
-Path("tmp/readme.stet").write_text(PROGRAM.replace("EXAMPLE", indented))
-subprocess.run(["stet", "build", "tmp/readme.stet", "--dev", "-o", "tmp/readme"], check=True)
 
-for ending in ["claim", "cancel", "outage", "pause"]:
-    with tempfile.TemporaryDirectory(dir="tmp") as folder:
-        sent = subprocess.check_output(["tmp/readme", folder, ending], text=True).strip()
+def blocks_under(heading):
+    section = Path("README.md").read_text().split(f"\n## {heading}\n")[1].split("\n## ")[0]
+    return re.findall(r"```\w+\n(.*?)```", section, re.S)
 
-    assert sent == "B", f"after yesterday's {ending}, the claim gave {sent!r}"
+
+def shell(script, folder):
+    return subprocess.check_output(["sh", "-ec", script], cwd=folder, text=True)
+
+
+def check_first_program():
+    setup, program, commands, printed = blocks_under("A first program")
+    *grants, run = commands.splitlines()
+    with tempfile.TemporaryDirectory() as top:
+        shutil.copytree(".", f"{top}/outbox", ignore=shutil.ignore_patterns(".git", "tmp", "test"))
+        shell(setup, top)
+        sender = Path(top, "sender")
+        (sender / "src/main.stet").write_text(program)
+        shell("\n".join(grants), sender)
+        output = shell(run, sender)
+
+    assert output == printed, f"the first program printed {output!r}"
+
+
+def check_using_an_id_again():
+    [example] = blocks_under("Using an id again")
+    indented = "\n".join("  " + line for line in example.splitlines())
+    Path("tmp").mkdir(exist_ok=True)
+    Path("tmp/readme.stet").write_text(PROGRAM.replace("EXAMPLE", indented))
+    subprocess.run(["stet", "build", "tmp/readme.stet", "--dev", "-o", "tmp/readme"], check=True)
+
+    for ending in ["claim", "cancel", "outage", "pause"]:
+        with tempfile.TemporaryDirectory(dir="tmp") as folder:
+            sent = subprocess.check_output(["tmp/readme", folder, ending], text=True).strip()
+
+        assert sent == "B", f"after yesterday's {ending}, the claim gave {sent!r}"
+
+
+check_first_program()
+check_using_an_id_again()
