@@ -17,21 +17,17 @@ None.
 11. While nothing else writes to its disk, and with blocks of any size up to 4 KB, only cancels can use up the room for 50 cancels, and resuming, or removing hours or a deadline, is never refused for room. On such a disk, and within README.md's limits, the outbox can always be opened, list uncertain texts, take receipts and send what it has accepted.
 
 ## Other rules
-- Closing an outbox is the same as crashing: its unsettled messages are uncertain at the next opening.
-- A claim never expires. A message stays claimed or uncertain until it's settled.
 - A due time or a retry time may be in the past. The message then goes ahead of those that are due later.
 - A retried text keeps its place in the order of acceptance.
-- A campaign can be cancelled before it has any messages, and cancelling it again writes nothing.
-- A cancelled campaign's claimed messages are still reported as uncertain. A retry of one settles it without sending it, even once its id has been freed.
+- A campaign can be cancelled before it has any messages.
 - If any outcome names a message or an attempt that isn't claimed, or names a message twice, `settle` records none of them.
 - A receipt names no attempt, since a late one for any attempt means that the text arrived.
 - Recipients and texts are stored as given, with no check of format, and no limit on size but the room to send them.
 - If the journal is missing, or is more than one run behind the run files, opening fails with `Damaged` and removes nothing. To start afresh, empty the folder.
-- A claim that doesn't fit is refused whole, and is never cut short to fit. One that finds nothing to claim, drop or cancel needs no room.
+- Other files in the folder are left alone, even if their names are like a run's, as `run-007` is.
+- A claim that doesn't fit is refused whole, and is never cut short to fit.
+- A call with nothing to record needs no room. That includes a claim that finds nothing to claim, drop or cancel. Nor does a retry of a cancelled text, unless its call retries others too.
 - The room to reopen is kept on top of the reserve, so new texts are refused sooner while many are unsettled.
-- The outbox can't tell the size of the disk's blocks, so it allows for 4 KB on every disk. That refuses a call up to 20 KB sooner than counting bytes would. A folder that an earlier version filled to the brim may need a smaller claim at first, or some receipts before it takes a cancel.
 - A batch is charged up to 60 bytes more for each text than it will take, and a merge is charged for the cancelled or already claimed texts that it would drop.
-- If there's no room for the usual merge, new texts are refused. A retry makes the usual merge only if there's room to rewrite every run. Otherwise it chooses among the smallest runs that fit in an eighth of the spare room, or the smallest three, and as a last resort it merges the smallest two.
-- A deadline may be in the past. Until a claim acts on it, the campaign takes texts and reads as not cancelled. A refused claim cancels nothing.
-- A campaign keeps its settings, even with no texts left, until they're removed or it's cancelled.
-- Freeing an id that isn't cancelled changes nothing, even if its deadline has passed. The next claim then still cancels it.
+- New texts only ever get the usual merge, of the largest group of runs that are similar in size. A retry makes the usual merge only if there's room to rewrite every run. Otherwise it chooses among the smallest runs that fit in an eighth of the spare room, or the smallest three, and as a last resort it merges the smallest two.
+- A deadline may be in the past. Until a claim acts on it, the campaign takes texts and reads as not cancelled.
