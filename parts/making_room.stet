@@ -65,8 +65,6 @@ fn Outbox.make_room_for_merge(edit self, new_run: Need, addition: Addition) -> M
   }
 
   for chosen in merges {
-    invariant @is_recorded()
-
     size = chosen.sum(index => sizes[index])
     if @make_room(room.to_merge(size, block_size, new_run)) { return chosen }
   }

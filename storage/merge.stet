@@ -59,8 +59,10 @@ pub fn take_due(edit readers: [Reader], sieve: Sieve, limit: Size) -> List<Messa
 
   var heap = candidates(edit readers, sieve), batch = List<Message>()
   while batch.size < limit and heap.peek() is some(first) and sieve.is_due(first.head) {
-    // The batch so far is the start of what the runs held, and the heap has what comes next.
+    // The heap has what comes next in each run.
     invariant has_heads(heap.items(), readers, sieve) and all_moved(old readers, readers, sieve)
+
+    // The batch so far is the start of what the runs held.
     invariant took_first(old readers, readers, sieve, batch.map(Entry.of))
 
     spec before = readers
